@@ -1,0 +1,74 @@
+// Time is counted in whole ticks, so nothing is ever rounded. A beat has as many ticks as it takes
+// for every nadai to divide it at every speed: 2,520 for the nadais, times 8 for the speeds.
+pub const ticks_per_beat = 20_160
+
+pub const max_speed = 3
+
+// The number of pulses in a beat. A plain swara, a comma and a rest each take one pulse.
+pub type Nadai = Int where 1 <= it <= 9
+
+// How many times the pulse has been halved, which is also the number of lines over a note.
+pub type Speed = Int where 0 <= it <= max_speed
+
+pub const usual_nadai: Nadai = 4
+
+pub data Pace { nadai: Nadai = usual_nadai, speed: Speed = 0 }
+
+table doubling(speed: Speed) -> Int {
+  0    => 1
+  1    => 2
+  2    => 4
+  else => 8
+}
+
+// The length of one pulse.
+pub fn Pace.ticks(self) -> Int {
+  // However a beat is divided, its pulses fill it with nothing left over.
+  claim result * @nadai * (1 << @speed) == ticks_per_beat
+  claim 0 < result <= ticks_per_beat
+
+  ticks_per_beat / (@nadai * doubling(@speed))
+}
+
+pub table nadai_name(nadai: Nadai) -> Str {
+  1    => "1 to a beat"
+  2    => "2 to a beat"
+  3    => "tisram"
+  4    => "chatusram"
+  5    => "khandam"
+  6    => "6 to a beat"
+  7    => "misram"
+  8    => "8 to a beat"
+  else => "sankirnam"
+}
+
+// A number of beats, as it's written: a whole number and a proper fraction.
+pub data Beats { whole: Int, numerator: Int, denominator: Int }
+
+pub fn in_beats(ticks: Int) -> Beats {
+  require ticks >= 0
+  claim 0 <= result.numerator < result.denominator
+
+  // The fraction is the exact length, and not one that's near it.
+  claim (result.whole * result.denominator + result.numerator) * ticks_per_beat
+    == ticks * result.denominator
+
+  rest = ticks % ticks_per_beat
+  var denominator = 1
+  while rest * denominator % ticks_per_beat != 0 { denominator += 1 }
+  numerator = rest * denominator / ticks_per_beat
+  Beats { whole: ticks / ticks_per_beat, numerator, denominator }
+}
+
+// Writes a length as "2", "3/4" or "2 3/4".
+pub fn number_text(ticks: Int) -> Text {
+  Beats { whole, numerator, denominator } = in_beats(ticks)
+  if numerator == 0 { return "{whole}" }
+  if whole == 0 { "{numerator}/{denominator}" } else { "{whole} {numerator}/{denominator}" }
+}
+
+// Writes a length as "3/4 beat" or "2 3/4 beats".
+pub fn length_text(ticks: Int) -> Text {
+  noun = if 0 < ticks <= ticks_per_beat { "beat" } else { "beats" }
+  "{number_text(ticks)} {noun}"
+}

@@ -1,0 +1,16 @@
+expect length_text(0) == "0 beats"
+expect length_text(ticks_per_beat) == "1 beat"
+expect length_text(Pace { nadai: 7, speed: 3 }.ticks()) == "1/56 beat"
+expect length_text(Pace {}.ticks() * 10) == "2 1/2 beats"
+
+test "pulses of different nadais add up exactly" {
+  total = Pace { nadai: 3 }.ticks() + Pace { nadai: 5 }.ticks() + Pace { nadai: 7 }.ticks()
+  expect number_text(total) == "71/105"
+}
+
+test "a fraction is in its lowest terms" (ticks: u16) {
+  beats = in_beats(ticks)
+  for factor in [2, 3, 5, 7] {
+    expect beats.numerator % factor != 0 or beats.denominator % factor != 0
+  }
+}

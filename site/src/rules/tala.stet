@@ -1,0 +1,104 @@
+import json { Json }
+import ./beats { number_text, ticks_per_beat }
+
+pub const max_angas = 12
+pub const max_anga_beats = 16
+
+// An anga is a group of beats that begins with a clap. This is how many beats it has.
+pub type Anga = Int where 1 <= it <= max_anga_beats
+pub type Angas = List<Anga> where 1 <= it.size <= max_angas
+
+// A chapu tala is kept with claps alone, and has no waves or finger counts.
+pub data Tala { angas: Angas, is_chapu: Bool = false }
+Tala is Json
+
+pub type Gesture = clap | wave | finger | silent
+
+// One beat of the cycle. The first is number 1.
+pub data Count { key number: Int, gesture: Gesture }
+
+// A point in the cycle, which is `offset` ticks after the start of a beat.
+pub data Place { beat: BeatNumber = 1, offset: Offset = 0 }
+Place is Json
+
+pub type BeatNumber = Int where 1 <= it <= max_angas * max_anga_beats
+pub type Offset = Int where 0 <= it < ticks_per_beat
+
+pub data Preset { key name: Text, tala: Tala }
+
+pub const adi = Tala { angas: [4, 2, 2] }
+
+pub const presets: List<Preset> = [
+  Preset { name: "Adi", tala: adi },
+  Preset { name: "Rupakam", tala: Tala { angas: [2, 4] } },
+  Preset { name: "Misra Chapu", tala: Tala { angas: [3, 2, 2], is_chapu: true } },
+  Preset { name: "Khanda Chapu", tala: Tala { angas: [2, 1, 2], is_chapu: true } },
+  Preset { name: "Tisra Triputa", tala: Tala { angas: [3, 2, 2] } },
+  Preset { name: "Misra Jhampa", tala: Tala { angas: [7, 1, 2] } },
+  Preset { name: "Chatusra Matya", tala: Tala { angas: [4, 2, 4] } },
+  Preset { name: "Chatusra Dhruva", tala: Tala { angas: [4, 2, 4, 4] } },
+  Preset { name: "Khanda Ata", tala: Tala { angas: [5, 5, 2, 2] } },
+  Preset { name: "Chatusra Eka", tala: Tala { angas: [4] } },
+]
+
+pub fn Tala.beats(self) -> Int {
+  claim result >= 1
+
+  @angas.sum()
+}
+
+// The length of one cycle.
+pub fn Tala.ticks(self) -> Int { @beats() * ticks_per_beat }
+
+// This is none for a tala that isn't one of the presets.
+pub fn Tala.name(self) -> Text? { presets.first_where(preset => preset.tala == self)?.name }
+
+// The beats of each anga, with what the hand does on them.
+pub fn Tala.counts(self) -> List<List<Count>> {
+  var counts = List<List<Count>>(), first = 1
+  for anga in @angas {
+    counts.push(List.filled_by(anga, at => Count {
+      number: first + at,
+      gesture: @gesture(anga, at),
+    }))
+
+    first += anga
+  }
+
+  counts
+}
+
+fn Tala.gesture(self, anga: Anga, at: Int) -> Gesture {
+  if at == 0 { return :clap }
+  if @is_chapu { return :silent }
+  if anga == 2 { :wave } else { :finger }
+}
+
+pub fn Tala.anga_name(self, anga: Anga) -> Str {
+  if @is_chapu { return "group" }
+  match anga {
+    1 => "anudrutam"
+    2 => "drutam"
+    else => "laghu"
+  }
+}
+
+// How far this is from the start of its cycle.
+pub fn Place.ticks(self) -> Int { (@beat - 1) * ticks_per_beat + @offset }
+
+pub fn Place.text(self) -> Text {
+  if @offset == 0 { "beat {@beat}" } else { "beat {@beat} + {number_text(@offset)}" }
+}
+
+pub fn Tala.place_at(self, time: Int) -> Place {
+  require time >= 0
+  claim result.ticks() == time % @ticks()
+
+  within = time % @ticks()
+  Place { beat: within / ticks_per_beat + 1, offset: within % ticks_per_beat }
+}
+
+// Writes a time as "cycle 2, beat 3 + 1/4".
+pub fn Tala.time_text(self, time: Int) -> Text {
+  "cycle {time / @ticks() + 1}, {@place_at(time).text()}"
+}

@@ -1,0 +1,139 @@
+// Reads typed notation. A mistake is reported and stepped over, so that the rest can still be
+// shown.
+import ./beats { Nadai, Pace, max_speed, usual_nadai }
+import ./swara { Note }
+import ./tokens { Token }
+
+// A hold carries on whatever came before it.
+pub type Sound = note(Note) | hold | rest
+
+// One written sign that takes time, which is always one pulse at its pace.
+pub data Step { sound: Sound, pace: Pace = Pace {}, lyric: Text = "" }
+
+// Where something was typed. Lines count from 1, and `start` and `end` are bytes of that line.
+pub data Span { line: Size, start: Size, end: Size }
+
+pub data Problem { span: Span, message: Text }
+pub data Heading { time: Int, text: Text }
+
+// A bar takes no time. It says where the writer believes that an anga or a cycle ends.
+pub data Bar { time: Int, is_double: Bool, span: Span }
+
+pub data Passage {
+  steps: List<Step> = [],
+  headings: List<Heading> = [],
+  bars: List<Bar> = [],
+  problems: List<Problem> = [],
+}
+
+pub fn length(steps: [Step]) -> Int {
+  claim result >= 0
+
+  steps.sum(step => step.pace.ticks())
+}
+
+type Reader {
+  passage: Passage = Passage {},
+  nadai: Nadai,
+  time: Int = 0,
+  line: Size = 1,
+
+  // The brackets that are open on this line.
+  brackets: List<Span> = [],
+
+  // The positions of the notes on the last line of swaras, until a line of lyrics takes them.
+  unsung: List<Size> = [],
+}
+
+pub fn read_music(text: Str) -> Passage {
+  var reader = Reader { nadai: usual_nadai }
+  for line in text.lines() {
+    trimmed = line.trim()
+    if trimmed.strip_prefix("#") is some(heading) {
+      reader.add_heading(heading.trim())
+    } else if trimmed.strip_prefix(">") is some(lyrics) {
+      reader.add_lyrics(lyrics, line.size)
+    } else if not trimmed.is_empty() {
+      reader.add_swaras(line)
+    }
+
+    reader.line += 1
+  }
+
+  reader.passage
+}
+
+// Reads a single line of swaras, whose lyrics are given apart.
+pub fn read_phrase(swaras: Str, nadai: Nadai, lyrics: Str = "") -> Passage {
+  var reader = Reader { nadai }
+  reader.add_swaras(swaras)
+  reader.add_lyrics(lyrics, lyrics.size)
+  reader.passage
+}
+
+fn Reader.report(edit self, span: Span, message: Str) {
+  @passage.problems.push(Problem { span, message })
+}
+
+fn Reader.add_heading(edit self, text: Str) {
+  if not text.is_empty() { @passage.headings.push(Heading { time: @time, text }) }
+}
+
+fn Reader.add_swaras(edit self, line: Str) {
+  @unsung.clear()
+  for found in tokens.scan(line) {
+    @add_token(found.token, Span { line: @line, start: found.start, end: found.end })
+  }
+
+  if @brackets.first() is some(span) { @report(span, "This ( needs a ) on the same line.") }
+  @brackets.clear()
+}
+
+fn Reader.add_token(edit self, token: Token, span: Span) {
+  match token {
+    :note(note) => @add_step(:note(note))
+    :hold => @add_step(:hold)
+    :rest => @add_step(:rest)
+    :faster => {
+      if @brackets.size == max_speed {
+        @report(span, "Three speed lines are the most there can be.")
+      }
+
+      @brackets.push(span)
+    }
+    :slower => if @brackets.pop() is none { @report(span, "This ) has no ( before it.") }
+    :bar(is_double) => @passage.bars.push(Bar { time: @time, is_double, span })
+    :nadai(nadai) => @nadai = nadai
+    :mistake(message) => @report(span, message)
+  }
+}
+
+fn Reader.add_step(edit self, sound: Sound) {
+  if sound is :note(_) { @unsung.push(@passage.steps.size) }
+  pace = Pace { nadai: @nadai, speed: min(@brackets.size, max_speed) }
+  @passage.steps.push(Step { sound, pace })
+  @time += pace.ticks()
+}
+
+fn Reader.add_lyrics(edit self, lyrics: Str, line_size: Size) {
+  sung = syllables(lyrics)
+  for index, position in @unsung { @passage.steps[position].lyric = sung.get(index) else break }
+  if sung.size > @unsung.size {
+    spare = (sung.size - @unsung.size).with_noun("syllable has", "syllables have")
+    @report(Span { line: @line, start: 0, end: line_size }, "{spare} no note to go under.")
+  }
+
+  @unsung.clear()
+}
+
+// A hyphen ends a syllable and stays with it, and a lone "_" or "-" stands for a note that has no
+// syllable. Commas and bars are passed over, since people copy them down to line things up.
+fn syllables(lyrics: Str) -> List<Text> {
+  var found = List<Text>()
+  for word in lyrics.replace("-", "- ").replace("_", " _ ").words() {
+    if word.bytes.all(byte => byte is ',' | ';' | '|') { continue }
+    found.push(if word is "_" | "-" { "" } else { word })
+  }
+
+  found
+}

@@ -1,0 +1,83 @@
+import ./beats { Speed, number_text, ticks_per_beat }
+
+fn sign(step: Step) -> Text {
+  match step.sound {
+    :note(note) => note.text()
+    :hold => ","
+    :rest => "_"
+  }
+}
+
+fn signs(text: Str) -> Text { read_music(text).steps.map(step => sign(step)).join(" / ") }
+
+fn lengths(text: Str) -> Text {
+  read_music(text).steps.map(step => number_text(step.pace.ticks())).join(" ")
+}
+
+fn lyrics(text: Str) -> List<Text> { read_music(text).steps.map(step => step.lyric) }
+
+fn problems(text: Str) -> List<Text> {
+  read_music(text).problems.map(it => "{it.span.line}:{it.span.start}-{it.span.end} {it.message}")
+}
+
+test "swaras may be syllables, letters or Tamil, apart or run together" {
+  text = each("sa ri ga da ni", "SRGDN", "sare-gadhani", "s R\tGa d n\r\n", "ஸரிக த நி")
+  expect signs(text) == "sa / ri / ga / da / ni"
+  expect problems(text).is_empty()
+}
+
+expect signs("n.ss'g’’ d..") == "lower ni / sa / upper sa / highest ga / lowest da"
+expect signs("s,r;_") == "sa / , / ri / , / , / _"
+
+expect lengths("s (r (g (m)) ,) p") == "1/4 1/8 1/16 1/32 1/8 1/4"
+expect lengths("s nadai 3 r\n(g) Nadai 7 m") == "1/4 1/3 1/6 1/7"
+
+expect lyrics("s , r _ g m\n> kā-lai , _ | o") == ["kā-", "", "lai", "", "", "o"]
+expect lyrics("s r\ng m\n\n> la") == ["", "", "la", ""]
+expect lyrics("s r g\n> kā - lai") == ["kā", "", "lai"]
+
+test "a heading stands at the time of the music after it" {
+  expect read_music("# One\nsrgm pd\n  # Two\n#\nn").headings
+    == [Heading { time: 0, text: "One" }, Heading { time: ticks_per_beat * 3 / 2, text: "Two" }]
+}
+
+test "a stray word adds no note, even if it begins like one" {
+  expect signs("sa Pallavi ri") == "sa / ri"
+  expect problems("sa\nri Pallavi") == ["2:3-10 “Pallavi” isn't a swara, so it's left out."]
+}
+
+test "a bracket that's left open ends with its line" {
+  expect lengths("s (r\ng") == "1/4 1/8 1/4"
+  expect problems("s (r\ng") == ["1:2-3 This ( needs a ) on the same line."]
+}
+
+expect problems("s r)") == ["1:3-4 This ) has no ( before it."]
+expect problems("((((s))))") == ["1:3-4 Three speed lines are the most there can be."]
+expect problems("s'''") == ["1:0-4 “s'''” is over two octaves from home."]
+expect problems("nadai 10 s") == ["1:0-8 Follow “nadai” with a number from 1 to 9."]
+expect problems("nadai s") == ["1:0-5 Follow “nadai” with a number from 1 to 9."]
+expect problems("s ,\n> a b c") == ["2:0-7 2 syllables have no note to go under."]
+expect problems("s\n> a\n> b") == ["3:0-3 1 syllable has no note to go under."]
+
+fn typed(sound: Sound, pace: Pace) -> Text {
+  body = match sound {
+    :note(note) =>
+      note.swara.name + (if note.octave > 0 { "'" } else { "." }).repeat(note.octave.abs())
+    :hold => ","
+    :rest => "_"
+  }
+
+  "nadai {pace.nadai} {"(".repeat(pace.speed)}{body}{")".repeat(pace.speed)}"
+}
+
+test "any music can be typed, and reads back the same" (music: List<(Sound, Pace)>) {
+  passage = read_music(music.map(it => typed(it.0, it.1)).join(" "))
+  expect passage.steps.map(step => (step.sound, step.pace)) == music
+  expect passage.problems.is_empty()
+}
+
+test "whatever is typed, each problem points inside its line" (text: Text) {
+  for problem in read_music(text).problems {
+    expect problem.span.start < problem.span.end <= text.lines()[problem.span.line - 1].size
+  }
+}

@@ -1,0 +1,60 @@
+import ./notation { Step, length }
+
+// What an event belongs to. All but the first are parts of the closing.
+pub type Part = music | wait | phrase(round: Int) | gap | landing
+
+pub data Event { start: Int, ticks: Int, step: Step, part: Part }
+
+// Everything that's played, in order.
+pub type Score { pub readonly events: List<Event> = [], pub readonly end: Int = 0 }
+  // Each event begins exactly where the one before it ends.
+  claim every i in 0..@events.size {
+    @events[i].start >= 0
+      and @events[i].ticks > 0
+      and @events[i].start + @events[i].ticks
+        == if i + 1 < @events.size { @events[i + 1].start } else { @end }
+  }
+  claim if @events.is_empty() { @end == 0 } else { @events[0].start == 0 and @end > 0 }
+  // Whatever was written lasts for just the pulse that it was written as.
+  claim every event in @events {
+    event.part is :wait or event.ticks == event.step.pace.ticks()
+  }
+
+pub fn Score.new() -> Score { Score {} }
+
+pub fn Score.add(edit self, steps: [Step], part: Part) {
+  claim @end == old @end + length(steps)
+
+  for step in steps {
+    ticks = step.pace.ticks()
+    @events.push(Event { start: @end, ticks, step, part })
+    @end += ticks
+  }
+}
+
+// Fills the time up to `time` with silence.
+pub fn Score.wait_until(edit self, time: Int) {
+  require time >= @end
+  claim @end == time
+
+  if time == @end { return }
+  @events.push(Event { start: @end, ticks: time - @end, step: Step { sound: :rest }, part: :wait })
+  @end = time
+}
+
+// The position of the event that's under way at this time.
+pub fn Score.event_at(self, time: Int) -> Size? {
+  claim (result is none) == (time < 0 or time >= @end)
+  claim if result is some(at) {
+    at < @events.size and @events[at].start <= time < @events[at].start + @events[at].ticks
+  }
+
+  if time < 0 or time >= @end { return none }
+  @events.partition_point(event => event.start <= time) - 1
+}
+
+// How long an event sounds, counting the holds that follow it.
+pub fn Score.held_ticks(self, position: Size) -> Int {
+  next = @events[position + 1..].first_where(event => event.step.sound is not :hold)
+  (next?.start else @end) - @events[position].start
+}

@@ -1,0 +1,150 @@
+// A closing is a phrase that's played three times, with a gap between each two. The moment after
+// the third has to fall on the target.
+import json { Json }
+import ./beats { Nadai, Pace, usual_nadai }
+import ./landing { Outcome }
+import ./notation { Passage, length, read_phrase }
+import ./score { Score }
+import ./tala { Place, Tala }
+
+// Where the first phrase begins.
+pub type Entry = calculated | after_music | chosen
+
+pub data Closing {
+  phrase: Text = "",
+  lyrics: Text = "",
+  gap: Text = "",
+
+  // What's played on the target, after the third phrase.
+  finish: Text = "",
+  nadai: Nadai = usual_nadai,
+  target: Place = Place {},
+  entry: Entry = :calculated,
+  chosen_start: Place = Place {},
+}
+
+Closing is Json
+
+// Why a closing isn't on the sheet.
+pub type Unplaced = no_phrase | no_such_beat(beat: Int)
+
+// `start` and `end` are where the three phrases are. `right_start` is where they'd have to begin in
+// order to land.
+pub data Placement {
+  music_end: Int,
+  phrase: Int,
+  gap: Int,
+  start: Int,
+  end: Int,
+  intended: Int,
+  right_start: Int,
+  outcome: Outcome,
+}
+
+pub fn Closing.read_phrase(self) -> Passage { read_phrase(@phrase, @nadai, lyrics: @lyrics) }
+pub fn Closing.read_gap(self) -> Passage { read_phrase(@gap, @nadai) }
+pub fn Closing.read_finish(self) -> Passage { read_phrase(@finish, @nadai) }
+
+// Whether the placement tells the truth about a closing that's aimed at `target`.
+pub spec fn is_truthful(placement: Placement, target: Place, tala: Tala) -> Bool {
+  whole = 3 * placement.phrase + 2 * placement.gap
+  placement.end == placement.start + whole
+    and placement.start >= placement.music_end
+    and placement.music_end <= placement.right_start < placement.music_end + tala.ticks()
+    and (placement.right_start + whole) % tala.ticks() == target.ticks()
+    and placement.intended % tala.ticks() == target.ticks()
+    and (placement.outcome is :lands) == (placement.end % tala.ticks() == target.ticks())
+    and match placement.outcome {
+      :lands => placement.end == placement.intended
+      :short(ticks) => ticks > 0 and placement.end + ticks == placement.intended
+      :over(ticks) => ticks > 0 and placement.end - ticks == placement.intended
+    }
+}
+
+fn Closing.place(self, tala: Tala, music_end: Int, phrase: Int, gap: Int) -> Placement {
+  require music_end >= 0 and phrase >= 0 and gap >= 0
+  claim succeeds
+    == (phrase > 0
+      and @target.beat <= tala.beats()
+      and (@entry is not :chosen or @chosen_start.beat <= tala.beats()))
+  claim if succeeds {
+    result.music_end == music_end
+      and result.phrase == phrase
+      and result.gap == gap
+      and is_truthful(result, @target, tala)
+  }
+
+  claim if succeeds {
+    match @entry {
+      :calculated => result.outcome is :lands and result.start == result.right_start
+      :after_music => result.start == music_end
+      :chosen => result.start % tala.ticks() == @chosen_start.ticks()
+    }
+  }
+
+  if phrase == 0 { fail Unplaced.no_phrase }
+  (target, cycle, whole) = (ticks_within(@target, tala), tala.ticks(), 3 * phrase + 2 * gap)
+  right_start = landing.start_for(whole, target, cycle, music_end)
+  start = match @entry {
+    :calculated => right_start
+    :after_music => music_end
+    :chosen => landing.next_time(ticks_within(@chosen_start, tala), cycle, music_end)
+  }
+
+  end = start + whole
+  intended = landing.intended_time(start, end, target, cycle)
+  outcome = landing.outcome(end, intended)
+  Placement { music_end, phrase, gap, start, end, intended, right_start, outcome }
+}
+
+// A tala that has been shortened may have lost the beat, and no other beat can stand in for it.
+fn ticks_within(place: Place, tala: Tala) -> Int {
+  if place.beat > tala.beats() { fail Unplaced.no_such_beat(place.beat) }
+  place.ticks()
+}
+
+// Adds the closing to the end of the score, after any wait that it needs.
+pub fn Closing.add_to(self, edit score: Score, tala: Tala) -> Placement {
+  claim if fails { identical(score, old score) }
+  claim if succeeds {
+    result.music_end == old score.end and is_truthful(result, @target, tala)
+  }
+
+  claim if succeeds and @entry is :calculated { result.outcome is :lands }
+
+  // The placement describes the notes that were really added.
+  claim if succeeds {
+    result.phrase == length(@read_phrase().steps)
+      and result.gap == length(@read_gap().steps)
+      and score.end == result.end + length(@read_finish().steps)
+  }
+
+  (phrase, gap) = (@read_phrase().steps, @read_gap().steps)
+  placement = @place(tala, score.end, length(phrase), length(gap))
+  score.wait_until(placement.start)
+  score.add(phrase, :phrase(1))
+  score.add(gap, :gap)
+  score.add(phrase, :phrase(2))
+  score.add(gap, :gap)
+  score.add(phrase, :phrase(3))
+  score.add(@read_finish().steps, :landing)
+  placement
+}
+
+const most_added_pulses = 12
+
+// How many commas each gap needs, for the closing to land with no wait after the music. It's none
+// if no small number of them would do.
+pub fn Closing.pulses_to_fill_wait(self, placement: Placement) -> Int? {
+  wait = placement.right_start - placement.music_end
+  pulses = wait / (2 * Pace { nadai: @nadai }.ticks())
+  if not (1 <= pulses <= most_added_pulses) { return none }
+
+  // The gap may end at a pace of its own, so measure it with the commas in place.
+  longer = length(@with_longer_gaps(pulses).read_gap().steps)
+  if 2 * (longer - placement.gap) == wait { pulses } else { none }
+}
+
+pub fn Closing.with_longer_gaps(self, pulses: Int) -> Closing {
+  Closing { ..self, gap: "{@gap.trim()}{" ,".repeat(pulses)}".trim(), entry: :calculated }
+}

@@ -1,0 +1,77 @@
+import ./beats { length_text, ticks_per_beat }
+import ./notation { read_music }
+import ./tala { adi }
+
+// Three phrases of 5 pulses and two gaps of 2 come to 19 pulses, or 4 3/4 beats.
+const fives = Closing { phrase: "d p g r s", gap: "s ,", finish: "s'" }
+
+fn music_of(pulses: Int) -> Score {
+  var score = Score()
+  score.add(read_music("s".repeat(pulses)).steps, :music)
+  score
+}
+
+fn placed(closing: Closing, pulses: Int, tala: Tala = adi) -> Placement {
+  var score = music_of(pulses)
+  closing.add_to(edit score, tala)
+}
+
+fn begins(closing: Closing, pulses: Int, tala: Tala = adi) -> Text {
+  tala.time_text(placed(closing, pulses, tala: tala).start)
+}
+
+fn straight_after(pulses: Int, closing: Closing = fives) -> Text {
+  match placed(Closing { ..closing, entry: :after_music }, pulses).outcome {
+    :lands => "lands"
+    :short(ticks) => "short {length_text(ticks)}"
+    :over(ticks) => "over {length_text(ticks)}"
+  }
+}
+
+expect begins(fives, 0) == "cycle 1, beat 4 + 1/4"
+expect begins(fives, 13) == "cycle 1, beat 4 + 1/4"
+expect begins(fives, 14) == "cycle 2, beat 4 + 1/4"
+expect begins(Closing { ..fives, nadai: 3 }, 0) == "cycle 1, beat 2 + 2/3"
+expect begins(fives, 0, tala: Tala { angas: [2] }) == "cycle 1, beat 2 + 1/4"
+
+expect begins(Closing { ..fives, target: Place { beat: 2, offset: ticks_per_beat / 2 } }, 0)
+  == "cycle 1, beat 5 + 3/4"
+
+expect begins(Closing { ..fives, entry: :chosen, chosen_start: Place { beat: 2 } }, 5)
+  == "cycle 2, beat 2"
+
+expect straight_after(13) == "lands"
+expect straight_after(10) == "short 3/4 beat"
+expect straight_after(18) == "over 1 1/4 beats"
+expect straight_after(8, closing: Closing { ..fives, nadai: 3 }) == "over 1/3 beat"
+
+test "half a cycle either way counts as a shortfall" {
+  expect straight_after(29) == "short 4 beats"
+}
+
+test "a tiny closing isn't said to overshoot the beat that it began on" {
+  expect straight_after(32, closing: Closing { phrase: "s" }) == "short 7 1/4 beats"
+}
+
+expect placed(Closing { gap: "s" }, 0) fails Unplaced.no_phrase
+expect placed(Closing { ..fives, target: Place { beat: 9 } }, 0) fails Unplaced.no_such_beat(9)
+
+test "the phrase is played three times, with the gap between and the finish on the target" {
+  var score = music_of(1)
+  _ = Closing { phrase: "g r", gap: "p", finish: "s" }.add_to(edit score, adi)
+  heard = score.events.map(it => if it.step.sound is :note(note) { note.swara.name } else { "_" })
+  expect heard.join(" ") == "sa _ ga ri pa ga ri pa ga ri sa"
+  expect score.events.last()?.start == adi.ticks()
+}
+
+test "longer gaps take up a wait of an even number of pulses" {
+  expect fives.pulses_to_fill_wait(placed(fives, 7)) == 3
+  expect placed(fives.with_longer_gaps(3), 7).start == music_of(7).end
+  expect fives.pulses_to_fill_wait(placed(fives, 8)) is none
+  expect fives.pulses_to_fill_wait(placed(fives, 13)) is none
+}
+
+test "longer gaps aren't offered if the commas would fall at another pace" {
+  closing = Closing { ..fives, gap: "nadai 2 s" }
+  expect closing.pulses_to_fill_wait(placed(closing, 7)) is none
+}

@@ -1,0 +1,22 @@
+import ./notation { read_music }
+
+// The cycle has an anga of 4 pulses and one of 8.
+fn misses(text: Str) -> List<Text> {
+  check(read_music(text).bars, Tala { angas: [1, 2] }).map(it => "{it.span.line}: {it.message}")
+}
+
+expect misses("|| srgm | srgm srgm || srgm | srgm srgm |").is_empty()
+expect misses("srgm srgm srg(m) ||") == ["1: This || comes 1/8 beat before the cycle ends."]
+expect misses("srgm ||") == ["1: This || comes 1 beat after the cycle ends."]
+expect misses("srgm p |") == ["1: This | comes 1/4 beat after the anga ends."]
+
+test "a slip is reported once, and a second slip is reported too" {
+  expect misses("srg |\nsrgm srgm ||\nsrg |\nsrgm srgm ||") == [
+    "1: This | comes 1/4 beat before the anga ends.",
+    "3: This | comes 1/2 beat before the anga ends.",
+  ]
+}
+
+test "the same slip is reported again once the first has been made up" {
+  expect misses("srg |\nsrgm srgm p ||\nsrg |").size == 2
+}

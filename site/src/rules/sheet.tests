@@ -1,0 +1,11 @@
+import ./beats { ticks_per_beat }
+import ./samples
+
+expect samples.all.all(sheet => sheet.arrange().problems.is_empty())
+expect samples.morning.arrange().placement()?.start == 107 * ticks_per_beat / 4
+expect samples.all[2].arrange().placement()?.outcome == some(:short(2 * ticks_per_beat))
+expect Sheet {}.arrange().ending == :unplaced(:no_phrase)
+
+test "mistakes in the notes and in the bars are listed together, by line" {
+  expect Sheet { notation: "s ||\nx\ns |" }.arrange().problems.map(it => it.span.line) == [1, 2, 3]
+}

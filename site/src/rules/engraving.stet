@@ -1,0 +1,158 @@
+// Turns the rows into what's drawn: signs, dots, lines, lyrics and labels, and the room they need.
+import ./beats { Speed, nadai_name, number_text, ticks_per_beat, usual_nadai }
+import ./layout { Piece, Row }
+import ./notation { Heading }
+import ./pitch { Home }
+import ./raga { Raga }
+import ./score { Part, Score }
+import ./sheet { Arrangement, Sheet }
+import ./swara { Note, Script }
+import ./tala { Tala }
+
+// A cell has a note only where that note begins. `width` is the least that it needs, in hundredths
+// of an em.
+pub data Cell {
+  key event: Size,
+  start: Int,
+  ticks: Int,
+  part: Part,
+  sign: Text,
+  speed: Speed,
+  note: Note? = none,
+  is_outside_raga: Bool = false,
+  lyric: Text = "",
+  label: Text = "",
+  width: Int = 0,
+}
+
+// `spare` is the time that's left in the beat where the music ends.
+pub data Beat { key number: Int, start: Int, cells: List<Cell>, spare: Int }
+
+pub data Cycle { key number: Int, heading: Text, angas: List<List<Beat>> }
+
+// Every cycle gives its nth beat the nth of `beat_widths`, which is what lines them up.
+pub data Engraving { cycles: List<Cycle>, beat_widths: List<Int> }
+
+// This is all of a sheet that the drawing may depend on.
+type Engraver { tala: Tala, raga: Raga, script: Script }
+
+pub fn engrave(sheet: Sheet) -> Engraving {
+  Engraver { tala: sheet.tala, raga: sheet.raga, script: sheet.script }.engrave(sheet.arrange())
+}
+
+pub proof fn home_pitch_changes_nothing_written(sheet: Sheet, home: Home) {
+  claim engrave(Sheet { ..sheet, home }) == engrave(sheet)
+}
+
+fn Engraver.engrave(self, arrangement: Arrangement) -> Engraving {
+  // A closing that falls short needs a row to show the beat that it didn't reach.
+  until = arrangement.placement().map(it => it.intended + 1) else 0
+  var cycles = List<Cycle>(), beat_widths = List.filled(@tala.beats(), least_beat_width)
+  for index, row in layout.lay_out(arrangement.score, @tala, until: until) {
+    angas = @angas(row, arrangement.score)
+    for beat in angas.flat_map(anga => anga) {
+      edit width = beat_widths[beat.number - 1]
+      width = max(width, beat.cells.sum(cell => cell.width))
+    }
+
+    cycles.push(Cycle { number: index + 1, heading: @heading(row, arrangement.headings), angas })
+  }
+
+  Engraving { cycles, beat_widths }
+}
+
+fn Engraver.heading(self, row: Row, headings: [Heading]) -> Text {
+  headings
+    .filter(it => row.start <= it.time < row.start + @tala.ticks())
+    .map(it => {
+      if it.time == row.start {
+        it.text
+      } else {
+        "{it.text} (from {@tala.place_at(it.time).text()})"
+      }
+    })
+    .join(" · ")
+}
+
+fn Engraver.angas(self, row: Row, score: Score) -> List<List<Beat>> {
+  @tala.counts().map(anga => anga.map(count => @beat(row, count.number, score)))
+}
+
+fn Engraver.beat(self, row: Row, number: Int, score: Score) -> Beat {
+  cells = row.beats[number - 1].map(piece => @cell(piece, score))
+  spare = ticks_per_beat - cells.sum(cell => cell.ticks)
+  Beat { number, start: row.start + (number - 1) * ticks_per_beat, cells, spare }
+}
+
+fn Engraver.cell(self, piece: Piece, score: Score) -> Cell {
+  Piece { event: position, start, ticks } = piece
+  event = score.events[position]
+  var cell = Cell {
+    event: position,
+    start,
+    ticks,
+    part: event.part,
+    sign: "",
+    speed: event.step.pace.speed,
+  }
+
+  if event.part is :wait {
+    if start == event.start { cell.label = "wait {number_text(event.ticks)}" }
+  } else if start > event.start {
+    cell.sign = "‿"
+  } else {
+    @fill_in(edit cell, score)
+  }
+
+  cell.width = width_of(cell, @script)
+  cell
+}
+
+fn Engraver.fill_in(self, edit cell: Cell, score: Score) {
+  step = score.events[cell.event].step
+  cell.lyric = step.lyric
+  cell.label = label_at(cell.event, score)
+  match step.sound {
+    :hold => cell.sign = ","
+    :rest => cell.sign = "–"
+    :note(note) => {
+      cell.sign = note.swara.written(@script)
+      cell.note = note
+      cell.is_outside_raga = not @raga.has(note.swara)
+    }
+  }
+}
+
+// A label numbers each of the closing's phrases, and names each change of nadai.
+fn label_at(position: Size, score: Score) -> Text {
+  event = score.events[position]
+  before = score.events[..position].last_where(it => it.part is not :wait)
+  var words = List<Text>()
+  if event.part is :phrase(round) and before?.part != event.part { words.push("{round}") }
+  nadai = event.step.pace.nadai
+  if nadai != (before?.step.pace.nadai else usual_nadai) { words.push(nadai_name(nadai)) }
+  words.join(" · ")
+}
+
+const least_beat_width = 260
+
+// These are estimates, so that the sheet needn't be measured before it can be lined up.
+fn width_of(cell: Cell, script: Script) -> Int {
+  sign = match cell.note {
+    none => 70
+    some(_) if script is :letters => 110
+    some(note) if note.swara is :ma or script is :tamil => 165
+    some(_) => 135
+  }
+
+  max(sign, cell.lyric.chars.list().sum(char => lyric_char_width(char)) + 25)
+}
+
+fn lyric_char_width(char: Char) -> Int {
+  match char {
+    'i' | 'j' | 'l' | 'r' | 't' | '-' => 28
+    'm' | 'w' | 'A'..='Z' => 62
+    '\u{900}'..='\u{dff}' => 62  // The Indian scripts.
+    else => 42
+  }
+}

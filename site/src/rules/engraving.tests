@@ -1,0 +1,40 @@
+import ./closing { Closing }
+
+const two_beats = Tala { angas: [2] }
+
+fn cells(sheet: Sheet) -> List<Cell> {
+  engrave(sheet).cycles.flat_map(it => it.angas.flat_map(anga => anga.flat_map(beat => beat.cells)))
+}
+
+fn labels(sheet: Sheet) -> List<Text> { cells(sheet).map(it => it.label).filter(it => it != "") }
+
+test "a note that runs into the next beat is written once, and then tied" {
+  drawn = cells(Sheet { notation: "s nadai 1 r\n> a b" })
+  expect drawn.map(it => (it.sign, it.lyric)) == [("sa", "a"), ("ri", "b"), ("‿", "")]
+  expect drawn.map(it => it.note is not none) == [true, true, false]
+}
+
+expect cells(Sheet { notation: "g , _", script: :letters }).map(it => it.sign) == ["G", ",", "–"]
+expect cells(Sheet { notation: "g n", script: :tamil }).map(it => it.sign) == ["க", "நி"]
+
+expect cells(Sheet { notation: "g m", raga: Raga { omitted: [:ma] } }).map(it => it.is_outside_raga)
+  == [false, true]
+
+expect labels(Sheet { notation: "s nadai 5 r g nadai 4 m" }) == ["khandam", "chatusram"]
+
+expect labels(Sheet { notation: "nadai 3 s", closing: Closing { phrase: "s r", nadai: 3 } })
+  == ["tisram", "wait 5 2/3", "1", "2", "3"]
+
+test "a heading inside a cycle says where it begins" {
+  sheet = Sheet { notation: "# A\nsrgm p\n# B\ndns\n# C\ns", tala: two_beats }
+  expect engrave(sheet).cycles.map(it => it.heading) == ["A · B (from beat 2 + 1/4)", "C"]
+}
+
+test "a beat is as wide as its fullest cycle needs" {
+  sheet = Sheet { notation: "(srgr srgr) nadai 1 s s s", tala: two_beats, script: :letters }
+  expect engrave(sheet).beat_widths == [880, least_beat_width]
+}
+
+test "there's a row for the beat that a closing is aimed at, even if nothing is played there" {
+  expect engrave(Sheet { closing: Closing { phrase: "s" } }).cycles.size == 2
+}

@@ -11,11 +11,11 @@ pub const morning = Sheet {
   notation: """
     # Pallavi
     ga , , ri  sa , ni. ,  pa. , ni. sa  ri , , , |
-    > kā-lai o-ḷi va-ru-gu-dē
+    > kā-lai o-li va-ru-gu-dē
     ga , pa ,  ni , pa , |
-    > ka-ḍal a-lai
+    > ka-dal a-lai
     ga (pa ga) ri ,  sa , , , ||
-    > pā- _ _ ḍu-dē
+    > pā- _ _ du-dē
 
     # Chittaswaram
     sa ri ga pa  ni , pa ga  pa ni sa' ,  ri' , , , |
@@ -46,9 +46,9 @@ const vara_veena = Sheet {
     # Geetham
     nadai 1
     ga ga | pa , pa , || da pa | sa' , sa' , ||
-    > va-ra vī-ṇā mṛ-du pā-ṇi
+    > va-ra vī-nā mru-du pā-ni
     ri' sa' | da da pa , || da pa | ga ga ri , ||
-    > va-na-ru-ha lō-cha-na rā- _ ṇi
+    > va-na-ru-ha lō-cha-na rā- _ ni
     """,
 }
 

@@ -1,0 +1,19 @@
+import test_tabs { BrowserTab, css }
+
+pub fn in_cycle(cycle: Int, selector: Str) -> Text {
+  css("[aria-label='Cycle {cycle}'] {selector}")
+}
+
+// Reads a cycle off the page, with "/" between its beats and "|" between its angas.
+pub fn beats_of(tab: BrowserTab, cycle: Int) -> Text {
+  angas = List.filled_by(tab.count(in_cycle(cycle, ".anga")), at => ".anga:nth-of-type({at + 1})")
+  angas.map(anga => anga_text(tab, cycle, anga)).join(" | ")
+}
+
+fn anga_text(tab: BrowserTab, cycle: Int, anga: Str) -> Text {
+  count = tab.count(in_cycle(cycle, "{anga} .beat"))
+  List
+    .filled_by(count, at => tab.texts(in_cycle(cycle, "{anga} .beat:nth-child({at + 1}) .sign")))
+    .map(signs => signs.filter(sign => sign != "").join(" "))
+    .join(" / ")
+}

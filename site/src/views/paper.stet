@@ -1,0 +1,121 @@
+// The sheet as it would be printed.
+import ../rules/engraving { Beat, Cell, Cycle, engrave }
+import ../rules/pitch { kattai, key_name }
+import ../rules/sheet { Sheet }
+import ../rules/tala { Tala }
+
+pub view Paper(sheet: Sheet) {
+  live engraving = engrave(sheet)
+
+  <article class="paper" aria-label="Sheet">
+    <Masthead sheet={sheet}/>
+    <div class="cycles" style.--row-width={ems(@engraving.beat_widths.sum())}>
+      <Ruler tala={sheet.tala} widths={@engraving.beat_widths}/>
+      for cycle in @engraving.cycles {
+        <CycleRow cycle={cycle} widths={@engraving.beat_widths}/>
+      }
+    </div>
+    if @engraving.cycles.is_empty() {
+      <p class="blank">
+        "Type some swaras, such as " <code>"sa ri ga ma"</code> ", and they'll line up here."
+      </p>
+    }
+  </article>
+}
+
+fn ems(width: Int) -> F64 { F64(width) / 100.0 }
+
+view Masthead(sheet: Sheet) {
+  tala = sheet.tala
+
+  <header>
+    <h1>{sheet.name()}</h1>
+    <dl>
+      <div><dt>"Raga"</dt><dd>{sheet.raga.name()}</dd></div>
+      <div>
+        <dt>"Tala"</dt>
+        <dd>
+          "{tala.name() else tala.beats().with_noun("beat", "beats")} ({tala.angas.map(it => "{it}").join(" + ")})"
+        </dd>
+      </div>
+      <div><dt>"Sa"</dt><dd>"{key_name(sheet.home).text()}, {kattai(sheet.home)}"</dd></div>
+      <div><dt>"Tempo"</dt><dd>"{sheet.tempo}"</dd></div>
+    </dl>
+  </header>
+}
+
+view Ruler(tala: Tala, widths: [Int]) {
+  <div class="angas ruler">
+    for index, anga in tala.counts() key index {
+      <div class="anga" style.--beats={anga.size}>
+        for count in anga {
+          <div class="count" style.--width={ems(widths.get(count.number - 1) else 0)}>
+            <b>"{count.number}"</b>
+            if count.gesture is :clap | :wave { <small>{count.gesture.name}</small> }
+          </div>
+        }
+      </div>
+    }
+  </div>
+}
+
+view CycleRow(cycle: Cycle, widths: [Int]) {
+  <section class="cycle" aria-label="Cycle {cycle.number}">
+    if cycle.heading != "" { <h2>{cycle.heading}</h2> }
+    <div class="angas">
+      <span class="cycle-number" aria-hidden="true">"{cycle.number}"</span>
+      for index, anga in cycle.angas key index {
+        <div class="anga" style.--beats={anga.size}>
+          for beat in anga {
+            <BeatBox beat={beat} width={widths.get(beat.number - 1) else 0}/>
+          }
+        </div>
+      }
+    </div>
+  </section>
+}
+
+view BeatBox(beat: Beat, width: Int) {
+  <div class="beat" style.--width={ems(width)}>
+    for cell in beat.cells { <CellBox cell={cell}/> }
+    if beat.spare > 0 { <span style.flex-grow={beat.spare}></span> }
+  </div>
+}
+
+fn part_class(cell: Cell) -> Literal {
+  match cell.part {
+    :music => "music"
+    :wait => "wait"
+    :phrase(1) => "round-1"
+    :phrase(2) => "round-2"
+    :phrase(_) => "round-3"
+    :gap => "gap"
+    :landing => "finish"
+  }
+}
+
+view CellBox(cell: Cell) {
+  octave = cell.note?.octave else 0
+
+  <div
+    class="cell {part_class(cell)}"
+    class.outside={cell.is_outside_raga}
+    style.flex-grow={cell.ticks}
+    style.--width={ems(cell.width)}
+  >
+    if cell.label != "" { <span class="label">{cell.label}</span> }
+    <span class="lines">
+      for _ in 0..cell.speed { <i></i> }
+    </span>
+    <span class="swara">
+      <span class="dots above">
+        for _ in 0..octave { <i></i> }
+      </span>
+      <span class="sign">{cell.sign}</span>
+      <span class="dots below">
+        for _ in 0..-octave { <i></i> }
+      </span>
+    </span>
+    <span class="lyric">{cell.lyric}</span>
+  </div>
+}

@@ -19,4 +19,36 @@
 .round-2 { --tone: light-dark(#0b7a78, #58cfc9) }
 .round-3 { --tone: light-dark(#5847b8, #ada0ff) }
 
-.desk { padding: 1.25rem; background: var(--desk) }
+.app { display: flex; flex-direction: column }
+
+.top-bar {
+  display: flex;
+  flex-wrap: wrap;
+  align-items: center;
+  gap: 0.5rem;
+  padding: 0.5rem 1rem;
+  border-bottom: 1px solid var(--border);
+}
+
+.wordmark { margin-right: 0.75rem; font: 600 1.25rem var(--font-heading); white-space: nowrap }
+.wordmark i { color: var(--primary-text) }
+
+.workbench { order: 1; padding: 1rem }
+.divider { display: none }
+.desk { padding: 0.5rem; background: var(--desk) }
+
+/* A wide window has the editor beside the sheet, and each scrolls by itself. */
+@media screen and (width >= 60rem) {
+  .app {
+    display: grid;
+    grid-template: auto minmax(0, 1fr) / min(var(--panel-width), 55vw) 5px minmax(0, 1fr);
+    height: 100dvh;
+  }
+
+  .top-bar { grid-column: 1 / -1 }
+  .workbench { position: relative; order: 0; overflow-y: auto }
+  .divider { display: block; border-right: 1px solid var(--border); cursor: col-resize }
+  .divider:is(:hover, .dragging) { background: var(--primary) }
+  .app > main { display: flex; flex-direction: column }
+  .desk { flex: 1; overflow-y: auto; padding: 1rem }
+}

@@ -141,8 +141,9 @@ fn width_of(cell: Cell, script: Script) -> Int {
   sign = match cell.note {
     none => 70
     some(_) if script is :letters => 110
-    some(note) if note.swara is :ma or script is :tamil => 165
-    some(_) => 135
+    some(note) if note.swara is :ma or script is :tamil => 185
+    some(note) if note.swara is :ri | :ni => 130
+    some(_) => 150
   }
 
   max(sign, cell.lyric.chars.list().sum(char => lyric_char_width(char)) + 25)

@@ -10,7 +10,7 @@ pub const morning = Sheet {
   raga: Raga { melakarta: 29, omitted: [:ma, :da] },
   notation: """
     # Pallavi
-    ga , , ri  sa , ni. ,  pa. , ni. sa  ri , , , |
+    ga ; ri  sa , ni. ,  pa. , ni. sa  ri , ; |
     > kā-lai o-li va-ru-gu-dē
     ga , pa ,  ni , pa , |
     > ka-dal a-lai
@@ -18,7 +18,7 @@ pub const morning = Sheet {
     > pā- _ _ du-dē
 
     # Chittaswaram
-    sa ri ga pa  ni , pa ga  pa ni sa' ,  ri' , , , |
+    sarigapa  ni , pa ga  pa ni sa' ,  ri' , ; |
     ga' ri' sa' ni  pa , ni , |
     (sa' ni pa ga) ri ,  ga , pa , ||
     nadai 3

@@ -29,7 +29,7 @@ h2 { margin: 0.8rem 0 0; overflow-wrap: anywhere }
 .blank { margin: 3rem 0; color: var(--muted-foreground); text-align: center }
 
 /* The type shrinks to keep a cycle on one line. Past its least size, a cycle folds between angas. */
-.cycles { font-size: clamp(13px, 100cqw / (var(--row-width) + 1.5), 22px) }
+.cycles { font-size: clamp(12px, 100cqw / (var(--row-width) + 1.5), 22px) }
 .cycle { break-inside: avoid; border-bottom: 1px solid var(--rule) }
 .angas { position: relative; display: flex; flex-wrap: wrap }
 
@@ -51,7 +51,7 @@ h2 { margin: 0.8rem 0 0; overflow-wrap: anywhere }
   box-shadow: -1px 0 var(--rule);
 }
 
-.beat { min-height: 3.5em }
+.beat { min-height: 3.8em }
 .beat:first-child, .count:first-child { box-shadow: none }
 
 .ruler { border-bottom: 1.5px solid var(--ink) }

@@ -1,0 +1,79 @@
+import icons { Icon }
+import extra/code_view { CodeField, Mark }
+import ../library
+import ../rules/notation { Problem }
+
+const most_listed = 5
+
+const signs: List<(Text, Text)> = [
+  ("sa ri ga", "one pulse each, as is s r g"),
+  ("sa' ni.", "an octave up, an octave down"),
+  (", ; _", "hold one pulse, hold two, rest"),
+  ("(sa ri)", "twice as fast, and again inside"),
+  ("nadai 3", "pulses to a beat, from here on"),
+  ("| ||", "check that an anga or a cycle ends"),
+  ("> va-ra _", "lyrics, where _ skips a note"),
+  ("# Pallavi", "a heading"),
+]
+
+pub view NotationPanel() {
+  var draft = library.sheet.notation
+  live problems = library.arrangement.problems
+  live marks =
+    @problems.map(it => Mark { line: it.span.line, start: it.span.start, end: it.span.end })
+
+  fn save() {
+    notation = @draft
+    library.change(it => it.notation = copy notation)
+  }
+
+  <label>
+    "Title"
+    <input
+      value={library.sheet.title}
+      placeholder="Untitled"
+      on.input={library.change(it => it.title = copy value)}
+    />
+  </label>
+  <div class="editor">
+    <CodeField
+      id="notation"
+      aria-label="Notation"
+      placeholder="sa ri ga ma  pa da ni sa'"
+      value={edit @draft}
+      marks={@marks}
+      on.input={save()}
+    />
+  </div>
+  <Problems problems={@problems} on.pick={go_to(value)}/>
+  <dl class="signs">
+    for (sign, meaning) in signs key sign {
+      <dt><code>{sign}</code></dt>
+      <dd>{meaning}</dd>
+    }
+  </dl>
+}
+
+// Puts the caret just after the mistake.
+fn go_to(problem: Problem) {
+  lines = library.sheet.notation.lines()
+  above = lines[..problem.span.line - 1].map(line => "{line}\n").join("")
+  Window.focus("notation")
+  Window.place_caret("notation", above + lines[problem.span.line - 1][..problem.span.end])
+}
+
+view Problems(problems: [Problem], on.pick: Problem) {
+  <ul class="problems" aria-label="Problems" aria-live="polite">
+    for index, problem in problems[..min(problems.size, most_listed)] key index {
+      <li>
+        <button class="plain" on.click={on.pick(problem)}>
+          <Icon name={icons.triangle_alert}/>
+          <span><b>"Line {problem.span.line}:"</b> " {problem.message}"</span>
+        </button>
+      </li>
+    }
+    if problems.size > most_listed {
+      <li class="muted">"And {problems.size - most_listed} more."</li>
+    }
+  </ul>
+}

@@ -33,7 +33,8 @@
 .wordmark { margin-right: 0.75rem; font: 600 1.25rem var(--font-heading); white-space: nowrap }
 .wordmark i { color: var(--primary-text) }
 
-.workbench { order: 1; padding: 1rem }
+.workbench { order: 1; padding: 0.25rem 1rem 1rem }
+.panel:not([hidden]) { display: grid; grid-template-columns: minmax(0, 1fr); gap: 0.85rem }
 .divider { display: none }
 .desk { padding: 0.5rem; background: var(--desk) }
 

@@ -1,7 +1,7 @@
 import extra/panes/divider { Divider }
 import ./library
-import ./views/notation_panel { NotationPanel }
 import ./views/paper { Paper }
+import ./views/workbench { Workbench }
 
 const narrowest_panel = 320
 const widest_panel = 760
@@ -14,7 +14,7 @@ view Page() {
     <header class="top-bar">
       <span class="wordmark">"Swara " <i>"&"</i> " Tala Sheet"</span>
     </header>
-    <aside class="workbench" aria-label="Editor"><NotationPanel/></aside>
+    <Workbench/>
     <Divider
       class="divider"
       label="Editor"

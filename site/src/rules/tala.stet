@@ -53,6 +53,20 @@ pub fn Tala.ticks(self) -> Int { @beats() * ticks_per_beat }
 // This is none for a tala that isn't one of the presets.
 pub fn Tala.name(self) -> Text? { presets.first_where(preset => preset.tala == self)?.name }
 
+// These three do nothing where they would take the tala past its limits.
+pub fn Tala.add_anga(edit self) {
+  if @angas.size < max_angas { @angas.push(2) }
+}
+
+pub fn Tala.remove_anga(edit self, index: Size) {
+  if @angas.size > 1 and index < @angas.size { _ = @angas.remove(index) }
+}
+
+pub fn Tala.resize_anga(edit self, index: Size, change: Int) {
+  anga = @angas.get(index) else return
+  @angas[index] = Anga.of(anga + change) else return
+}
+
 // The beats of each anga, with what the hand does on them.
 pub fn Tala.counts(self) -> List<List<Count>> {
   var counts = List<List<Count>>(), first = 1

@@ -1,0 +1,32 @@
+import widgets/tabs
+import ./notation_panel { NotationPanel }
+import ./tala_panel { TalaPanel }
+
+table Tool | label: Str {
+  notation | "Write"
+  tala     | "Tala"
+}
+
+var tool = Tool.notation
+
+pub view Workbench() {
+  <aside class="workbench" aria-label="Editor">
+    <tabs.Tabs
+      id="tools"
+      aria-label="Tools"
+      items={Tool.all}
+      selected={@tool}
+      on.select={@tool = value}
+    >
+      view label(item) { {item.label} }
+    </tabs.Tabs>
+    <tabs.Panel id="tools">
+      // This one is only hidden, so that its field keeps its caret and its undo history.
+      <div class="panel" hidden={@tool != :notation}><NotationPanel/></div>
+      match @tool {
+        :notation => {}
+        :tala => <div class="panel"><TalaPanel/></div>
+      }
+    </tabs.Panel>
+  </aside>
+}

@@ -1,5 +1,4 @@
 import extra/panes/divider { Divider }
-import ./library
 import ./views/paper { Paper }
 import ./views/workbench { Workbench }
 
@@ -25,7 +24,7 @@ view Page() {
       on.move={@panel_width = (@width_at_grab + value).clamp(narrowest_panel, widest_panel)}
     />
     <main>
-      <div class="desk"><Paper sheet={library.sheet}/></div>
+      <div class="desk"><Paper/></div>
     </main>
   </div>
 }

@@ -112,3 +112,19 @@ h2 { margin: 0.8rem 0 0; overflow-wrap: anywhere }
 }
 
 .wait { background: repeating-linear-gradient(135deg, var(--rule) 0 1px, transparent 1px 6px) }
+
+.spare { position: relative }
+footer { margin-top: 0.9rem }
+
+.flag { position: absolute; inset-block: -0.95em 0; border-left: 2px solid; color: var(--hit) }
+.flag.missed { border-left-style: dashed; color: var(--miss) }
+.cell:has(.flag) .label { left: 1.7em }
+
+.flag::before {
+  content: "";
+  position: absolute;
+  width: 0.9em;
+  height: 0.75em;
+  background: currentColor;
+  clip-path: polygon(0 0, 100% 50%, 0 100%);
+}

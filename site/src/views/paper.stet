@@ -1,11 +1,23 @@
 // The sheet as it would be printed.
+import ../library
+import ../rules/beats { ticks_per_beat }
 import ../rules/engraving { Beat, Cell, Cycle, engrave }
 import ../rules/pitch { kattai, key_name }
 import ../rules/sheet { Sheet }
 import ../rules/tala { Tala }
+import ../rules/verdict { judge }
+import ./verdict_note { VerdictNote }
 
-pub view Paper(sheet: Sheet) {
-  live engraving = engrave(sheet)
+// The time that the closing is aimed at.
+data Aim { time: Int, is_missed: Bool }
+
+live engraving = engrave(library.sheet)
+
+live aim = library.arrangement.placement()
+  .map(it => Aim { time: it.intended, is_missed: it.outcome is not :lands })
+
+pub view Paper() {
+  sheet = library.sheet
 
   <article class="paper" aria-label="Sheet">
     <Masthead sheet={sheet}/>
@@ -19,6 +31,9 @@ pub view Paper(sheet: Sheet) {
       <p class="blank">
         "Type some swaras, such as " <code>"sa ri ga ma"</code> ", and they'll line up here."
       </p>
+    }
+    if judge(library.arrangement.ending, sheet.tala) is some(verdict) {
+      <footer><VerdictNote verdict={verdict}/></footer>
     }
   </article>
 }
@@ -78,7 +93,11 @@ view CycleRow(cycle: Cycle, widths: [Int]) {
 view BeatBox(beat: Beat, width: Int) {
   <div class="beat" style.--width={ems(width)}>
     for cell in beat.cells { <CellBox cell={cell}/> }
-    if beat.spare > 0 { <span style.flex-grow={beat.spare}></span> }
+    if beat.spare > 0 {
+      <span class="spare" style.flex-grow={beat.spare}>
+        <Flag start={beat.start + ticks_per_beat - beat.spare} ticks={beat.spare}/>
+      </span>
+    }
   </div>
 }
 
@@ -117,5 +136,20 @@ view CellBox(cell: Cell) {
       </span>
     </span>
     <span class="lyric">{cell.lyric}</span>
+    <Flag start={cell.start} ticks={cell.ticks}/>
   </div>
+}
+
+// Marks the landing, if it falls in this stretch of time.
+view Flag(start: Int, ticks: Int) {
+  if @aim is some(aim) and start <= aim.time < start + ticks {
+    percent = 100.0 * F64(aim.time - start) / F64(ticks)
+    <span
+      class="flag"
+      class.missed={aim.is_missed}
+      style.left="{percent}%"
+      role="img"
+      aria-label="Landing"
+    ></span>
+  }
 }

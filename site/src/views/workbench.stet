@@ -1,10 +1,12 @@
 import widgets/tabs
+import ./closing_panel { ClosingPanel }
 import ./notation_panel { NotationPanel }
 import ./tala_panel { TalaPanel }
 
 table Tool | label: Str {
   notation | "Write"
   tala     | "Tala"
+  closing  | "Closing"
 }
 
 var tool = Tool.notation
@@ -26,6 +28,7 @@ pub view Workbench() {
       match @tool {
         :notation => {}
         :tala => <div class="panel"><TalaPanel/></div>
+        :closing => <div class="panel"><ClosingPanel/></div>
       }
     </tabs.Panel>
   </aside>

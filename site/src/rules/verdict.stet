@@ -1,0 +1,49 @@
+// Says in words where a closing begins, and whether it lands.
+import ./beats { length_text, number_text }
+import ./closing { Placement }
+import ./sheet { Ending }
+import ./tala { Tala }
+
+pub data Verdict { lands: Bool, headline: Text, detail: Text }
+
+// This is none if the sheet has no closing.
+pub fn judge(ending: Ending, tala: Tala) -> Verdict? {
+  claim (result?.lands else false) == (ending is :placed(placement) and placement.outcome is :lands)
+
+  match ending {
+    :unplaced(:no_phrase) => none
+    :unplaced(:no_such_beat(beat)) => Verdict {
+      lands: false,
+      headline: "This tala has no beat {beat}",
+      detail: "The closing is left off the sheet until you choose another beat for it.",
+    }
+    :placed(placement) => match placement.outcome {
+      :lands => landed(placement, tala)
+      :short(ticks) => missed("Falls short by {length_text(ticks)}", placement, tala)
+      :over(ticks) => missed("Overshoots by {length_text(ticks)}", placement, tala)
+    }
+  }
+}
+
+fn landed(placement: Placement, tala: Tala) -> Verdict {
+  wait = placement.start - placement.music_end
+  after = if wait == 0 { "with no wait" } else { "after a wait of {length_text(wait)}" }
+  Verdict {
+    lands: true,
+    headline: "Begin at {tala.time_text(placement.start)}",
+    detail: "Begun there, {after}, the closing lands on {tala.time_text(placement.end)}.",
+  }
+}
+
+fn missed(headline: Str, placement: Placement, tala: Tala) -> Verdict {
+  arrival = "The closing arrives at {tala.time_text(placement.end)}"
+  aim = "and was meant for {tala.time_text(placement.intended)}"
+  cure = "To land, begin at {tala.time_text(placement.right_start)}"
+  Verdict { lands: false, headline, detail: "{arrival}, {aim}. {cure}." }
+}
+
+// Shows the working, as in "3 × 1 1/4 + 2 × 1/2 = 4 3/4 beats".
+pub fn working(placement: Placement) -> Text {
+  gaps = if placement.gap == 0 { "" } else { " + 2 × {number_text(placement.gap)}" }
+  "3 × {number_text(placement.phrase)}{gaps} = {length_text(placement.end - placement.start)}"
+}

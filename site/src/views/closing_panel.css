@@ -1,0 +1,7 @@
+.pair { display: grid; grid-template-columns: repeat(2, minmax(0, 1fr)); align-items: start; gap: 0.85rem }
+.pair select, .pair input { width: 100%; min-width: 0 }
+.swaras { font-family: var(--font-mono) }
+.place { display: grid; grid-template-columns: repeat(2, minmax(0, 1fr)); gap: 0.375rem }
+.place > span { grid-column: 1 / -1 }
+.cures { margin-top: 0.5rem }
+.cures:empty { display: none }

@@ -1,0 +1,82 @@
+import test_tabs { BrowserTab, css, open_tab }
+import ../helpers { beats_of, in_cycle }
+
+with test_tabs
+
+// The closing is 3 × 5 + 2 × 2 = 19 pulses, so it has to begin 13 pulses into Adi's 32.
+fn closing_after(pulses: Int) -> BrowserTab {
+  tab = open_tab("/")
+  tab.type("Notation", "n".repeat(pulses))
+  tab.click("Closing")
+  tab.type("Phrase, played three times", "d p g r s")
+  tab.type("Gap between", "p ,")
+  tab.type("Played on landing", "s'")
+  tab
+}
+
+fn verdict(tab: BrowserTab) -> List<Text> { tab.texts(css(".paper .verdict :is(strong, p)")) }
+
+test "the closing is placed so that it lands" {
+  tab = closing_after(2)
+  expect verdict(tab) == [
+    "Begin at cycle 1, beat 4 + 1/4",
+    "Begun there, after a wait of 2 3/4 beats, the closing lands on cycle 2, beat 1.",
+  ]
+  expect tab.is_visible("3 × 1 1/4 + 2 × 1/2 = 4 3/4 beats")
+  expect beats_of(tab, 1)
+    == "ni ni /  /  / da pa ga | ri sa pa , / da pa ga ri | sa pa , da / pa ga ri sa"
+  expect tab.texts(in_cycle(1, ".label")) == ["wait 2 3/4", "1", "2", "3"]
+  expect tab.texts(css(".round-2 .lyric")) == ["ta", "di", "gi", "na", "tom"]
+  expect tab.texts(in_cycle(2, ".beat:first-child .cell:has(.flag) .sign")) == ["sa"]
+}
+
+test "a shortfall is exact, and one click mends it" {
+  tab = closing_after(10)
+  tab.type("Begin", "Straight after the music")
+  expect verdict(tab) == [
+    "Falls short by 3/4 beat",
+    "The closing arrives at cycle 1, beat 8 + 1/4, and was meant for cycle 2, beat 1. To land, begin at cycle 1, beat 4 + 1/4.",
+  ]
+  expect tab.count(in_cycle(2, ".flag.missed")) == 1
+
+  tab.click("Begin there")
+  expect verdict(tab)[0] == "Begin at cycle 1, beat 4 + 1/4"
+  expect tab.count(css(".flag.missed")) == 0
+}
+
+test "an excess is exact across nadais" {
+  tab = closing_after(0)
+  tab.type("Nadai", "3, tisram")
+  tab.type("Land on fraction", "+ 1/4")
+  tab.type("Begin", "On a beat that I choose")
+  tab.type("Begin on beat", "beat 3")
+  tab.type("Begin on fraction", "+ 1/3")
+
+  // It runs from 2 1/3 for 6 1/3 to 8 2/3, and is aimed at 8 1/4.
+  expect verdict(tab)[0] == "Overshoots by 5/12 beat"
+}
+
+test "longer gaps can take the place of the wait" {
+  tab = closing_after(9)
+  tab.click("Add 2 pulses to each gap, with no wait")
+  expect tab.value("Gap between") == "p , , ,"
+  expect verdict(tab)[1] == "Begun there, with no wait, the closing lands on cycle 2, beat 1."
+}
+
+test "a tala that loses the landing beat says so, and doesn't pick another" {
+  tab = closing_after(0)
+  tab.type("Land on beat", "beat 8")
+  tab.click("Tala")
+  tab.click("Shorten anga 1")
+  expect verdict(tab)[0] == "This tala has no beat 8" and tab.count(css(".cell")) == 0
+  tab.click("Lengthen anga 1")
+  expect verdict(tab)[0] == "Begin at cycle 1, beat 3 + 1/4"
+}
+
+test "a mistake in the phrase is named, and a blank phrase takes the closing away" {
+  tab = closing_after(4)
+  tab.type("Gap between", "p x")
+  expect tab.is_visible("“x” isn't a swara, so it's left out.")
+  tab.type("Phrase, played three times", "")
+  expect verdict(tab).is_empty() and tab.count(css(".cell")) == 4
+}

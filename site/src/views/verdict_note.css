@@ -1,0 +1,15 @@
+.verdict {
+  --tone: var(--hit);
+  display: flex;
+  gap: 0.6rem;
+  padding: 0.6rem 0.8rem;
+  border-radius: var(--radius);
+  background: color-mix(in srgb, var(--tone) 9%, transparent);
+  font: 0.875rem/1.4 var(--font-sans);
+  break-inside: avoid;
+}
+
+.verdict.missed { --tone: var(--miss) }
+.verdict > :global(svg) { flex: none; width: 1.15rem; height: 1.15rem; margin-top: 0.1rem; color: var(--tone) }
+strong { color: var(--tone); font-size: 1rem }
+p { margin: 0 }

@@ -34,7 +34,7 @@
 .wordmark i { color: var(--primary-text) }
 
 .workbench { order: 1; padding: 0.25rem 1rem 1rem }
-.panel:not([hidden]) { display: grid; grid-template-columns: minmax(0, 1fr); gap: 0.85rem }
+.panel:not([hidden]) { display: grid; grid-template-columns: minmax(0, 1fr); gap: 0.85rem; padding-top: 0.85rem }
 .divider { display: none }
 .desk { padding: 0.5rem; background: var(--desk) }
 

@@ -5,3 +5,7 @@
 .place > span { grid-column: 1 / -1 }
 .cures { margin-top: 0.5rem }
 .cures:empty { display: none }
+
+figure { display: grid; grid-template-columns: 1.25fr 1fr; align-items: center; gap: 1rem; margin: 0 }
+figcaption { color: var(--muted-foreground); font-size: 0.85rem }
+figcaption b { display: block; margin-bottom: 0.25rem; color: var(--ink); font-size: 0.95rem }

@@ -5,6 +5,7 @@ import ../rules/notation { Passage }
 import ../rules/tala { BeatNumber, Offset, Place }
 import ../rules/verdict { judge, working }
 import ./verdict_note { VerdictNote }
+import ./wheel { Wheel }
 
 live closing = library.sheet.closing
 
@@ -41,7 +42,14 @@ pub view ClosingPanel() {
     }
   </div>
   <div role="status"><Result/></div>
-  if library.arrangement.placement() is some(placement) { <p>{working(placement)}</p> }
+  if library.arrangement.placement() is some(placement) {
+    <figure>
+      <Wheel tala={library.sheet.tala} placement={placement}/>
+      <figcaption>
+        <b>{working(placement)}</b> "The three phrases wind clockwise to the flag."
+      </figcaption>
+    </figure>
+  }
 }
 
 fn nadai_option(nadai: Nadai) -> Text {
@@ -145,7 +153,7 @@ view Result() {
 view Cures(placement: Placement) {
   <div class="row cures">
     if placement.outcome is not :lands {
-      <button class="small" on.click={change(it => it.entry = :calculated)}>"Begin there"</button>
+      <button class="small primary" on.click={change(it => it.entry = :calculated)}>"Begin there"</button>
     }
     if @closing.pulses_to_fill_wait(placement) is some(pulses) {
       <button class="small" on.click={change(it => it = it.with_longer_gaps(pulses))}>

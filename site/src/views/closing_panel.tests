@@ -1,3 +1,4 @@
+import math
 import test_tabs { BrowserTab, css, open_tab }
 import ../helpers { beats_of, in_cycle }
 
@@ -79,4 +80,28 @@ test "a mistake in the phrase is named, and a blank phrase takes the closing awa
   expect tab.is_visible("“x” isn't a swara, so it's left out.")
   tab.type("Phrase, played three times", "")
   expect verdict(tab).is_empty() and tab.count(css(".cell")) == 4
+}
+
+// The beat of Adi that a point of the wheel is at, where the top is 0.
+fn beat_at(point: Str) -> Text {
+  (x, y) = point.cut(',')
+  angle = (x.to_float() else 0.0).atan2(-(y?.to_float() else 0.0))
+  "{((angle / math.tau * 32.0).round() + 32.0) % 32.0 / 4.0}"
+}
+
+fn arc(tab: BrowserTab, selector: Str) -> Text {
+  points = (tab.attribute(css(".wheel {selector}"), "points") else "").words()
+    .list()
+    .map(it => beat_at(it))
+  "{points[0]} to {points[points.size - 1]}"
+}
+
+test "the wheel draws each phrase and the shortfall where they fall in the cycle" {
+  tab = closing_after(1)
+  tab.type("Begin", "Straight after the music")
+  tab.type("Land on beat", "beat 6")
+  tab.type("Land on fraction", "+ 1/2")
+  expect [".round-1", ".round-2", ".round-3", ".miss"].map(it => arc(tab, it))
+    == ["0.25 to 1.5", "2 to 3.25", "3.75 to 5", "5 to 5.5"]
+  expect tab.attribute(css(".wheel .aim"), "transform") == "rotate(247.5)"
 }

@@ -9,3 +9,10 @@ text { fill: var(--ink); text-anchor: middle; dominant-baseline: central }
 .bead.clap circle { fill: var(--primary); stroke: var(--primary) }
 .bead.clap text { fill: var(--primary-foreground) }
 .bead.wave circle { fill: var(--paper); stroke: var(--primary); stroke-width: 2 }
+
+polyline { fill: none }
+.thread { stroke: var(--muted-foreground); stroke-width: 1 }
+.phrase { stroke: var(--tone); stroke-width: 11 }
+.miss { stroke: var(--miss); stroke-width: 4; stroke-dasharray: 3 3 }
+.aim { color: var(--hit); fill: currentColor; stroke: currentColor; stroke-width: 2; stroke-linejoin: round }
+.aim.missed { color: var(--miss) }

@@ -8,12 +8,12 @@ fn misses(text: Str) -> List<Text> {
 expect misses("|| srgm | srgm srgm || srgm | srgm srgm |").is_empty()
 expect misses("srgm srgm srg(m) ||") == ["1: This || comes 1/8 beat before the cycle ends."]
 expect misses("srgm ||") == ["1: This || comes 1 beat after the cycle ends."]
-expect misses("srgm p |") == ["1: This | comes 1/4 beat after the anga ends."]
+expect misses("srgm p |") == ["1: This | comes ¼ beat after the anga ends."]
 
 test "a slip is reported once, and a second slip is reported too" {
   expect misses("srg |\nsrgm srgm ||\nsrg |\nsrgm srgm ||") == [
-    "1: This | comes 1/4 beat before the anga ends.",
-    "3: This | comes 1/2 beat before the anga ends.",
+    "1: This | comes ¼ beat before the anga ends.",
+    "3: This | comes ½ beat before the anga ends.",
   ]
 }
 

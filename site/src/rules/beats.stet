@@ -60,14 +60,29 @@ pub fn in_beats(ticks: Int) -> Beats {
   Beats { whole: ticks / ticks_per_beat, numerator, denominator }
 }
 
-// Writes a length as "2", "3/4" or "2 3/4".
+// Only these fractions are sure to be in every font.
+table fraction_sign(numerator: Int, denominator: Int) -> Str? {
+  1 | 2 => "½"
+  1 | 3 => "⅓"
+  2 | 3 => "⅔"
+  1 | 4 => "¼"
+  3 | 4 => "¾"
+  _ | _ => none
+}
+
+// Writes a length as "2", "2¾" or "2 5/12", with a space that a line can't break at.
 pub fn number_text(ticks: Int) -> Text {
   Beats { whole, numerator, denominator } = in_beats(ticks)
   if numerator == 0 { return "{whole}" }
-  if whole == 0 { "{numerator}/{denominator}" } else { "{whole} {numerator}/{denominator}" }
+  if fraction_sign(numerator, denominator) is some(sign) {
+    return if whole == 0 { sign } else { "{whole}{sign}" }
+  }
+
+  fraction = "{numerator}/{denominator}"
+  if whole == 0 { fraction } else { "{whole}\u{a0}{fraction}" }
 }
 
-// Writes a length as "3/4 beat" or "2 3/4 beats".
+// Writes a length as "¾ beat" or "2¾ beats".
 pub fn length_text(ticks: Int) -> Text {
   noun = if 0 < ticks <= ticks_per_beat { "beat" } else { "beats" }
   "{number_text(ticks)} {noun}"

@@ -1,7 +1,8 @@
 expect length_text(0) == "0 beats"
 expect length_text(ticks_per_beat) == "1 beat"
 expect length_text(Pace { nadai: 7, speed: 3 }.ticks()) == "1/56 beat"
-expect length_text(Pace {}.ticks() * 10) == "2 1/2 beats"
+expect length_text(Pace {}.ticks() * 10) == "2½ beats"
+expect number_text(ticks_per_beat * 29 / 12) == "2\u{a0}5/12"
 
 test "pulses of different nadais add up exactly" {
   total = Pace { nadai: 3 }.ticks() + Pace { nadai: 5 }.ticks() + Pace { nadai: 7 }.ticks()

@@ -2,7 +2,7 @@ import ./beats { length_text, ticks_per_beat }
 import ./notation { read_music }
 import ./tala { adi }
 
-// Three phrases of 5 pulses and two gaps of 2 come to 19 pulses, or 4 3/4 beats.
+// Three phrases of 5 pulses and two gaps of 2 come to 19 pulses, or 4¾ beats.
 const fives = Closing { phrase: "d p g r s", gap: "s ,", finish: "s'" }
 
 fn music_of(pulses: Int) -> Score {
@@ -28,29 +28,29 @@ fn straight_after(pulses: Int, closing: Closing = fives) -> Text {
   }
 }
 
-expect begins(fives, 0) == "cycle 1, beat 4 + 1/4"
-expect begins(fives, 13) == "cycle 1, beat 4 + 1/4"
-expect begins(fives, 14) == "cycle 2, beat 4 + 1/4"
-expect begins(Closing { ..fives, nadai: 3 }, 0) == "cycle 1, beat 2 + 2/3"
-expect begins(fives, 0, tala: Tala { angas: [2] }) == "cycle 1, beat 2 + 1/4"
+expect begins(fives, 0) == "cycle 1, beat 4 + ¼"
+expect begins(fives, 13) == "cycle 1, beat 4 + ¼"
+expect begins(fives, 14) == "cycle 2, beat 4 + ¼"
+expect begins(Closing { ..fives, nadai: 3 }, 0) == "cycle 1, beat 2 + ⅔"
+expect begins(fives, 0, tala: Tala { angas: [2] }) == "cycle 1, beat 2 + ¼"
 
 expect begins(Closing { ..fives, target: Place { beat: 2, offset: ticks_per_beat / 2 } }, 0)
-  == "cycle 1, beat 5 + 3/4"
+  == "cycle 1, beat 5 + ¾"
 
 expect begins(Closing { ..fives, entry: :chosen, chosen_start: Place { beat: 2 } }, 5)
   == "cycle 2, beat 2"
 
 expect straight_after(13) == "lands"
-expect straight_after(10) == "short 3/4 beat"
-expect straight_after(18) == "over 1 1/4 beats"
-expect straight_after(8, closing: Closing { ..fives, nadai: 3 }) == "over 1/3 beat"
+expect straight_after(10) == "short ¾ beat"
+expect straight_after(18) == "over 1¼ beats"
+expect straight_after(8, closing: Closing { ..fives, nadai: 3 }) == "over ⅓ beat"
 
 test "half a cycle either way counts as a shortfall" {
   expect straight_after(29) == "short 4 beats"
 }
 
 test "a tiny closing isn't said to overshoot the beat that it began on" {
-  expect straight_after(32, closing: Closing { phrase: "s" }) == "short 7 1/4 beats"
+  expect straight_after(32, closing: Closing { phrase: "s" }) == "short 7¼ beats"
 }
 
 expect placed(Closing { gap: "s" }, 0) fails Unplaced.no_phrase

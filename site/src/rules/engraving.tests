@@ -23,11 +23,11 @@ expect cells(Sheet { notation: "g m", raga: Raga { omitted: [:ma] } }).map(it =>
 expect labels(Sheet { notation: "s nadai 5 r g nadai 4 m" }) == ["khandam", "chatusram"]
 
 expect labels(Sheet { notation: "nadai 3 s", closing: Closing { phrase: "s r", nadai: 3 } })
-  == ["tisram", "wait 5 2/3", "1", "2", "3"]
+  == ["tisram", "wait 5⅔", "1", "2", "3"]
 
 test "a heading inside a cycle says where it begins" {
   sheet = Sheet { notation: "# A\nsrgm p\n# B\ndns\n# C\ns", tala: two_beats }
-  expect engrave(sheet).cycles.map(it => it.heading) == ["A · B (from beat 2 + 1/4)", "C"]
+  expect engrave(sheet).cycles.map(it => it.heading) == ["A · B (from beat 2 + ¼)", "C"]
 }
 
 test "a beat is as wide as its fullest cycle needs" {

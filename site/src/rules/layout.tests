@@ -18,11 +18,11 @@ fn rows(text: Str, until: Int = 0) -> List<Text> {
 
 expect rows("").is_empty()
 expect rows("nadai 1 s r") == ["0:1|1:1"]
-expect rows("nadai 1 s r (g)") == ["0:1|1:1", "2:1/2|"]
+expect rows("nadai 1 s r (g)") == ["0:1|1:1", "2:½|"]
 expect rows("nadai 1 s", until: 2 * ticks_per_beat + 1) == ["0:1|", "|"]
 
 test "a note that runs over a beat or a cycle is cut there" {
-  expect rows("nadai 3 s nadai 1 r g") == ["0:1/3 1:2/3|1:1/3 2:2/3", "2:1/3|"]
+  expect rows("nadai 3 s nadai 1 r g") == ["0:⅓ 1:⅔|1:⅓ 2:⅔", "2:⅓|"]
 }
 
 test "the pieces of each event add up to it" (steps: List<Step>, tala: Tala) {
@@ -39,5 +39,5 @@ test "the pieces of each event add up to it" (steps: List<Step>, tala: Tala) {
 test "a note is held through its commas, and no further" {
   score = score_of(read_music("s , (,) _ , r ;").steps)
   expect number_text(score.held_ticks(0)) == "5/8"
-  expect number_text(score.held_ticks(5)) == "3/4"
+  expect number_text(score.held_ticks(5)) == "¾"
 }

@@ -29,8 +29,8 @@ test "swaras may be syllables, letters or Tamil, apart or run together" {
 expect signs("n.ss'g’’ d..") == "lower ni / sa / upper sa / highest ga / lowest da"
 expect signs("s,r;_") == "sa / , / ri / , / , / _"
 
-expect lengths("s (r (g (m)) ,) p") == "1/4 1/8 1/16 1/32 1/8 1/4"
-expect lengths("s nadai 3 r\n(g) Nadai 7 m") == "1/4 1/3 1/6 1/7"
+expect lengths("s (r (g (m)) ,) p") == "¼ 1/8 1/16 1/32 1/8 ¼"
+expect lengths("s nadai 3 r\n(g) Nadai 7 m") == "¼ ⅓ 1/6 1/7"
 
 expect lyrics("s , r _ g m\n> kā-lai , _ | o") == ["kā-", "", "lai", "", "", "o"]
 expect lyrics("s r\ng m\n\n> la") == ["", "", "la", ""]
@@ -47,7 +47,7 @@ test "a stray word adds no note, even if it begins like one" {
 }
 
 test "a bracket that's left open ends with its line" {
-  expect lengths("s (r\ng") == "1/4 1/8 1/4"
+  expect lengths("s (r\ng") == "¼ 1/8 ¼"
   expect problems("s (r\ng") == ["1:2-3 This ( needs a ) on the same line."]
 }
 

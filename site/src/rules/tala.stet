@@ -112,7 +112,7 @@ pub fn Tala.place_at(self, time: Int) -> Place {
   Place { beat: within / ticks_per_beat + 1, offset: within % ticks_per_beat }
 }
 
-// Writes a time as "cycle 2, beat 3 + 1/4".
+// Writes a time as "cycle 2, beat 3 + ¼".
 pub fn Tala.time_text(self, time: Int) -> Text {
   "cycle {time / @ticks() + 1}, {@place_at(time).text()}"
 }

@@ -13,4 +13,4 @@ expect Tala { angas: [3, 3] }.name() is none
 
 expect adi.time_text(0) == "cycle 1, beat 1"
 expect adi.time_text(8 * ticks_per_beat) == "cycle 2, beat 1"
-expect adi.time_text(63 * ticks_per_beat / 4) == "cycle 2, beat 8 + 3/4"
+expect adi.time_text(63 * ticks_per_beat / 4) == "cycle 2, beat 8 + ¾"

@@ -42,7 +42,7 @@ fn missed(headline: Str, placement: Placement, tala: Tala) -> Verdict {
   Verdict { lands: false, headline, detail: "{arrival}, {aim}. {cure}." }
 }
 
-// Shows the working, as in "3 × 1 1/4 + 2 × 1/2 = 4 3/4 beats".
+// Shows the working, as in "3 × 1¼ + 2 × ½ = 4¾ beats".
 pub fn working(placement: Placement) -> Text {
   gaps = if placement.gap == 0 { "" } else { " + 2 × {number_text(placement.gap)}" }
   "3 × {number_text(placement.phrase)}{gaps} = {length_text(placement.end - placement.start)}"

@@ -153,7 +153,9 @@ view Result() {
 view Cures(placement: Placement) {
   <div class="row cures">
     if placement.outcome is not :lands {
-      <button class="small primary" on.click={change(it => it.entry = :calculated)}>"Begin there"</button>
+      <button class="small primary" on.click={change(it => it.entry = :calculated)}>
+        "Begin there"
+      </button>
     }
     if @closing.pulses_to_fill_wait(placement) is some(pulses) {
       <button class="small" on.click={change(it => it = it.with_longer_gaps(pulses))}>

@@ -20,13 +20,13 @@ fn verdict(tab: BrowserTab) -> List<Text> { tab.texts(css(".paper .verdict :is(s
 test "the closing is placed so that it lands" {
   tab = closing_after(2)
   expect verdict(tab) == [
-    "Begin at cycle 1, beat 4 + 1/4",
-    "Begun there, after a wait of 2 3/4 beats, the closing lands on cycle 2, beat 1.",
+    "Begin at cycle 1, beat 4 + ¼",
+    "Begun there, after a wait of 2¾ beats, the closing lands on cycle 2, beat 1.",
   ]
-  expect tab.is_visible("3 × 1 1/4 + 2 × 1/2 = 4 3/4 beats")
+  expect tab.is_visible("3 × 1¼ + 2 × ½ = 4¾ beats")
   expect beats_of(tab, 1)
     == "ni ni /  /  / da pa ga | ri sa pa , / da pa ga ri | sa pa , da / pa ga ri sa"
-  expect tab.texts(in_cycle(1, ".label")) == ["wait 2 3/4", "1", "2", "3"]
+  expect tab.texts(in_cycle(1, ".label")) == ["wait 2¾", "1", "2", "3"]
   expect tab.texts(css(".round-2 .lyric")) == ["ta", "di", "gi", "na", "tom"]
   expect tab.texts(in_cycle(2, ".beat:first-child .cell:has(.flag) .sign")) == ["sa"]
 }
@@ -35,25 +35,25 @@ test "a shortfall is exact, and one click mends it" {
   tab = closing_after(10)
   tab.type("Begin", "Straight after the music")
   expect verdict(tab) == [
-    "Falls short by 3/4 beat",
-    "The closing arrives at cycle 1, beat 8 + 1/4, and was meant for cycle 2, beat 1. To land, begin at cycle 1, beat 4 + 1/4.",
+    "Falls short by ¾ beat",
+    "The closing arrives at cycle 1, beat 8 + ¼, and was meant for cycle 2, beat 1. To land, begin at cycle 1, beat 4 + ¼.",
   ]
   expect tab.count(in_cycle(2, ".flag.missed")) == 1
 
   tab.click("Begin there")
-  expect verdict(tab)[0] == "Begin at cycle 1, beat 4 + 1/4"
+  expect verdict(tab)[0] == "Begin at cycle 1, beat 4 + ¼"
   expect tab.count(css(".flag.missed")) == 0
 }
 
 test "an excess is exact across nadais" {
   tab = closing_after(0)
   tab.type("Nadai", "3, tisram")
-  tab.type("Land on fraction", "+ 1/4")
+  tab.type("Land on fraction", "+ ¼")
   tab.type("Begin", "On a beat that I choose")
   tab.type("Begin on beat", "beat 3")
-  tab.type("Begin on fraction", "+ 1/3")
+  tab.type("Begin on fraction", "+ ⅓")
 
-  // It runs from 2 1/3 for 6 1/3 to 8 2/3, and is aimed at 8 1/4.
+  // It runs from 2⅓ for 6⅓ to 8⅔, and is aimed at 8¼.
   expect verdict(tab)[0] == "Overshoots by 5/12 beat"
 }
 
@@ -71,7 +71,7 @@ test "a tala that loses the landing beat says so, and doesn't pick another" {
   tab.click("Shorten anga 1")
   expect verdict(tab)[0] == "This tala has no beat 8" and tab.count(css(".cell")) == 0
   tab.click("Lengthen anga 1")
-  expect verdict(tab)[0] == "Begin at cycle 1, beat 3 + 1/4"
+  expect verdict(tab)[0] == "Begin at cycle 1, beat 3 + ¼"
 }
 
 test "a mistake in the phrase is named, and a blank phrase takes the closing away" {
@@ -100,7 +100,7 @@ test "the wheel draws each phrase and the shortfall where they fall in the cycle
   tab = closing_after(1)
   tab.type("Begin", "Straight after the music")
   tab.type("Land on beat", "beat 6")
-  tab.type("Land on fraction", "+ 1/2")
+  tab.type("Land on fraction", "+ ½")
   expect [".round-1", ".round-2", ".round-3", ".miss"].map(it => arc(tab, it))
     == ["0.25 to 1.5", "2 to 3.25", "3.75 to 5", "5 to 5.5"]
   expect tab.attribute(css(".wheel .aim"), "transform") == "rotate(247.5)"

@@ -19,7 +19,7 @@ test "a mistake is named, and the rest is still shown" {
   tab.type("Notation", "sa ri\nga xa ma pa |")
   expect tab.texts(css(".problems li")) == [
     "Line 2: “xa” isn't a swara, so it's left out.",
-    "Line 2: This | comes 1 1/4 beats after the anga ends.",
+    "Line 2: This | comes 1¼ beats after the anga ends.",
   ]
   expect beats_of(tab, 1).starts_with("sa ri ga ma / pa /")
 

@@ -58,6 +58,11 @@ pub fn Raga.name(self) -> Text {
 
 pub fn Raga.has(self, swara: Swara) -> Bool { not @omitted.has(swara) }
 
+// The omitted swaras are kept in order, so that a raga is known however it was arrived at.
+pub fn Raga.set_used(edit self, swara: Swara, is_used: Bool) {
+  @omitted = Swara.all.filter(it => if it == swara { not is_used } else { not @has(it) })
+}
+
 // Ri and ga pair up in six ways, and da and ni in the same six.
 table pairing(index: Int) -> (Int, Int) {
   0    => (1, 1)

@@ -1,11 +1,13 @@
 import widgets/tabs
 import ./closing_panel { ClosingPanel }
 import ./notation_panel { NotationPanel }
+import ./raga_panel { RagaPanel }
 import ./tala_panel { TalaPanel }
 
 table Tool | label: Str {
   notation | "Write"
   tala     | "Tala"
+  raga     | "Raga and pitch"
   closing  | "Closing"
 }
 
@@ -28,6 +30,7 @@ pub view Workbench() {
       match @tool {
         :notation => {}
         :tala => <div class="panel"><TalaPanel/></div>
+        :raga => <div class="panel"><RagaPanel/></div>
         :closing => <div class="panel"><ClosingPanel/></div>
       }
     </tabs.Panel>

@@ -1,0 +1,39 @@
+import test_tabs { css, open_tab }
+
+with test_tabs
+
+test "the home pitch moves the Western names, and nothing that's written" {
+  tab = open_tab("/")
+  (typed, drawn) = (tab.value("Notation"), tab.texts(css(".cycle")))
+  tab.click("Raga and pitch")
+  tab.type("Raga", "Mayamalavagowla (15)")
+  expect tab.texts(css("li .western")) == ["C", "D♭", "E", "F", "G", "A♭", "B"]
+  tab.type("Home pitch", "D3, 2 kattai")
+  expect tab.texts(css("li .western")) == ["D", "E♭", "F♯", "G", "A", "B♭", "C♯"]
+  expect tab.texts(css(".paper dd"))[2] == "D3, 2 kattai"
+
+  tab.click("Write")
+  expect tab.value("Notation") == typed and tab.texts(css(".cycle")) == drawn
+}
+
+test "a note that the raga leaves out is marked, and stays on the sheet" {
+  tab = open_tab("/")
+  tab.type("Notation", "sa ma da")
+  expect tab.texts(css(".outside .sign")) == ["ma", "da"]
+  tab.click("Raga and pitch")
+  tab.click("Use ma")
+  expect tab.texts(css(".outside .sign")) == ["da"]
+  expect tab.value("Raga") == "Sankarabharanam without da"
+  tab.click("Use ma")
+  expect tab.value("Raga") == "Hamsadhwani"
+}
+
+test "the swaras can be shown as letters or in Tamil" {
+  tab = open_tab("/")
+  tab.type("Notation", "ga ni")
+  tab.click("Raga and pitch")
+  tab.click("S R G")
+  expect tab.texts(css(".music .sign")) == ["G", "N"]
+  tab.click("ஸ ரி க")
+  expect tab.texts(css(".music .sign")) == ["க", "நி"]
+}

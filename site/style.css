@@ -10,6 +10,7 @@
   --ink: light-dark(#2b1d16, #f1e7d8);
   --lyric: light-dark(#6b4a35, #cdb398);
   --rule: light-dark(#e0d3bc, #463b33);
+  --glow: light-dark(#fbd980, #6d5014);
   --hit: light-dark(#1d7040, #6fcf97);
   --miss: light-dark(#c02020, #ff8b7e);
 }

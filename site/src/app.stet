@@ -1,6 +1,10 @@
 import extra/panes/divider { Divider }
+import ./speaker { Speaker, WebAudio }
+import ./views/note_bar { NoteBar }
 import ./views/paper { Paper }
 import ./views/workbench { Workbench }
+
+with Speaker = WebAudio {}
 
 const narrowest_panel = 320
 const widest_panel = 760
@@ -25,6 +29,7 @@ view Page() {
     />
     <main>
       <div class="desk"><Paper/></div>
+      <NoteBar/>
     </main>
   </div>
 }

@@ -1,4 +1,13 @@
 import test_tabs { BrowserTab, css }
+import ./speaker { Speaker }
+
+// A test reads what was played from the port's calls.
+pub data QuietSpeaker {}
+
+pub QuietSpeaker is Speaker {
+  fn reset(self) {}
+  fn pluck(self, _frequency: F64, _at: F64, _seconds: F64) {}
+}
 
 pub fn in_cycle(cycle: Int, selector: Str) -> Text {
   css("[aria-label='Cycle {cycle}'] {selector}")

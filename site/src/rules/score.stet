@@ -58,3 +58,12 @@ pub fn Score.held_ticks(self, position: Size) -> Int {
   next = @events[position + 1..].first_where(event => event.step.sound is not :hold)
   (next?.start else @end) - @events[position].start
 }
+
+pub fn Score.note_positions(self) -> List<Size> {
+  var positions = List<Size>()
+  for position, event in @events {
+    if event.step.sound is :note(_) { positions.push(position) }
+  }
+
+  positions
+}

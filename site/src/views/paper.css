@@ -128,3 +128,10 @@ footer { margin-top: 0.9rem }
   background: currentColor;
   clip-path: polygon(0 0, 100% 50%, 0 100%);
 }
+
+.cell button { position: absolute; inset: 0; width: 100%; height: 100%; min-height: 0; padding: 0; border-radius: 3px; background: none; cursor: pointer }
+
+@media screen {
+  .cell button:hover { background: color-mix(in srgb, var(--ink) 8%, transparent) }
+  .cell.picked { border-radius: 3px; background: var(--glow) }
+}

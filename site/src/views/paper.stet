@@ -1,5 +1,7 @@
 // The sheet as it would be printed.
+import widgets/list_keys
 import ../library
+import ../player
 import ../rules/beats { ticks_per_beat }
 import ../rules/engraving { Beat, Cell, Cycle, engrave }
 import ../rules/pitch { kattai, key_name }
@@ -15,6 +17,25 @@ live engraving = engrave(library.sheet)
 
 live aim = library.arrangement.placement()
   .map(it => Aim { time: it.intended, is_missed: it.outcome is not :lands })
+
+live note_positions = library.arrangement.score.note_positions()
+
+// Only one note is in the Tab order. The arrow keys reach the rest.
+live tab_stop = player.picked?.position else (@note_positions.first() else 0)
+
+fn move_among_notes(event: KeyEvent, from: Size) {
+  move = list_keys.move_for(event.key, :row) else return
+  event.prevent_default()
+  next = list_keys.item_after(
+    move,
+    @note_positions.find(from),
+    @note_positions.size,
+    :stop,
+    _ => true,
+  ) else return
+  player.pick(@note_positions[next])
+  Window.focus("note-{@note_positions[next]}")
+}
 
 pub view Paper() {
   sheet = library.sheet
@@ -118,6 +139,7 @@ view CellBox(cell: Cell) {
 
   <div
     class="cell {part_class(cell)}"
+    class.picked={cell.note is not none and player.picked?.position == cell.event}
     class.outside={cell.is_outside_raga}
     style.flex-grow={cell.ticks}
     style.--width={ems(cell.width)}
@@ -137,6 +159,16 @@ view CellBox(cell: Cell) {
     </span>
     <span class="lyric">{cell.lyric}</span>
     <Flag start={cell.start} ticks={cell.ticks}/>
+    if cell.note is some(note) {
+      <button
+        id="note-{cell.event}"
+        class="plain"
+        aria-label="{note.text()} at {library.sheet.tala.time_text(cell.start)}"
+        tabindex={if cell.event == @tab_stop { 0 } else { -1 }}
+        on.click={player.pick(cell.event)}
+        on.keydown={move_among_notes(event, cell.event)}
+      ></button>
+    }
   </div>
 }
 

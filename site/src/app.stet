@@ -1,21 +1,31 @@
 import extra/panes/divider { Divider }
+import widgets/shortcuts
+import ./player
 import ./speaker { Speaker, WebAudio }
 import ./views/note_bar { NoteBar }
 import ./views/paper { Paper }
+import ./views/transport { Transport }
 import ./views/workbench { Workbench }
 
 with Speaker = WebAudio {}
 
+const play_command = shortcuts.Command { id: "play", label: "Play or stop", keys: "mod+enter" }
 const narrowest_panel = 320
 const widest_panel = 760
 
 view Page() {
   var panel_width = 440
   var width_at_grab = 0
+  var listener = shortcuts.Listener()
 
-  <div class="app" style.--panel-width="{@panel_width}px">
+  <div
+    class="app"
+    style.--panel-width="{@panel_width}px"
+    on.keydown={if @listener.press(event, [play_command]) is not none { player.toggle() }}
+  >
     <header class="top-bar">
       <span class="wordmark">"Swara " <i>"&"</i> " Tala Sheet"</span>
+      <Transport/>
     </header>
     <Workbench/>
     <Divider

@@ -1,4 +1,5 @@
 import test_tabs { BrowserTab, css }
+import ./rules/tala { Gesture }
 import ./speaker { Speaker }
 
 // A test reads what was played from the port's calls.
@@ -7,6 +8,8 @@ pub data QuietSpeaker {}
 pub QuietSpeaker is Speaker {
   fn reset(self) {}
   fn pluck(self, _frequency: F64, _at: F64, _seconds: F64) {}
+  fn drone(self, _frequency: F64, _at: F64) {}
+  fn tap(self, _gesture: Gesture, _at: F64) {}
 }
 
 pub fn in_cycle(cycle: Int, selector: Str) -> Text {

@@ -1,11 +1,14 @@
 // The page's sounds, which are made from oscillators. They're behind a port so that tests can hear.
 import browser
+import ./rules/tala { Gesture }
 
 // Times are in seconds since the last `reset`.
 pub port Speaker {
   // Silences whatever is sounding or waiting to.
   reset()
   pluck(frequency: F64, at: F64, seconds: F64)
+  drone(frequency: F64, at: F64)
+  tap(gesture: Gesture, at: F64)
 }
 
 // Everything since a reset goes through one `bus`, so that it can all be cut off together.
@@ -45,10 +48,66 @@ pub WebAudio is Speaker {
     volume.gain.set_target_at_time(0.26, start, 0.003)
     volume.gain.set_target_at_time(0.04, start + min(0.02, seconds / 2.0), 0.7)
     volume.gain.set_target_at_time(0, end, 0.03)
-    tone.connect(filter)
-    filter.connect(volume)
-    volume.connect(output.bus)
-    tone.start(start)
-    tone.stop(end + 0.3)
+    output.sound(tone, filter, volume, start, end + 0.3)
   }
+
+  // A tambura's string swells after it's plucked, and its overtones come and go.
+  fn drone(self, frequency: F64, at: F64) {
+    output = speaker.current else return
+    start = output.origin + at
+    filter = BiquadFilterNode(output.context, type: :lowpass, frequency: frequency * 2.0, q: 4)
+    filter.frequency.set_target_at_time(frequency * 8.0, start, 0.5)
+    filter.frequency.set_target_at_time(frequency * 2.0, start + 1.0, 1.0)
+    volume = GainNode(output.context, gain: 0)
+    volume.gain.set_target_at_time(0.03, start, 0.08)
+    volume.gain.set_target_at_time(0, start + 0.6, 1.1)
+    output.sound(
+      OscillatorNode(output.context, frequency: frequency, type: :sawtooth),
+      filter,
+      volume,
+      start,
+      start + 6.0,
+    )
+  }
+
+  fn tap(self, gesture: Gesture, at: F64) {
+    output = speaker.current else return
+    start = output.origin + at
+    (frequency, loudness) = knock(gesture)
+    tone = OscillatorNode(output.context, frequency: frequency, type: :triangle)
+    tone.frequency.set_target_at_time(frequency / 2.0, start, 0.02)
+    volume = GainNode(output.context, gain: 0)
+    volume.gain.set_value_at_time(loudness, start)
+    volume.gain.set_target_at_time(0, start, 0.015)
+    output.sound(
+      tone,
+      BiquadFilterNode(output.context, type: :highpass),
+      volume,
+      start,
+      start + 0.2,
+    )
+  }
+}
+
+// The frequency and the loudness of each gesture.
+table knock(gesture: Gesture) -> (F64, F64) {
+  :clap   => (1500.0, 0.45)
+  :wave   => (900.0, 0.22)
+  :finger => (2400.0, 0.1)
+  :silent => (2400.0, 0.0)
+}
+
+fn Output.sound(
+  self,
+  tone: OscillatorNode,
+  filter: BiquadFilterNode,
+  volume: GainNode,
+  start: F64,
+  end: F64,
+) {
+  tone.connect(filter)
+  filter.connect(volume)
+  volume.connect(@bus)
+  tone.start(start)
+  tone.stop(end)
 }

@@ -3,8 +3,8 @@
 .swaras { font-family: var(--font-mono) }
 .place { display: grid; grid-template-columns: repeat(2, minmax(0, 1fr)); gap: 0.375rem }
 .place > span { grid-column: 1 / -1 }
-.cures { margin-top: 0.5rem }
-.cures:empty { display: none }
+.actions { margin-top: 0.5rem }
+.actions button:not(.primary) { background: var(--background) }
 
 figure { display: grid; grid-template-columns: 1.25fr 1fr; align-items: center; gap: 1rem; margin: 0 }
 figcaption { color: var(--muted-foreground); font-size: 0.85rem }

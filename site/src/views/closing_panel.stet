@@ -1,4 +1,6 @@
+import icons { Icon }
 import ../library
+import ../player
 import ../rules/beats { Nadai, Pace, nadai_name, number_text, ticks_per_beat }
 import ../rules/closing { Closing, Entry, Placement }
 import ../rules/notation { Passage }
@@ -141,7 +143,7 @@ view PlaceField(label: Str, place: Place, on.pick: Place) {
 view Result() {
   if judge(library.arrangement.ending, library.sheet.tala) is some(verdict) {
     <VerdictNote verdict={verdict}>
-      if library.arrangement.placement() is some(placement) { <Cures placement={placement}/> }
+      if library.arrangement.placement() is some(placement) { <Actions placement={placement}/> }
     </VerdictNote>
   } else {
     <p class="muted">
@@ -150,8 +152,13 @@ view Result() {
   }
 }
 
-view Cures(placement: Placement) {
-  <div class="row cures">
+view Actions(placement: Placement) {
+  cycle_start = placement.start - placement.start % library.sheet.tala.ticks()
+
+  <div class="row actions">
+    <button class="small" on.click={player.play_from(cycle_start)}>
+      <Icon name={icons.play}/>"Hear it"
+    </button>
     if placement.outcome is not :lands {
       <button class="small primary" on.click={change(it => it.entry = :calculated)}>
         "Begin there"

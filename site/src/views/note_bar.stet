@@ -1,4 +1,5 @@
 // Names the picked note, and shows it on a piano.
+import icons { Icon }
 import ../library
 import ../player { Pick }
 import ../rules/beats { length_text }
@@ -8,7 +9,13 @@ import ../rules/swara { Swara }
 
 pub view NoteBar() {
   live sheet = library.sheet
-  live pitch = player.picked.map(it => pitch_of(it.note, @sheet.raga, @sheet.home))
+  live shown = if player.sounding is some(position) {
+    player.pick_at(position)
+  } else {
+    player.picked
+  }
+
+  live pitch = @shown.map(it => pitch_of(it.note, @sheet.raga, @sheet.home))
 
   <section class="note-bar" aria-label="Picked note">
     <div class="names" role="status">
@@ -18,6 +25,16 @@ pub view NoteBar() {
         <p class="muted">"Click any swara on the sheet to hear it and see its Western name."</p>
       }
     </div>
+    if player.picked is some(picked) {
+      <button
+        class="icon"
+        aria-label="Play from here"
+        title="Play from here"
+        on.click={player.play_from(library.arrangement.score.events[picked.position].start)}
+      >
+        <Icon name={icons.step_forward}/>
+      </button>
+    }
     <Piano sheet={@sheet} pressed={@pitch}/>
   </section>
 }

@@ -30,7 +30,7 @@ h2 { margin: 0.8rem 0 0; overflow-wrap: anywhere }
 
 /* The type shrinks to keep a cycle on one line. Past its least size, a cycle folds between angas. */
 .cycles { font-size: clamp(12px, 100cqw / (var(--row-width) + 1.5), 22px) }
-.cycle { break-inside: avoid; border-bottom: 1px solid var(--rule) }
+.cycle { break-inside: avoid; scroll-margin-block: 5rem; border-bottom: 1px solid var(--rule) }
 .angas { position: relative; display: flex; flex-wrap: wrap }
 
 .anga {
@@ -133,5 +133,5 @@ footer { margin-top: 0.9rem }
 
 @media screen {
   .cell button:hover { background: color-mix(in srgb, var(--ink) 8%, transparent) }
-  .cell.picked { border-radius: 3px; background: var(--glow) }
+  .cell.picked, .cell.sounding, .count.now { border-radius: 3px; background: var(--glow) }
 }

@@ -37,6 +37,15 @@ fn move_among_notes(event: KeyEvent, from: Size) {
   Window.focus("note-{@note_positions[next]}")
 }
 
+live playing_beat = player.playhead.map(time => library.sheet.tala.place_at(time).beat)
+live playing_cycle = player.playhead.map(time => time / library.sheet.tala.ticks() + 1)
+
+task follow_the_music {
+  restart on @playing_cycle
+
+  if @playing_cycle is some(cycle) { Window.scroll_into_view("cycle-{cycle}") }
+}
+
 pub view Paper() {
   sheet = library.sheet
 
@@ -85,7 +94,11 @@ view Ruler(tala: Tala, widths: [Int]) {
     for index, anga in tala.counts() key index {
       <div class="anga" style.--beats={anga.size}>
         for count in anga {
-          <div class="count" style.--width={ems(widths.get(count.number - 1) else 0)}>
+          <div
+            class="count"
+            class.now={count.number == @playing_beat}
+            style.--width={ems(widths.get(count.number - 1) else 0)}
+          >
             <b>"{count.number}"</b>
             if count.gesture is :clap | :wave { <small>{count.gesture.name}</small> }
           </div>
@@ -96,7 +109,7 @@ view Ruler(tala: Tala, widths: [Int]) {
 }
 
 view CycleRow(cycle: Cycle, widths: [Int]) {
-  <section class="cycle" aria-label="Cycle {cycle.number}">
+  <section id="cycle-{cycle.number}" class="cycle" aria-label="Cycle {cycle.number}">
     if cycle.heading != "" { <h2>{cycle.heading}</h2> }
     <div class="angas">
       <span class="cycle-number" aria-hidden="true">"{cycle.number}"</span>
@@ -140,6 +153,7 @@ view CellBox(cell: Cell) {
   <div
     class="cell {part_class(cell)}"
     class.picked={cell.note is not none and player.picked?.position == cell.event}
+    class.sounding={player.sounding == cell.event}
     class.outside={cell.is_outside_raga}
     style.flex-grow={cell.ticks}
     style.--width={ems(cell.width)}

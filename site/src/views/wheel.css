@@ -16,3 +16,4 @@ polyline { fill: none }
 .miss { stroke: var(--miss); stroke-width: 4; stroke-dasharray: 3 3 }
 .aim { color: var(--hit); fill: currentColor; stroke: currentColor; stroke-width: 2; stroke-linejoin: round }
 .aim.missed { color: var(--miss) }
+.hand { stroke: var(--ink); stroke-width: 2.5; stroke-linecap: round }

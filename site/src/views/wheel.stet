@@ -1,5 +1,6 @@
 // The cycle as a clock face, with its first beat at the top.
 import math { tau }
+import ../player
 import ../rules/beats { ticks_per_beat }
 import ../rules/closing { Placement }
 import ../rules/tala { Count, Tala }
@@ -13,6 +14,8 @@ fn point_at(time: Int, radius: F64, tala: Tala) -> Point {
   Point { x: radius * angle.sin(), y: -radius * angle.cos() }
 }
 
+fn degrees_at(time: Int, tala: Tala) -> F64 { 360.0 * F64(time % tala.ticks()) / F64(tala.ticks()) }
+
 pub view Wheel(tala: Tala, placement: Placement? = none) {
   beats = tala.beats()
 
@@ -24,6 +27,9 @@ pub view Wheel(tala: Tala, placement: Placement? = none) {
   >
     <circle class="rim" r={rim}/>
     if placement is some(closing) { <Spiral placement={closing} tala={tala}/> }
+    if player.playhead is some(time) {
+      <path class="hand" transform="rotate({degrees_at(time, tala)})" d="M0 -32 V-{rim}"/>
+    }
     for count in tala.counts().flat_map(anga => anga) { <Bead count={count} tala={tala}/> }
     <text class="total" y="-6">"{beats}"</text>
     <text class="caption" y="18">
@@ -79,12 +85,10 @@ view Spiral(placement: Placement, tala: Tala) {
     />
   }
 
-  degrees = 360.0 * F64(intended % tala.ticks()) / F64(tala.ticks())
-
   <path
     class="aim"
     class.missed={end != intended}
-    transform="rotate({degrees})"
+    transform="rotate({degrees_at(intended, tala)})"
     d="M0 -34 V-88 l12 5 l-12 5"
   />
 }

@@ -1,9 +1,11 @@
 import extra/panes/divider { Divider }
 import widgets/shortcuts
+import widgets/toasts
 import ./player
 import ./speaker { Speaker, WebAudio }
 import ./views/note_bar { NoteBar }
 import ./views/paper { Paper }
+import ./views/sheets_menu { SheetsMenu }
 import ./views/transport { Transport }
 import ./views/workbench { Workbench }
 
@@ -25,6 +27,7 @@ view Page() {
   >
     <header class="top-bar">
       <span class="wordmark">"Swara " <i>"&"</i> " Tala Sheet"</span>
+      <SheetsMenu/>
       <Transport/>
     </header>
     <Workbench/>
@@ -41,5 +44,6 @@ view Page() {
       <div class="desk"><Paper/></div>
       <NoteBar/>
     </main>
+    <toasts.ToastList/>
   </div>
 }

@@ -1,8 +1,36 @@
-// The sheet that's being worked on.
-import ./rules/samples
+// The saved sheets, and the one that this tab has open.
+import page
+import storage
 import ./rules/sheet { Sheet }
+import ./rules/shelf { Saved, Shelf }
 
-pub var sheet = samples.morning
+live shelf = storage.slot("sheets", Shelf())
+var open_id = @shelf.value.last_opened
+
+pub live sheets = @shelf.value.sheets
+pub live current = @shelf.value.find(@open_id)
+pub live sheet = @current.sheet
 pub live arrangement = @sheet.arrange()
 
-pub fn change(make_change: pure fn(edit Sheet)) { make_change(edit @sheet) }
+pub fn change(make_change: pure fn(edit Sheet)) {
+  var saved = copy @current
+  make_change(edit saved.sheet)
+  @shelf.change(it => it.put(saved))
+}
+
+pub fn open(id: Str) {
+  @open_id = id
+  @shelf.change(it => it.open(id))
+}
+
+// Adds a sheet, and opens it.
+pub fn add(added: Sheet) {
+  saved = Saved { id: page.uuid(), sheet: added }
+  @shelf.change(it => it.put(saved))
+  open(saved.id)
+}
+
+pub fn remove(id: Str) {
+  spare_id = page.uuid()
+  @shelf.change(it => it.remove(id, spare_id))
+}

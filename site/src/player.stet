@@ -32,15 +32,16 @@ pub fn pick(position: Size) {
 // Sounds are handed to the speaker this far ahead, so that a busy page doesn't disturb the rhythm.
 const lookahead = 2s
 
-// The time that the music has got to. It's none unless the sheet is playing.
-pub var playhead: Int? = none
+pub var is_playing = false
+var reached = 0
 pub var has_hand = true
 pub var has_drone = true
 
 // This goes up at each `play_from`, which may come while the sheet is already playing.
 var starts = 0
 
-pub live is_playing = @playhead is not none
+// The time that the music has got to.
+pub live playhead: Int? = if @is_playing { @reached } else { none }
 
 pub live sounding = if @playhead is some(time) {
   library.arrangement.score.event_at(time)
@@ -52,13 +53,20 @@ pub fn set_hand(is_on: Bool) { @has_hand = is_on }
 pub fn set_drone(is_on: Bool) { @has_drone = is_on }
 
 pub fn play_from(time: Int) {
-  @playhead = time
+  @reached = time
+  @is_playing = true
   @starts += 1
 }
 
 pub fn stop() {
-  @playhead = none
+  @is_playing = false
   Speaker.reset()
+}
+
+// Leaves the sheet, as before another is opened.
+pub fn put_down() {
+  @last_pick = none
+  if @is_playing { stop() }
 }
 
 pub fn toggle() {
@@ -69,7 +77,7 @@ task play {
   run while @is_playing
   restart on @starts, library.sheet, @has_hand, @has_drone
 
-  from = @playhead else return
+  from = @reached
   tempo = library.sheet.tempo
   performance = perform(library.sheet, has_hand: @has_hand, has_drone: @has_drone)
   var next = performance.cues.partition_point(cue => cue.time < from), now = from
@@ -82,13 +90,13 @@ task play {
       next += 1
     }
 
-    @playhead = now
+    @reached = now
     await sleep(30ms)
     now = from + ticks_in(Clock.monotonic() - began, tempo)
   }
 
   // This doesn't call `stop`, so that the last note can ring on.
-  @playhead = none
+  @is_playing = false
 }
 
 fn sound(cue: Cue, at: F64, tempo: Tempo) {

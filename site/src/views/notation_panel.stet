@@ -22,6 +22,13 @@ pub view NotationPanel() {
   live marks =
     @problems.map(it => Mark { line: it.span.line, start: it.span.start, end: it.span.end })
 
+  // The saved text may also be changed by another tab.
+  task follow_saved {
+    restart on library.sheet.notation
+
+    @draft = library.sheet.notation
+  }
+
   fn save() {
     notation = @draft
     library.change(it => it.notation = copy notation)

@@ -1,4 +1,5 @@
 import widgets/tabs
+import ../library
 import ./closing_panel { ClosingPanel }
 import ./notation_panel { NotationPanel }
 import ./raga_panel { RagaPanel }
@@ -13,6 +14,8 @@ table Tool | label: Str {
 
 var tool = Tool.notation
 
+pub fn show_notation() { @tool = :notation }
+
 pub view Workbench() {
   <aside class="workbench" aria-label="Editor">
     <tabs.Tabs
@@ -26,7 +29,7 @@ pub view Workbench() {
     </tabs.Tabs>
     <tabs.Panel id="tools">
       // This one is only hidden, so that its field keeps its caret and its undo history.
-      <div class="panel" hidden={@tool != :notation}><NotationPanel/></div>
+      <div class="panel" hidden={@tool != :notation}><NotationPanel key={library.current.id}/></div>
       match @tool {
         :notation => {}
         :tala => <div class="panel"><TalaPanel/></div>

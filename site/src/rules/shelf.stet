@@ -1,0 +1,48 @@
+import json { Json }
+import ./samples
+import ./sheet { Sheet }
+
+pub data Saved { key id: Text, sheet: Sheet }
+
+// All of someone's sheets. There's always one to show.
+pub type Shelf { pub readonly sheets: List<Saved>, pub readonly last_opened: Text }
+  claim @sheets.size >= 1
+
+pub Shelf is Json
+
+// A new shelf holds the samples.
+pub fn Shelf.new() -> Shelf {
+  var shelf = Shelf { sheets: [Saved { id: "sample-0", sheet: samples.morning }], last_opened: "" }
+  for number in 1..samples.all.size {
+    shelf.sheets.push(Saved { id: "sample-{number}", sheet: samples.all[number] })
+  }
+
+  shelf
+}
+
+// Another tab may have deleted the sheet, and then the first stands in for it.
+pub fn Shelf.find(self, id: Str) -> read Saved {
+  @sheets[@sheets.find_where(saved => saved.id == id) else 0]
+}
+
+pub fn Shelf.open(edit self, id: Str) { @last_opened = id }
+
+// Replaces the sheet that has this id, or adds it if there's none.
+pub fn Shelf.put(edit self, saved: Saved) {
+  claim @sheets.has(saved)
+  claim every other in old @sheets { other.id == saved.id or @sheets.has(other) }
+
+  if @sheets.find_where(it => it.id == saved.id) is some(at) {
+    @sheets[at] = saved
+  } else {
+    @sheets.push(saved)
+  }
+}
+
+// A blank sheet, with the id `spare_id`, takes the place of the last one to go.
+pub fn Shelf.remove(edit self, id: Str, spare_id: Str) {
+  claim every other in old @sheets { other.id == id or @sheets.has(other) }
+
+  @sheets.retain(saved => saved.id != id)
+  if @sheets.is_empty() { @sheets.push(Saved { id: spare_id, sheet: Sheet {} }) }
+}

@@ -1,0 +1,83 @@
+import test_tabs { BrowserTab, css, open_tab, role }
+
+with test_tabs
+
+fn choose(tab: BrowserTab, item: Str) {
+  tab.click("Sheets")
+  tab.click(css("[role^=menuitem]", text: item))
+}
+
+fn listed(tab: BrowserTab) -> List<Text> {
+  tab.click("Sheets")
+  names = tab.texts(role(:menuitemradio))
+  tab.press("escape")
+  names
+}
+
+test "each sheet keeps its own work, through a reload" {
+  tab = open_tab("/")
+  choose(tab, "New sheet")
+  expect tab.value("Notation") == "" and tab.count(css(".cycle")) == 0
+  tab.type("Notation", "sa pa")
+  tab.press("enter")
+  tab.reload()
+  expect tab.value("Notation") == "sa pa\n" and tab.texts(css("h1")) == ["Untitled"]
+
+  choose(tab, "Vara Veena")
+  expect tab.value("Notation").starts_with("# Geetham")
+  expect tab.texts(css(".paper dd")) == ["Mohanam", "Rupakam (2 + 4)", "G3, 5 kattai", "120"]
+}
+
+test "a duplicate can be changed without its original" {
+  tab = open_tab("/")
+  choose(tab, "Duplicate this sheet")
+  expect tab.value("Title") == "Morning on the Marina (copy)"
+  tab.type("Notation", "sa")
+  choose(tab, "Morning on the Marina")
+  expect tab.value("Notation").starts_with("# Pallavi")
+}
+
+test "a deleted sheet can be brought back, even the last one" {
+  tab = open_tab("/")
+  for _ in 0..3 { choose(tab, "Delete this sheet") }
+  expect listed(tab) == ["Untitled"]
+  tab.click(css(".toast:first-of-type button", text: "Undo"))
+  expect listed(tab) == ["Untitled", "A closing to mend"]
+  expect tab.texts(css(".paper .verdict strong")) == ["Falls short by 2 beats"]
+}
+
+test "opening another sheet stops the music" {
+  tab = open_tab("/")
+  tab.click("Play")
+  choose(tab, "Vara Veena")
+  expect tab.is_visible("Play")
+}
+
+test "two tabs working in turn lose nothing of each other's" {
+  (first, second) = (open_tab("/"), open_tab("/"))
+  first.type("Notation", "sa ri")
+  expect second.value("Notation") == "sa ri"
+  choose(second, "Vara Veena")
+  second.type("Title", "Geetham")
+  first.type("Title", "Dawn")
+  expect listed(second) == ["Dawn", "Geetham", "A closing to mend"]
+
+  // The field has to follow when the sheet is deleted under it, or it would overwrite the next one.
+  choose(first, "Geetham")
+  choose(first, "Delete this sheet")
+  expect second.value("Title") == "Dawn" and second.value("Notation") == "sa ri"
+}
+
+test "work goes on when the browser's storage is full" {
+  tab = open_tab("/")
+  tab.set_storage_full(true)
+  tab.type("Notation", "sa pa")
+  expect tab.texts(css(".music .sign")) == ["sa", "pa"]
+}
+
+test "a damaged save gives way to the samples" {
+  tab = open_tab("/")
+  tab.store(:local, "sheets", `{"sheets":[],"last_opened":""}`)
+  tab.reload()
+  expect tab.texts(css("h1")) == ["Morning on the Marina"]
+}

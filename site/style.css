@@ -54,3 +54,8 @@
   .app > main { display: flex; flex-direction: column }
   .desk { flex: 1; overflow-y: auto; padding: 1rem }
 }
+
+@media print {
+  .top-bar, .workbench { display: none }
+  .desk { padding: 0; background: none }
+}

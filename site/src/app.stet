@@ -3,6 +3,7 @@ import widgets/shortcuts
 import widgets/toasts
 import ./player
 import ./speaker { Speaker, WebAudio }
+import ./views/file_buttons { FileButtons }
 import ./views/note_bar { NoteBar }
 import ./views/paper { Paper }
 import ./views/sheets_menu { SheetsMenu }
@@ -28,6 +29,7 @@ view Page() {
     <header class="top-bar">
       <span class="wordmark">"Swara " <i>"&"</i> " Tala Sheet"</span>
       <SheetsMenu/>
+      <FileButtons/>
       <Transport/>
     </header>
     <Workbench/>

@@ -23,3 +23,4 @@ text { fill: #9d2b22; font-size: 8.5px; font-weight: 700; text-anchor: middle }
 .pressed text { fill: #2b1d16 }
 
 @media (width < 40rem), (60rem <= width < 72rem) { .piano { display: none } }
+@media print { .note-bar { display: none } }

@@ -135,3 +135,8 @@ footer { margin-top: 0.9rem }
   .cell button:hover { background: color-mix(in srgb, var(--ink) 8%, transparent) }
   .cell.picked, .cell.sounding, .count.now { border-radius: 3px; background: var(--glow) }
 }
+
+@media print {
+  .paper { padding: 0 0 0 1.5rem; border: 0; background: none; box-shadow: none }
+  .cycles { font-size: clamp(10px, 100cqw / (var(--row-width) + 1.5), 18px) }
+}

@@ -1,0 +1,45 @@
+import test_tabs { css, open_tab }
+
+with test_tabs
+
+test "an exported sheet opens the same in another browser" {
+  tab = open_tab("/")
+  tab.click("Sheets")
+  tab.click("A closing to mend")
+  tab.click("Export")
+  tab.click("Sheet file, to open here later")
+  file = tab.downloads()[0]
+  expect file.name == "A closing to mend.json"
+
+  other = open_tab("/", browser: "other")
+  other.add_file(file.name, "application/json", file.body)
+  other.type(css("input[type=file]"), file.name)
+  expect other.texts(css(".paper")) == tab.texts(css(".paper"))
+}
+
+test "some other file is refused, and the open sheet stays" {
+  tab = open_tab("/")
+  tab.add_file(
+    "bad.json",
+    "application/json",
+    each("\{}", "sa", `{"swara_sheet":{"home":3}}`).bytes,
+  )
+  tab.type(css("input[type=file]"), "bad.json")
+  expect tab.is_visible("“bad.json” isn't a sheet file from this page.")
+  expect tab.texts(css("h1")) == ["Morning on the Marina"]
+}
+
+test "the MIDI file has the open sheet's name and notes" {
+  tab = open_tab("/")
+  tab.click("Export")
+  tab.click("MIDI file")
+  file = tab.downloads()[0]
+  expect file.name == "Morning on the Marina.mid" and file.body[37..41] == [0, 0x90, 64, 90]
+}
+
+test "a printout has the sheet and none of the controls" {
+  tab = open_tab("/")
+  tab.set_printing(true)
+  expect tab.is_visible(css(".paper"))
+  expect [".top-bar", ".workbench", ".note-bar"].all(it => not tab.is_visible(css(it)))
+}

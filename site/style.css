@@ -39,6 +39,18 @@
 .divider { display: none }
 .desk { padding: 0.5rem; background: var(--desk) }
 
+/* A narrow window has the editor below the sheet, which scrolls so as to leave room for it. */
+@media screen and (width < 60rem) {
+  .desk { max-height: 52dvh; overflow-y: auto }
+}
+
+@media screen and (width < 40rem) {
+  .top-bar { gap: 0.25rem 0; padding-inline: 0.75rem }
+  .top-bar button.ghost { padding-inline: 0.45rem }
+  .top-bar button.ghost svg { display: none }
+  .wordmark { margin-right: auto; font-size: 1.1rem }
+}
+
 /* A wide window has the editor beside the sheet, and each scrolls by itself. */
 @media screen and (width >= 60rem) {
   .app {
@@ -56,6 +68,7 @@
 }
 
 @media print {
+  :root { color-scheme: light }
   .top-bar, .workbench { display: none }
   .desk { padding: 0; background: none }
 }

@@ -33,6 +33,9 @@ pub data Cycle { key number: Int, heading: Text, angas: List<List<Beat>> }
 // Every cycle gives its nth beat the nth of `beat_widths`, which is what lines them up.
 pub data Engraving { cycles: List<Cycle>, beat_widths: List<Int> }
 
+// This stands for the rest of a sign that was written in an earlier beat.
+const tie = "‿"
+
 // This is all of a sheet that the drawing may depend on.
 type Engraver { tala: Tala, raga: Raga, script: Script }
 
@@ -99,7 +102,7 @@ fn Engraver.cell(self, piece: Piece, score: Score) -> Cell {
   if event.part is :wait {
     if start == event.start { cell.label = "wait {number_text(event.ticks)}" }
   } else if start > event.start {
-    cell.sign = "‿"
+    cell.sign = tie
   } else {
     @fill_in(edit cell, score)
   }
@@ -139,6 +142,7 @@ const least_beat_width = 260
 // These are estimates, so that the sheet needn't be measured before it can be lined up.
 fn width_of(cell: Cell, script: Script) -> Int {
   sign = match cell.note {
+    none if cell.sign == tie => 120
     none => 70
     some(_) if script is :letters => 110
     some(note) if note.swara is :ma or script is :tamil => 185

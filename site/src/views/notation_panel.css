@@ -6,6 +6,7 @@
 .problems button {
   display: flex;
   align-items: start;
+  justify-content: start;
   gap: 0.5rem;
   width: 100%;
   padding: 0.4rem 0.6rem;

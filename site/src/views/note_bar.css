@@ -1,6 +1,4 @@
 .note-bar {
-  position: sticky;
-  bottom: 0;
   display: flex;
   align-items: center;
   gap: 1rem;

@@ -29,7 +29,7 @@ h2 { margin: 0.8rem 0 0; overflow-wrap: anywhere }
 .blank { margin: 3rem 0; color: var(--muted-foreground); text-align: center }
 
 /* The type shrinks to keep a cycle on one line. Past its least size, a cycle folds between angas. */
-.cycles { font-size: clamp(12px, 100cqw / (var(--row-width) + 1.5), 22px) }
+.cycles { font-size: clamp(12px, 100cqw / (var(--row-width) + 1.5), 20px) }
 .cycle { break-inside: avoid; scroll-margin-block: 5rem; border-bottom: 1px solid var(--rule) }
 .angas { position: relative; display: flex; flex-wrap: wrap }
 
@@ -55,6 +55,10 @@ h2 { margin: 0.8rem 0 0; overflow-wrap: anywhere }
 .beat:first-child, .count:first-child { box-shadow: none }
 
 .ruler { border-bottom: 1.5px solid var(--ink) }
+@media screen and (width >= 60rem) {
+  .ruler { position: sticky; top: -1rem; z-index: 1; padding-top: 0.25rem; background: var(--paper) }
+}
+
 .ruler .anga { margin-block: 0 0.3em }
 .count { align-items: baseline; gap: 0.3em; overflow: hidden; font-family: var(--font-sans) }
 .count b { padding-left: 0.5em; font-size: 0.8em }
@@ -79,13 +83,13 @@ h2 { margin: 0.8rem 0 0; overflow-wrap: anywhere }
   line-height: 1;
 }
 
-.lines { display: grid; align-content: end; gap: 1.5px; width: 100%; height: 0.6em }
+.lines { display: grid; align-content: end; gap: 2px; width: 100%; height: max(0.6em, 8px) }
 .lines i { border-top: 1.5px solid var(--ink) }
 .swara { display: grid; justify-items: center; padding-left: 0.2em }
 .sign { height: 1.1em; font-size: 1.08em; font-weight: 600 }
 .dots { display: flex; align-items: center; gap: 0.1em; height: 0.32em }
 .dots.above { align-items: end; height: 0.42em }
-.dots i { width: 0.24em; height: 0.24em; border-radius: 50%; background: currentColor }
+.dots i { width: 0.28em; height: 0.28em; border-radius: 50%; background: var(--primary-text) }
 .outside .swara { color: var(--miss) }
 .outside .sign { text-decoration: underline wavy 1px; text-underline-offset: 0.1em }
 
@@ -134,6 +138,13 @@ footer { margin-top: 0.9rem }
 @media screen {
   .cell button:hover { background: color-mix(in srgb, var(--ink) 8%, transparent) }
   .cell.picked, .cell.sounding, .count.now { border-radius: 3px; background: var(--glow) }
+}
+
+@media screen and (width < 40rem) {
+  .paper { padding: 1rem 0.6rem 1rem 1.4rem }
+  h1 { font-size: 1.4rem }
+  dd { font-size: 0.9rem }
+  .cycle-number { right: calc(100% + 0.35rem) }
 }
 
 @media print {

@@ -11,7 +11,7 @@ fn choose_raga(name: Str) {
 table script_label(script: Script) -> Str {
   :syllables => "sa ri ga"
   :letters   => "S R G"
-  :tamil     => "ஸ ரி க"
+  :tamil     => "Tamil"
 }
 
 pub view RagaPanel() {

@@ -34,6 +34,6 @@ test "the swaras can be shown as letters or in Tamil" {
   tab.click("Raga and pitch")
   tab.click("S R G")
   expect tab.texts(css(".music .sign")) == ["G", "N"]
-  tab.click("ஸ ரி க")
+  tab.click("Tamil")
   expect tab.texts(css(".music .sign")) == ["க", "நி"]
 }

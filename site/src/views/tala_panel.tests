@@ -37,3 +37,12 @@ test "a tala can't be emptied" {
   for _ in 0..3 { tab.click("Shorten anga 1") }
   expect tab.is_disabled("Shorten anga 1") and tab.is_disabled("Remove anga 1")
 }
+
+test "bars that a new tala puts out are counted on the Write tab" {
+  tab = open_tab("/")
+  tab.type("Notation", "nadai 1 s r g m | p d | n s' ||")
+  expect tab.count(css("[role=tab] .badge")) == 0
+  tab.click("Tala")
+  tab.click("Lengthen anga 3")
+  expect tab.texts(css("[role=tab] .badge")) == ["1 problem"]
+}

@@ -17,6 +17,9 @@ var tool = Tool.notation
 pub fn show_notation() { @tool = :notation }
 
 pub view Workbench() {
+  // A change of tala can put the bars out, so the count shows whichever tool is open.
+  live problems = library.arrangement.problems.size
+
   <aside class="workbench" aria-label="Editor">
     <tabs.Tabs
       id="tools"
@@ -25,7 +28,12 @@ pub view Workbench() {
       selected={@tool}
       on.select={@tool = value}
     >
-      view label(item) { {item.label} }
+      view label(item) {
+        {item.label}
+        if item is :notation and @problems > 0 {
+          <span class="badge danger">{@problems.with_noun("problem", "problems")}</span>
+        }
+      }
     </tabs.Tabs>
     <tabs.Panel id="tools">
       // This one is only hidden, so that its field keeps its caret and its undo history.

@@ -12,7 +12,7 @@ import ./tala { Tala }
 // A cell has a note only where that note begins. `width` is the least that it needs, in hundredths
 // of an em.
 pub data Cell {
-  key event: Size,
+  event: Size,
   start: Int,
   ticks: Int,
   part: Part,

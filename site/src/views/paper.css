@@ -31,6 +31,19 @@ h2 { margin: 0.8rem 0 0; overflow-wrap: anywhere }
 /* The type shrinks to keep a cycle on one line. Past its least size, a cycle folds between angas. */
 .cycles { font-size: clamp(12px, 100cqw / (var(--row-width) + 1.5), 20px) }
 .cycle { break-inside: avoid; scroll-margin-block: 5rem; border-bottom: 1px solid var(--rule) }
+
+/* The later cycles of a long sheet are laid out only when they're in view. That clips them, so their
+   boxes are stretched to take in their numbers. */
+@media screen {
+  .cycle:nth-of-type(n + 9) {
+    content-visibility: auto;
+    contain-intrinsic-block-size: auto 5.3em;
+    margin-left: -1.4rem;
+    padding-left: 1.4rem;
+    border-image: linear-gradient(to right, transparent 1.4rem, var(--rule) 0) 1;
+  }
+}
+
 .angas { position: relative; display: flex; flex-wrap: wrap }
 
 .anga {
@@ -56,7 +69,14 @@ h2 { margin: 0.8rem 0 0; overflow-wrap: anywhere }
 
 .ruler { border-bottom: 1.5px solid var(--ink) }
 @media screen and (width >= 60rem) {
-  .ruler { position: sticky; top: -1rem; z-index: 1; padding-top: 0.25rem; background: var(--paper) }
+  .ruler {
+    position: sticky;
+    top: -1rem;
+    z-index: 1;
+    padding-top: 0.25rem;
+    background: var(--paper);
+    box-shadow: -2rem 0 var(--paper);
+  }
 }
 
 .ruler .anga { margin-block: 0 0.3em }

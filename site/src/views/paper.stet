@@ -126,7 +126,8 @@ view CycleRow(cycle: Cycle, widths: [Int]) {
 
 view BeatBox(beat: Beat, width: Int) {
   <div class="beat" style.--width={ems(width)}>
-    for cell in beat.cells { <CellBox cell={cell}/> }
+    // Cells are keyed by place, so that typing early in a long sheet needn't rebuild every one.
+    for index, cell in beat.cells key index { <CellBox cell={cell}/> }
     if beat.spare > 0 {
       <span class="spare" style.flex-grow={beat.spare}>
         <Flag start={beat.start + ticks_per_beat - beat.spare} ticks={beat.spare}/>

@@ -139,6 +139,8 @@ fn label_at(position: Size, score: Score) -> Text {
 
 const least_beat_width = 260
 
+pub fn ems(width: Int) -> F64 { F64(width) / 100.0 }
+
 // These are estimates, so that the sheet needn't be measured before it can be lined up.
 fn width_of(cell: Cell, script: Script) -> Int {
   sign = match cell.note {

@@ -53,6 +53,12 @@ pub fn Tala.ticks(self) -> Int { @beats() * ticks_per_beat }
 // This is none for a tala that isn't one of the presets.
 pub fn Tala.name(self) -> Text? { presets.first_where(preset => preset.tala == self)?.name }
 
+// Writes a tala as "Adi (4 + 2 + 2)", or as "9 beats (5 + 4)" if it has no name.
+pub fn Tala.text(self) -> Text {
+  name = @name() else @beats().with_noun("beat", "beats")
+  "{name} ({@angas.map(anga => "{anga}").join(" + ")})"
+}
+
 // These three do nothing where they would take the tala past its limits.
 pub fn Tala.add_anga(edit self) {
   if @angas.size < max_angas { @angas.push(2) }

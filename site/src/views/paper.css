@@ -56,16 +56,7 @@ h2 { margin: 0.8rem 0 0; overflow-wrap: anywhere }
 
 .anga:last-child { border-right: 5px double var(--ink) }
 
-.beat, .count {
-  position: relative;
-  display: flex;
-  flex: 1 0 auto;
-  width: calc(var(--width) * 1em);
-  box-shadow: -1px 0 var(--rule);
-}
-
-.beat { min-height: 3.8em }
-.beat:first-child, .count:first-child { box-shadow: none }
+.anga > :global(:not(:first-child)) { box-shadow: -1px 0 var(--rule) }
 
 .ruler { border-bottom: 1.5px solid var(--ink) }
 @media screen and (width >= 60rem) {
@@ -80,7 +71,18 @@ h2 { margin: 0.8rem 0 0; overflow-wrap: anywhere }
 }
 
 .ruler .anga { margin-block: 0 0.3em }
-.count { align-items: baseline; gap: 0.3em; overflow: hidden; font-family: var(--font-sans) }
+
+.count {
+  display: flex;
+  flex: 1 0 auto;
+  align-items: baseline;
+  gap: 0.3em;
+  width: calc(var(--width) * 1em);
+  overflow: hidden;
+  font-family: var(--font-sans);
+}
+
+.count.now { border-radius: 3px; background: var(--glow) }
 .count b { padding-left: 0.5em; font-size: 0.8em }
 .count small { color: var(--muted-foreground); font-size: 0.72em }
 
@@ -92,73 +94,7 @@ h2 { margin: 0.8rem 0 0; overflow-wrap: anywhere }
   font: 0.72em var(--font-sans);
 }
 
-/* A cell's share of its beat is its share of the time, unless that would crowd a neighbor. */
-.cell {
-  position: relative;
-  display: flex;
-  flex-basis: 0;
-  flex-direction: column;
-  align-items: start;
-  min-width: calc(var(--width) * 1em);
-  line-height: 1;
-}
-
-.lines { display: grid; align-content: end; gap: 2px; width: 100%; height: max(0.6em, 8px) }
-.lines i { border-top: 1.5px solid var(--ink) }
-.swara { display: grid; justify-items: center; padding-left: 0.2em }
-.sign { height: 1.1em; font-size: 1.08em; font-weight: 600 }
-.dots { display: flex; align-items: center; gap: 0.1em; height: 0.32em }
-.dots.above { align-items: end; height: 0.42em }
-.dots i { width: 0.28em; height: 0.28em; border-radius: 50%; background: var(--primary-text) }
-.outside .swara { color: var(--miss) }
-.outside .sign { text-decoration: underline wavy 1px; text-underline-offset: 0.1em }
-
-.lyric {
-  padding: 0.1em 0 0 0.25em;
-  color: var(--lyric);
-  font-size: 0.9em;
-  font-style: italic;
-  white-space: nowrap;
-}
-
-.label {
-  position: absolute;
-  bottom: 100%;
-  left: 0.3em;
-  color: var(--tone, var(--muted-foreground));
-  font: 600 0.72em/1.35 var(--font-sans);
-  white-space: nowrap;
-}
-
-.round-1, .round-2, .round-3 {
-  background: color-mix(in srgb, var(--tone) 14%, transparent);
-  box-shadow: inset 0 -2px var(--tone);
-}
-
-.wait { background: repeating-linear-gradient(135deg, var(--rule) 0 1px, transparent 1px 6px) }
-
-.spare { position: relative }
 footer { margin-top: 0.9rem }
-
-.flag { position: absolute; inset-block: -0.95em 0; border-left: 2px solid; color: var(--hit) }
-.flag.missed { border-left-style: dashed; color: var(--miss) }
-.cell:has(.flag) .label { left: 1.7em }
-
-.flag::before {
-  content: "";
-  position: absolute;
-  width: 0.9em;
-  height: 0.75em;
-  background: currentColor;
-  clip-path: polygon(0 0, 100% 50%, 0 100%);
-}
-
-.cell button { position: absolute; inset: 0; width: 100%; height: 100%; min-height: 0; padding: 0; border-radius: 3px; background: none; cursor: pointer }
-
-@media screen {
-  .cell button:hover { background: color-mix(in srgb, var(--ink) 8%, transparent) }
-  .cell.picked, .cell.sounding, .count.now { border-radius: 3px; background: var(--glow) }
-}
 
 @media screen and (width < 40rem) {
   .paper { padding: 1rem 0.6rem 1rem 1.4rem }

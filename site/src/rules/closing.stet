@@ -61,12 +61,14 @@ pub spec fn is_truthful(placement: Placement, target: Place, tala: Tala) -> Bool
     }
 }
 
+// Whether the tala has the beats that the closing names.
+pub spec fn Closing.fits(self, tala: Tala) -> Bool {
+  @target.beat <= tala.beats() and (@entry is not :chosen or @chosen_start.beat <= tala.beats())
+}
+
 fn Closing.place(self, tala: Tala, music_end: Int, phrase: Int, gap: Int) -> Placement {
   require music_end >= 0 and phrase >= 0 and gap >= 0
-  claim succeeds
-    == (phrase > 0
-      and @target.beat <= tala.beats()
-      and (@entry is not :chosen or @chosen_start.beat <= tala.beats()))
+  claim succeeds == (phrase > 0 and @fits(tala))
   claim if succeeds {
     result.music_end == music_end
       and result.phrase == phrase
@@ -105,6 +107,7 @@ fn ticks_within(place: Place, tala: Tala) -> Int {
 
 // Adds the closing to the end of the score, after any wait that it needs.
 pub fn Closing.add_to(self, edit score: Score, tala: Tala) -> Placement {
+  claim succeeds == (length(@read_phrase().steps) > 0 and @fits(tala))
   claim if fails { identical(score, old score) }
   claim if succeeds {
     result.music_end == old score.end and is_truthful(result, @target, tala)

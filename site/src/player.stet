@@ -53,6 +53,8 @@ pub fn set_hand(is_on: Bool) { @has_hand = is_on }
 pub fn set_drone(is_on: Bool) { @has_drone = is_on }
 
 pub fn play_from(time: Int) {
+  // Some browsers let sound begin only during the click itself, and not in the task that follows.
+  Speaker.reset()
   @reached = time
   @is_playing = true
   @starts += 1

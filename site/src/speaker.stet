@@ -27,6 +27,7 @@ pub WebAudio is Speaker {
 
     // A browser allows sound only after a click or a key, so the context isn't made until then.
     context = speaker.current?.context else AudioContext()
+    if context.state is not :running { wake(context) }
     if speaker.current is some(last) {
       last.bus.gain.set_target_at_time(0, context.current_time, 0.02)
     }
@@ -87,6 +88,14 @@ pub WebAudio is Speaker {
       start + 0.2,
     )
   }
+}
+
+// A phone suspends the context for a call, or while it's locked. If it refuses to resume, the next
+// click tries again.
+action wake(context: AudioContext) {
+  overlap if running
+
+  await context.resume() catch _ { return }
 }
 
 // The frequency and the loudness of each gesture.

@@ -105,3 +105,14 @@ test "the wheel draws each phrase and the shortfall where they fall in the cycle
     == ["0.25 to 1.5", "2 to 3.25", "3.75 to 5", "5 to 5.5"]
   expect tab.attribute(css(".wheel .aim"), "transform") == "rotate(247.5)"
 }
+
+test "the flag stands at the very point of the beat that was aimed at" {
+  tab = closing_after(1)
+  tab.type("Begin", "Straight after the music")
+  tab.type("Land on beat", "beat 6")
+  tab.type("Land on fraction", "+ ½")
+
+  // The music ends ¼ into beat 6, so the flag is a third of the way across the empty ¾.
+  style = tab.attribute(in_cycle(1, ".anga:nth-of-type(2) .beat:last-child .spare .flag"), "style")
+  expect (style else "").starts_with("left: 33.3")
+}

@@ -34,3 +34,11 @@ test "a flood of mistakes is cut short" {
   tab.type("Notation", "x ".repeat(8))
   expect tab.count(css(".problems button")) == 5 and tab.is_visible("And 3 more.")
 }
+
+test "clicking a problem puts the caret just after it" {
+  tab = open_tab("/")
+  tab.type("Notation", "# kā\nஸ pax ri")
+  tab.click(css(".problems button"))
+  tab.press("backspace")
+  expect tab.value("Notation") == "# kā\nஸ pa ri"
+}

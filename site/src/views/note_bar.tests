@@ -60,3 +60,13 @@ test "a note that's edited away is no longer named" {
   tab.type("Notation", "pa pa pa pa")
   expect tab.count(css(".note-bar .western")) == 0
 }
+
+test "a flat is the black key to the left of its letter" {
+  tab = open_tab("/")
+  tab.click("Raga and pitch")
+  tab.type("Raga", "Kharaharapriya (22)")
+  tab.click("ga at cycle 1, beat 1")
+
+  // The piano begins at C3, so E4 is the tenth white key, and its left edge is at 9 × 14.
+  expect names(tab)[0] == "E♭4" and tab.attribute(css(".piano .black.pressed text"), "x") == "126"
+}

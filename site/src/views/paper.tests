@@ -20,3 +20,11 @@ test "dots, speed lines and lyrics are on the notes that they were typed for" {
   expect tab.texts(in_cycle(2, ".cell:has(.lines i) .sign")) == ["sa", "ni", "pa", "ga"]
   expect tab.texts(in_cycle(1, ".cell:has(.below i) .lyric")) == ["li", "va-", "ru-"]
 }
+
+test "a note has a dot for each octave from home" {
+  tab = open_tab("/")
+  tab.type("Notation", "s'' s' s s. s..")
+  ids = [0, 1, 2, 3, 4]
+  expect ids.map(id => tab.count(css(".cell:has(#note-{id}) .above i"))) == [2, 1, 0, 0, 0]
+  expect ids.map(id => tab.count(css(".cell:has(#note-{id}) .below i"))) == [0, 0, 0, 1, 2]
+}

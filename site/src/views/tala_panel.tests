@@ -46,3 +46,11 @@ test "bars that a new tala puts out are counted on the Write tab" {
   tab.click("Lengthen anga 3")
   expect tab.texts(css("[role=tab] .badge")) == ["1 problem"]
 }
+
+test "the wheel has its first beat at the top, and goes clockwise" {
+  tab = open_tab("/")
+  tab.click("Tala")
+  tab.type("Start from", "Chatusra Eka")
+  [top, right, bottom, left] = tab.bounding_boxes(css(".bead")) else panic("Eka has four beats")
+  expect top.y < right.y < bottom.y and left.x < top.x < right.x
+}

@@ -62,4 +62,5 @@ The page uses Stet's look, icons, tabs, menus, toasts, shortcuts, list keys, fil
 - extra/data_table, since neither the sheet nor the seven swaras of a scale can be sorted or filtered.
 - extra/sortable, since an anga is only a number, and it's as quick to change two as to swap them.
 - extra/undo, since the fields have the browser's own undo, and a deleted sheet has a toast's.
+- widgets/combobox, since a select shows the ragas in their numbered order, and finds one by its first letters.
 - widgets/tooltips, since only two buttons have a hint, and `title` does for those.

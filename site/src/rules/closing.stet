@@ -45,14 +45,28 @@ pub fn Closing.read_phrase(self) -> Passage { read_phrase(@phrase, @nadai, lyric
 pub fn Closing.read_gap(self) -> Passage { read_phrase(@gap, @nadai) }
 pub fn Closing.read_finish(self) -> Passage { read_phrase(@finish, @nadai) }
 
+// Whether `intended` is a time that the target comes round after the closing has begun, and no
+// other such time is nearer to its end. Of two that are as near, it has to be the later.
+spec fn is_nearest_landing(placement: Placement, target: Place, tala: Tala) -> Bool {
+  miss = (placement.intended - placement.end).abs()
+  placement.intended > placement.start
+    and placement.intended % tala.ticks() == target.ticks()
+    and every time: Int {
+      if time > placement.start and time % tala.ticks() == target.ticks() {
+        distance = (time - placement.end).abs()
+        miss < distance or (miss == distance and time <= placement.intended)
+      }
+    }
+}
+
 // Whether the placement tells the truth about a closing that's aimed at `target`.
 pub spec fn is_truthful(placement: Placement, target: Place, tala: Tala) -> Bool {
   whole = 3 * placement.phrase + 2 * placement.gap
   placement.end == placement.start + whole
-    and placement.start >= placement.music_end
+    and placement.music_end <= placement.start < placement.music_end + tala.ticks()
     and placement.music_end <= placement.right_start < placement.music_end + tala.ticks()
     and (placement.right_start + whole) % tala.ticks() == target.ticks()
-    and placement.intended % tala.ticks() == target.ticks()
+    and is_nearest_landing(placement, target, tala)
     and (placement.outcome is :lands) == (placement.end % tala.ticks() == target.ticks())
     and match placement.outcome {
       :lands => placement.end == placement.intended

@@ -42,13 +42,18 @@ pub const presets: List<Preset> = [
 ]
 
 pub fn Tala.beats(self) -> Int {
-  claim result >= 1
+  claim result == @angas.sum() and result >= 1
 
   @angas.sum()
 }
 
 // The length of one cycle.
-pub fn Tala.ticks(self) -> Int { @beats() * ticks_per_beat }
+pub fn Tala.ticks(self) -> Int {
+  // The claims about rows and landings all measure by this, so it's tied to the angas here.
+  claim result == @angas.sum(anga => anga * ticks_per_beat)
+
+  @beats() * ticks_per_beat
+}
 
 // This is none for a tala that isn't one of the presets.
 pub fn Tala.name(self) -> Text? { presets.first_where(preset => preset.tala == self)?.name }
@@ -104,7 +109,11 @@ pub fn Tala.anga_name(self, anga: Anga) -> Str {
 }
 
 // How far this is from the start of its cycle.
-pub fn Place.ticks(self) -> Int { (@beat - 1) * ticks_per_beat + @offset }
+pub fn Place.ticks(self) -> Int {
+  claim result >= 0 and result / ticks_per_beat + 1 == @beat and result % ticks_per_beat == @offset
+
+  (@beat - 1) * ticks_per_beat + @offset
+}
 
 pub fn Place.text(self) -> Text {
   if @offset == 0 { "beat {@beat}" } else { "beat {@beat} + {number_text(@offset)}" }

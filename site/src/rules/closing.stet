@@ -3,8 +3,8 @@
 import json { Json }
 import ./beats { Nadai, Pace, usual_nadai }
 import ./landing { Outcome }
-import ./notation { Passage, length, read_phrase }
-import ./score { Score }
+import ./notation { Passage, Step, length, read_phrase }
+import ./score { Event, Part, Score, played_as, silence }
 import ./tala { Place, Tala }
 
 // Where the first phrase begins.
@@ -119,6 +119,35 @@ fn ticks_within(place: Place, tala: Tala) -> Int {
   place.ticks()
 }
 
+// What a closing plays, in order.
+pub spec fn Closing.played(self, has_wait: Bool) -> [(Part, Step)] {
+  phrase = read_phrase(@phrase, @nadai, lyrics: @lyrics).steps
+  gap = played_as(:gap, read_phrase(@gap, @nadai).steps)
+  (if has_wait { silence() } else { [] })
+    + played_as(:phrase(1), phrase)
+    + gap
+    + played_as(:phrase(2), phrase)
+    + gap
+    + played_as(:phrase(3), phrase)
+    + played_as(:landing, read_phrase(@finish, @nadai).steps)
+}
+
+// Whether an event is played within the time that the placement gives to its part.
+pub spec fn is_on_time(event: Event, placement: Placement) -> Bool {
+  Placement { music_end, phrase, gap, start, end, .. } = placement
+  (from, to) = (event.start, event.start + event.ticks)
+  match event.part {
+    :music => to <= music_end
+    :wait => from == music_end and to == start
+    :phrase(1) => start <= from and to <= start + phrase
+    :phrase(2) => start + phrase + gap <= from and to <= end - phrase - gap
+    :phrase(round) => round == 3 and end - phrase <= from and to <= end
+    :gap => (start + phrase <= from and to <= start + phrase + gap)
+      or (end - phrase - gap <= from and to <= end - phrase)
+    :landing => end <= from
+  }
+}
+
 // Adds the closing to the end of the score, after any wait that it needs.
 pub fn Closing.add_to(self, edit score: Score, tala: Tala) -> Placement {
   claim succeeds == (length(@read_phrase().steps) > 0 and @fits(tala))
@@ -136,6 +165,18 @@ pub fn Closing.add_to(self, edit score: Score, tala: Tala) -> Placement {
       and score.end == result.end + length(@read_finish().steps)
   }
 
+  // They follow the music in the right order, and each is played when the placement says it is.
+  claim if succeeds {
+    score.played() == old score.played() + @played(result.start > result.music_end)
+      and (old score.events).is_prefix_of(score.events)
+      and every i in (old score.events).size..score.events.size {
+        is_on_time(score.events[i], result)
+      }
+  }
+
+  // The end that's reported is the very moment that the third phrase stops.
+  claim if succeeds { score.stops_at(:phrase(3), result.end) }
+
   (phrase, gap) = (@read_phrase().steps, @read_gap().steps)
   placement = @place(tala, score.end, length(phrase), length(gap))
   score.wait_until(placement.start)
@@ -144,7 +185,10 @@ pub fn Closing.add_to(self, edit score: Score, tala: Tala) -> Placement {
   score.add(phrase, :phrase(2))
   score.add(gap, :gap)
   score.add(phrase, :phrase(3))
+  spec last = score.events.size - 1
   score.add(@read_finish().steps, :landing)
+  prove score.events[last].part == :phrase(3)
+    and score.events[last].start + score.events[last].ticks == placement.end
   placement
 }
 

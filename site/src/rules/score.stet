@@ -22,8 +22,31 @@ pub type Score { pub readonly events: List<Event> = [], pub readonly end: Int = 
 
 pub fn Score.new() -> Score { Score {} }
 
+// What's played, in order, without its times.
+pub spec fn Score.played(self) -> [(Part, Step)] { @events.map(event => (event.part, event.step)) }
+
+pub spec fn played_as(part: Part, steps: [Step]) -> [(Part, Step)] {
+  steps.map(step => (part, step))
+}
+
+// A wait is played as one long rest.
+pub spec fn silence() -> [(Part, Step)] { [(Part.wait, Step { sound: :rest })] }
+
+// Whether the last of this part's events ends at this time.
+pub spec fn Score.stops_at(self, part: Part, time: Int) -> Bool {
+  (any event in @events { event.part == part and event.start + event.ticks == time })
+    and every event in @events { event.part != part or event.start + event.ticks <= time }
+}
+
 pub fn Score.add(edit self, steps: [Step], part: Part) {
   claim @end == old @end + length(steps)
+  claim @played() == old @played() + played_as(part, steps)
+  claim (old @events).is_prefix_of(@events)
+  claim every i in (old @events).size..@events.size {
+    @events[i].part == part
+      and old @end <= @events[i].start
+      and @events[i].start + @events[i].ticks <= @end
+  }
 
   for step in steps {
     ticks = step.pace.ticks()
@@ -36,6 +59,7 @@ pub fn Score.add(edit self, steps: [Step], part: Part) {
 pub fn Score.wait_until(edit self, time: Int) {
   require time >= @end
   claim @end == time
+  claim @played() == old @played() + (if time > old @end { silence() } else { [] })
 
   if time == @end { return }
   @events.push(Event { start: @end, ticks: time - @end, step: Step { sound: :rest }, part: :wait })

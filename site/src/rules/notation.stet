@@ -1,6 +1,10 @@
 // Reads typed notation. A mistake is reported and stepped over, so that the rest can still be
 // shown.
 import ./beats { Nadai, Pace, max_speed, usual_nadai }
+import ./meaning {
+  depth_after, meaning_of_line, meaning_of_lines, nadai_after, nadai_below, tokens_of,
+  without_lyrics,
+}
 import ./swara { Note }
 import ./tokens { Token }
 
@@ -44,10 +48,20 @@ type Reader {
   // The positions of the notes on the last line of swaras, until a line of lyrics takes them.
   unsung: List<Size> = [],
 }
+  claim @time == length(@passage.steps)
+  claim every position in @unsung { position < @passage.steps.size }
 
 pub fn read_music(text: Str) -> Passage {
+  claim never panics
+  claim terminates
+  claim without_lyrics(result.steps) == meaning_of_lines(text.lines())
+
   var reader = Reader { nadai: usual_nadai }
-  for line in text.lines() {
+  lines = text.lines()
+  for done, line in lines {
+    invariant without_lyrics(reader.passage.steps) == meaning_of_lines(lines[..done])
+    invariant reader.nadai == nadai_below(lines[..done]) and reader.brackets.is_empty()
+
     trimmed = line.trim()
     if trimmed.strip_prefix("#") is some(heading) {
       reader.add_heading(heading.trim())
@@ -65,6 +79,10 @@ pub fn read_music(text: Str) -> Passage {
 
 // Reads a single line of swaras, whose lyrics are given apart.
 pub fn read_phrase(swaras: Str, nadai: Nadai, lyrics: Str = "") -> Passage {
+  claim never panics
+  claim terminates
+  claim without_lyrics(result.steps) == meaning_of_line(tokens_of(swaras), nadai)
+
   var reader = Reader { nadai }
   reader.add_swaras(swaras)
   reader.add_lyrics(lyrics, lyrics.size)
@@ -80,8 +98,21 @@ fn Reader.add_heading(edit self, text: Str) {
 }
 
 fn Reader.add_swaras(edit self, line: Str) {
+  require @brackets.is_empty()
+  claim without_lyrics(@passage.steps)
+    == without_lyrics(old @passage.steps) + meaning_of_line(tokens_of(line), old @nadai)
+  claim @nadai == nadai_after(tokens_of(line), old @nadai)
+    and @brackets.is_empty()
+    and @line == old @line
+
   @unsung.clear()
-  for found in tokens.scan(line) {
+  for done, found in tokens.scan(line) {
+    spec so_far = tokens_of(line)[..done]
+
+    invariant without_lyrics(@passage.steps)
+      == without_lyrics(old @passage.steps) + meaning_of_line(so_far, old @nadai)
+    invariant @nadai == nadai_after(so_far, old @nadai) and @brackets.size == depth_after(so_far)
+
     @add_token(found.token, Span { line: @line, start: found.start, end: found.end })
   }
 
@@ -116,6 +147,9 @@ fn Reader.add_step(edit self, sound: Sound) {
 }
 
 fn Reader.add_lyrics(edit self, lyrics: Str, line_size: Size) {
+  // Lyrics never change the music.
+  claim without_lyrics(@passage.steps) == without_lyrics(old @passage.steps)
+
   sung = syllables(lyrics)
   for index, position in @unsung { @passage.steps[position].lyric = sung.get(index) else break }
   if sung.size > @unsung.size {

@@ -27,9 +27,33 @@ const spellings: List<(Text, Swara)> = Swara.all.map(swara => ("{swara.name}", s
 // A phone's keyboard turns a straight quote into a curly one.
 const octave_marks: List<(Text, Int)> = [("'", 1), ("’", 1), ("‘", 1), (".", -1)]
 
+// What a byte means, if it's one of the signs that make or change a length.
+spec fn timing_signs(byte: u8) -> [Token] {
+  match byte {
+    ',' => [:hold]
+    ';' => [:hold, :hold]
+    '_' => [:rest]
+    '(' => [:faster]
+    ')' => [:slower]
+    else => []
+  }
+}
+
+spec fn is_timing_sign(token: Token) -> Bool { token is :hold | :rest | :faster | :slower }
+
 pub fn scan(line: Str) -> List<Found> {
+  claim never panics
+  claim terminates
+
+  // Whatever stands around them, no comma, rest or bracket is lost, made up or moved past another.
+  claim result.map(it => it.token).filter(is_timing_sign) == line.bytes.flat_map(timing_signs)
+  claim every it in result { it.start < it.end <= line.size }
+
   var found = List<Found>(), start = 0
   while start < line.size {
+    invariant found.map(it => it.token).filter(is_timing_sign)
+      == line.bytes[..start].flat_map(timing_signs)
+
     (tokens, size) = next_tokens(line[start..])
     for token in tokens { found.push(Found { token, start, end: start + size }) }
     start += size
@@ -40,6 +64,10 @@ pub fn scan(line: Str) -> List<Found> {
 
 // Returns the tokens that the text begins with, and how many bytes they take.
 fn next_tokens(text: Str) -> (List<Token>, Size) {
+  require not text.is_empty()
+  claim 0 < result.1 <= text.size
+  claim result.0.filter(is_timing_sign) == text.bytes[..result.1].flat_map(timing_signs)
+
   if text.starts_with("||") { return ([:bar(true)], 2) }
   match text[0] {
     '|' => ([:bar(false)], 1)
@@ -54,6 +82,10 @@ fn next_tokens(text: Str) -> (List<Token>, Size) {
 }
 
 fn next_word(text: Str) -> (List<Token>, Size) {
+  claim result.1 <= text.size
+  claim every token in result.0 { not is_timing_sign(token) }
+  claim every i in 0..result.1 { timing_signs(text[i]).is_empty() }
+
   word = first_word(text)
   if word.equals_no_case_ascii("nadai") { return next_nadai(text, word.size) }
   (read_notes(word), word.size)
@@ -73,6 +105,8 @@ fn next_nadai(text: Str, word_size: Size) -> (List<Token>, Size) {
 // A word is several notes run together, as in "sarigama" or "srgm". It's taken whole or not at all,
 // so that a stray word can't slip a note into the music.
 fn read_notes(word: Str) -> List<Token> {
+  claim result is [:mistake(_)] or every token in result { token is :note(_) }
+
   lowered = word.lower_ascii()
   var notes = List<Token>(), at = 0
   while at < lowered.size {

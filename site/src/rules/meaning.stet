@@ -1,0 +1,65 @@
+// What the notation means, as plainly as it can be said. None of this is built. The reader in
+// notation.stet is proved to agree with it.
+import ./beats { Nadai, Pace, max_speed, usual_nadai }
+import ./notation { Sound, Step }
+import ./tokens { Token }
+
+// How many brackets are open after these tokens. A ")" that has no "(" is passed over.
+pub spec fn depth_after(line: [Token]) -> Int {
+  claim result >= 0
+
+  last = line.last() else return 0
+  depth = depth_after(line[..line.size - 1])
+  match last {
+    :faster => depth + 1
+    :slower => max(depth - 1, 0)
+    else => depth
+  }
+}
+
+pub spec fn nadai_after(line: [Token], first_nadai: Nadai) -> Nadai {
+  last = line.last() else return first_nadai
+  if last is :nadai(nadai) { nadai } else { nadai_after(line[..line.size - 1], first_nadai) }
+}
+
+// The meaning of a line. Each note, comma and rest is one pulse of the latest nadai, halved for
+// each bracket that's open, and nothing else takes any time.
+pub spec fn meaning_of_line(line: [Token], first_nadai: Nadai) -> [(Sound, Pace)] {
+  last = line.last() else return []
+  before = line[..line.size - 1]
+  pace = Pace {
+    nadai: nadai_after(before, first_nadai),
+    speed: min(depth_after(before), max_speed),
+  }
+
+  meaning_of_line(before, first_nadai) + match last {
+    :note(note) => [(Sound.note(note), pace)]
+    :hold => [(Sound.hold, pace)]
+    :rest => [(Sound.rest, pace)]
+    else => []
+  }
+}
+
+pub spec fn tokens_of(line: Str) -> [Token] { tokens.scan(line).map(found => found.token) }
+
+// Headings and lyrics have no swaras, and nor does a blank line.
+spec fn swaras_of(line: Str) -> [Token] {
+  trimmed = line.trim()
+  if trimmed.is_empty() or trimmed[0] is '#' | '>' { [] } else { tokens_of(line) }
+}
+
+// A nadai carries on from one line to the next, and a bracket doesn't.
+pub spec fn nadai_below(lines: [Str]) -> Nadai {
+  last = lines.last() else return usual_nadai
+  nadai_after(swaras_of(last), nadai_below(lines[..lines.size - 1]))
+}
+
+pub spec fn meaning_of_lines(lines: [Str]) -> [(Sound, Pace)] {
+  last = lines.last() else return []
+  above = lines[..lines.size - 1]
+  meaning_of_lines(above) + meaning_of_line(swaras_of(last), nadai_below(above))
+}
+
+pub spec fn without_lyrics(steps: [Step]) -> [(Sound, Pace)] {
+  steps.map(step => (step.sound, step.pace))
+}

@@ -80,6 +80,20 @@ pub spec fn Closing.fits(self, tala: Tala) -> Bool {
   @target.beat <= tala.beats() and (@entry is not :chosen or @chosen_start.beat <= tala.beats())
 }
 
+// Whether the closing names this beat, and the tala doesn't have it.
+pub spec fn Closing.lacks(self, beat: Int, tala: Tala) -> Bool {
+  beat > tala.beats()
+    and (beat == @target.beat or (@entry is :chosen and beat == @chosen_start.beat))
+}
+
+pub spec fn Closing.begins_as_asked(self, placement: Placement, tala: Tala) -> Bool {
+  match @entry {
+    :calculated => placement.outcome is :lands and placement.start == placement.right_start
+    :after_music => placement.start == placement.music_end
+    :chosen => placement.start % tala.ticks() == @chosen_start.ticks()
+  }
+}
+
 fn Closing.place(self, tala: Tala, music_end: Int, phrase: Int, gap: Int) -> Placement {
   require music_end >= 0 and phrase >= 0 and gap >= 0
   claim succeeds == (phrase > 0 and @fits(tala))
@@ -90,13 +104,7 @@ fn Closing.place(self, tala: Tala, music_end: Int, phrase: Int, gap: Int) -> Pla
       and is_truthful(result, @target, tala)
   }
 
-  claim if succeeds {
-    match @entry {
-      :calculated => result.outcome is :lands and result.start == result.right_start
-      :after_music => result.start == music_end
-      :chosen => result.start % tala.ticks() == @chosen_start.ticks()
-    }
-  }
+  claim if succeeds { @begins_as_asked(result, tala) }
 
   if phrase == 0 { fail Unplaced.no_phrase }
   (target, cycle, whole) = (ticks_within(@target, tala), tala.ticks(), 3 * phrase + 2 * gap)
@@ -152,11 +160,16 @@ pub spec fn is_on_time(event: Event, placement: Placement) -> Bool {
 pub fn Closing.add_to(self, edit score: Score, tala: Tala) -> Placement {
   claim succeeds == (length(@read_phrase().steps) > 0 and @fits(tala))
   claim if fails { identical(score, old score) }
+  claim if fails Unplaced.no_phrase { @read_phrase().steps.is_empty() }
+  claim if fails Unplaced.no_such_beat(beat) {
+    not @read_phrase().steps.is_empty() and @lacks(beat, tala)
+  }
+
   claim if succeeds {
     result.music_end == old score.end and is_truthful(result, @target, tala)
   }
 
-  claim if succeeds and @entry is :calculated { result.outcome is :lands }
+  claim if succeeds { @begins_as_asked(result, tala) }
 
   // The placement describes the notes that were really added.
   claim if succeeds {

@@ -31,7 +31,7 @@ pub data Passage {
 }
 
 pub fn length(steps: [Step]) -> Int {
-  claim result >= 0
+  claim result >= 0 and (result == 0) == steps.is_empty()
 
   steps.sum(step => step.pace.ticks())
 }
@@ -48,6 +48,7 @@ type Reader {
   // The positions of the notes on the last line of swaras, until a line of lyrics takes them.
   unsung: List<Size> = [],
 }
+  // Bars and headings are put at this time, so it has to keep up with the notes.
   claim @time == length(@passage.steps)
   claim every position in @unsung { position < @passage.steps.size }
 

@@ -1,10 +1,10 @@
 import json { Json }
 import ./bars
-import ./closing { Closing, Placement, Unplaced, is_truthful }
-import ./notation { Heading, Problem, read_music }
+import ./closing { Closing, Placement, Unplaced, is_on_time, is_truthful }
+import ./notation { Heading, Problem, length, read_music, read_phrase }
 import ./pitch { Home }
 import ./raga { Raga }
-import ./score { Score }
+import ./score { Score, played_as }
 import ./swara { Script }
 import ./tala { Tala, adi }
 
@@ -49,12 +49,68 @@ pub fn Sheet.set_home(edit self, home: Home) {
 }
 
 pub fn Sheet.arrange(self) -> Arrangement {
+  spec music = read_music(@notation).steps
+  spec phrase = read_phrase(@closing.phrase, @closing.nadai, lyrics: @closing.lyrics).steps
+  spec gap = read_phrase(@closing.gap, @closing.nadai).steps
+
+  // The score is the typed music and then its closing, with nothing lost, added or out of order.
+  claim result.score.played()
+    == played_as(:music, music) + match result.ending {
+      :placed(placement) => @closing.played(placement.start > placement.music_end)
+      :unplaced(_) => []
+    }
+
+  // The closing is left off only for a reason that's true.
+  claim match result.ending {
+    :placed(_) => not phrase.is_empty() and @closing.fits(@tala)
+    :unplaced(:no_phrase) => phrase.is_empty()
+    :unplaced(:no_such_beat(beat)) => not phrase.is_empty() and @closing.lacks(beat, @tala)
+  }
+
+  // The placement is worked out from what was typed, and describes this very score.
   claim if result.ending is :placed(placement) {
-    is_truthful(placement, @closing.target, @tala)
-      and (@closing.entry is not :calculated or placement.outcome is :lands)
+    placement.music_end == length(music)
+      and placement.phrase == length(phrase)
+      and placement.gap == length(gap)
+      and is_truthful(placement, @closing.target, @tala)
+      and @closing.begins_as_asked(placement, @tala)
+      and every event in result.score.events { is_on_time(event, placement) }
+  }
+
+  // Nobody is told that a closing lands unless its third phrase is heard to stop on the target.
+  claim if result.ending is :placed(placement) {
+    result.score.stops_at(:phrase(3), placement.end)
+      and (placement.outcome is :lands) == (@tala.place_at(placement.end) == @closing.target)
   }
 
   arrange(@notation, @closing, @tala)
+}
+
+// The page's offer to lengthen the gaps "with no wait" is kept.
+pub proof fn longer_gaps_leave_no_wait(
+  sheet: Sheet,
+  before: Placement,
+  pulses: Int,
+  longer: Sheet,
+) {
+  require sheet.arrange() returns _ and sheet.arrange().ending == :placed(before)
+  require sheet.closing.pulses_to_fill_wait(before) returns _
+    and sheet.closing.pulses_to_fill_wait(before) == some(pulses)
+  require longer == Sheet { ..sheet, closing: sheet.closing.with_longer_gaps(pulses) }
+  claim if longer.arrange() returns mended {
+    mended.ending is :placed(after) and after.outcome is :lands and after.start == before.music_end
+  }
+
+  if longer.arrange() returns mended {
+    prove mended.ending is :placed(_)
+    if mended.ending is :placed(after) {
+      prove after.music_end == before.music_end and after.phrase == before.phrase
+      prove 2 * (after.gap - before.gap) == before.right_start - before.music_end
+      prove (after.music_end + 3 * after.phrase + 2 * after.gap) % sheet.tala.ticks()
+        == sheet.closing.target.ticks()
+      prove after.end % sheet.tala.ticks() == sheet.closing.target.ticks()
+    }
+  }
 }
 
 fn arrange(notation: Str, closing: Closing, tala: Tala) -> Arrangement {
@@ -67,5 +123,10 @@ fn arrange(notation: Str, closing: Closing, tala: Tala) -> Arrangement {
 }
 
 pub fn Arrangement.placement(self) -> Placement? {
+  claim match result {
+    some(placement) => @ending == :placed(placement)
+    none => @ending is :unplaced(_)
+  }
+
   if @ending is :placed(placement) { placement } else { none }
 }

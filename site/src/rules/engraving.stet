@@ -1,6 +1,7 @@
 // Turns the rows into what's drawn: signs, dots, lines, lyrics and labels, and the room they need.
 import ./beats { Speed, nadai_name, number_text, ticks_per_beat, usual_nadai }
-import ./layout { Piece, Row }
+import ./depiction { angas_add_up, depicts, drawn_time, shows_beat, shows_cycle }
+import ./layout { Piece, Row, filled, is_cycle }
 import ./notation { Heading }
 import ./pitch { Home }
 import ./raga { Raga }
@@ -40,6 +41,34 @@ const tie = "‿"
 type Engraver { tala: Tala, raga: Raga, script: Script }
 
 pub fn engrave(sheet: Sheet) -> Engraving {
+  spec arrangement = sheet.arrange()
+  spec cycle_ticks = sheet.tala.ticks()
+
+  // The nth row that's drawn is the nth cycle.
+  claim every i, cycle in result.cycles {
+    cycle.number == i + 1
+      and shows_cycle(cycle.angas, i * cycle_ticks, arrangement.score, sheet.tala, sheet.script)
+  }
+
+  // Every complete row holds exactly one cycle, and no row holds more.
+  claim every cycle in result.cycles {
+    held = cycle.angas.sum(anga => anga.sum(drawn_time))
+    if cycle.number * cycle_ticks <= arrangement.score.end {
+      held == cycle_ticks
+    } else {
+      held < cycle_ticks
+    }
+  }
+
+  // The rows take in all of the music and the landing, and go no further.
+  claim {
+    last = max(
+      arrangement.score.end,
+      if arrangement.ending is :placed(it) { it.intended + 1 } else { 0 },
+    )
+    (result.cycles.size - 1) * cycle_ticks < last <= result.cycles.size * cycle_ticks
+  }
+
   Engraver { tala: sheet.tala, raga: sheet.raga, script: sheet.script }.engrave(sheet.arrange())
 }
 
@@ -78,16 +107,32 @@ fn Engraver.heading(self, row: Row, headings: [Heading]) -> Text {
 }
 
 fn Engraver.angas(self, row: Row, score: Score) -> List<List<Beat>> {
+  proved require is_cycle(row, score, @tala)
+  claim shows_cycle(result, row.start, score, @tala, @script)
+  claim result.sum(anga => anga.sum(drawn_time))
+      == filled(score, row.start, row.start + @tala.ticks()) by {
+    angas_add_up(result, row.start, score, @tala, @script, result.size)
+  }
+
   @tala.counts().map(anga => anga.map(count => @beat(row, count.number, score)))
 }
 
 fn Engraver.beat(self, row: Row, number: Int, score: Score) -> Beat {
+  proved require is_cycle(row, score, @tala)
+  claim result.number == number
+  claim shows_beat(result, row.start + (number - 1) * ticks_per_beat, score, @script)
+
   cells = row.beats[number - 1].map(piece => @cell(piece, score))
   spare = ticks_per_beat - cells.sum(cell => cell.ticks)
   Beat { number, start: row.start + (number - 1) * ticks_per_beat, cells, spare }
 }
 
 fn Engraver.cell(self, piece: Piece, score: Score) -> Cell {
+  claim result.event == piece.event and result.start == piece.start and result.ticks == piece.ticks
+  claim if piece.start >= score.events[piece.event].start {
+    depicts(result, score.events[piece.event], @script)
+  }
+
   Piece { event: position, start, ticks } = piece
   event = score.events[position]
   var cell = Cell {

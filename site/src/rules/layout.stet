@@ -11,7 +11,7 @@ pub data Row { start: Int, beats: List<List<Piece>> }
 spec fn total(pieces: [Piece]) -> Int { pieces.sum(piece => piece.ticks) }
 
 // How much of the time from `from` to `to` has music in it.
-spec fn filled(score: Score, from: Int, to: Int) -> Int { max(0, min(to, score.end) - from) }
+pub spec fn filled(score: Score, from: Int, to: Int) -> Int { max(0, min(to, score.end) - from) }
 
 // Whether these are the events that are played from `from` on, in order and with no gaps.
 spec fn follows(pieces: [Piece], score: Score, from: Int) -> Bool {
@@ -26,7 +26,7 @@ spec fn follows(pieces: [Piece], score: Score, from: Int) -> Bool {
   }
 }
 
-spec fn is_beat(pieces: [Piece], score: Score, from: Int) -> Bool {
+pub spec fn is_beat(pieces: [Piece], score: Score, from: Int) -> Bool {
   follows(pieces, score, from) and total(pieces) == filled(score, from, from + ticks_per_beat)
 }
 
@@ -48,7 +48,7 @@ fn cut_beat(score: Score, from: Int) -> List<Piece> {
   pieces
 }
 
-spec fn is_cycle(row: Row, score: Score, tala: Tala) -> Bool {
+pub spec fn is_cycle(row: Row, score: Score, tala: Tala) -> Bool {
   row.beats.size == tala.beats()
     and row.beats.sum(beat => total(beat)) == filled(score, row.start, row.start + tala.ticks())
     and every i, beat in row.beats { is_beat(beat, score, row.start + i * ticks_per_beat) }
@@ -78,8 +78,8 @@ pub fn lay_out(score: Score, tala: Tala, until: Int = 0) -> List<Row> {
     if row.start + tala.ticks() <= score.end { held == tala.ticks() } else { held < tala.ticks() }
   }
 
-  // None of the music is left off the end.
-  claim result.size * tala.ticks() >= max(score.end, until)
+  // None of the music is left off the end, and there's no row to spare.
+  claim result.size * tala.ticks() >= max(score.end, until) > (result.size - 1) * tala.ticks()
 
   var rows = List<Row>(), start = 0
   while start < max(score.end, until) {

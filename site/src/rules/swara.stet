@@ -28,6 +28,10 @@ pub fn Swara.written(self, script: Script) -> Text {
   }
 }
 
+pub proof fn no_two_look_alike(one: Swara, other: Swara, script: Script) {
+  claim (one.written(script) == other.written(script)) == (one == other)
+}
+
 // Says in words what the dots show, as in "upper sa".
 pub fn Note.text(self) -> Text {
   match @octave {

@@ -80,6 +80,12 @@ pub fn Tala.resize_anga(edit self, index: Size, change: Int) {
 
 // The beats of each anga, with what the hand does on them.
 pub fn Tala.counts(self) -> List<List<Count>> {
+  claim result.size == @angas.size
+  claim every index, anga in result {
+    anga.size == @angas[index]
+      and every at, count in anga { count.number == @angas[..index].sum() + at + 1 }
+  }
+
   var counts = List<List<Count>>(), first = 1
   for anga in @angas {
     counts.push(List.filled_by(anga, at => Count {

@@ -1,3 +1,5 @@
+import ./numerals { reads_as, fraction_reads_back }
+
 // Time is counted in whole ticks, so nothing is ever rounded. A beat has as many ticks as it takes
 // for every nadai to divide it at every speed: 2,520 for the nadais, times 8 for the speeds.
 pub const ticks_per_beat = 20_160
@@ -53,6 +55,9 @@ pub fn in_beats(ticks: Int) -> Beats {
   claim (result.whole * result.denominator + result.numerator) * ticks_per_beat
     == ticks * result.denominator
 
+  // It's in its lowest terms.
+  claim every smaller in 1..result.denominator { ticks * smaller % ticks_per_beat != 0 }
+
   rest = ticks % ticks_per_beat
   var denominator = 1
   while rest * denominator % ticks_per_beat != 0 { denominator += 1 }
@@ -72,18 +77,23 @@ table fraction_sign(numerator: Int, denominator: Int) -> Str? {
 
 // Writes a length as "2", "2¾" or "2 5/12", with a space that a line can't break at.
 pub fn number_text(ticks: Int) -> Text {
+  claim reads_as(result, ticks)
+
   Beats { whole, numerator, denominator } = in_beats(ticks)
   if numerator == 0 { return "{whole}" }
   if fraction_sign(numerator, denominator) is some(sign) {
     return if whole == 0 { sign } else { "{whole}{sign}" }
   }
 
+  proof fraction_reads_back(ticks, whole, numerator, denominator)
   fraction = "{numerator}/{denominator}"
   if whole == 0 { fraction } else { "{whole}\u{a0}{fraction}" }
 }
 
 // Writes a length as "¾ beat" or "2¾ beats".
 pub fn length_text(ticks: Int) -> Text {
+  claim result == "{number_text(ticks)} beat" or result == "{number_text(ticks)} beats"
+
   noun = if 0 < ticks <= ticks_per_beat { "beat" } else { "beats" }
   "{number_text(ticks)} {noun}"
 }

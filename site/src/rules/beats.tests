@@ -15,3 +15,10 @@ test "a fraction is in its lowest terms" (ticks: u16) {
     expect beats.numerator % factor != 0 or beats.denominator % factor != 0
   }
 }
+
+// The claims would allow "0½", or "2 beat".
+test "a length has the right noun, and no 0 before its fraction" (ticks: u16) {
+  text = length_text(Int(ticks) + 1)
+  expect text.ends_with(" beats") == (ticks >= ticks_per_beat)
+  expect not text.starts_with("0")
+}

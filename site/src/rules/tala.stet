@@ -122,6 +122,8 @@ pub fn Place.ticks(self) -> Int {
 }
 
 pub fn Place.text(self) -> Text {
+  claim result == "beat {@beat}" + (if @offset > 0 { " + {number_text(@offset)}" } else { "" })
+
   if @offset == 0 { "beat {@beat}" } else { "beat {@beat} + {number_text(@offset)}" }
 }
 
@@ -135,5 +137,12 @@ pub fn Tala.place_at(self, time: Int) -> Place {
 
 // Writes a time as "cycle 2, beat 3 + ¼".
 pub fn Tala.time_text(self, time: Int) -> Text {
+  claim {
+    place = @place_at(time)
+    any cycle: Int {
+      (cycle - 1) * @ticks() + place.ticks() == time and result == "cycle {cycle}, {place.text()}"
+    }
+  }
+
   "cycle {time / @ticks() + 1}, {@place_at(time).text()}"
 }

@@ -9,6 +9,23 @@ pub data Verdict { lands: Bool, headline: Text, detail: Text }
 // This is none if the sheet has no closing.
 pub fn judge(ending: Ending, tala: Tala) -> Verdict? {
   claim (result?.lands else false) == (ending is :placed(placement) and placement.outcome is :lands)
+  claim (result is none) == (ending is :unplaced(:no_phrase))
+
+  // The words give the way that it misses, and the very distance from its end to the landing.
+  claim if ending is :placed(placement) {
+    result is some(verdict)
+      and verdict.headline == match placement.outcome {
+        :lands => "Begin at {tala.time_text(placement.start)}"
+        :short(ticks) => "Falls short by {length_text(ticks)}"
+        :over(ticks) => "Overshoots by {length_text(ticks)}"
+      }
+  }
+
+  // Whoever misses is told where to begin instead.
+  claim if ending is :placed(placement) and placement.outcome is not :lands {
+    result is some(verdict)
+      and verdict.detail.ends_with("To land, begin at {tala.time_text(placement.right_start)}.")
+  }
 
   match ending {
     :unplaced(:no_phrase) => none

@@ -11,6 +11,10 @@ pub type Home = Int where lowest_home <= it <= highest_home
 pub fn pitch_of(note: Note, raga: Raga, home: Home) -> Int {
   claim 0 <= result < 128
 
+  // Sa is the home pitch, and the other swaras of its octave lie between it and the next sa.
+  claim (result - home).floor_div(12) == note.octave
+  claim ((result - home) % 12 == 0) == (note.swara is :sa)
+
   home + 12 * note.octave + raga.semitones(note.swara)
 }
 
@@ -37,6 +41,14 @@ table white_key(letter: Int) -> Int {
 
 fn natural_pitch(line: Int) -> Int { line / 7 * 12 + white_key(line % 7) }
 
+// The claims about names all rest on `natural_pitch`. It starts from middle C, and goes up by a
+// tone at each letter, except from E to F and from B to C.
+pub proof fn white_keys_make_c_major(line: Int) {
+  require 0 <= line < 128
+  claim natural_pitch(5 * 7) == 60
+  claim natural_pitch(line + 1) - natural_pitch(line) == if line % 7 is 2 | 6 { 1 } else { 2 }
+}
+
 // The black keys go by their commonest names, which are C♯, E♭, F♯, A♭ and B♭.
 table usual_letter(semitone: Int) -> Int {
   0 or 1 => 0
@@ -52,6 +64,8 @@ table usual_letter(semitone: Int) -> Int {
 pub fn key_name(pitch: Int) -> Spelling {
   require 0 <= pitch < 128
   claim natural_pitch(result.line) + result.sharps == pitch
+  claim -1 <= result.sharps <= 1
+    and (result.sharps == 0) == (pitch % 12 is 0 | 2 | 4 | 5 | 7 | 9 | 11)
 
   line = pitch / 12 * 7 + usual_letter(pitch % 12)
   Spelling { line, sharps: pitch - natural_pitch(line) }
@@ -61,6 +75,9 @@ pub fn key_name(pitch: Int) -> Spelling {
 pub fn spell(note: Note, raga: Raga, home: Home) -> Spelling {
   // The name that's shown is a name of the pitch that's played.
   claim natural_pitch(result.line) + result.sharps == pitch_of(note, raga, home)
+
+  // Any letter would do for that, given enough sharps, so this says which it has to be.
+  claim result.line - key_name(home).line == 7 * note.octave + Int(note.swara)
 
   line = key_name(home).line + 7 * note.octave + Int(note.swara)
   Spelling { line, sharps: pitch_of(note, raga, home) - natural_pitch(line) }

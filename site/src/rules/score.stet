@@ -79,6 +79,18 @@ pub fn Score.event_at(self, time: Int) -> Size? {
 
 // How long an event sounds, counting the holds that follow it.
 pub fn Score.held_ticks(self, position: Size) -> Int {
+  require position < @events.size
+  spec stop = @events[position].start + result
+
+  // It goes on through every hold, and stops as the next note or rest begins.
+  claim result >= @events[position].ticks
+  claim every i in position + 1..@events.size {
+    @events[i].start >= stop or @events[i].step.sound is :hold
+  }
+
+  claim stop == @end
+    or any event in @events { event.start == stop and event.step.sound is not :hold }
+
   next = @events[position + 1..].first_where(event => event.step.sound is not :hold)
   (next?.start else @end) - @events[position].start
 }

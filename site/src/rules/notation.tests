@@ -1,4 +1,5 @@
 import ./beats { Speed, number_text, ticks_per_beat }
+import ./swara { Script, Swara }
 
 fn sign(step: Step) -> Text {
   match step.sound {
@@ -80,4 +81,59 @@ test "whatever is typed, each problem points inside its line" (text: Text) {
   for problem in read_music(text).problems {
     expect problem.span.start < problem.span.end <= text.lines()[problem.span.line - 1].size
   }
+}
+
+type Syllable = skipped | whole | hyphenated
+
+data Line { sounds: List<Sound>, sung: List<Syllable>, is_headed: Bool, has_bar: Bool }
+
+// Every sound is a quarter of a beat, and every syllable is different.
+test "lyrics, headings and bars stay with the line that they were typed for" (lines: List<Line>) {
+  var text = "", expected = Passage {}, bar_times = List<Int>(), overfull = 0
+  for number, line in lines {
+    if line.sounds.is_empty() { continue }
+    if line.is_headed {
+      text.add("# Part {number}\n")
+      time = expected.steps.size * ticks_per_beat / 4
+      expected.headings.push(Heading { time, text: "Part {number}" })
+    }
+
+    var words = List<Text>(), lyrics_line = ">"
+    for at, syllable in line.sung {
+      (typed_as, shown) = match syllable {
+        :skipped => ("_ ", "")
+        :whole => ("la{number}x{at} ", "la{number}x{at}")
+        :hyphenated => ("lā{number}x{at}-", "lā{number}x{at}-")
+      }
+
+      lyrics_line.add(typed_as)
+      words.insert(0, shown)
+    }
+
+    for sound in line.sounds {
+      text.add("{typed(sound, Pace {})} ")
+      expected.steps.push(Step {
+        sound,
+        lyric: if sound is :note(_) { words.pop() else "" } else { "" },
+      })
+    }
+
+    if line.has_bar {
+      text.add("|")
+      bar_times.push(expected.steps.size * ticks_per_beat / 4)
+    }
+
+    text.add("\n{lyrics_line}\n")
+    if not words.is_empty() { overfull += 1 }
+  }
+
+  passage = read_music(text)
+  expect passage.steps == expected.steps and passage.headings == expected.headings
+  expect passage.bars.map(bar => bar.time) == bar_times
+  expect passage.problems.size == overfull
+}
+
+test "a swara that's copied from the sheet reads as itself" {
+  (swara, script) = (each(Swara.all), each(Script.all))
+  expect read_music(swara.written(script)).steps == [Step { sound: :note(Note { swara }) }]
 }

@@ -1,4 +1,7 @@
-import test_tabs { BrowserTab, css }
+import json
+import test_tabs { BrowserTab, css, open_tab }
+import ./rules/sheet { Sheet }
+import ./rules/shelf { Saved, Shelf }
 import ./rules/tala { Gesture }
 import ./speaker { Speaker }
 
@@ -28,4 +31,20 @@ fn anga_text(tab: BrowserTab, cycle: Int, anga: Str) -> Text {
     .filled_by(count, at => tab.texts(in_cycle(cycle, "{anga} .beat:nth-child({at + 1}) .sign")))
     .map(signs => signs.filter(sign => sign != "").join(" "))
     .join(" / ")
+}
+
+// Opens the page on this sheet, as if it had been saved on an earlier visit.
+pub fn open_sheet(sheet: Sheet) -> BrowserTab {
+  var shelf = Shelf()
+  shelf.put(Saved { id: "given", sheet })
+  shelf.open("given")
+  tab = open_tab("/")
+  tab.store(:local, "sheets", json.encode(shelf))
+  tab.reload()
+  tab
+}
+
+pub fn saved_sheet(tab: BrowserTab) -> Sheet {
+  shelf = json.decode<Shelf>(tab.stored(:local, "sheets") else "")
+  shelf.find(shelf.last_opened).sheet
 }

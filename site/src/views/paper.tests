@@ -1,5 +1,9 @@
-import test_tabs { css, open_tab }
-import ../helpers { beats_of, in_cycle }
+import test_tabs { BrowserTab, css, open_tab }
+import ../helpers { beats_of, in_cycle, open_sheet }
+import ../rules/closing { Closing }
+import ../rules/engraving { Cell }
+import ../rules/samples
+import ../rules/score { Part }
 
 with test_tabs
 
@@ -27,4 +31,74 @@ test "a note has a dot for each octave from home" {
   ids = [0, 1, 2, 3, 4]
   expect ids.map(id => tab.count(css(".cell:has(#note-{id}) .above i"))) == [2, 1, 0, 0, 0]
   expect ids.map(id => tab.count(css(".cell:has(#note-{id}) .below i"))) == [0, 0, 0, 1, 2]
+}
+
+const part_classes: List<(Text, Part)> = [
+  ("music", Part.music),
+  ("wait", Part.wait),
+  ("round-1", Part.phrase(1)),
+  ("round-2", Part.phrase(2)),
+  ("round-3", Part.phrase(3)),
+  ("gap", Part.gap),
+  ("finish", Part.landing),
+]
+
+fn expect_on(tab: BrowserTab, selector: Str, cells: [Cell], is_wanted: fn(Cell) -> Bool) {
+  expect (selector, tab.texts(css(".cell{selector} .sign")))
+    == (selector, cells.filter(is_wanted).map(it => it.sign))
+}
+
+fn cycle_text(cycle: Cycle) -> Text {
+  cycle.angas
+    .map(
+      anga => anga
+        .map(beat => beat.cells.map(it => it.sign).filter(it => it != "").join(" "))
+        .join(" / ")
+    )
+    .join(" | ")
+}
+
+// This has more cycles than fit the window, beats of 24 notes, and notes that run over their beats.
+const crowded = Sheet {
+  tala: Tala { angas: [1, 2] },
+  script: :letters,
+  notation: """
+    nadai 3 (((s.. r. g m' p'' d n s r g m p d n _ , s r g m p d n s))) (r) ((g))
+    > a b c
+    nadai 1 s r g m p d n s' , _ s' n d p m g r s n. d. p. m.
+    nadai 7 s r g
+    """,
+  closing: Closing { phrase: "(g r) s", lyrics: "ta ki ta", gap: "p _", finish: "s'", nadai: 5 },
+}
+
+// The proofs stop at the engraving, so this carries them over to the page.
+test "the page draws all that's engraved, and nothing else" {
+  sheet = each(samples.all + [crowded])
+  tab = open_sheet(sheet)
+  tab.set_printing(true)
+  cycles = engrave(sheet).cycles
+  expect tab.texts(css(".cycle-number")) == cycles.map(cycle => "{cycle.number}")
+  expect tab.texts(css(".ruler b")) == List.filled_by(sheet.tala.angas.sum(), at => "{at + 1}")
+  for cycle in cycles { expect beats_of(tab, cycle.number) == cycle_text(cycle) }
+
+  cells = cycles.flat_map(it => it.angas.flat_map(anga => anga.flat_map(beat => beat.cells)))
+  expect tab.texts(css(".cell .lyric")) == cells.map(it => it.lyric)
+
+  // A test reads a no-break space as a plain one.
+  labels = cells.map(it => it.label.replace("\u{a0}", " ")).filter(it => it != "")
+  expect tab.texts(css(".cell .label")) == labels
+  for (class, part) in part_classes { expect_on(tab, ".{class}", cells, it => it.part == part) }
+  for nth in 1..=4 {
+    expect_on(tab, ":has(.lines i:nth-child({nth}))", cells, it => it.speed >= nth)
+    expect_on(tab, ":has(.above i:nth-child({nth}))", cells, it => (it.note?.octave else 0) >= nth)
+    expect_on(tab, ":has(.below i:nth-child({nth}))", cells, it => (it.note?.octave else 0) <= -nth)
+  }
+
+  expect tab.count(css(".flag")) == if sheet.closing.phrase == "" { 0 } else { 1 }
+}
+
+test "the last note takes only its share of a beat that it doesn't fill" {
+  tab = open_sheet(Sheet { notation: "nadai 3 s", tala: Tala { angas: [2] } })
+  (note, beat) = (tab.bounding_box(css(".cell")), tab.bounding_box(css(".beat:has(.cell)")))
+  expect (beat.width - 3.0 * note.width).abs() < 1.0
 }

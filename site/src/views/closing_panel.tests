@@ -116,3 +116,43 @@ test "the flag stands at the very point of the beat that was aimed at" {
   style = tab.attribute(in_cycle(1, ".anga:nth-of-type(2) .beat:last-child .spare .flag"), "style")
   expect (style else "").starts_with("left: 33.3")
 }
+
+test "the panel and the sheet give the same report, and look like a miss only when it's one" {
+  tab = closing_after(7)
+  tab.click("Tala")
+  tab.type("Start from", "Rupakam")
+  tab.click("Closing")
+  expect tab.texts(css(".verdict strong"))
+    == ["Begin at cycle 2, beat 2 + ¼", "Begin at cycle 2, beat 2 + ¼"]
+  expect tab.count(css(".verdict.missed")) == 0
+  tick = tab.attribute(css(".paper .verdict > svg path"), "d")
+
+  // It runs from 1¾ for 4¾, which is half a beat past the end of Rupakam's 6.
+  tab.type("Begin", "Straight after the music")
+  expect tab.texts(css(".verdict strong")) == ["Overshoots by ½ beat", "Overshoots by ½ beat"]
+  expect tab.count(css(".verdict.missed")) == 2
+  expect tab.attribute(css(".paper .verdict > svg path"), "d") != tick
+}
+
+test "the wheel draws an excess too" {
+  tab = closing_after(18)
+  tab.type("Begin", "Straight after the music")
+  expect arc(tab, ".miss") == "0 to 1.25" and tab.texts(css(".wheel .total")) == ["8"]
+}
+
+test "choosing a beat keeps the fraction that was chosen" {
+  tab = closing_after(0)
+  tab.type("Land on fraction", "+ ½")
+  tab.type("Land on beat", "beat 7")
+  expect verdict(tab)[0] == "Begin at cycle 1, beat 2 + ¾"
+}
+
+test "each field changes its own part of the closing, and names its own mistakes" {
+  tab = closing_after(13)
+  tab.type("Its lyrics", "a b c d e")
+  tab.type("Played on landing", "g y")
+  expect tab.texts(css(".round-3 .lyric")) == ["a", "b", "c", "d", "e"]
+  expect tab.texts(css(".finish .sign")) == ["ga"]
+  expect tab.texts(css("label:has([aria-label='Played on landing']) .danger"))
+    == ["“y” isn't a swara, so it's left out."]
+}

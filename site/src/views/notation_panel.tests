@@ -42,3 +42,9 @@ test "clicking a problem puts the caret just after it" {
   tab.press("backspace")
   expect tab.value("Notation") == "# kā\nஸ pa ri"
 }
+
+test "a mistake is marked where it was typed" {
+  tab = open_tab("/")
+  tab.type("Notation", "sa ri ga\nஸ xa ma")
+  expect tab.texts(css(".editor .is-marked")) == ["xa"]
+}

@@ -70,3 +70,12 @@ test "a flat is the black key to the left of its letter" {
   // The piano begins at C3, so E4 is the tenth white key, and its left edge is at 9 × 14.
   expect names(tab)[0] == "E♭4" and tab.attribute(css(".piano .black.pressed text"), "x") == "126"
 }
+
+test "the picked note is lit, and one outside the raga is said to be" {
+  tab = open_tab("/")
+  tab.type("Notation", "ga ma pa")
+  tab.click("ma at cycle 1, beat 1 + ¼")
+  expect tab.texts(css(".picked .sign")) == ["ma"]
+  expect names(tab)[..2] == ["F4", "ma, Suddha Madhyamam, not in this raga"]
+  expect tab.texts(css(".piano text")).sorted().join("") == "GGGNNNPPPRRRSSS"
+}

@@ -1,4 +1,7 @@
 import test_tabs { css, open_tab }
+import ../helpers { open_sheet, saved_sheet }
+import ../rules/samples
+import ../rules/sheet { Sheet }
 
 with test_tabs
 
@@ -36,4 +39,32 @@ test "the swaras can be shown as letters or in Tamil" {
   expect tab.texts(css(".music .sign")) == ["G", "N"]
   tab.click("Tamil")
   expect tab.texts(css(".music .sign")) == ["க", "நி"]
+}
+
+// Nothing in this sheet is as a new one has it, so anything that's reset would show.
+test "the home pitch's field saves the home pitch, and nothing else" {
+  sheet = Sheet { ..samples.all[2], script: :letters }
+  tab = open_sheet(sheet)
+  drawn = tab.texts(css(".cycle, .verdict"))
+  tab.click("Raga and pitch")
+  for (name, home) in [("C3, 1 kattai", 48), ("B♭3, 6½ kattai", 58), ("B4, 7 kattai", 71)] {
+    tab.type("Home pitch", name)
+    expect saved_sheet(tab) == Sheet { ..sheet, home }
+    expect tab.texts(css(".cycle, .verdict")) == drawn
+  }
+}
+
+test "the scale lists each swara's kind" {
+  tab = open_tab("/")
+  tab.click("Raga and pitch")
+  tab.type("Raga", "Rasikapriya (72)")
+  expect tab.texts(css("li .kind")) == [
+    "Shadjam S",
+    "Shatsruti Rishabham R3",
+    "Antara Gandharam G3",
+    "Prati Madhyamam M2",
+    "Panchamam P",
+    "Shatsruti Dhaivatam D3",
+    "Kakali Nishadam N3",
+  ]
 }

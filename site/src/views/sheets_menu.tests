@@ -1,4 +1,6 @@
 import test_tabs { BrowserTab, css, open_tab, role }
+import ../helpers { open_sheet, saved_sheet }
+import ../rules/sheet { Sheet }
 
 with test_tabs
 
@@ -80,4 +82,13 @@ test "a damaged save gives way to the samples" {
   tab.store(:local, "sheets", `{"sheets":[],"last_opened":""}`)
   tab.reload()
   expect tab.texts(css("h1")) == ["Morning on the Marina"]
+}
+
+test "a new sheet keeps the home pitch and the script, and can be deleted again" {
+  tab = open_sheet(Sheet { title: "Given", notation: "sa", home: 50, script: :tamil, tempo: 99 })
+  before = listed(tab)
+  choose(tab, "New sheet")
+  expect saved_sheet(tab) == Sheet { home: 50, script: :tamil }
+  choose(tab, "Delete this sheet")
+  expect listed(tab) == before
 }

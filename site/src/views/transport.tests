@@ -78,3 +78,29 @@ test "the closing can be heard from the top of its cycle" {
 }
 
 test "an empty sheet has nothing to play" { expect sheet_of("").is_disabled("Play") }
+
+test "the notes, the claps and the drone all follow the tempo and the home pitch" {
+  tab = sheet_of("nadai 1 sa , ri ga")
+  tab.type("Tempo", "120")
+  tab.click("Raga and pitch")
+  tab.type("Home pitch", "A3, 6 kattai")
+  tab.click("Play")
+  wait(3s)
+  expect heard() == ["220 0.00 1.00", "247 1.00 0.50", "277 1.50 0.50"]
+  expect Speaker.tap.calls.map(call => call.args.at) == [0.0, 0.5, 1.0, 1.5]
+  expect Speaker.drone.calls.map(
+    call => "{call.args.frequency.to_fixed(0)} {call.args.at.to_fixed(2)}"
+  ) == ["165 0.00", "220 1.00"]
+}
+
+test "the piano and the wheel's hand follow the music" {
+  tab = sheet_of("nadai 1 sa ri ga pa")
+  tab.click("Tala")
+  tab.click("Play")
+  wait(2.5s)
+  expect tab.texts(css(".piano .pressed")) == ["G"]
+
+  // Adi's third beat is from 90° to 135°.
+  turn = tab.attribute(css(".wheel .hand"), "transform") else ""
+  expect 90.0 < (turn.replace("rotate(", "").replace(")", "").to_float() else 0.0) < 135.0
+}

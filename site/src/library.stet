@@ -12,10 +12,17 @@ pub live current = @shelf.value.find(@open_id)
 pub live sheet = @current.sheet
 pub live arrangement = @sheet.arrange()
 
+// The change is made to the newest save, which may be one that this tab hasn't yet heard of.
 pub fn change(make_change: pure fn(edit Sheet)) {
-  var saved = copy @current
-  make_change(edit saved.sheet)
-  @shelf.change(it => it.put(saved))
+  shown = copy @current
+
+  // The sheet may only be standing in as the shelf's first, and has to stay open if that changes.
+  @open_id = shown.id
+  @shelf.change(it => {
+    var saved = it.newest(shown)
+    make_change(edit saved.sheet)
+    it.put(saved)
+  })
 }
 
 pub fn open(id: Str) {

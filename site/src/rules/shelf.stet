@@ -22,14 +22,29 @@ pub fn Shelf.new() -> Shelf {
 
 // Another tab may have deleted the sheet, and then the first stands in for it.
 pub fn Shelf.find(self, id: Str) -> read Saved {
+  claim @sheets.has(result)
+  claim (result.id == id) == @sheets.any(saved => saved.id == id)
+
   @sheets[@sheets.find_where(saved => saved.id == id) else 0]
+}
+
+// The shelf's own copy of a sheet, unless it has been deleted. No other sheet stands in for it.
+pub fn Shelf.newest(self, shown: Saved) -> Saved {
+  claim result.id == shown.id
+  claim if @sheets.any(saved => saved.id == shown.id) {
+    @sheets.has(result)
+  } else {
+    result == shown
+  }
+
+  @sheets.first_where(saved => saved.id == shown.id) else shown
 }
 
 pub fn Shelf.open(edit self, id: Str) { @last_opened = id }
 
 // Replaces the sheet that has this id, or adds it if there's none.
 pub fn Shelf.put(edit self, saved: Saved) {
-  claim @sheets.has(saved)
+  claim @sheets.has(saved) and @find(saved.id) == saved
   claim every other in old @sheets { other.id == saved.id or @sheets.has(other) }
 
   if @sheets.find_where(it => it.id == saved.id) is some(at) {
@@ -42,6 +57,7 @@ pub fn Shelf.put(edit self, saved: Saved) {
 // A blank sheet, with the id `spare_id`, takes the place of the last one to go.
 pub fn Shelf.remove(edit self, id: Str, spare_id: Str) {
   claim every other in old @sheets { other.id == id or @sheets.has(other) }
+  claim every saved in @sheets { saved.id != id or saved.id == spare_id }
 
   @sheets.retain(saved => saved.id != id)
   if @sheets.is_empty() { @sheets.push(Saved { id: spare_id, sheet: Sheet {} }) }

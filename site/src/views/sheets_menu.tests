@@ -75,6 +75,8 @@ test "work goes on when the browser's storage is full" {
   tab.set_storage_full(true)
   tab.type("Notation", "sa pa")
   expect tab.texts(css(".music .sign")) == ["sa", "pa"]
+  tab.type("Title", "Dawn")
+  expect tab.texts(css("h1, .music .sign")) == ["Dawn", "sa", "pa"]
 }
 
 test "a damaged save gives way to the samples" {
@@ -91,4 +93,31 @@ test "a new sheet keeps the home pitch and the script, and can be deleted again"
   expect saved_sheet(tab) == Sheet { home: 50, script: :tamil }
   choose(tab, "Delete this sheet")
   expect listed(tab) == before
+}
+
+test "typing keeps what another tab saved at the same moment, in another sheet" {
+  (first, second) = (open_tab("/"), open_tab("/", browser: "other"))
+  choose(second, "Vara Veena")
+  second.type("Title", "Geetham")
+  first.store(:local, "sheets", second.stored(:local, "sheets"), is_heard: false)
+  first.type("Title", "Dawn")
+  expect listed(first) == ["Dawn", "Geetham", "A closing to mend"]
+}
+
+test "typing keeps what another tab saved at the same moment, in the same sheet" {
+  (first, second) = (open_tab("/"), open_tab("/", browser: "other"))
+  second.type("Notation", "sa ri")
+  first.store(:local, "sheets", second.stored(:local, "sheets"), is_heard: false)
+  first.type("Title", "Dawn")
+  first.reload()
+  expect first.value("Title") == "Dawn" and first.value("Notation") == "sa ri"
+}
+
+test "typing in a sheet that another tab has just deleted brings it back, and harms no other" {
+  (first, second) = (open_tab("/"), open_tab("/", browser: "other"))
+  choose(second, "Delete this sheet")
+  first.store(:local, "sheets", second.stored(:local, "sheets"), is_heard: false)
+  first.type("Title", "Dawn")
+  expect listed(first) == ["Vara Veena", "A closing to mend", "Dawn"]
+  expect first.texts(css("h1")) == ["Dawn"]
 }

@@ -22,3 +22,6 @@ test "a length has the right noun, and no 0 before its fraction" (ticks: u16) {
   expect text.ends_with(" beats") == (ticks >= ticks_per_beat)
   expect not text.starts_with("0")
 }
+
+expect [3, 4, 5, 7, 9].map(nadai => "{nadai_name(nadai)}")
+  == ["tisram", "chatusram", "khandam", "misram", "sankirnam"]

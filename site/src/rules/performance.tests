@@ -33,3 +33,10 @@ test "the hand goes on to the beat that a closing didn't reach" {
 }
 
 expect seconds(3 * ticks_per_beat, 90) == 2.0 and ticks_in(2s, 90) == 3 * ticks_per_beat
+
+test "the hand claps at the start of every anga, and nowhere else" (tala: Tala) {
+  twice = tala.angas.map(anga => Int(anga)) + tala.angas.map(anga => Int(anga))
+  cues = perform(Sheet { tala, notation: "nadai 1 {"_".repeat(twice.sum())}" }).cues
+  expect cues.filter(cue => cue.voice == :hand(:clap)).map(cue => cue.time)
+    == List.filled_by(twice.size, at => twice[..at].sum() * ticks_per_beat)
+}

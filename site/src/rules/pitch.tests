@@ -18,3 +18,6 @@ expect frequency(69) == 440.0 and frequency(60).to_fixed(2) == "261.63"
 
 expect [48, 49, 51, 53, 55, 68, 71].map(home => kattai(home)).join(", ")
   == "1 kattai, 1½ kattai, 2½ kattai, 4 kattai, 5 kattai, 5½ kattai, 7 kattai"
+
+expect List.filled_by(12, at => key_name(60 + at).text()).join(" ")
+  == "C4 C♯4 D4 E♭4 E4 F4 F♯4 G4 A♭4 A4 B♭4 B4"

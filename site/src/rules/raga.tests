@@ -20,3 +20,33 @@ expect Swara.all.map(swara => Raga { melakarta: 29 }.semitones(swara)) == [0, 2,
 expect Raga { melakarta: 22 }.title(:ga) == "Sadharana Gandharam"
 expect Raga { melakarta: 65 }.title(:ma) == "Prati Madhyamam"
 expect Raga { melakarta: 65, omitted: [:pa] }.name() == "Kalyani without pa"
+expect Raga { melakarta: 72 }.title(:da) == "Shatsruti Dhaivatam"
+
+expect janyas.map(it => "{it.name}: {scale(it.name)}") == [
+  "Abhogi: S R2 G2 M1 D2",
+  "Amritavarshini: S G3 M2 P N3",
+  "Hamsadhwani: S R2 G3 P N3",
+  "Hindolam: S G2 M1 D1 N2",
+  "Madhyamavati: S R2 M1 P N2",
+  "Malahari: S R1 G3 M1 P D1",
+  "Mohanam: S R2 G3 P D2",
+  "Revati: S R1 M1 P N2",
+  "Sriranjani: S R2 G2 M1 D2 N2",
+  "Suddha Saveri: S R2 M1 P D2",
+]
+
+test "the melakartas are every rising scale, in the traditional order" {
+  var scales = List<List<Int>>()
+  for ma in [5, 6] {
+    for ri in 1..=3 {
+      for ga in ri + 1..=4 {
+        for da in 8..=10 {
+          for ni in da + 1..=11 { scales.push([0, ri, ga, ma, 7, da, ni]) }
+        }
+      }
+    }
+  }
+
+  expect scales
+    == List.filled_by(72, at => Swara.all.map(swara => Raga { melakarta: at + 1 }.semitones(swara)))
+}

@@ -70,6 +70,12 @@ pub fn Tala.add_anga(edit self) {
 }
 
 pub fn Tala.remove_anga(edit self, index: Size) {
+  claim if 1 < (old @angas).size and index < (old @angas).size {
+    @angas == (old @angas).without(index)
+  } else {
+    @angas == old @angas
+  }
+
   if @angas.size > 1 and index < @angas.size { _ = @angas.remove(index) }
 }
 

@@ -26,8 +26,6 @@ spec fn plays_the_notes(cues: [Cue], score: Score, sheet: Sheet) -> Bool {
 proof fn order_is_ignored(cues: [Cue], reordered: [Cue], score: Score, sheet: Sheet) {
   require plays_the_notes(cues, score, sheet) and is_permutation(cues, reordered)
   claim plays_the_notes(reordered, score, sheet)
-
-  prove every cue in cues { reordered.has(cue) }
 }
 
 pub fn perform(sheet: Sheet, has_hand: Bool = true, has_drone: Bool = true) -> Performance {

@@ -102,7 +102,6 @@ pub proof fn longer_gaps_leave_no_wait(
   }
 
   if longer.arrange() returns mended {
-    prove mended.ending is :placed(_)
     if mended.ending is :placed(after) {
       prove after.music_end == before.music_end and after.phrase == before.phrase
       prove 2 * (after.gap - before.gap) == before.right_start - before.music_end

@@ -51,6 +51,7 @@ pub fn scan(line: Str) -> List<Found> {
 
   var found = List<Found>(), start = 0
   while start < line.size {
+    // The signs that have been found are those of the bytes that have been passed.
     invariant found.map(it => it.token).filter(is_timing_sign)
       == line.bytes[..start].flat_map(timing_signs)
 

@@ -32,21 +32,30 @@ It's written in Stet, whose pages are experimental. It has been tried only in Ch
 
 ## The rules that it keeps
 
-These are proved for every input, of calls that return. The claims are in site/src/rules/.
+These are proved for every sheet, of calls that return. The claims are in site/src/rules/. They run from the typed text to what `arrange`, `engrave`, `judge` and `perform` hand to the page, and none covers a view.
 
-- **Note lengths are exact fractions of a beat.** Time is counted in whole ticks, and the pulses of every nadai at every speed fill a beat with nothing left over. Each note begins exactly where the one before it ends, and turning a length into a fraction loses nothing.
-- **Every complete row holds exactly one cycle.** The nth row is the nth cycle, each of its beats has the notes that are played then, in order, and no music is left off the end.
-- **A closing that the page places lands.** It never begins before the music ends, and waits for less than a cycle. It's left off only if it has no phrase, or names a beat that the tala doesn't have.
-- **A closing that misses is reported with the exact shortfall or excess.** It's said to land only if three phrases and two gaps end on the target. Otherwise the amount is exactly the distance to the target.
-- **Changing the home pitch never alters the written syllables.** It changes nothing else in the sheet, the rows are engraved just the same, and every note's pitch moves by the same interval.
-- A note's Western letter, octave and count of sharps or flats give the pitch that's worked out for it, and every scale rises from sa to ni.
+- **Note lengths are exact fractions of a beat.** The pulses of every nadai at every speed fill a beat with nothing left over. Each note, comma and rest lasts one pulse of the latest nadai, halved for each open bracket up to three, and begins exactly where the one before it ends. No comma, rest or bracket in a line of swaras is lost or made up, and lyrics never change the music. Which notes a word spells, and which number follows `nadai`, are only tested.
+- **Every complete row holds exactly one cycle.** The nth engraved row is the nth cycle, cut into the tala's angas. Each beat has what's played then, in order, with its signs, octaves, speeds and lyrics. No music is left off the end. Labels, headings, widths and the marks on swaras outside the raga are only tested.
+- **A closing that the page places lands.** The score is the typed music, any wait, the phrase three times with the gap between, and what's played on landing, in that order. The third phrase stops on the target. No closing begins before the music ends, or waits a whole cycle. One is left off only if it has no phrase, or names a beat that the tala doesn't have. If longer gaps are offered, they land it with no wait.
+- **A closing that misses is reported with the exact shortfall or excess.** It's said to land just when its third phrase stops on the target. Otherwise the headline says which way it misses and how far it is from the nearest landing, in figures that read back as exactly that length. The report ends with a start that would land. The rest of its wording, and the sum under the wheel, are only tested.
+- **Changing the home pitch never alters the written syllables.** `set_home` changes nothing else in the sheet, the rows are engraved just the same, and every note's pitch moves by the same interval. That the page's field does no more than this is only tested.
+- The melody that's handed to the player has every note of the score and no other, at its time and pitch, held through its commas.
+- A note's Western letter is as many letters above sa's as the swara is above sa. With its octave and its count of sharps or flats, it gives the pitch that's played. Every scale rises from sa to ni. Writing the name out is only tested.
+- Changing or deleting one sheet leaves the others on the shelf.
 
-These are only tested: reading the typed text, the bar checks, the order of a closing's notes, which swaras each raga has, putting figures and names into words, turning the rows into signs and drawing them, playing, saving, and the files. The page tests read the sheet, the wheel, the piano and the reports back, and compare them with answers worked out by hand. They check which frequencies are asked for and when, but nothing tests how they sound, or how Tamil looks.
+Reading the notation is also proved to end without a panic, whatever is typed. Elsewhere, an index or a sum that the compiler can't prove safe is checked as the page runs.
+
+The rest is only tested:
+
+- **Against plain models, on generated input or on every small case:** the reading of words, lyrics and headings, the check of a single bar, every word of the report on a placed closing, the 72 scales, the claps and the MIDI file's notes.
+- **On chosen examples:** several bars that are out, the janyas, all names, the drone, and the files.
+- **On the page, in Chromium:** every sign, dot, speed line, lyric and label of four sheets is read back and compared with its engraving. The wheel, the piano, the reports, the controls and saving, also from two tabs at once, are compared with answers worked out by hand. The tests check which frequencies are asked for and when, but nothing tests how they sound, or how Tamil looks.
 
 ## Choices where the brief is silent
 
 - The landing is the moment just after the third phrase. For a closing whose own last note falls on the beat, put that note at the start of the gap, and in "Played on landing".
 - A miss is measured to the nearest time that the target comes round after the closing has begun. Half a cycle either way counts as a shortfall.
+- Bars are checked in the music alone. In a closing's fields they're passed over, since the phrase falls at three different places.
 - The time between the music and the closing is silent, and is drawn hatched.
 - Pitches are equal-tempered and have no gamakas. A raga is a set of swaras, with no separate way up and down.
 - A cycle that's too wide for the window folds onto more lines, at the same beats in every cycle. It's still one numbered row.
@@ -54,7 +63,7 @@ These are only tested: reading the typed text, the bar checks, the order of a cl
 
 ## The code
 
-site/src/rules/ has no vars or views. `notation` reads the text into steps, `score` sets them in time, `closing` adds the ending, `layout` cuts the rows, and `engraving` decides what's drawn. `library`, `player` and `speaker` hold the state, and views/ draws it.
+site/src/rules/ has no vars or views. `notation` reads the text into steps, `score` sets them in time, `closing` adds the ending, `layout` cuts the rows, and `engraving` decides what's drawn. `meaning`, `numerals` and `depiction` are never built. They say, for the claims, what the notation means, how a number reads and what a drawn row has to show, so keep them apart from the code that they judge. `library`, `player` and `speaker` hold the state, and views/ draws it.
 
 The page uses Stet's look, icons, tabs, menus, toasts, shortcuts, list keys, file button, code field and divider. It leaves these parts:
 

@@ -48,3 +48,9 @@ pub fn saved_sheet(tab: BrowserTab) -> Sheet {
   shelf = json.decode<Shelf>(tab.stored(:local, "sheets") else "")
   shelf.find(shelf.last_opened).sheet
 }
+
+// Picks an item of the Sheets menu.
+pub fn choose(tab: BrowserTab, item: Str) {
+  tab.click("Sheets")
+  tab.click(css("[role^=menuitem]", text: item))
+}

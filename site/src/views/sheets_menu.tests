@@ -1,13 +1,8 @@
 import test_tabs { BrowserTab, css, open_tab, role }
-import ../helpers { open_sheet, saved_sheet }
+import ../helpers { choose, open_sheet, saved_sheet }
 import ../rules/sheet { Sheet }
 
 with test_tabs
-
-fn choose(tab: BrowserTab, item: Str) {
-  tab.click("Sheets")
-  tab.click(css("[role^=menuitem]", text: item))
-}
 
 fn listed(tab: BrowserTab) -> List<Text> {
   tab.click("Sheets")

@@ -6,6 +6,7 @@ import ../rules/closing { Closing, Entry, Placement }
 import ../rules/notation { Passage }
 import ../rules/tala { BeatNumber, Offset, Place }
 import ../rules/verdict { judge, working }
+import ./text_field { TextField }
 import ./verdict_note { VerdictNote }
 import ./wheel { Wheel }
 
@@ -67,7 +68,7 @@ view Phrases() {
   />
   <label>
     "Its lyrics"
-    <input value={@closing.lyrics} on.input={change(it => it.lyrics = copy value)}/>
+    <TextField text={@closing.lyrics} on.edit={change(it => it.lyrics = copy value)}/>
   </label>
   <div class="pair">
     <SwaraField
@@ -88,14 +89,14 @@ view Phrases() {
 view SwaraField(label: Str, text: Str, passage: Passage, on.edit: Text) {
   <label>
     {label}
-    <input
+    <TextField
       class="swaras"
       aria-label={label}
       aria-invalid={not passage.problems.is_empty()}
       autocapitalize="off"
       spellcheck="false"
-      value={text}
-      on.input={on.edit(value)}
+      text={text}
+      on.edit={on.edit(value)}
     />
     if passage.problems.first() is some(problem) { <small class="danger">{problem.message}</small> }
   </label>

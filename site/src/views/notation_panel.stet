@@ -2,6 +2,7 @@ import icons { Icon }
 import extra/code_view { CodeField, Mark }
 import ../library
 import ../rules/notation { Problem }
+import ./text_field { TextField }
 
 const most_listed = 5
 
@@ -18,15 +19,18 @@ const signs: List<(Text, Text)> = [
 
 pub view NotationPanel() {
   var draft = library.sheet.notation
+  var replacements = 0
   live problems = library.arrangement.problems
   live marks =
     @problems.map(it => Mark { line: it.span.line, start: it.span.start, end: it.span.end })
 
-  // The saved text may also be changed by another tab.
+  // The saved text may also be changed by another tab. It then gets a new field, as in TextField.
   task follow_saved {
     restart on library.sheet.notation
 
+    if @draft == library.sheet.notation { return }
     @draft = library.sheet.notation
+    @replacements += 1
   }
 
   fn save() {
@@ -36,14 +40,15 @@ pub view NotationPanel() {
 
   <label>
     "Title"
-    <input
-      value={library.sheet.title}
+    <TextField
+      text={library.sheet.title}
       placeholder="Untitled"
-      on.input={library.change(it => it.title = copy value)}
+      on.edit={library.change(it => it.title = copy value)}
     />
   </label>
   <div class="editor">
     <CodeField
+      key={@replacements}
       id="notation"
       aria-label="Notation"
       placeholder="sa ri ga ma  pa da ni sa'"

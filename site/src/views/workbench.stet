@@ -42,7 +42,7 @@ pub view Workbench() {
         :notation => {}
         :tala => <div class="panel"><TalaPanel/></div>
         :raga => <div class="panel"><RagaPanel/></div>
-        :closing => <div class="panel"><ClosingPanel/></div>
+        :closing => <div class="panel"><ClosingPanel key={library.current.id}/></div>
       }
     </tabs.Panel>
   </aside>

@@ -137,3 +137,7 @@ test "a swara that's copied from the sheet reads as itself" {
   (swara, script) = (each(Swara.all), each(Script.all))
   expect read_music(swara.written(script)).steps == [Step { sound: :note(Note { swara }) }]
 }
+
+test "a bar that touches a syllable isn't sung" {
+  expect lyrics("s r | g m ||\n> va-ra|vī-nā||") == ["va-", "ra", "vī-", "nā"]
+}

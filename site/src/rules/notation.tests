@@ -141,3 +141,10 @@ test "a swara that's copied from the sheet reads as itself" {
 test "a bar that touches a syllable isn't sung" {
   expect lyrics("s r | g m ||\n> va-ra|vī-nā||") == ["va-", "ra", "vī-", "nā"]
 }
+
+test "each syllable and each skip takes one note, whatever stands between them" {
+  marks: List<Text> = [" ", "-", ",", ";", "|", "||", ", ", " |", " , ; ", "-,"]
+  (first, second, middle) = (each(marks), each(marks), each("di", "_"))
+  sung = lyrics("s r g m\n> tā{first}{middle}{second}கி").map(it => it.replace("-", ""))
+  expect sung == ["tā", middle.replace("_", ""), "கி", ""]
+}

@@ -164,9 +164,9 @@ fn Reader.add_lyrics(edit self, lyrics: Str, line_size: Size) {
 // A hyphen ends a syllable and stays with it, and a lone "_" or "-" stands for a note that has no
 // syllable. Commas and bars are passed over, since people copy them down to line things up.
 fn syllables(lyrics: Str) -> List<Text> {
+  sung = lyrics.replace(",", " ").replace(";", " ").replace("|", " ").replace("_-", "_")
   var found = List<Text>()
-  for word in lyrics.replace("-", "- ").replace("_", " _ ").words() {
-    if word.bytes.all(byte => byte is ',' | ';' | '|') { continue }
+  for word in sung.replace("-", "- ").replace("_", " _ ").words() {
     found.push(if word is "_" | "-" { "" } else { word })
   }
 

@@ -148,3 +148,9 @@ test "each syllable and each skip takes one note, whatever stands between them" 
   sung = lyrics("s r g m\n> tā{first}{middle}{second}கி").map(it => it.replace("-", ""))
   expect sung == ["tā", middle.replace("_", ""), "கி", ""]
 }
+
+test "a pasted no-break space is a space" {
+  expect signs("sa\u{a0}ri ga") == "sa / ri / ga"
+  expect lyrics("s r g\n> va\u{a0}ra vī") == ["va", "ra", "vī"]
+  expect signs("s r\n\u{a0}> ma ni") == "sa / ri"
+}

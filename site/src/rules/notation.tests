@@ -154,3 +154,15 @@ test "a pasted no-break space is a space" {
   expect lyrics("s r g\n> va\u{a0}ra vī") == ["va", "ra", "vī"]
   expect signs("s r\n\u{a0}> ma ni") == "sa / ri"
 }
+
+test "every kind of space reads as a plain one, wherever it stands" {
+  text = " # One \n nadai  3 sa ( ri' ,  க ) _ | ni.  nadai 5 pa \n \n > ma  ni - _ , sa \n # \n"
+  space = each("\t", "\u{a0}", "\u{2003}", "\u{2009}", "\u{202f}", "\u{3000}", "\u{feff}")
+  plain = read_music(text)
+  for at, byte in text.bytes {
+    if byte != ' ' { continue }
+    read = read_music("{text[..at]}{space}{text[at + 1..]}")
+    expect read.problems.map(it => it.message) == []
+    expect read.steps == plain.steps and read.headings == plain.headings
+  }
+}

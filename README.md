@@ -9,6 +9,14 @@ It's written in Stet, whose pages are experimental. It has been tried only in Ch
     stet prove          # proves the claims
     stet release        # writes the site to site/dist
 
+## Open questions for the owner
+
+- Should bars in a closing's fields be checked? They're passed over without a word, even in "Played on landing", which falls at just one place.
+- Should `nadai` in a closing's phrase carry on into its gap? Each field starts from the closing's own nadai, whatever the music ended in.
+- Should a mistyped swara in a closing be flagged on the sheet? Only its field says so, and the report describes the phrase without it.
+- Should two tabs' changes to one field be merged? The later one wins, even from a tab that was frozen and missed the other's save.
+- Is the saving safe enough? A browser that's killed can lose a minute of it, and a deleted sheet can be brought back for only ten seconds. Stet's `:unsent` area and a bin would mend those, but both change what's stored.
+
 ## Using it
 
 - **Write** the music, as below. Click a problem to go to it.
@@ -27,7 +35,7 @@ It's written in Stet, whose pages are experimental. It has been tried only in Ch
 | `(sa ri)` | Twice the speed, with a line above. Brackets go three deep, within one line |
 | `nadai 3` | From here on, this many pulses to a beat, from 1 to 9. It starts at 4 |
 | `\|` and `\|\|` | A check that an anga or a cycle ends here. They're optional, and move nothing |
-| `> va-ra _ vī` | Lyrics for the line above, a syllable to a note. `_` skips a note |
+| `> va-ra _ vī` | Lyrics for the line above, a syllable to a note. `_` skips a note, and commas and bars are passed over |
 | `# Pallavi` | A heading. It doesn't begin a new cycle |
 
 ## The rules that it keeps

@@ -1,5 +1,6 @@
 // What the notation means, as plainly as it can be said. None of this is built. The reader in
 // notation.stet is proved to agree with it.
+import unicode
 import ./beats { Nadai, Pace, max_speed, usual_nadai }
 import ./notation { Sound, Step }
 import ./tokens { Token }
@@ -44,7 +45,7 @@ pub spec fn tokens_of(line: Str) -> [Token] { tokens.scan(line).map(found => fou
 
 // Headings and lyrics have no swaras, and nor does a blank line.
 spec fn swaras_of(line: Str) -> [Token] {
-  trimmed = line.trim()
+  trimmed = unicode.trim(line)
   if trimmed.is_empty() or trimmed[0] is '#' | '>' { [] } else { tokens_of(line) }
 }
 

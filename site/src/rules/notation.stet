@@ -1,5 +1,6 @@
 // Reads typed notation. A mistake is reported and stepped over, so that the rest can still be
 // shown.
+import unicode
 import ./beats { Nadai, Pace, max_speed, usual_nadai }
 import ./meaning {
   depth_after, meaning_of_line, meaning_of_lines, nadai_after, nadai_below, tokens_of,
@@ -63,9 +64,9 @@ pub fn read_music(text: Str) -> Passage {
     invariant without_lyrics(reader.passage.steps) == meaning_of_lines(lines[..done])
     invariant reader.nadai == nadai_below(lines[..done]) and reader.brackets.is_empty()
 
-    trimmed = line.trim()
+    trimmed = unicode.trim(line)
     if trimmed.strip_prefix("#") is some(heading) {
-      reader.add_heading(heading.trim())
+      reader.add_heading(unicode.trim(heading))
     } else if trimmed.strip_prefix(">") is some(lyrics) {
       reader.add_lyrics(lyrics, line.size)
     } else if not trimmed.is_empty() {
@@ -166,7 +167,7 @@ fn Reader.add_lyrics(edit self, lyrics: Str, line_size: Size) {
 fn syllables(lyrics: Str) -> List<Text> {
   sung = lyrics.replace(",", " ").replace(";", " ").replace("|", " ").replace("_-", "_")
   var found = List<Text>()
-  for word in sung.replace("-", "- ").replace("_", " _ ").words() {
+  for word in unicode.words(sung.replace("-", "- ").replace("_", " _ ")) {
     found.push(if word is "_" | "-" { "" } else { word })
   }
 

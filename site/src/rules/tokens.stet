@@ -15,8 +15,7 @@ pub type Token =
 // A token, and the bytes of the line that it came from.
 pub data Found { token: Token, start: Size, end: Size }
 
-const signs = ascii_set(" \t\r-,;_()|")
-const blanks = ascii_set(" \t")
+const signs = ascii_set("-,;_()|")
 
 // A longer spelling has to come before any that it begins with.
 const spellings: List<(Text, Swara)> = Swara.all.map(swara => ("{swara.name}", swara))
@@ -66,7 +65,7 @@ pub fn scan(line: Str) -> List<Found> {
 // Returns the tokens that the text begins with, and how many bytes they take.
 fn next_tokens(text: Str) -> (List<Token>, Size) {
   require not text.is_empty()
-  claim 0 < result.1 <= text.size
+  claim 0 < result.1 <= text.size and text.is_boundary(result.1)
   claim result.0.filter(is_timing_sign) == text.bytes[..result.1].flat_map(timing_signs)
 
   if text.starts_with("||") { return ([:bar(true)], 2) }
@@ -77,26 +76,47 @@ fn next_tokens(text: Str) -> (List<Token>, Size) {
     '_' => ([:rest], 1)
     '(' => ([:faster], 1)
     ')' => ([:slower], 1)
-    ' ' | '\t' | '\r' | '-' => ([], 1)
+    '-' => ([], 1)
     else => next_word(text)
   }
 }
 
 fn next_word(text: Str) -> (List<Token>, Size) {
-  claim result.1 <= text.size
+  claim result.1 <= text.size and text.is_boundary(result.1)
   claim every token in result.0 { not is_timing_sign(token) }
   claim every i in 0..result.1 { timing_signs(text[i]).is_empty() }
 
-  word = first_word(text)
+  word = first_run(text)
+  if begins_with_space(word) { return ([], word.size) }
   if word.equals_no_case_ascii("nadai") { return next_nadai(text, word.size) }
   (read_notes(word), word.size)
 }
 
-fn first_word(text: Str) -> Str { text[..text.bytes.find_in(signs) else text.size] }
+// The word, or the run of spaces, that the text begins with. It's empty if a sign comes first.
+fn first_run(text: Str) -> Str {
+  claim result.size <= text.size and text.is_boundary(result.size)
+  claim result.size > 0 or text.is_empty() or signs.has(text[0])
+  claim every i in 0..result.size { not signs.has(text[i]) }
+
+  is_spaces = begins_with_space(text)
+  var end = 0
+  while end < text.size and not signs.has(text[end]) {
+    if end > 0 and text.is_boundary(end) and begins_with_space(text[end..]) != is_spaces { break }
+    end += 1
+  }
+
+  text[..end]
+}
+
+// Pasted text can have any kind of space. These are the ones that `unicode.trim` removes.
+fn begins_with_space(text: Str) -> Bool {
+  var rest = text
+  rest.next_char() is some(char) and (char.is_space() or char == '\u{feff}')
+}
 
 fn next_nadai(text: Str, word_size: Size) -> (List<Token>, Size) {
-  number_start = text.bytes.skip(word_size, blanks)
-  digits = first_word(text[number_start..])
+  number_start = word_size + first_run(text[word_size..]).size
+  digits = first_run(text[number_start..])
   mistake = Token.mistake("Follow “nadai” with a number from 1 to 9.")
   number = digits.to_int() else return ([mistake], word_size)
   size = number_start + digits.size

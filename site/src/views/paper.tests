@@ -102,3 +102,10 @@ test "the last note takes only its share of a beat that it doesn't fill" {
   (note, beat) = (tab.bounding_box(css(".cell")), tab.bounding_box(css(".beat:has(.cell)")))
   expect (beat.width - 3.0 * note.width).abs() < 1.0
 }
+
+test "a crowded beat isn't cut off a printout" {
+  tab = open_sheet(Sheet { notation: "nadai 7 ((({"srgmpdn".repeat(8)})))" })
+  tab.resize(718, 1000)
+  tab.set_printing(true)
+  expect not tab.overflows_horizontally(css(".cycles"))
+}

@@ -109,3 +109,14 @@ test "a crowded beat isn't cut off a printout" {
   tab.set_printing(true)
   expect not tab.overflows_horizontally(css(".cycles"))
 }
+
+test "every note is on the paper, at any pace and width" {
+  set_time_limit(120s)
+  beats = List.filled_by(9, at => "nadai {at + 1} ((({"m".repeat(8 * (at + 1))})))")
+  tab = open_sheet(Sheet { notation: beats.join("\n"), tala: Tala { angas: [1] } })
+  tab.resize(each(360, 718, 1280), 800)
+  tab.set_printing(each(false, true))
+  area = tab.bounding_box(css(".cycles"))
+  boxes = tab.bounding_boxes(css(".cell, .count"))
+  expect boxes.count(it => it.x + it.width > area.x + area.width + 1.0) == 0
+}

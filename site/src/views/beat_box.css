@@ -1,7 +1,11 @@
+/* A beat that is wider than the paper folds too. The 5px are for the double bar. */
 .beat {
   display: flex;
   flex: 1 0 auto;
   width: calc(var(--width) * 1em);
+  max-width: calc(100cqw - 5px);
+  flex-wrap: wrap;
+  row-gap: 1.05em;
   min-height: 3.8em;
 }
 

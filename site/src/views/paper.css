@@ -78,6 +78,7 @@ h2 { margin: 0.8rem 0 0; overflow-wrap: anywhere }
   align-items: baseline;
   gap: 0.3em;
   width: calc(var(--width) * 1em);
+  max-width: calc(100cqw - 5px);
   overflow: hidden;
   font-family: var(--font-sans);
 }

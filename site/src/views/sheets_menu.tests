@@ -116,3 +116,11 @@ test "typing in a sheet that another tab has just deleted brings it back, and ha
   expect listed(first) == ["Vara Veena", "A closing to mend", "Dawn"]
   expect first.texts(css("h1")) == ["Dawn"]
 }
+
+test "the browser asks before leaving, just when there's work that couldn't be saved" {
+  (tab, is_full) = (open_tab("/"), each(true, false))
+  tab.set_storage_full(is_full)
+  tab.type("Notation", "sa pa")
+  tab.reload()
+  expect tab.browser_messages().has("Leave site?") == is_full
+}

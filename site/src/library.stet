@@ -1,5 +1,6 @@
 // The saved sheets, and the one that this tab has open.
 import page
+import router
 import storage
 import ./rules/sheet { Sheet }
 import ./rules/shelf { Saved, Shelf }
@@ -11,6 +12,12 @@ pub live sheets = @shelf.value.sheets
 pub live current = @shelf.value.find(@open_id)
 pub live sheet = @current.sheet
 pub live arrangement = @sheet.arrange()
+
+task guard_unsaved_work {
+  run while @shelf.has_failed
+
+  await router.ask_before_leaving("Your changes couldn't be saved. Leave anyway?")
+}
 
 // The change is made to the newest save, which may be one that this tab hasn't yet heard of.
 pub fn change(make_change: pure fn(edit Sheet)) {

@@ -104,3 +104,14 @@ test "the piano and the wheel's hand follow the music" {
   turn = tab.attribute(css(".wheel .hand"), "transform") else ""
   expect 90.0 < (turn.replace("rotate(", "").replace(")", "").to_float() else 0.0) < 135.0
 }
+
+test "the keyboard is shown the same hints as the mouse" {
+  tab = open_tab("/")
+  tab.click("ga at cycle 1, beat 1")
+  (button, hint) =
+    each(("Play", "Ctrl+Enter, or ⌘ Enter on a Mac"), ("Play from here", "Play from here"))
+  tab.press_in(button, "shift+tab")
+  tab.press("tab")
+  wait(1s)
+  expect tab.texts(css("[role=tooltip]")) == [hint]
+}

@@ -73,11 +73,10 @@ The rest is only tested:
 
 site/src/rules/ has no vars or views. `notation` reads the text into steps, `score` sets them in time, `closing` adds the ending, `layout` cuts the rows, and `engraving` decides what's drawn. `meaning`, `numerals` and `depiction` are never built. They say, for the claims, what the notation means, how a number reads and what a drawn row has to show, so keep them apart from the code that they judge. `library`, `player` and `speaker` hold the state, and views/ draws it.
 
-The page uses Stet's look, icons, tabs, menus, toasts, shortcuts, list keys, file button, code field and divider. It leaves these parts:
+The page uses Stet's look, icons, tabs, menus, toasts, tooltips, shortcuts, list keys, file button, code field and divider. It leaves these parts:
 
 - extra/panes, apart from its divider, since the two sides have to stack on a phone and give way to the sheet alone on paper.
 - extra/data_table, since neither the sheet nor the seven swaras of a scale can be sorted or filtered.
 - extra/sortable, since an anga is only a number, and it's as quick to change two as to swap them.
 - extra/undo, since the fields have the browser's own undo, and a deleted sheet has a toast's.
 - widgets/combobox, since a select shows the ragas in their numbered order, and finds one by its first letters.
-- widgets/tooltips, since only two buttons have a hint, and `title` does for those.

@@ -1,6 +1,7 @@
 import extra/panes/divider { Divider }
 import widgets/shortcuts
 import widgets/toasts
+import widgets/tooltips
 import ./player
 import ./speaker { Speaker, WebAudio }
 import ./views/file_buttons { FileButtons }
@@ -47,5 +48,6 @@ view Page() {
       <NoteBar/>
     </main>
     <toasts.ToastList/>
+    <tooltips.Tooltips/>
   </div>
 }

@@ -29,7 +29,7 @@ pub view NoteBar() {
       <button
         class="icon"
         aria-label="Play from here"
-        title="Play from here"
+        data-tip="Play from here"
         on.click={player.play_from(library.arrangement.score.events[picked.position].start)}
       >
         <Icon name={icons.step_forward}/>

@@ -7,7 +7,7 @@ pub view Transport() {
   <div class="row transport">
     <button
       class="primary"
-      title="Ctrl+Enter, or ⌘ Enter on a Mac"
+      data-tip="Ctrl+Enter, or ⌘ Enter on a Mac"
       disabled={not player.is_playing and library.arrangement.score.end == 0}
       on.click={player.toggle()}
     >

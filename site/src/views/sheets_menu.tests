@@ -124,3 +124,12 @@ test "the browser asks before leaving, just when there's work that couldn't be s
   tab.reload()
   expect tab.browser_messages().has("Leave site?") == is_full
 }
+
+test "undoing a deletion brings back the newest save, even one that this tab missed" {
+  (first, second) = (open_tab("/"), open_tab("/", browser: "other"))
+  second.type("Notation", "sa ri")
+  first.store(:local, "sheets", second.stored(:local, "sheets"), is_heard: false)
+  choose(first, "Delete this sheet")
+  first.click("Undo")
+  expect first.value("Notation") == "sa ri"
+}

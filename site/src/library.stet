@@ -44,7 +44,13 @@ pub fn add(added: Sheet) {
   open(saved.id)
 }
 
-pub fn remove(id: Str) {
+// Deletes the open sheet, and returns its newest save.
+pub fn remove_current() -> Sheet {
+  shown = copy @current
   spare_id = page.uuid()
-  @shelf.change(it => it.remove(id, spare_id))
+  @shelf.change(it => {
+    removed = it.newest(shown)
+    it.remove(removed.id, spare_id)
+    removed.sheet
+  })
 }

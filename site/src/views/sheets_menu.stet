@@ -44,10 +44,7 @@ fn duplicate() {
 action delete() {
   overlap if running
 
-  deleted = copy library.current
   player.put_down()
-  library.remove(deleted.id)
-  if await toasts.show_with_button("Deleted “{deleted.sheet.name()}”", "Undo") {
-    add(deleted.sheet)
-  }
+  deleted = library.remove_current()
+  if await toasts.show_with_button("Deleted “{deleted.name()}”", "Undo") { add(deleted) }
 }

@@ -16,6 +16,8 @@ It's written in Stet, whose pages are experimental. It has been tried only in Ch
 - Should a mistyped swara in a closing be flagged on the sheet? Only its field says so, and the report describes the phrase without it.
 - Should two tabs' changes to one field be merged? The later one wins, even from a tab that was frozen and missed the other's save.
 - Is the saving safe enough? A browser that's killed can lose a minute of it, and a deleted sheet can be brought back for only ten seconds. Stet's `:unsent` area and a bin would mend those, but both change what's stored.
+- Should a tala or a scale of one's own be kept when a known one is chosen? One arrow key in the list replaces it, with no undo.
+- What should happen to a save that can't be read? One damaged sheet makes the page show the samples, with no notice. The old text stays in the browser under "sheets.unread".
 
 ## Using it
 
@@ -48,8 +50,8 @@ These are proved for every sheet, of calls that return. The claims are in site/s
 - **A closing that misses is reported with the exact shortfall or excess.** It's said to land just when its third phrase stops on the target. Otherwise the headline says which way it misses and how far it is from the nearest landing, in figures that read back as exactly that length. The report ends with a start that would land. The rest of its wording, and the sum under the wheel, are only tested.
 - **Changing the home pitch never alters the written syllables.** `set_home` changes nothing else in the sheet, the rows are engraved just the same, and every note's pitch moves by the same interval. That the page's field does no more than this is only tested.
 - The melody that's handed to the player has every note of the score and no other, at its time and pitch, held through its commas.
-- A note's Western letter is as many letters above sa's as the swara is above sa. With its octave and its count of sharps or flats, it gives the pitch that's played. Every scale rises from sa to ni. Writing the name out is only tested.
-- Changing or deleting one sheet leaves the others on the shelf.
+- A note's Western letter is as many letters above sa's as the swara is above sa. With its octave and its count of sharps or flats, it gives the pitch that's played. Every scale rises from sa to ni. Which kind of each swara a raga has, that the pitch follows it, and writing the name out are only tested.
+- Changing or deleting one sheet leaves the others on the shelf. Opening a sheet, and saving the shelf in the browser, are only tested.
 
 Reading the notation is also proved to end without a panic, whatever is typed. Elsewhere, an index or a sum that the compiler can't prove safe is checked as the page runs.
 

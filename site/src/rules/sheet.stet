@@ -77,7 +77,7 @@ pub fn Sheet.arrange(self) -> Arrangement {
       and every event in result.score.events { is_on_time(event, placement) }
   }
 
-  // Nobody is told that a closing lands unless its third phrase is heard to stop on the target.
+  // Nobody is told that a closing lands unless its third phrase's last pulse ends on the target.
   claim if result.ending is :placed(placement) {
     result.score.stops_at(:phrase(3), placement.end)
       and (placement.outcome is :lands) == (@tala.place_at(placement.end) == @closing.target)

@@ -1,6 +1,8 @@
 import math
 import test_tabs { BrowserTab, css, open_tab }
-import ../helpers { beats_of, in_cycle }
+import ../helpers { beats_of, in_cycle, open_sheet }
+import ../rules/closing { Closing }
+import ../rules/sheet { Sheet }
 
 with test_tabs
 
@@ -155,4 +157,42 @@ test "each field changes its own part of the closing, and names its own mistakes
   expect tab.texts(css(".finish .sign")) == ["ga"]
   expect tab.texts(css("label:has([aria-label='Played on landing']) .danger"))
     == ["“y” isn't a swara, so it's left out."]
+}
+
+const phrase = "Phrase, played three times"
+
+fn warnings(tab: BrowserTab) -> List<Text> { tab.texts(css(".paper .verdict li")) }
+fn green_reports(tab: BrowserTab) -> Int { tab.count(css(".verdict:not(.missed)")) }
+
+fn after_one_cycle(phrase_text: Str) -> BrowserTab {
+  open_sheet(Sheet {
+    notation: "srgm ".repeat(8),
+    closing: Closing { phrase: phrase_text, gap: "s ," },
+  })
+}
+
+test "a mistyped closing is flagged on the sheet, until it's mended" {
+  tab = after_one_cycle("da pa ha ri sa")
+  expect warnings(tab) == ["{phrase}: “ha” isn't a swara, so it's left out."]
+  expect verdict(tab)[0] == "Begin at cycle 2, beat 5" and green_reports(tab) == 0
+
+  tab.click("Closing")
+  tab.type(phrase, "da pa ga ri sa")
+  expect warnings(tab).is_empty()
+  expect verdict(tab)[0] == "Begin at cycle 2, beat 4 + ¼" and green_reports(tab) == 2
+
+  tab.type("Played on landing", "x")
+  expect warnings(tab) == ["Played on landing: “x” isn't a swara, so it's left out."]
+  expect verdict(tab)[0] == "Begin at cycle 2, beat 4 + ¼" and green_reports(tab) == 0
+}
+
+test "a phrase that's all mistakes gets the warning alone, and a blank one gets none" {
+  tab = after_one_cycle("ha ha")
+  expect warnings(tab) == ["{phrase}: “ha” isn't a swara, so it's left out."]
+  expect verdict(tab).is_empty() and tab.count(css(".cycle")) == 1
+
+  tab.click("Closing")
+  tab.type("Gap between", "x")
+  tab.type(phrase, each("", " \u{a0}"))
+  expect tab.count(css(".verdict")) == 0
 }

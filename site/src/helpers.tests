@@ -1,5 +1,5 @@
 import json
-import test_tabs { BrowserTab, css, open_tab }
+import test_tabs { BrowserTab, css, open_blank_tab }
 import ./rules/sheet { Sheet }
 import ./rules/shelf { Saved, Shelf }
 import ./rules/tala { Gesture }
@@ -33,14 +33,19 @@ fn anga_text(tab: BrowserTab, cycle: Int, anga: Str) -> Text {
     .join(" / ")
 }
 
-// Opens the page on this sheet, as if it had been saved on an earlier visit.
-pub fn open_sheet(sheet: Sheet) -> BrowserTab {
+// Saves a shelf on which this is the sheet that was opened last.
+pub fn store_sheet(tab: BrowserTab, sheet: Sheet) {
   var shelf = Shelf()
   shelf.put(Saved { id: "given", sheet })
   shelf.open("given")
-  tab = open_tab("/")
   tab.store(:local, "sheets", json.encode(shelf))
-  tab.reload()
+}
+
+// Opens the page on this sheet, as if it had been saved on an earlier visit.
+pub fn open_sheet(sheet: Sheet) -> BrowserTab {
+  tab = open_blank_tab()
+  store_sheet(tab, sheet)
+  tab.visit("/")
   tab
 }
 

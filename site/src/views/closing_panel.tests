@@ -1,6 +1,6 @@
 import math
 import test_tabs { BrowserTab, css, open_tab }
-import ../helpers { beats_of, in_cycle, open_sheet }
+import ../helpers { beats_of, in_cycle, open_sheet, store_sheet }
 import ../rules/closing { Closing }
 import ../rules/sheet { Sheet }
 
@@ -195,4 +195,44 @@ test "a phrase that's all mistakes gets the warning alone, and a blank one gets 
   tab.type("Gap between", "x")
   tab.type(phrase, each("", " \u{a0}"))
   expect tab.count(css(".verdict")) == 0
+}
+
+// What's typed in a field, and the first mistake in it.
+const right_and_wrong: List<(Text, Text?)> = [
+  ("s r", none),
+  ("s ha r x", some("“ha” isn't a swara, so it's left out.")),
+  ("s r (", some("This ( needs a ) on the same line.")),
+]
+
+// These land, miss, and name a beat that Adi doesn't have.
+const aims: List<Closing> = [
+  Closing {},
+  Closing { entry: :after_music },
+  Closing { target: Place { beat: 9 } },
+]
+
+test "a report names just the fields that have mistakes, wherever it's shown" {
+  set_time_limit(120s)
+  (aim, (typed, mistake)) = (each(aims), each(right_and_wrong))
+  tab = open_sheet(Sheet {})
+  tab.click("Closing")
+  for (lyrics, spare) in [("a b", none), ("a b c", some("1 syllable has no note to go under."))] {
+    for (gap_at, finish_at) in [(0, 0), (1, 0), (0, 2), (2, 1)] {
+      (gap, in_gap) = right_and_wrong[gap_at]
+      (finish, in_finish) = right_and_wrong[finish_at]
+      store_sheet(tab, Sheet { closing: Closing { ..aim, phrase: typed, lyrics, gap, finish } })
+      expected = [
+        mistake.map(it => "{phrase}: {it}"),
+        spare.map(it => "Its lyrics: {it}"),
+        in_gap.map(it => "Gap between: {it}"),
+        in_finish.map(it => "Played on landing: {it}"),
+      ].filter_map(it => it)
+
+      expect tab.texts(css(".verdict li")) == expected + expected
+      expect green_reports(tab) == if expected.is_empty() and aim == Closing {} { 2 } else { 0 }
+      tab.set_printing(true)
+      expect warnings(tab) == expected
+      tab.set_printing(false)
+    }
+  }
 }

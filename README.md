@@ -13,7 +13,6 @@ It's written in Stet, whose pages are experimental. It has been tried only in Ch
 
 - Should bars in a closing's fields be checked? They're passed over without a word, even in "Played on landing", which falls at just one place.
 - Should `nadai` in a closing's phrase carry on into its gap? Each field starts from the closing's own nadai, whatever the music ended in.
-- Should a mistyped swara in a closing be flagged on the sheet? Only its field says so, and the report describes the phrase without it.
 - Should two tabs' changes to one field be merged? The later one wins, even from a tab that was frozen and missed the other's save.
 - Is the saving safe enough? A browser that's killed can lose a minute of it, and a deleted sheet can be brought back for only ten seconds. Stet's `:unsent` area and a bin would mend those, but both change what's stored.
 - Should a tala or a scale of one's own be kept when a known one is chosen? One arrow key in the list replaces it, with no undo.
@@ -24,7 +23,7 @@ It's written in Stet, whose pages are experimental. It has been tried only in Ch
 - **Write** the music, as below. Click a problem to go to it.
 - **Tala** starts from a known tala or builds your own, with up to 12 angas of up to 16 beats.
 - **Raga and pitch** has the 72 melakartas, any of them with swaras left out, and the pitch of sa. A swara outside the raga is underlined in red.
-- **Closing** takes a phrase, the gap between its three playings, and the beat to land on. Let the page choose the start, or choose one yourself and see by how much it misses.
+- **Closing** takes a phrase, the gap between its three playings, and the beat to land on. Let the page choose the start, or choose one yourself and see by how much it misses. While any of its fields has a mistake, the report is red, and names each such field and its first mistake. Its figures are then those of the notes that could be read.
 - **Click a note** to hear it and see its Western name. The arrow keys go on to the next. **Play**, or Ctrl+Enter, plays the sheet with claps and a drone.
 - **Sheets** has your pieces and three samples. **Export** prints one, or saves it as MIDI or as a file for **Open**.
 
@@ -42,12 +41,13 @@ It's written in Stet, whose pages are experimental. It has been tried only in Ch
 
 ## The rules that it keeps
 
-These are proved for every sheet, of calls that return. The claims are in site/src/rules/. They run from the typed text to what `arrange`, `engrave`, `judge` and `perform` hand to the page, and none covers a view.
+These are proved for every sheet, of calls that return. The claims are in site/src/rules/. They run from the typed text to what `arrange`, `engrave`, `report_on` and `perform` hand to the page, and none covers a view.
 
 - **Note lengths are exact fractions of a beat.** The pulses of every nadai at every speed fill a beat with nothing left over. Each note, comma and rest lasts one pulse of the latest nadai, halved for each open bracket up to three, and begins exactly where the one before it ends. No comma, rest or bracket in a line of swaras is lost or made up, and lyrics never change the music. Which notes a word spells, and which number follows `nadai`, are only tested.
 - **Every complete row holds exactly one cycle.** The nth engraved row is the nth cycle, cut into the tala's angas. Each beat has what's played then, in order, with its signs, octaves, speeds and lyrics. No music is left off the end. Labels, headings, widths and the marks on swaras outside the raga are only tested.
 - **A closing that the page places lands.** The score is the typed music, any wait, the phrase three times with the gap between, and what's played on landing, in that order. The third phrase stops on the target. No closing begins before the music ends, or waits a whole cycle. One is left off only if it has no phrase, or names a beat that the tala doesn't have. If longer gaps are offered, they land it with no wait.
 - **A closing that misses is reported with the exact shortfall or excess.** It's said to land just when its third phrase stops on the target. Otherwise the headline says which way it misses and how far it is from the nearest landing, in figures that read back as exactly that length. The report ends with a start that would land. The rest of its wording, and the sum under the wheel, are only tested.
+- **A closing with a mistake in it is never reported as simply right.** If the reader finds a mistake in any of its fields, and the phrase isn't blank, the report has a warning, and the same verdict as it would have had without one. Which fields the warning names, and what counts as a mistake, are only tested.
 - **Changing the home pitch never alters the written syllables.** `set_home` changes nothing else in the sheet, the rows are engraved just the same, and every note's pitch moves by the same interval. That the page's field does no more than this is only tested.
 - The melody that's handed to the player has every note of the score and no other, at its time and pitch, held through its commas.
 - A note's Western letter is as many letters above sa's as the swara is above sa. With its octave and its count of sharps or flats, it gives the pitch that's played. Every scale rises from sa to ni. Which kind of each swara a raga has, that the pitch follows it, and writing the name out are only tested.

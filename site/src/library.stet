@@ -2,6 +2,7 @@
 import page
 import router
 import storage
+import ./rules/report { report_on }
 import ./rules/sheet { Sheet }
 import ./rules/shelf { Saved, Shelf }
 
@@ -12,6 +13,7 @@ pub live sheets = @shelf.value.sheets
 pub live current = @shelf.value.find(@open_id)
 pub live sheet = @current.sheet
 pub live arrangement = @sheet.arrange()
+pub live report = report_on(@sheet.closing, @arrangement.ending, @sheet.tala)
 
 task guard_unsaved_work {
   run while @shelf.has_failed

@@ -4,8 +4,9 @@ import ../player
 import ../rules/beats { Nadai, Pace, nadai_name, number_text, ticks_per_beat }
 import ../rules/closing { Closing, Entry, Placement }
 import ../rules/notation { Passage }
+import ../rules/report { Field }
 import ../rules/tala { BeatNumber, Offset, Place }
-import ../rules/verdict { judge, working }
+import ../rules/verdict { working }
 import ./text_field { TextField }
 import ./verdict_note { VerdictNote }
 import ./wheel { Wheel }
@@ -61,24 +62,24 @@ fn nadai_option(nadai: Nadai) -> Text {
 
 view Phrases() {
   <SwaraField
-    label="Phrase, played three times"
+    label={Field.phrase.label}
     text={@closing.phrase}
     passage={@closing.read_phrase()}
     on.edit={change(it => it.phrase = copy value)}
   />
   <label>
-    "Its lyrics"
+    {Field.lyrics.label}
     <TextField text={@closing.lyrics} on.edit={change(it => it.lyrics = copy value)}/>
   </label>
   <div class="pair">
     <SwaraField
-      label="Gap between"
+      label={Field.gap.label}
       text={@closing.gap}
       passage={@closing.read_gap()}
       on.edit={change(it => it.gap = copy value)}
     />
     <SwaraField
-      label="Played on landing"
+      label={Field.finish.label}
       text={@closing.finish}
       passage={@closing.read_finish()}
       on.edit={change(it => it.finish = copy value)}
@@ -142,8 +143,8 @@ view PlaceField(label: Str, place: Place, on.pick: Place) {
 }
 
 view Result() {
-  if judge(library.arrangement.ending, library.sheet.tala) is some(verdict) {
-    <VerdictNote verdict={verdict}>
+  if library.report is some(report) {
+    <VerdictNote report={report}>
       if library.arrangement.placement() is some(placement) { <Actions placement={placement}/> }
     </VerdictNote>
   } else {

@@ -5,7 +5,6 @@ import ../rules/engraving { Cycle, ems, engrave }
 import ../rules/pitch { kattai, key_name }
 import ../rules/sheet { Sheet }
 import ../rules/tala { Tala }
-import ../rules/verdict { judge }
 import ./beat_box { BeatBox }
 import ./verdict_note { VerdictNote }
 
@@ -35,8 +34,8 @@ pub view Paper() {
         "Type some swaras, such as " <code>"sa ri ga ma"</code> ", and they'll line up here."
       </p>
     }
-    if judge(library.arrangement.ending, sheet.tala) is some(verdict) {
-      <footer><VerdictNote verdict={verdict}/></footer>
+    if library.report is some(report) {
+      <footer><VerdictNote report={report}/></footer>
     }
   </article>
 }

@@ -13,3 +13,6 @@
 .verdict > :global(svg) { flex: none; width: 1.15rem; height: 1.15rem; margin-top: 0.1rem; color: var(--tone) }
 strong { color: var(--tone); font-size: 1rem }
 p { margin: 0 }
+ul { margin: 0; padding: 0; list-style: none; overflow-wrap: anywhere }
+ul:not(:last-child) { margin-bottom: 0.35rem }
+li b { color: var(--tone) }

@@ -1,12 +1,21 @@
 import icons { Icon }
-import ../rules/verdict { Verdict }
+import ../rules/report { Report }
 
-pub view VerdictNote(verdict: Verdict, children: view(), ...div) {
-  <div class="verdict" class.missed={not verdict.lands} ...>
-    <Icon name={if verdict.lands { icons.circle_check } else { icons.triangle_alert }}/>
+pub view VerdictNote(report: Report, children: view(), ...div) {
+  <div class="verdict" class.missed={not report.is_right()} ...>
+    <Icon name={if report.is_right() { icons.circle_check } else { icons.triangle_alert }}/>
     <div>
-      <strong>{verdict.headline}</strong>
-      <p>{verdict.detail}</p>
+      if not report.mistakes.is_empty() {
+        <ul aria-label="Mistakes in the closing">
+          for mistake in report.mistakes {
+            <li><b>"{mistake.field.label}:"</b> " {mistake.message}"</li>
+          }
+        </ul>
+      }
+      if report.verdict is some(verdict) {
+        <strong>{verdict.headline}</strong>
+        <p>{verdict.detail}</p>
+      }
       children()
     </div>
   </div>

@@ -1,5 +1,5 @@
 import json
-import test_tabs { BrowserTab, css, open_blank_tab }
+import test_tabs { BrowserTab, css, open_blank_tab, role }
 import ./rules/sheet { Sheet }
 import ./rules/shelf { Saved, Shelf }
 import ./rules/tala { Gesture }
@@ -58,4 +58,12 @@ pub fn saved_sheet(tab: BrowserTab) -> Sheet {
 pub fn choose(tab: BrowserTab, item: Str) {
   tab.click("Sheets")
   tab.click(css("[role^=menuitem]", text: item))
+}
+
+// The names in the Sheets menu.
+pub fn listed(tab: BrowserTab) -> List<Text> {
+  tab.click("Sheets")
+  names = tab.texts(role(:menuitemradio))
+  tab.press("escape")
+  names
 }

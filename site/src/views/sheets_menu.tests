@@ -1,15 +1,8 @@
-import test_tabs { BrowserTab, css, open_tab, role }
-import ../helpers { choose, open_sheet, saved_sheet }
+import test_tabs { css, open_tab }
+import ../helpers { choose, listed, open_sheet, saved_sheet }
 import ../rules/sheet { Sheet }
 
 with test_tabs
-
-fn listed(tab: BrowserTab) -> List<Text> {
-  tab.click("Sheets")
-  names = tab.texts(role(:menuitemradio))
-  tab.press("escape")
-  names
-}
 
 test "each sheet keeps its own work, through a reload" {
   tab = open_tab("/")

@@ -1,5 +1,5 @@
 import json
-import test_tabs { BrowserTab, open_blank_tab }
+import test_tabs { BrowserTab, open_blank_tab, role }
 import ./helpers { listed }
 
 with test_tabs
@@ -9,10 +9,18 @@ const two = Saved { id: "2", sheet: Sheet { title: "Two", notation: "ga ma pa", 
 const three = Saved { id: "3", sheet: Sheet { title: "Three", notation: "da ni", script: :tamil } }
 const sample_names: List<Text> = ["Morning on the Marina", "Vara Veena", "A closing to mend"]
 
-// A save as the page's first version wrote it, but with a tempo of 999 in Two.
+// A save as the page's first version wrote it, but with the text of one sheet damaged.
+fn save_with(victim: Saved, damage: fn(Str) -> Text) -> Text {
+  items = [one, two, three].map(saved => {
+    text = json.fill(`{"id":?,"sheet":?}`, saved.id, saved.sheet)
+    if saved == victim { damage(text) } else { text }
+  })
+
+  `{"sheets":[` + items.join(",") + `],"last_opened":"1"}`
+}
+
 fn damaged_save() -> Text {
-  items = [one, two, three].map(it => json.fill(`{"id":?,"sheet":?}`, it.id, it.sheet)).join(",")
-  (`{"sheets":[` + items + `],"last_opened":"1"}`).replace(`"tempo":99`, `"tempo":999`)
+  save_with(two, it => it.replace(`"tempo":99`, `"tempo":999`))
 }
 
 fn open_save(text: Str) -> BrowserTab {
@@ -53,4 +61,40 @@ test "the samples stand in, with the notice, if no sheet can be read" {
   tab.type("Title", "Dawn")
   tab.reload()
   expect has_notice(tab) and download_unread(tab) == text
+}
+
+// Some of these leave the save as JSON, and some don't.
+const damages: List<(Text, Text)> = [
+  (`"angas":[4,2,2]`, `"angas":[]`),
+  (`"entry":"calculated"`, `"entry":7`),
+  (`"id":`, `"di":`),
+  (`"title":"`, `"title":`),
+  (`"raga":{`, `"raga":{{`),
+  (`"tala":{`, `"tala":]}`),
+]
+
+test "damage to one sheet never costs another, wherever it is and whatever is saved next" {
+  set_time_limit(120s)
+  victim = each(one, two, three)
+  others = [one, two, three].filter(it => it != victim)
+  tab = open_save("")
+  for (good, bad) in damages {
+    tab.store(:local, "sheets", save_with(victim, it => it.replace(good, bad)))
+    tab.click("Sheets")
+    expect tab.texts(role(:menuitemradio)) == others.map(it => it.sheet.title)
+    tab.click(role(:menuitemradio, others[1].sheet.title))
+    expect json.decode<Shelf>(tab.stored(:local, "sheets") else "").sheets == others
+    expect download_unread(tab).contains(victim.sheet.notation)
+  }
+}
+
+test "a second damage adds to the unread text, even in a tab that missed it and dismisses the first" {
+  tab = open_save(damaged_save())
+  tab.type("Title", "Dawn")
+  again = (tab.stored(:local, "sheets") else "").replace(`"tamil"`, `"greek"`)
+  tab.store(:local, "sheets", again, is_heard: false)
+  tab.click("Dismiss")
+  expect listed(tab) == ["Dawn"]
+  text = download_unread(tab)
+  expect text.contains("ga ma pa") and text.contains("da ni")
 }

@@ -16,7 +16,6 @@ It's written in Stet, whose pages are experimental. It has been tried only in Ch
 - Should two tabs' changes to one field be merged? The later one wins, even from a tab that was frozen and missed the other's save.
 - Is the saving safe enough? A browser that's killed can lose a minute of it, and a deleted sheet can be brought back for only ten seconds. Stet's `:unsent` area and a bin would mend those, but both change what's stored.
 - Should a tala or a scale of one's own be kept when a known one is chosen? One arrow key in the list replaces it, with no undo.
-- What should happen to a save that can't be read? One damaged sheet makes the page show the samples, with no notice. The old text stays in the browser under "sheets.unread".
 
 ## Using it
 
@@ -26,6 +25,7 @@ It's written in Stet, whose pages are experimental. It has been tried only in Ch
 - **Closing** takes a phrase, the gap between its three playings, and the beat to land on. Let the page choose the start, or choose one yourself and see by how much it misses. While any of its fields has a mistake, the report is red, and names each such field and its first mistake. Its figures are then those of the notes that could be read.
 - **Click a note** to hear it and see its Western name. The arrow keys go on to the next. **Play**, or Ctrl+Enter, plays the sheet with claps and a drone.
 - **Sheets** has your pieces and three samples. **Export** prints one, or saves it as MIDI or as a file for **Open**.
+- **If the save is damaged,** every sheet that can be read is still listed, and the samples stand in only if none can. A notice offers the rest of the save as a download, at each visit, until you dismiss it. That discards the text.
 
 | Type | For |
 |-|-|
@@ -51,13 +51,13 @@ These are proved for every sheet, of calls that return. The claims are in site/s
 - **Changing the home pitch never alters the written syllables.** `set_home` changes nothing else in the sheet, the rows are engraved just the same, and every note's pitch moves by the same interval. That the page's field does no more than this is only tested.
 - The melody that's handed to the player has every note of the score and no other, at its time and pitch, held through its commas.
 - A note's Western letter is as many letters above sa's as the swara is above sa. With its octave and its count of sharps or flats, it gives the pitch that's played. Every scale rises from sa to ni. Which kind of each swara a raga has, that the pitch follows it, and writing the name out are only tested.
-- Changing or deleting one sheet leaves the others on the shelf. Opening a sheet, and saving the shelf in the browser, are only tested.
+- Changing, opening or deleting one sheet leaves the others on the shelf, and any unread text. Saving the shelf in the browser, and reading it back, damaged or not, are only tested.
 
 Reading the notation is also proved to end without a panic, whatever is typed. Elsewhere, an index or a sum that the compiler can't prove safe is checked as the page runs.
 
 The rest is only tested:
 
-- **Against plain models, on generated input or on every small case:** the reading of words, lyrics and headings, the check of a single bar, every word of the report on a placed closing, the 72 scales, the claps and the MIDI file's notes.
+- **Against plain models, on generated input or on every small case:** the reading of words, lyrics and headings, the check of a single bar, every word of the report on a placed closing, the 72 scales, the claps, the MIDI file's notes, and a save that's damaged or cut short at each byte.
 - **On chosen examples:** several bars that are out, the janyas, all names, the drone, and the files.
 - **On the page, in Chromium:** every sign, dot, speed line, lyric and label of four sheets is read back and compared with its engraving. The wheel, the piano, the reports, the controls and saving, also from two tabs at once, are compared with answers worked out by hand. The tests check which frequencies are asked for and when, but nothing tests how they sound, or how Tamil looks.
 
@@ -73,7 +73,7 @@ The rest is only tested:
 
 ## The code
 
-site/src/rules/ has no vars or views. `notation` reads the text into steps, `score` sets them in time, `closing` adds the ending, `layout` cuts the rows, and `engraving` decides what's drawn. `meaning`, `numerals` and `depiction` are never built. They say, for the claims, what the notation means, how a number reads and what a drawn row has to show, so keep them apart from the code that they judge. `library`, `player` and `speaker` hold the state, and views/ draws it.
+site/src/rules/ has no vars or views. `notation` reads the text into steps, `score` sets them in time, `closing` adds the ending, `layout` cuts the rows, and `engraving` decides what's drawn. `report` says how the closing went, and `salvage` finds the sheets in a damaged save. `meaning`, `numerals` and `depiction` are never built. They say, for the claims, what the notation means, how a number reads and what a drawn row has to show, so keep them apart from the code that they judge. `library`, `player` and `speaker` hold the state, and views/ draws it.
 
 The page uses Stet's look, icons, tabs, menus, toasts, tooltips, shortcuts, list keys, file button, code field and divider. It leaves these parts:
 

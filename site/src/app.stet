@@ -9,6 +9,7 @@ import ./views/note_bar { NoteBar }
 import ./views/paper { Paper }
 import ./views/sheets_menu { SheetsMenu }
 import ./views/transport { Transport }
+import ./views/unread_notice { UnreadNotice }
 import ./views/workbench { Workbench }
 
 with Speaker = WebAudio {}
@@ -44,6 +45,7 @@ view Page() {
       on.move={@panel_width = (@width_at_grab + value).clamp(narrowest_panel, widest_panel)}
     />
     <main>
+      <UnreadNotice/>
       <div class="desk"><Paper/></div>
       <NoteBar/>
     </main>

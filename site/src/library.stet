@@ -6,10 +6,11 @@ import ./rules/report { report_on }
 import ./rules/sheet { Sheet }
 import ./rules/shelf { Saved, Shelf }
 
-live shelf = storage.slot("sheets", Shelf())
+live shelf = storage.slot("sheets", Shelf(), from_text: text => Shelf.read(text))
 var open_id = @shelf.value.last_opened
 
 pub live sheets = @shelf.value.sheets
+pub live unread = @shelf.value.unread
 pub live current = @shelf.value.find(@open_id)
 pub live sheet = @current.sheet
 pub live arrangement = @sheet.arrange()
@@ -55,4 +56,9 @@ pub fn remove_current() -> Sheet {
     it.remove(removed.id, spare_id)
     removed.sheet
   })
+}
+
+pub fn dismiss_unread() {
+  seen = copy @unread
+  @shelf.change(it => it.dismiss(seen))
 }

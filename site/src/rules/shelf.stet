@@ -1,11 +1,20 @@
 import json { Json }
+import ./salvage { salvage }
 import ./samples
 import ./sheet { Sheet }
 
 pub data Saved { key id: Text, sheet: Sheet }
+Saved is Json
 
 // All of someone's sheets. There's always one to show.
-pub type Shelf { pub readonly sheets: List<Saved>, pub readonly last_opened: Text }
+pub type Shelf {
+  pub readonly sheets: List<Saved>,
+  pub readonly last_opened: Text,
+
+  // What couldn't be read of a damaged save. It's saved with the sheets, so that no save can
+  // replace the damaged one without keeping it.
+  pub readonly unread: Text? = none,
+}
   claim @sheets.size >= 1
 
 pub Shelf is Json
@@ -18,6 +27,27 @@ pub fn Shelf.new() -> Shelf {
   }
 
   shelf
+}
+
+// Reads a save, however damaged it is. The samples stand in only if no sheet can be read.
+pub fn Shelf.read(text: Str) -> Shelf {
+  if json.try_decode<Shelf>(text) is some(shelf) { return shelf }
+  found = salvage(text)
+  Shelf {
+    sheets: if found.sheets.is_empty() { Shelf().sheets } else { found.sheets },
+    last_opened: json.parse_object(text)?.at("last_opened").as_text() else "",
+    unread: found.rest,
+  }
+}
+
+// If there's been more damage since `seen` was shown, all of the text is kept.
+pub fn Shelf.dismiss(edit self, seen: Text?) {
+  claim identical(self, Shelf {
+    ..old self,
+    unread: if old @unread == seen { none } else { old @unread },
+  })
+
+  if @unread == seen { @unread = none }
 }
 
 // Another tab may have deleted the sheet, and then the first stands in for it.
@@ -40,11 +70,16 @@ pub fn Shelf.newest(self, shown: Saved) -> Saved {
   @sheets.first_where(saved => saved.id == shown.id) else shown
 }
 
-pub fn Shelf.open(edit self, id: Str) { @last_opened = id }
+pub fn Shelf.open(edit self, id: Str) {
+  claim identical(self, Shelf { ..old self, last_opened: id })
+
+  @last_opened = id
+}
 
 // Replaces the sheet that has this id, or adds it if there's none.
 pub fn Shelf.put(edit self, saved: Saved) {
   claim @sheets.has(saved) and @find(saved.id) == saved
+  claim @unread == old @unread
   claim every other in old @sheets { other.id == saved.id or @sheets.has(other) }
 
   if @sheets.find_where(it => it.id == saved.id) is some(at) {
@@ -58,6 +93,7 @@ pub fn Shelf.put(edit self, saved: Saved) {
 pub fn Shelf.remove(edit self, id: Str, spare_id: Str) {
   claim every other in old @sheets { other.id == id or @sheets.has(other) }
   claim every saved in @sheets { saved.id != id or saved.id == spare_id }
+  claim @unread == old @unread
 
   @sheets.retain(saved => saved.id != id)
   if @sheets.is_empty() { @sheets.push(Saved { id: spare_id, sheet: Sheet {} }) }

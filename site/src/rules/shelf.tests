@@ -1,0 +1,38 @@
+// The middle sheet is the one to damage. Their texts look as much like JSON as they can.
+const before = Saved { id: "1", sheet: Sheet { title: `{"id":"1"} \`, notation: "ஸ }\n\{" } }
+const victim = Saved { id: "2", sheet: Sheet { title: "Two", notation: "ga ma" } }
+const after = Saved { id: "3", sheet: Sheet { title: `"`, notation: json.encode(victim) } }
+const whole = Shelf { sheets: [before, victim, after], last_opened: "3" }
+
+expect Shelf.read(json.encode(whole)) == whole
+
+test "whichever byte of a sheet is lost or changed, the others are read" {
+  (head, some(tail)) = json.encode(whole).cut_text(json.encode(victim)) else panic("it's there")
+  text = json.encode(victim)
+  for at in 0..text.size {
+    for wrong in ["", "\"", "\\", "\{", "}", "[", "]", ",", "9", "\n"] {
+      damaged = text[..at] + wrong + text[at + 1..]
+      shelf = Shelf.read(head + damaged + tail)
+      expect shelf.sheets.first() == before and shelf.sheets.last() == after
+      expect shelf.sheets.size == 3 or (shelf.unread else "").contains(damaged)
+    }
+  }
+}
+
+test "a save that's cut short keeps the sheets that are whole, and the rest as text" {
+  text = json.encode(whole)
+  for size in 0..text.size {
+    cut = text.first_bytes(size)
+    kept = whole.sheets.filter(it => cut.contains(json.encode(it)))
+    var rest: Text = cut
+    for saved in kept { rest = rest.replace(json.encode(saved), "") }
+    shelf = Shelf.read(cut)
+    expect shelf.sheets == (if kept.is_empty() { Shelf().sheets } else { kept })
+    expect shelf.unread == rest
+  }
+}
+
+test "a damaged save still says which sheet was opened last, however it's spaced" {
+  shelf = Shelf.read(json.pretty(json.encode(whole).replace(`"title":"Two"`, `"title":2`)))
+  expect shelf.sheets == [before, after] and shelf.last_opened == "3"
+}

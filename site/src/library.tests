@@ -1,6 +1,6 @@
 import json
 import test_tabs { BrowserTab, open_blank_tab, role }
-import ./helpers { listed }
+import ./helpers { choose, listed, store_sheet }
 
 with test_tabs
 
@@ -97,4 +97,34 @@ test "a second damage adds to the unread text, even in a tab that missed it and 
   expect listed(tab) == ["Dawn"]
   text = download_unread(tab)
   expect text.contains("ga ma pa") and text.contains("da ni")
+}
+
+test "sheets that an earlier version of the page hid are brought back, once" {
+  tab = open_blank_tab()
+  store_sheet(tab, one.sheet)
+  tab.store(:local, "sheets.unread", damaged_save())
+  tab.visit("/")
+  expect listed(tab) == sample_names + ["One", "Three"]
+  expect download_unread(tab).contains("ga ma pa")
+
+  choose(tab, "Three")
+  choose(tab, "Delete this sheet")
+  tab.click("Dismiss")
+  tab.reload()
+  expect listed(tab) == sample_names + ["One"] and not has_notice(tab)
+}
+
+test "the hidden sheets' text is kept until they've been saved" {
+  tab = open_blank_tab()
+  tab.store(:local, "sheets.unread", damaged_save())
+  tab.set_storage_full(true)
+  tab.visit("/")
+  expect listed(tab) == sample_names + ["One", "Three"]
+  expect tab.stored(:local, "sheets.unread") == damaged_save()
+}
+
+test "a sheet whose id is damaged into another's is still a sheet of its own" {
+  tab = open_save(save_with(two, it => it.replace(`"id":"2"`, `"id":"1"`)))
+  choose(tab, "Delete this sheet")
+  expect listed(tab) == ["Two", "Three"]
 }

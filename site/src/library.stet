@@ -16,6 +16,15 @@ pub live sheet = @current.sheet
 pub live arrangement = @sheet.arrange()
 pub live report = report_on(@sheet.closing, @arrangement.ending, @sheet.tala)
 
+// Earlier versions of the page put a damaged save under this key, with all of its sheets.
+const set_aside_key = "sheets.unread"
+
+task recover_set_aside_sheets {
+  text = Storage.get(:local, set_aside_key) else return
+  @shelf.change(it => it.recover(text))
+  if not @shelf.has_failed { _ = Storage.set(:local, set_aside_key, none) }
+}
+
 task guard_unsaved_work {
   run while @shelf.has_failed
 

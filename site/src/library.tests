@@ -107,9 +107,9 @@ test "sheets that an earlier version of the page hid are brought back, once" {
   expect listed(tab) == sample_names + ["One", "Three"]
   expect download_unread(tab).contains("ga ma pa")
 
+  tab.click("Dismiss")
   choose(tab, "Three")
   choose(tab, "Delete this sheet")
-  tab.click("Dismiss")
   tab.reload()
   expect listed(tab) == sample_names + ["One"] and not has_notice(tab)
 }

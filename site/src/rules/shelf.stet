@@ -31,12 +31,34 @@ pub fn Shelf.new() -> Shelf {
 
 // Reads a save, however damaged it is. The samples stand in only if no sheet can be read.
 pub fn Shelf.read(text: Str) -> Shelf {
-  if json.try_decode<Shelf>(text) is some(shelf) { return shelf }
+  var shelf = json.try_decode<Shelf>(text) else Shelf.salvaged(text)
+  shelf.separate_ids()
+  shelf
+}
+
+fn Shelf.salvaged(text: Str) -> Shelf {
   found = salvage(text)
   Shelf {
     sheets: if found.sheets.is_empty() { Shelf().sheets } else { found.sheets },
     last_opened: json.parse_object(text)?.at("last_opened").as_text() else "",
     unread: found.rest,
+  }
+}
+
+// Adds the sheets of a damaged save that aren't here already, and keeps the rest of its text.
+pub fn Shelf.recover(edit self, text: Str) {
+  found = salvage(text)
+  @sheets += found.sheets.filter(it => not @sheets.any(saved => saved.sheet == it.sheet))
+  @unread = (@unread else "") + found.rest
+  @separate_ids()
+}
+
+// Of two sheets with one id, the later gets another, or deleting either would delete both.
+fn Shelf.separate_ids(edit self) {
+  var taken = Set<Text>()
+  for edit saved in @sheets {
+    while taken.has(saved.id) { saved.id.add("+") }
+    taken.add(saved.id)
   }
 }
 

@@ -1,5 +1,5 @@
 import test_tabs { css, open_tab }
-import ../helpers { open_sheet, saved_sheet }
+import ../helpers { choose, open_sheet, saved_sheet }
 import ../rules/samples
 import ../rules/sheet { Sheet }
 
@@ -67,4 +67,17 @@ test "the scale lists each swara's kind" {
     "Shatsruti Dhaivatam D3",
     "Kakali Nishadam N3",
   ]
+}
+
+test "my own scale waits in the list while I try a known one, on this sheet alone" {
+  tab = open_sheet(Sheet {})
+  tab.click("Raga and pitch")
+  tab.click("Use ri")
+  tab.type("Raga", "Mohanam")
+  expect tab.count(css("option", text: "Sankarabharanam without ri")) == 1
+  tab.type("Raga", "Sankarabharanam without ri")
+  expect saved_sheet(tab).raga == Raga { melakarta: 29, omitted: [:ri] }
+
+  choose(tab, "Vara Veena")
+  expect tab.count(css("option", text: "Sankarabharanam without ri")) == 0
 }

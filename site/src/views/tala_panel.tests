@@ -1,5 +1,5 @@
 import test_tabs { css, open_tab }
-import ../helpers { beats_of }
+import ../helpers { beats_of, choose, saved_sheet }
 
 with test_tabs
 
@@ -53,4 +53,21 @@ test "the wheel has its first beat at the top, and goes clockwise" {
   tab.type("Start from", "Chatusra Eka")
   [top, right, bottom, left] = tab.bounding_boxes(css(".bead")) else panic("Eka has four beats")
   expect top.y < right.y < bottom.y and left.x < top.x < right.x
+}
+
+test "my own tala waits in the list while I try known ones, on this sheet alone" {
+  tab = open_tab("/")
+  tab.click("Tala")
+  tab.type("Start from", "Khanda Ata")
+  for _ in 0..2 { tab.click("Shorten anga 1") }
+  for _ in 0..5 { tab.click("Lengthen anga 4") }
+  tab.click("Claps only, as in chapu")
+  tab.type("Start from", "Adi")
+  tab.type("Start from", "Khanda Ata")
+  expect tab.count(css("option", text: "Your own tala")) == 1
+  tab.type("Start from", "Your own tala")
+  expect saved_sheet(tab).tala == Tala { angas: [3, 5, 2, 7], is_chapu: true }
+
+  choose(tab, "Vara Veena")
+  expect tab.count(css("option", text: "Your own tala")) == 0
 }

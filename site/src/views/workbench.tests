@@ -1,5 +1,8 @@
-import test_tabs { open_tab }
-import ../helpers { choose }
+import test_tabs { BrowserTab, css, open_tab }
+import ../helpers { choose, open_sheet, saved_sheet }
+import ../rules/raga { Raga }
+import ../rules/sheet { Sheet }
+import ../rules/tala { Tala }
 
 with test_tabs
 
@@ -56,4 +59,59 @@ test "undo takes back what was typed, whatever has been saved in other sheets" {
   choose(other, "New sheet")
   tab.press_in(field, "ctrl+z")
   expect tab.value(field) == before
+}
+
+const handmade = Sheet {
+  title: "Handmade",
+  tala: Tala { angas: [3, 9] },
+  raga: Raga { melakarta: 15, omitted: [:ga] },
+}
+
+// Each tool's list, and a control that makes another of one's own.
+const lists: List<(Text, Text, Text)> = [
+  ("Tala", "Start from", "Add an anga"),
+  ("Raga and pitch", "Raga", "Use pa"),
+]
+
+test "the arrow keys lead back to my latest own choice, whatever else I do on the sheet" {
+  set_time_limit(120s)
+  (panel, list, control) = each(lists)
+  tab = open_sheet(handmade)
+  tab.click(panel)
+  if each(false, true) { tab.click(control) }
+  mine = saved_sheet(tab)
+  for _ in 0..2 { tab.press_in(list, "down") }
+  expect saved_sheet(tab) != mine
+
+  tab.click("Write")
+  tab.type("Title", "H")
+  tab.click(panel)
+  for _ in 0..2 { tab.press_in(list, "up") }
+  expect saved_sheet(tab) == Sheet { ..mine, title: "H" }
+}
+
+fn own_options(tab: BrowserTab) -> Int {
+  tab.count(css("label > select:has(optgroup) > option, option[value='']"))
+}
+
+type Leaving = other_sheet | duplicate | deleted_elsewhere | there_and_back
+
+test "my own choices are forgotten once their sheet isn't open, however that comes about" {
+  set_time_limit(120s)
+  (panel, list, _) = each(lists)
+  tab = open_sheet(handmade)
+  tab.click(panel)
+  tab.press_in(list, "down")
+  expect own_options(tab) == 1
+  match each(Leaving.all) {
+    :other_sheet => choose(tab, "Vara Veena")
+    :duplicate => choose(tab, "Duplicate this sheet")
+    :deleted_elsewhere => choose(open_tab("/"), "Delete this sheet")
+    :there_and_back => {
+      choose(tab, "Vara Veena")
+      choose(tab, "Handmade")
+    }
+  }
+
+  expect own_options(tab) == 0
 }

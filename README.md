@@ -15,13 +15,13 @@ It's written in Stet, whose pages are experimental. It has been tried only in Ch
 - Should `nadai` in a closing's phrase carry on into its gap? Each field starts from the closing's own nadai, whatever the music ended in.
 - Should two tabs' changes to one field be merged? The later one wins, even from a tab that was frozen and missed the other's save.
 - Is the saving safe enough? A browser that's killed can lose a minute of it, and a deleted sheet can be brought back for only ten seconds. Stet's `:unsent` area and a bin would mend those, but both change what's stored.
-- Should a tala or a scale of one's own be kept when a known one is chosen? One arrow key in the list replaces it, with no undo.
 
 ## Using it
 
 - **Write** the music, as below. Click a problem to go to it.
 - **Tala** starts from a known tala or builds your own, with up to 12 angas of up to 16 beats.
 - **Raga and pitch** has the 72 melakartas, any of them with swaras left out, and the pitch of sa. A swara outside the raga is underlined in red.
+- **Your latest own tala and scale** stay in their lists while you try known ones, until you open another sheet or reload the page.
 - **Closing** takes a phrase, the gap between its three playings, and the beat to land on. Let the page choose the start, or choose one yourself and see by how much it misses. While any of its fields has a mistake, the report is red, and names each such field and its first mistake. Its figures are then those of the notes that could be read.
 - **Click a note** to hear it and see its Western name. The arrow keys go on to the next. **Play**, or Ctrl+Enter, plays the sheet with claps and a drone.
 - **Sheets** has your pieces and three samples. **Export** prints one, or saves it as MIDI or as a file for **Open**.

@@ -2,6 +2,7 @@
 import page
 import router
 import storage
+import ./rules/own_choices { OwnChoices }
 import ./rules/report { report_on }
 import ./rules/sheet { Sheet }
 import ./rules/shelf { Saved, Shelf }
@@ -15,6 +16,15 @@ pub live current = @shelf.value.find(@open_id)
 pub live sheet = @current.sheet
 pub live arrangement = @sheet.arrange()
 pub live report = report_on(@sheet.closing, @arrangement.ending, @sheet.tala)
+
+var remembered = OwnChoices {}
+pub live own = @remembered.seeing(@current)
+
+task remember_own_choices {
+  restart on @own
+
+  @remembered = @own
+}
 
 // Earlier versions of the page put a damaged save under this key, with all of its sheets.
 const set_aside_key = "sheets.unread"

@@ -22,7 +22,8 @@ pub fn salvage(text: Str) -> Salvage {
   Salvage { sheets, rest: rest + left }
 }
 
-// The text up to the brace that closes its first one. It's empty if there's none, or no name follows.
+// The text up to the brace that closes its first one. It's empty if there's none, or no name
+// follows.
 fn leading_object(text: Str) -> Str {
   if not text[1..].trim().starts_with("\"") { return "" }
   var depth = 0, is_in_string = false, is_escaped = false

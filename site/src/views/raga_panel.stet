@@ -4,7 +4,13 @@ import ../rules/raga { Raga, janyas, named }
 import ../rules/swara { Note, Script, Swara }
 
 fn choose_raga(name: Str) {
-  raga = named.first_where(it => it.name() == name) else return
+  found = if library.own.raga?.name() == name {
+    library.own.raga
+  } else {
+    named.first_where(it => it.name() == name)
+  }
+
+  raga = found else return
   library.change(it => it.raga = raga)
 }
 
@@ -20,9 +26,7 @@ pub view RagaPanel() {
   <label>
     "Raga"
     <select value={@sheet.raga.name()} on.change={choose_raga(value)}>
-      if not named.has(@sheet.raga) {
-        <option value={@sheet.raga.name()}>{@sheet.raga.name()}</option>
-      }
+      if library.own.raga is some(own) { <option value={own.name()}>{own.name()}</option> }
       <optgroup label="Janya ragas">
         for janya in janyas { <option value={janya.name}>{janya.name}</option> }
       </optgroup>

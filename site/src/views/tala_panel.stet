@@ -3,9 +3,16 @@ import ../library
 import ../rules/tala { Anga, Tala, max_anga_beats, max_angas, presets }
 import ./wheel { Wheel }
 
-fn choose_preset(name: Str) {
-  preset = presets.first_where(it => it.name == name) else return
-  library.change(it => it.tala = preset.tala)
+// One's own tala is the choice that has no name.
+fn choose_tala(name: Str) {
+  found = if name == "" {
+    library.own.tala
+  } else {
+    presets.first_where(it => it.name == name)?.tala
+  }
+
+  tala = found else return
+  library.change(it => it.tala = tala)
 }
 
 pub view TalaPanel() {
@@ -13,8 +20,8 @@ pub view TalaPanel() {
 
   <label>
     "Start from"
-    <select value={@tala.name() else ""} on.change={choose_preset(value)}>
-      if @tala.name() is none { <option value="">"Your own tala"</option> }
+    <select value={@tala.name() else ""} on.change={choose_tala(value)}>
+      if library.own.tala is not none { <option value="">"Your own tala"</option> }
       for preset in presets { <option value={preset.name}>{preset.name}</option> }
     </select>
   </label>

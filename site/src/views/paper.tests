@@ -1,4 +1,4 @@
-import test_tabs { BrowserTab, css, open_tab }
+import test_tabs { BoundingBox, BrowserTab, css, open_tab }
 import ../helpers { beats_of, in_cycle, open_sheet }
 import ../rules/closing { Closing }
 import ../rules/engraving { Cell }
@@ -119,4 +119,70 @@ test "every note is on the paper, at any pace and width" {
   area = tab.bounding_box(css(".cycles"))
   boxes = tab.bounding_boxes(css(".cell, .count"))
   expect boxes.count(it => it.x + it.width > area.x + area.width + 1.0) == 0
+}
+
+// Each window's width, and whether it's printing. 718 pixels is A4, less its margins.
+const windows: List<(Int, Bool)> = [(1440, false), (390, false), (718, true)]
+
+fn show_in(tab: BrowserTab, window: (Int, Bool)) {
+  tab.resize(window.0, 900)
+  tab.set_printing(window.1)
+}
+
+fn are_clear(a: BoundingBox, b: BoundingBox) -> Bool {
+  not a.overlaps(BoundingBox { ..b, x: b.x - 2.0, width: b.width + 4.0 })
+}
+
+fn spans(outer: BoundingBox, inner: BoundingBox) -> Bool {
+  outer.x <= inner.x and inner.x + inner.width <= outer.x + outer.width + 0.5
+}
+
+// Every word is whole, stands over or under its own note alone, and has some room around it.
+fn expect_clear_words(tab: BrowserTab) {
+  var boxes = List<BoundingBox>(), words = List<Text>()
+  for word in [".label", ".lyric:not(:empty)"] {
+    if tab.count(css(word)) == 0 { continue }
+    expect not tab.overflows_horizontally(css(word))
+    (found, texts) = (tab.bounding_boxes(css(word)), tab.texts(css(word)))
+    for at, cell in tab.bounding_boxes(css(".cell:has({word})")) {
+      expect (texts[at], spans(cell, found[at])) == (texts[at], true)
+    }
+
+    boxes += found
+    words += texts
+  }
+
+  paper = tab.bounding_box(css(".cycles"))
+  expect boxes.all(it => spans(paper, it))
+  for at, box in boxes {
+    expect (words[at], boxes[..at].count(other => not are_clear(box, other))) == (words[at], 0)
+  }
+}
+
+test "a short wait, close nadais and wide lyrics can all be read" {
+  set_time_limit(120s)
+  (sheet, labels) = each(
+    (
+      Sheet { notation: "srgm ".repeat(11), closing: Closing { phrase: "dpgrs", gap: "s ," } },
+      "wait ¼, 1, 2, 3",
+    ),
+    (
+      Sheet { notation: "nadai 5 s nadai 7 r nadai 3 g nadai 4 m" },
+      "khandam, misram, tisram, chatusram",
+    ),
+    (
+      Sheet { notation: "{"srgm ".repeat(8)}\n> Mōhana bhava ṇaṁ ḍhōḷ nandana WOW ānandam ōhō" },
+      "",
+    ),
+  )
+
+  tab = open_sheet(sheet)
+  expect tab.texts(css(".label")).join(", ") == labels
+  for window in windows {
+    show_in(tab, window)
+    expect_clear_words(tab)
+
+    // No beat has had to fold to make the room.
+    expect Set.of(tab.bounding_boxes(css(".beat")).map(it => it.height.to_fixed(0))).size == 1
+  }
 }

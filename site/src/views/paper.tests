@@ -1,9 +1,11 @@
 import test_tabs { BoundingBox, BrowserTab, css, open_tab }
 import ../helpers { beats_of, in_cycle, open_sheet }
+import ../rules/beats { ticks_per_beat }
 import ../rules/closing { Closing }
 import ../rules/engraving { Cell }
 import ../rules/samples
 import ../rules/score { Part }
+import ../rules/tala { Place }
 
 with test_tabs
 
@@ -184,5 +186,63 @@ test "a short wait, close nadais and wide lyrics can all be read" {
 
     // No beat has had to fold to make the room.
     expect Set.of(tab.bounding_boxes(css(".beat")).map(it => it.height.to_fixed(0))).size == 1
+  }
+}
+
+// Some of these are wider than any guess at their letters, and the last is wider than the paper.
+const awkward_words = "WWWWW @@@@@@ ṁṃṁṃ வண்ணம் ЖШЩЮ 日本語 😀😀 ‱‱‱‱ i {"Wm".repeat(40)}"
+
+const every_nadai = List.filled_by(9, at => "nadai {at + 1} (((s))) ").join("")
+
+// They have folded beats, a folded anga, labels on waits and commas, and flags among the labels.
+const wordy_sheets: List<Sheet> = [
+  Sheet {
+    tala: Tala { angas: [10] },
+    notation: "nadai 1 {"s".repeat(10)}\n> {awkward_words}\nnadai 9 {"r".repeat(10)}\n> {awkward_words}",
+  },
+  Sheet {
+    tala: Tala { angas: [16] },
+    notation: "{"nadai 3 srg nadai 2 mp ".repeat(8)}\n> {"gyp ".repeat(40)}\n{every_nadai.repeat(2)}\n> {"jay ".repeat(18)}",
+  },
+  Sheet {
+    notation: "nadai 7 s",
+    closing: Closing {
+      phrase: "(s)",
+      gap: "nadai 9 ,",
+      finish: "nadai 5 , nadai 3 s",
+      nadai: 9,
+      target: Place { beat: 2 },
+    },
+  },
+  Sheet {
+    closing: Closing {
+      phrase: "s",
+      nadai: 3,
+      entry: :after_music,
+      target: Place { offset: ticks_per_beat * 3 / 4 },
+    },
+  },
+]
+
+test "no word is cut off or touches another, whatever is written, and the beats still line up" {
+  set_time_limit(120s)
+  tab = open_sheet(each(wordy_sheets))
+  for window in windows {
+    show_in(tab, window)
+    expect_clear_words(tab)
+    expect not tab.overflows_horizontally(css(".count"))
+
+    ruler = tab.bounding_boxes(css(".count")).map(it => it.x.round())
+    expect tab.bounding_boxes(css(".beat"))
+      .map(it => it.x.round())
+      .chunks(ruler.size)
+      .all(it => it == ruler)
+
+    if tab.count(css(".flag")) == 0 { continue }
+
+    // The pennant is a fifth as wide as its pole is high.
+    pole = tab.bounding_box(css(".flag"))
+    flag = BoundingBox { ..pole, width: pole.height / 5.0 }
+    expect not tab.bounding_boxes(css(".label")).any(it => it.overlaps(flag))
   }
 }

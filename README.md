@@ -59,7 +59,7 @@ The rest is only tested:
 
 - **Against plain models, on generated input or on every small case:** the reading of words, lyrics and headings, the check of a single bar, every word of the report on a placed closing, the 72 scales, the claps, the MIDI file's notes, and a save that's damaged or cut short at each byte.
 - **On chosen examples:** several bars that are out, the janyas, all names, the drone, and the files.
-- **On the page, in Chromium:** every sign, dot, speed line, lyric and label of four sheets is read back and compared with its engraving. The wheel, the piano, the reports, the controls and saving, also from two tabs at once, are compared with answers worked out by hand. The tests check which frequencies are asked for and when, but nothing tests how they sound, or how Tamil looks.
+- **On the page, in Chromium:** every sign, dot, speed line, lyric and label of four sheets is read back and compared with its engraving. Labels and lyrics are measured on seven crowded sheets, at two widths and in print, to see that they're whole and apart. The wheel, the piano, the reports, the controls and saving, also from two tabs at once, are compared with answers worked out by hand. The tests check which frequencies are asked for and when, but nothing tests how they sound, or how Tamil looks.
 
 ## Choices where the brief is silent
 
@@ -69,6 +69,7 @@ The rest is only tested:
 - The time between the music and the closing is silent, and is drawn hatched.
 - Pitches are equal-tempered and have no gamakas. A raga is a set of swaras, with no separate way up and down.
 - A cycle that's too wide for the window folds onto more lines, at the same beats in every cycle. It's still one numbered row.
+- A note is at least as wide as its label and its lyric, and its beat is widened to match in every cycle. The beat's width is a guess from the letters. If the words still don't fit, the beat folds, and a word that's wider than its beat wraps.
 - The MIDI file has the melody alone.
 
 ## The code

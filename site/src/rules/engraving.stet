@@ -1,4 +1,5 @@
 // Turns the rows into what's drawn: signs, dots, lines, lyrics and labels, and the room they need.
+import unicode
 import ./beats { Speed, nadai_name, number_text, ticks_per_beat, usual_nadai }
 import ./depiction { angas_add_up, depicts, drawn_time, shows_beat, shows_cycle }
 import ./layout { Piece, Row, filled, is_cycle }
@@ -10,8 +11,8 @@ import ./sheet { Arrangement, Sheet }
 import ./swara { Note, Script }
 import ./tala { Tala }
 
-// A cell has a note only where that note begins. `width` is the least that it needs, in hundredths
-// of an em.
+// A cell has a note only where that note begins. `width` is the least that its sign needs, in
+// hundredths of an em.
 pub data Cell {
   event: Size,
   start: Int,
@@ -84,7 +85,7 @@ fn Engraver.engrave(self, arrangement: Arrangement) -> Engraving {
     angas = @angas(row, arrangement.score)
     for beat in angas.flat_map(anga => anga) {
       edit width = beat_widths[beat.number - 1]
-      width = max(width, beat.cells.sum(cell => cell.width))
+      width = max(width, beat.cells.sum(room_for))
     }
 
     cycles.push(Cycle { number: index + 1, heading: @heading(row, arrangement.headings), angas })
@@ -152,7 +153,7 @@ fn Engraver.cell(self, piece: Piece, score: Score) -> Cell {
     @fill_in(edit cell, score)
   }
 
-  cell.width = width_of(cell, @script)
+  cell.width = sign_width(cell, @script)
   cell
 }
 
@@ -187,8 +188,8 @@ const least_beat_width = 260
 pub fn ems(width: Int) -> F64 { F64(width) / 100.0 }
 
 // These are estimates, so that the sheet needn't be measured before it can be lined up.
-fn width_of(cell: Cell, script: Script) -> Int {
-  sign = match cell.note {
+fn sign_width(cell: Cell, script: Script) -> Int {
+  match cell.note {
     none if cell.sign == tie => 120
     none => 70
     some(_) if script is :letters => 110
@@ -196,15 +197,25 @@ fn width_of(cell: Cell, script: Script) -> Int {
     some(note) if note.swara is :ri | :ni => 130
     some(_) => 150
   }
-
-  max(sign, cell.lyric.chars.list().sum(char => lyric_char_width(char)) + 25)
 }
 
-fn lyric_char_width(char: Char) -> Int {
+fn room_for(cell: Cell) -> Int {
+  max(cell.width, max(words_width(cell.lyric), words_width(cell.label)))
+}
+
+const word_margins = 45
+
+// The browser gives words their true width, and folds a beat in which they don't fit. These widths
+// err on the wide side, so that it seldom has to.
+fn words_width(words: Str) -> Int { words.chars.list().sum(char_width) + word_margins }
+
+fn char_width(char: Char) -> Int {
   match char {
-    'i' | 'j' | 'l' | 'r' | 't' | '-' => 28
-    'm' | 'w' | 'A'..='Z' => 62
-    '\u{900}'..='\u{dff}' => 62  // The Indian scripts.
-    else => 42
+    'i' | 'ī' | 'j' | 'l' | 'ḷ' | 'r' | 'ṛ' | 't' | 'ṭ' | '-' | ' ' => 32
+    'm' | 'ṁ' | 'ṃ' | 'w' => 78
+    'M' | 'Ṁ' | 'Ṃ' | 'W' => 90
+    '\u{900}'..='\u{dff}' => 90  // The Indian scripts.
+    _ if unicode.is_upper(char) => 70
+    else => 50 * unicode.char_width(char)
   }
 }

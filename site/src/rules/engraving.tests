@@ -32,7 +32,11 @@ test "a heading inside a cycle says where it begins" {
 
 test "a beat is as wide as its fullest cycle needs" {
   sheet = Sheet { notation: "(srgr srgr) nadai 1 s s s", tala: two_beats, script: :letters }
-  expect engrave(sheet).beat_widths == [880, least_beat_width]
+
+  // The second beat has to hold the label "1 to a beat".
+  expect engrave(sheet).beat_widths == [880, 505]
+  expect engrave(Sheet { ..sheet, notation: "s" }).beat_widths
+    == [least_beat_width, least_beat_width]
 }
 
 test "there's a row for the beat that a closing is aimed at, even if nothing is played there" {

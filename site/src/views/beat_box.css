@@ -5,24 +5,35 @@
   width: calc(var(--width) * 1em);
   max-width: calc(100cqw - 5px);
   flex-wrap: wrap;
-  row-gap: 1.05em;
+  row-gap: calc(1.45em + var(--lift));
   min-height: 3.8em;
 }
 
-/* A cell's share of its beat is its share of the time, unless that would crowd a neighbor. */
+/* A cell's share of its beat is its share of the time, but never less than its label, its lyric
+   and the width of its .lines. */
 .cell {
   position: relative;
   display: flex;
   flex-basis: 0;
   flex-direction: column;
   align-items: start;
-  min-width: calc(var(--width) * 1em);
+  max-width: 100%;
   line-height: 1;
 }
 
-.lines { display: grid; align-content: end; gap: 2px; width: 100%; height: max(0.6em, 8px) }
+.lines {
+  display: grid;
+  align-content: end;
+  gap: 2px;
+  width: calc(var(--width) * 1em);
+  min-width: 100%;
+  height: max(0.6em, 8px);
+}
+
 .lines i { border-top: 1.5px solid var(--ink) }
-.swara { display: grid; justify-items: center; padding-left: 0.2em }
+
+/* A sign that's a little wide in some font mustn't fold its beat. */
+.swara { contain: inline-size; align-self: stretch; display: grid; justify-content: start; justify-items: center; padding-left: 0.2em }
 .sign { height: 1.1em; font-size: 1.08em; font-weight: 600 }
 .dots { display: flex; align-items: center; gap: 0.1em; height: 0.32em }
 .dots.above { align-items: end; height: 0.42em }
@@ -31,17 +42,20 @@
 .outside .sign { text-decoration: underline wavy 1px; text-underline-offset: 0.1em }
 
 .lyric {
-  padding: 0.1em 0 0 0.25em;
+  width: max-content;
+  max-width: calc(100% - 0.25em);
+  margin: 0.1em 0.25em 0;
   color: var(--lyric);
   font-size: 0.9em;
   font-style: italic;
-  white-space: nowrap;
+  overflow-wrap: anywhere;
 }
 
+/* A label stands above its cell, so it takes width from the cell, but no height. */
 .label {
-  position: absolute;
-  bottom: 100%;
-  left: 0.3em;
+  position: relative;
+  bottom: calc(var(--lift) / 0.72);
+  margin: -1.35em 0.3em 0;
   color: var(--tone, var(--muted-foreground));
   font: 600 0.72em/1.35 var(--font-sans);
   white-space: nowrap;
@@ -58,7 +72,6 @@
 
 .flag { position: absolute; inset-block: -0.95em 0; border-left: 2px solid; color: var(--hit) }
 .flag.missed { border-left-style: dashed; color: var(--miss) }
-.cell:has(.flag) .label { left: 1.7em }
 
 .flag::before {
   content: "";

@@ -29,8 +29,11 @@ h2 { margin: 0.8rem 0 0; overflow-wrap: anywhere }
 .blank { margin: 3rem 0; color: var(--muted-foreground); text-align: center }
 
 /* The type shrinks to keep a cycle on one line. Past its least size, a cycle folds between angas. */
-.cycles { font-size: clamp(12px, 100cqw / (var(--row-width) + 1.5), 20px) }
+.cycles { --lift: 0em; font-size: clamp(12px, 100cqw / (var(--row-width) + 1.5), 20px) }
 .cycle { break-inside: avoid; scroll-margin-block: 5rem; border-bottom: 1px solid var(--rule) }
+
+/* Labels are lifted over the landing's flag, in a cycle where it might stand among them. */
+.cycle:has(:global(.label)):has(:global(.flag.missed), :global(.finish .label)) { --lift: 1em }
 
 /* The later cycles of a long sheet are laid out only when they're in view. That clips them, so their
    boxes are stretched to take in their numbers. */
@@ -50,7 +53,8 @@ h2 { margin: 0.8rem 0 0; overflow-wrap: anywhere }
   display: flex;
   flex: var(--beats) 1 auto;
   flex-wrap: wrap;
-  margin-block: 1.05em 0.4em;
+  row-gap: calc(1.45em + var(--lift));
+  margin-block: calc(1.05em + var(--lift)) 0.4em;
   border-right: 1.5px solid var(--ink);
 }
 
@@ -70,26 +74,26 @@ h2 { margin: 0.8rem 0 0; overflow-wrap: anywhere }
   }
 }
 
-.ruler .anga { margin-block: 0 0.3em }
+.ruler .anga { row-gap: 0.3em; margin-block: 0 0.3em }
 
 .count {
   display: flex;
   flex: 1 0 auto;
+  flex-wrap: wrap;
   align-items: baseline;
-  gap: 0.3em;
+  align-content: start;
   width: calc(var(--width) * 1em);
   max-width: calc(100cqw - 5px);
-  overflow: hidden;
   font-family: var(--font-sans);
 }
 
 .count.now { border-radius: 3px; background: var(--glow) }
 .count b { padding-left: 0.5em; font-size: 0.8em }
-.count small { color: var(--muted-foreground); font-size: 0.72em }
+.count small { padding-inline: 0.4em 0.2em; color: var(--muted-foreground); font-size: 0.72em }
 
 .cycle-number {
   position: absolute;
-  top: 2.9em;
+  top: calc(2.9em + var(--lift) / 0.72);
   right: calc(100% + 0.6rem);
   color: var(--muted-foreground);
   font: 0.72em var(--font-sans);

@@ -246,3 +246,30 @@ test "no word is cut off or touches another, whatever is written, and the beats 
     expect not tab.bounding_boxes(css(".label")).any(it => it.overlaps(flag))
   }
 }
+
+// The widest beat's width, over the narrowest's.
+fn unevenness(tab: BrowserTab) -> F64 {
+  widths = tab.bounding_boxes(css(".beat, .count")).map(it => it.width)
+  (widths.max() else 0.0) / (widths.min() else 0.0)
+}
+
+// The beats that begin a new line of the cycle.
+fn folds(tab: BrowserTab, cycle: Int) -> List<Int> {
+  boxes = tab.bounding_boxes(in_cycle(cycle, ".beat"))
+  var numbers = List<Int>()
+  for at in 1..boxes.size {
+    if boxes[at].y > boxes[at - 1].y { numbers.push(at + 1) }
+  }
+
+  numbers
+}
+
+test "Khanda Ata folds at the same beats in each cycle, and stretches none of them" {
+  tab = open_sheet(Sheet { tala: Tala { angas: [5, 5, 2, 2] }, notation: "srgm ".repeat(28) })
+  for window in windows {
+    show_in(tab, window)
+    expect tab.texts(css(".cycle-number")) == ["1", "2"]
+    expect not folds(tab, 1).is_empty() and folds(tab, 1) == folds(tab, 2)
+    expect unevenness(tab) <= 1.5
+  }
+}

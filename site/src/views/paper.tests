@@ -273,3 +273,27 @@ test "Khanda Ata folds at the same beats in each cycle, and stretches none of th
     expect unevenness(tab) <= 1.5
   }
 }
+
+test "beats with the same music are as wide as each other, however the cycle folds" {
+  set_time_limit(120s)
+  tala = each(
+    Tala { angas: [4, 2, 2] },
+    Tala { angas: [16, 1] },
+    Tala { angas: [1, 7, 1, 2] },
+    Tala { angas: List.filled(12, 1) },
+  )
+
+  tab = open_sheet(Sheet { tala, notation: "srgm ".repeat(2 * tala.beats()) })
+  for window in windows + [(600, false), (1100, false), (2400, false)] {
+    show_in(tab, window)
+
+    // The bar lines take a few pixels.
+    expect (window, unevenness(tab) < 1.1) == (window, true)
+    expect folds(tab, 1) == folds(tab, 2)
+
+    // A cycle that isn't folded still fills the paper.
+    (paper, last) =
+      (tab.bounding_box(css(".cycles")), tab.bounding_box(in_cycle(1, ".anga:last-child")))
+    expect not folds(tab, 1).is_empty() or paper.x + paper.width - last.x - last.width < 8.0
+  }
+}

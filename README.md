@@ -68,7 +68,7 @@ The rest is only tested:
 - Bars are checked in the music alone. In a closing's fields they're passed over, since the phrase falls at three different places.
 - The time between the music and the closing is silent, and is drawn hatched.
 - Pitches are equal-tempered and have no gamakas. A raga is a set of swaras, with no separate way up and down.
-- A cycle that's too wide for the window folds onto more lines, at the same beats in every cycle. It's still one numbered row.
+- A cycle that's too wide for the window folds onto more lines, at the same beats in every cycle. It's still one numbered row. Its lines aren't stretched to fill the paper, so that a beat is as wide on one as on another.
 - A note is at least as wide as its label and its lyric, and its beat is widened to match in every cycle. The beat's width is a guess from the letters. If the words still don't fit, the beat folds, and a word that's wider than its beat wraps.
 - The MIDI file has the melody alone.
 

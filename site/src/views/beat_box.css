@@ -1,9 +1,6 @@
-/* A beat that is wider than the paper folds too. The 5px are for the double bar. */
+/* A beat whose cells don't fit it folds too. Its width is set in paper.css. */
 .beat {
   display: flex;
-  flex: 1 0 auto;
-  width: calc(var(--width) * 1em);
-  max-width: calc(100cqw - 5px);
   flex-wrap: wrap;
   row-gap: calc(1.45em + var(--lift));
   min-height: 3.8em;

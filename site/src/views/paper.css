@@ -29,7 +29,15 @@ h2 { margin: 0.8rem 0 0; overflow-wrap: anywhere }
 .blank { margin: 3rem 0; color: var(--muted-foreground); text-align: center }
 
 /* The type shrinks to keep a cycle on one line. Past its least size, a cycle folds between angas. */
-.cycles { --lift: 0em; font-size: clamp(12px, 100cqw / (var(--row-width) + 1.5), 20px) }
+.cycles {
+  --lift: 0em;
+
+  /* Every beat gets the same share of the room that's left by a whole cycle and its bar lines, so
+     the lines of a folded cycle aren't stretched. The 0.1px keeps rounding from folding a beat. */
+  --stretch: max(0.1px, (100cqw - var(--row-width) * 1em - var(--angas) * 1.5px - 4px) / var(--beats));
+  font-size: clamp(12px, 100cqw / (var(--row-width) + 1.5), 20px);
+}
+
 .cycle { break-inside: avoid; scroll-margin-block: 5rem; border-bottom: 1px solid var(--rule) }
 
 /* Labels are lifted over the landing's flag, in a cycle where it might stand among them. */
@@ -51,15 +59,22 @@ h2 { margin: 0.8rem 0 0; overflow-wrap: anywhere }
 
 .anga {
   display: flex;
-  flex: var(--beats) 1 auto;
   flex-wrap: wrap;
   row-gap: calc(1.45em + var(--lift));
   margin-block: calc(1.05em + var(--lift)) 0.4em;
-  border-right: 1.5px solid var(--ink);
 }
 
-.anga:last-child { border-right: 5px double var(--ink) }
+/* These are the beats, and the ruler's counts. One that's wider than the paper leaves 5px for the
+   double bar. */
+.anga > :global(*) {
+  box-sizing: content-box;
+  flex: none;
+  width: calc(var(--width) * 1em + var(--stretch));
+  max-width: calc(100cqw - 5px);
+}
 
+.anga > :global(:last-child) { border-right: 1.5px solid var(--ink) }
+.anga:last-child > :global(:last-child) { border-right: 5px double var(--ink) }
 .anga > :global(:not(:first-child)) { box-shadow: -1px 0 var(--rule) }
 
 .ruler { border-bottom: 1.5px solid var(--ink) }
@@ -78,12 +93,9 @@ h2 { margin: 0.8rem 0 0; overflow-wrap: anywhere }
 
 .count {
   display: flex;
-  flex: 1 0 auto;
   flex-wrap: wrap;
   align-items: baseline;
   align-content: start;
-  width: calc(var(--width) * 1em);
-  max-width: calc(100cqw - 5px);
   font-family: var(--font-sans);
 }
 

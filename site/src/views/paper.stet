@@ -23,7 +23,12 @@ pub view Paper() {
 
   <article class="paper" aria-label="Sheet">
     <Masthead sheet={sheet}/>
-    <div class="cycles" style.--row-width={ems(@engraving.beat_widths.sum())}>
+    <div
+      class="cycles"
+      style.--row-width={ems(@engraving.beat_widths.sum())}
+      style.--beats={sheet.tala.beats()}
+      style.--angas={sheet.tala.angas.size}
+    >
       <Ruler tala={sheet.tala} widths={@engraving.beat_widths}/>
       for cycle in @engraving.cycles {
         <CycleRow cycle={cycle} widths={@engraving.beat_widths}/>
@@ -55,7 +60,7 @@ view Masthead(sheet: Sheet) {
 view Ruler(tala: Tala, widths: [Int]) {
   <div class="angas ruler">
     for index, anga in tala.counts() key index {
-      <div class="anga" style.--beats={anga.size}>
+      <div class="anga">
         for count in anga {
           <div
             class="count"
@@ -77,7 +82,7 @@ view CycleRow(cycle: Cycle, widths: [Int]) {
     <div class="angas">
       <span class="cycle-number" aria-hidden="true">"{cycle.number}"</span>
       for index, anga in cycle.angas key index {
-        <div class="anga" style.--beats={anga.size}>
+        <div class="anga">
           for beat in anga {
             <BeatBox beat={beat} width={widths.get(beat.number - 1) else 0}/>
           }

@@ -161,6 +161,10 @@ fn expect_clear_words(tab: BrowserTab) {
   }
 }
 
+fn has_folded_beat(tab: BrowserTab) -> Bool {
+  Set.of(tab.bounding_boxes(css(".beat")).map(it => it.height.to_fixed(0))).size > 1
+}
+
 test "a short wait, close nadais and wide lyrics can all be read" {
   set_time_limit(120s)
   (sheet, labels) = each(
@@ -183,9 +187,7 @@ test "a short wait, close nadais and wide lyrics can all be read" {
   for window in windows {
     show_in(tab, window)
     expect_clear_words(tab)
-
-    // No beat has had to fold to make the room.
-    expect Set.of(tab.bounding_boxes(css(".beat")).map(it => it.height.to_fixed(0))).size == 1
+    expect not has_folded_beat(tab)
   }
 }
 
@@ -289,7 +291,7 @@ test "beats with the same music are as wide as each other, however the cycle fol
 
     // The bar lines take a few pixels.
     expect (window, unevenness(tab) < 1.1) == (window, true)
-    expect folds(tab, 1) == folds(tab, 2)
+    expect folds(tab, 1) == folds(tab, 2) and not has_folded_beat(tab)
 
     // A cycle that isn't folded still fills the paper.
     (paper, last) =

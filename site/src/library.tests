@@ -1,5 +1,5 @@
 import json
-import test_tabs { BrowserTab, open_blank_tab, role }
+import test_tabs { BrowserTab, open_blank_tab, open_tab, role }
 import ./helpers { choose, listed, store_sheet }
 
 with test_tabs
@@ -127,4 +127,15 @@ test "a sheet whose id is damaged into another's is still a sheet of its own" {
   tab = open_save(save_with(two, it => it.replace(`"id":"2"`, `"id":"1"`)))
   choose(tab, "Delete this sheet")
   expect listed(tab) == ["Two", "Three"]
+}
+
+fn title(tab: BrowserTab) -> Text { tab.value("Title") }
+
+test "a reloaded tab comes back to its own sheet, and a new one to the last that was opened" {
+  (first, second) = (open_tab("/"), open_tab("/"))
+  choose(first, "Vara Veena")
+  choose(second, "A closing to mend")
+  first.reload()
+  expect title(first) == "Vara Veena"
+  expect title(open_tab("/")) == "A closing to mend"
 }

@@ -139,3 +139,35 @@ test "a reloaded tab comes back to its own sheet, and a new one to the last that
   expect title(first) == "Vara Veena"
   expect title(open_tab("/")) == "A closing to mend"
 }
+
+type Arrival = first_visit | last_opened | duplicated | undeleted | standing_in
+
+test "a reload keeps a tab's sheet, however the tab came by it" {
+  set_time_limit(120s)
+  (other, arrival) = (open_tab("/"), each(Arrival.all))
+  if arrival is not :first_visit { choose(other, "Vara Veena") }
+  tab = open_tab("/")
+  match arrival {
+    :first_visit | :last_opened => {}
+    :duplicated => choose(tab, "Duplicate this sheet")
+    :undeleted => {
+      choose(tab, "Delete this sheet")
+      tab.click("Undo")
+    }
+    :standing_in => choose(other, "Delete this sheet")
+  }
+
+  before = title(tab)
+  choose(other, "A closing to mend")
+  tab.reload()
+  expect title(tab) == before
+}
+
+test "a tab whose sheet has been deleted while it was away opens the last that was opened" {
+  (tab, other) = (open_tab("/"), open_tab("/", browser: "other"))
+  choose(other, "Delete this sheet")
+  choose(other, "A closing to mend")
+  tab.store(:local, "sheets", other.stored(:local, "sheets"), is_heard: false)
+  tab.reload()
+  expect title(tab) == "A closing to mend"
+}

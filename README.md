@@ -24,7 +24,7 @@ It's written in Stet, whose pages are experimental. It has been tried only in Ch
 - **Your latest own tala and scale** stay in their lists while you try known ones, until you open another sheet or reload the page.
 - **Closing** takes a phrase, the gap between its three playings, and the beat to land on. Let the page choose the start, or choose one yourself and see by how much it misses. While any of its fields has a mistake, the report is red, and names each such field and its first mistake. Its figures are then those of the notes that could be read.
 - **Click a note** to hear it and see its Western name. The arrow keys go on to the next. **Play**, or Ctrl+Enter, plays the sheet with claps and a drone.
-- **Sheets** has your pieces and three samples. **Export** prints one, or saves it as MIDI or as a file for **Open**.
+- **Sheets** has your pieces and three samples. A reloaded tab comes back to its own sheet. A new tab, or one whose sheet has gone, opens the last that any tab opened. **Export** prints one, or saves it as MIDI or as a file for **Open**.
 - **If the save is damaged,** every sheet that can be read is still listed, and the samples stand in only if none can. A notice offers the rest of the save as a download, at each visit, until you dismiss it. That discards the text. Sheets that an earlier version of the page hid are added to the end of the list.
 
 | Type | For |

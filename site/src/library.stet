@@ -8,7 +8,10 @@ import ./rules/sheet { Sheet }
 import ./rules/shelf { Saved, Shelf }
 
 live shelf = storage.slot("sheets", Shelf(), from_text: text => Shelf.read(text))
-var open_id = @shelf.value.last_opened
+
+// The session's storage is this tab's alone, and outlasts a reload.
+const open_key = "open-sheet"
+var open_id = @shelf.value.id_to_open(Storage.get(:session, open_key))
 
 pub live sheets = @shelf.value.sheets
 pub live unread = @shelf.value.unread
@@ -16,6 +19,12 @@ pub live current = @shelf.value.find(@open_id)
 pub live sheet = @current.sheet
 pub live arrangement = @sheet.arrange()
 pub live report = report_on(@sheet.closing, @arrangement.ending, @sheet.tala)
+
+task remember_open_sheet {
+  restart on @current.id
+
+  _ = Storage.set(:session, open_key, @current.id)
+}
 
 var remembered = OwnChoices {}
 pub live own = @remembered.seeing(@current)

@@ -92,6 +92,11 @@ pub fn Shelf.newest(self, shown: Saved) -> Saved {
   @sheets.first_where(saved => saved.id == shown.id) else shown
 }
 
+// A tab comes back to the sheet that it had, if that's still here.
+pub fn Shelf.id_to_open(self, had: Text?) -> Text {
+  if had is some(id) and @sheets.any(saved => saved.id == id) { id } else { @last_opened }
+}
+
 pub fn Shelf.open(edit self, id: Str) {
   claim identical(self, Shelf { ..old self, last_opened: id })
 

@@ -45,7 +45,7 @@ These are proved for every sheet, of calls that return. The claims are in site/s
 
 - **Note lengths are exact fractions of a beat.** The pulses of every nadai at every speed fill a beat with nothing left over. Each note, comma and rest lasts one pulse of the latest nadai, halved for each open bracket up to three, and begins exactly where the one before it ends. No comma, rest or bracket in a line of swaras is lost or made up, and lyrics never change the music. Which notes a word spells, and which number follows `nadai`, are only tested.
 - **Every complete row holds exactly one cycle.** The nth engraved row is the nth cycle, cut into the tala's angas. Each beat has what's played then, in order, with its signs, octaves, speeds and lyrics. No music is left off the end. Labels, headings, widths and the marks on swaras outside the raga are only tested.
-- **A closing that the page places lands.** The score is the typed music, any wait, the phrase three times with the gap between, and what's played on landing, in that order. The third phrase stops on the target. No closing begins before the music ends, or waits a whole cycle. One is left off only if it has no phrase, or names a beat that the tala doesn't have. If longer gaps are offered, they land it with no wait.
+- **A closing that the page places lands.** The score is the typed music, any wait, the phrase three times with the gap between, and what's played on landing, in that order. The third phrase stops on the target. No closing begins before the music ends, or waits a whole cycle. One is left off only if it has no phrase, or names a beat that the tala doesn't have. If longer gaps are offered, they land it with no wait, and change nothing but the gap and the choice of where to begin. That the gap keeps its own notes, and that the button does no more than this, are only tested.
 - **A closing that misses is reported with the exact shortfall or excess.** It's said to land just when its third phrase stops on the target. Otherwise the headline says which way it misses and how far it is from the nearest landing, in figures that read back as exactly that length. The report ends with a start that would land. The rest of its wording, and the sum under the wheel, are only tested.
 - **A closing with a mistake in it is never reported as simply right.** If the reader finds a mistake in any of its fields, and the phrase isn't blank, the report has a warning, and the same verdict as it would have had without one. Which fields the warning names, and what counts as a mistake, are only tested.
 - **Changing the home pitch never alters the written syllables.** `set_home` changes nothing else in the sheet, the rows are engraved just the same, and every note's pitch moves by the same interval. That the page's field does no more than this is only tested.

@@ -220,5 +220,8 @@ pub fn Closing.pulses_to_fill_wait(self, placement: Placement) -> Int? {
 }
 
 pub fn Closing.with_longer_gaps(self, pulses: Int) -> Closing {
+  // Nothing changes but the gap, and that the closing begins where it will land.
+  claim identical(result, Closing { ..self, gap: result.gap, entry: :calculated })
+
   Closing { ..self, gap: "{@gap.trim()}{" ,".repeat(pulses)}".trim(), entry: :calculated }
 }

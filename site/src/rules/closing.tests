@@ -75,3 +75,10 @@ test "longer gaps aren't offered if the commas would fall at another pace" {
   closing = Closing { ..fives, gap: "nadai 2 s" }
   expect closing.pulses_to_fill_wait(placed(closing, 7)) is none
 }
+
+test "a longer gap is the old one, and then its commas" {
+  closing = Closing { ..fives, gap: each("", " s , ", "(g r) _", "nadai 3 p'", "r x") }
+  (before, after) = (closing.read_gap().steps, closing.with_longer_gaps(2).read_gap().steps)
+  expect after[..before.size] == before
+  expect after[before.size..].map(it => it.sound) == [:hold, :hold]
+}

@@ -1,8 +1,9 @@
 import math
-import test_tabs { BrowserTab, css, open_tab }
-import ../helpers { beats_of, in_cycle, open_sheet, store_sheet }
+import test_tabs { BrowserTab, css, open_tab, wait }
+import ../helpers { QuietSpeaker, beats_of, in_cycle, open_sheet, saved_sheet, store_sheet }
 import ../rules/closing { Closing }
 import ../rules/sheet { Sheet }
+import ../speaker { Speaker }
 
 with test_tabs
 
@@ -64,6 +65,29 @@ test "longer gaps can take the place of the wait" {
   tab.click("Add 2 pulses to each gap, with no wait")
   expect tab.value("Gap between") == "p , , ,"
   expect verdict(tab)[1] == "Begun there, with no wait, the closing lands on cycle 2, beat 1."
+}
+
+test "longer gaps change nothing else, and the landing is still drawn and played"
+    with Speaker = QuietSpeaker {} {
+  typed = Closing { phrase: "d p g r s", lyrics: "ta di gi na tom", gap: "p ,", finish: "s'" }
+  sheet = Sheet {
+    notation: "n".repeat(9),
+    tempo: 60,
+    closing: Closing { ..typed, entry: each(Entry.calculated, Entry.after_music) },
+  }
+
+  tab = open_sheet(sheet)
+  tab.click("Closing")
+  tab.click("Add 2 pulses to each gap, with no wait")
+  expect saved_sheet(tab) == Sheet { ..sheet, closing: Closing { ..typed, gap: "p , , ," } }
+  expect verdict(tab)[0] == "Begin at cycle 1, beat 3 + ¼"
+  expect tab.texts(in_cycle(2, ".beat:first-child .finish:has(.above i) .sign")) == ["sa"]
+
+  // A beat lasts for a second, and upper sa is at 523 Hz.
+  tab.click("Play")
+  wait(9s)
+  last = Speaker.pluck.calls.last() else panic("nothing was played")
+  expect (last.args.frequency.to_fixed(0), last.args.at.to_fixed(2)) == ("523", "8.00")
 }
 
 test "a tala that loses the landing beat says so, and doesn't pick another" {

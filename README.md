@@ -9,13 +9,6 @@ It's written in Stet, whose pages are experimental. It has been tried only in Ch
     stet prove          # proves the claims
     stet release        # writes the site to site/dist
 
-## Open questions for the owner
-
-- Should bars in a closing's fields be checked? They're passed over without a word, even in "Played on landing", which falls at just one place.
-- Should `nadai` in a closing's phrase carry on into its gap? Each field starts from the closing's own nadai, whatever the music ended in.
-- Should two tabs' changes to one field be merged? The later one wins, even from a tab that was frozen and missed the other's save.
-- Is the saving safe enough? A browser that's killed can lose a minute of it, and a deleted sheet can be brought back for only ten seconds. Stet's `:unsent` area and a bin would mend those, but both change what's stored.
-
 ## Using it
 
 - **Write** the music, as below. Click a problem to go to it.
@@ -66,15 +59,24 @@ The rest is only tested:
 - The landing is the moment just after the third phrase. For a closing whose own last note falls on the beat, put that note at the start of the gap, and in "Played on landing".
 - A miss is measured to the nearest time that the target comes round after the closing has begun. Half a cycle either way counts as a shortfall.
 - Bars are checked in the music alone. In a closing's fields they're passed over, since the phrase falls at three different places.
+- Each of a closing's fields starts from the closing's own nadai, whatever the music or another field ended in.
+- Syllables to spare in a closing's lyrics count as a mistake in that field.
 - The time between the music and the closing is silent, and is drawn hatched.
 - Pitches are equal-tempered and have no gamakas. A raga is a set of swaras, with no separate way up and down.
 - A cycle that's too wide for the window folds onto more lines, at the same beats in every cycle. It's still one numbered row. Its lines aren't stretched to fill the paper, so that a beat is as wide on one as on another.
 - A note is at least as wide as its label and its lyric, and its beat is widened to match in every cycle. The beat's width is a guess from the letters. If the words still don't fit, the beat folds, and a word that's wider than its beat wraps.
 - The MIDI file has the melody alone.
 
+## Limits
+
+- Of two tabs' changes to one field, the later wins, even from a tab that was frozen and missed the other's save.
+- A deletion is final after ten seconds.
+- A browser that's killed can lose its last minute of saves.
+- Sheets of many thousand notes are slow.
+
 ## The code
 
-site/src/rules/ has no vars or views. `notation` reads the text into steps, `score` sets them in time, `closing` adds the ending, `layout` cuts the rows, and `engraving` decides what's drawn. `report` says how the closing went, and `salvage` finds the sheets in a damaged save. `meaning`, `numerals` and `depiction` are never built. They say, for the claims, what the notation means, how a number reads and what a drawn row has to show, so keep them apart from the code that they judge. `library`, `player` and `speaker` hold the state, and views/ draws it.
+site/src/rules/ has no vars or views. `notation` reads the text into steps, `score` sets them in time, `closing` adds the ending, `layout` cuts the rows, and `engraving` decides what's drawn. `report` says how the closing went, `salvage` finds the sheets in a damaged save, and `own_choices` remembers one's own tala and scale. `meaning`, `numerals` and `depiction` are never built. They say, for the claims, what the notation means, how a number reads and what a drawn row has to show, so keep them apart from the code that they judge. `library`, `player` and `speaker` hold the state, and views/ draws it.
 
 The page uses Stet's look, icons, tabs, menus, toasts, tooltips, shortcuts, list keys, file button, code field and divider. It leaves these parts:
 

@@ -40,7 +40,7 @@ These are proved for every sheet, of calls that return. The claims are in site/s
 - **Every complete row holds exactly one cycle.** The nth engraved row is the nth cycle, cut into the tala's angas. Each beat has what's played then, in order, with its signs, octaves, speeds and lyrics. No music is left off the end. Labels, headings, widths and the marks on swaras outside the raga are only tested.
 - **A closing that the page places lands.** The score is the typed music, any wait, the phrase three times with the gap between, and what's played on landing, in that order. The third phrase stops on the target. No closing begins before the music ends, or waits a whole cycle. One is left off only if it has no phrase, or names a beat that the tala doesn't have. If longer gaps are offered, they land it with no wait, and change nothing but the gap and the choice of where to begin. That the gap keeps its own notes, and that the button does no more than this, are only tested.
 - **A closing that misses is reported with the exact shortfall or excess.** It's said to land just when its third phrase stops on the target. Otherwise the headline says which way it misses and how far it is from the nearest landing, in figures that read back as exactly that length. The report ends with a start that would land. The rest of its wording, and the sum under the wheel, are only tested.
-- **A closing with a mistake in it is never reported as simply right.** If the reader finds a mistake in any of its fields, and the phrase isn't blank, the report has a warning, and the same verdict as it would have had without one. Which fields the warning names, and what counts as a mistake, are only tested.
+- **A closing with a mistake in it is never reported as simply right.** If the reader finds a mistake in any of its fields, and the phrase isn't blank, the report has a warning, beside any verdict on the notes that could be read. Which fields the warning names, and what counts as a mistake, are only tested.
 - **Changing the home pitch never alters the written syllables.** `set_home` changes nothing else in the sheet, the rows are engraved just the same, and every note's pitch moves by the same interval. That the page's field does no more than this is only tested.
 - The melody that's handed to the player has every note of the score and no other, at its time and pitch, held through its commas.
 - A note's Western letter is as many letters above sa's as the swara is above sa. With its octave and its count of sharps or flats, it gives the pitch that's played. Every scale rises from sa to ni. Which kind of each swara a raga has, that the pitch follows it, and writing the name out are only tested.
@@ -48,7 +48,7 @@ These are proved for every sheet, of calls that return. The claims are in site/s
 
 Reading the notation is also proved to end without a panic, whatever is typed. Elsewhere, an index or a sum that the compiler can't prove safe is checked as the page runs.
 
-The rest is only tested:
+The rest is only tested. That includes two rules that must always hold: older saves and files still open, with damage to one sheet never costing another, and no label or lyric is printed over another.
 
 - **Against plain models, on generated input or on every small case:** the reading of words, lyrics and headings, the check of a single bar, every word of the report on a placed closing, the 72 scales, the claps, the MIDI file's notes, and a save that's damaged or cut short at each byte.
 - **On chosen examples:** several bars that are out, the janyas, all names, the drone, and the files.

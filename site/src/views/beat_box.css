@@ -30,7 +30,15 @@
 .lines i { border-top: 1.5px solid var(--ink) }
 
 /* A sign that's a little wide in some font mustn't fold its beat. */
-.swara { contain: inline-size; align-self: stretch; display: grid; justify-content: start; justify-items: center; padding-left: 0.2em }
+.swara {
+  contain: inline-size;
+  display: grid;
+  align-self: stretch;
+  justify-content: start;
+  justify-items: center;
+  padding-left: 0.2em;
+}
+
 .sign { height: 1.1em; font-size: 1.08em; font-weight: 600 }
 .dots { display: flex; align-items: center; gap: 0.1em; height: 0.32em }
 .dots.above { align-items: end; height: 0.42em }
@@ -48,7 +56,8 @@
   overflow-wrap: anywhere;
 }
 
-/* A label stands above its cell, so it takes width from the cell, but no height. */
+/* A label stands above its cell, so it takes width from the cell, but no height. --lift is in the
+   cell's ems, and the label's are 0.72 of those. */
 .label {
   position: relative;
   bottom: calc(var(--lift) / 0.72);

@@ -16,8 +16,10 @@ It's written in Stet, whose pages are experimental. It has been tried only in Ch
 - **Raga and pitch** has the 72 melakartas, any of them with swaras left out, and the pitch of sa. A swara outside the raga is underlined in red.
 - **Your latest own tala and scale** stay in their lists while you try known ones, until you open another sheet or reload the page.
 - **Closing** takes a phrase, the gap between its three playings, and the beat to land on. Let the page choose the start, or choose one yourself and see by how much it misses. While any of its fields has a mistake, the report is red, and names each such field and its first mistake. Its figures are then those of the notes that could be read.
+- **Close each section** with a `closing:` line in Write. It's placed and judged as the Closing tab's is, which still comes last, and the music below goes on the moment that its third phrase stops. Its report is beneath the row where it ends, with **Hear it** and a button that goes to its line. A miss is also among Write's problems.
+- **A closing that waits more than half a cycle** to land also says how much to cut from the music instead, if there's that much since the last closing.
 - **Click a note** to hear it and see its Western name. The arrow keys go on to the next. **Play**, or Ctrl+Enter, plays the sheet with claps and a drone.
-- **Sheets** has your pieces and three samples. A reloaded tab comes back to its own sheet. A new tab, or one whose sheet has gone, opens the last that any tab opened. **Export** prints one, or saves it as MIDI or as a file for **Open**.
+- **Sheets** has your pieces and four samples. A reloaded tab comes back to its own sheet. A new tab, or one whose sheet has gone, opens the last that any tab opened. **Export** prints one, or saves it as MIDI or as a file for **Open**.
 - **If the save is damaged,** every sheet that can be read is still listed, and the samples stand in only if none can. A notice offers the rest of the save as a download, at each visit, until you dismiss it. That discards the text. Sheets that an earlier version of the page hid are added to the end of the list.
 
 | Type | For |
@@ -31,6 +33,12 @@ It's written in Stet, whose pages are experimental. It has been tried only in Ch
 | `\|` and `\|\|` | A check that an anga or a cycle ends here. They're optional, and move nothing |
 | `> va-ra _ vī` | Lyrics for the line above, a syllable to a note. `_` skips a note, and commas and bars are passed over |
 | `# Pallavi` | A heading. It doesn't begin a new cycle |
+| `closing: d p g r s` | A phrase to play three times, so that it lands. A `>` line beneath has the lyrics of all three. These parts may follow it, in any order, once each |
+| `gap: g ,` | What's played between the phrases. Like the phrase, it starts from the music's nadai, and a `nadai` within it ends with it |
+| `land: 1+1/2` | The beat to land on, and perhaps a fraction below one, with a denominator from 2 to 9. It's beat 1 if left out |
+| `begin: now` or `begin: 5` | Straight after the music, or at a place. Left out, the closing begins where it will land |
+
+A mistake in a closing line's phrase, gap or lyrics is stepped over, and turns its report red. The closing is left off, and takes no time, if it has no phrase, a part given twice, a place that can't be read, or a beat that the tala lacks. Its report then says why, and its lyrics go under no other notes.
 
 ## The rules that it keeps
 
@@ -60,6 +68,10 @@ The rest is only tested. That includes two rules that must always hold: older sa
 - A miss is measured to the nearest time that the target comes round after the closing has begun. Half a cycle either way counts as a shortfall.
 - Bars are checked in the music alone. In a closing's fields they're passed over, since the phrase falls at three different places.
 - Each of a closing's fields starts from the closing's own nadai, whatever the music or another field ended in.
+- A closing line's `gap:`, `land:` and `begin:` have to begin a word, so `ggap:` is a mistake and adds no note. A place may also use ½, ⅓, ⅔, ¼ and ¾, as the reports do.
+- A closing line has one line of lyrics. A second is a problem on its own line, as it is under any music.
+- The report on a closing that's left off is beneath the row where the music above it ends, or above the first row if there's no such music. It gives the first reason, and Write lists them all.
+- A bar that's out by just as much as the one before it isn't reported again, unless a closing has been placed between them.
 - Syllables to spare in a closing's lyrics count as a mistake in that field.
 - The time between the music and the closing is silent, and is drawn hatched.
 - Pitches are equal-tempered and have no gamakas. A raga is a set of swaras, with no separate way up and down.

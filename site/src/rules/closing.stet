@@ -29,8 +29,9 @@ Closing is Json
 pub type Unplaced = no_phrase | no_such_beat(beat: Int)
 
 // `start` and `end` are where the three phrases are. `right_start` is where they'd have to begin in
-// order to land.
+// order to land. The music before them runs from the last closing, or the sheet's start.
 pub data Placement {
+  music_start: Int,
   music_end: Int,
   phrase: Int,
   gap: Int,
@@ -94,11 +95,19 @@ pub spec fn Closing.begins_as_asked(self, placement: Placement, tala: Tala) -> B
   }
 }
 
-fn Closing.place(self, tala: Tala, music_end: Int, phrase: Int, gap: Int) -> Placement {
+fn Closing.place(
+  self,
+  tala: Tala,
+  music_start: Int,
+  music_end: Int,
+  phrase: Int,
+  gap: Int,
+) -> Placement {
   require music_end >= 0 and phrase >= 0 and gap >= 0
   claim succeeds == (phrase > 0 and @fits(tala))
   claim if succeeds {
-    result.music_end == music_end
+    result.music_start == music_start
+      and result.music_end == music_end
       and result.phrase == phrase
       and result.gap == gap
       and is_truthful(result, @target, tala)
@@ -118,7 +127,7 @@ fn Closing.place(self, tala: Tala, music_end: Int, phrase: Int, gap: Int) -> Pla
   end = start + whole
   intended = landing.intended_time(start, end, target, cycle)
   outcome = landing.outcome(end, intended)
-  Placement { music_end, phrase, gap, start, end, intended, right_start, outcome }
+  Placement { music_start, music_end, phrase, gap, start, end, intended, right_start, outcome }
 }
 
 // A tala that has been shortened may have lost the beat, and no other beat can stand in for it.
@@ -166,7 +175,9 @@ pub fn Closing.add_to(self, edit score: Score, tala: Tala) -> Placement {
   }
 
   claim if succeeds {
-    result.music_end == old score.end and is_truthful(result, @target, tala)
+    result.music_start == old score.music_start()
+      and result.music_end == old score.end
+      and is_truthful(result, @target, tala)
   }
 
   claim if succeeds { @begins_as_asked(result, tala) }
@@ -191,7 +202,7 @@ pub fn Closing.add_to(self, edit score: Score, tala: Tala) -> Placement {
   claim if succeeds { score.stops_at(:phrase(3), result.end) }
 
   (phrase, gap) = (@read_phrase().steps, @read_gap().steps)
-  placement = @place(tala, score.end, length(phrase), length(gap))
+  placement = @place(tala, score.music_start(), score.end, length(phrase), length(gap))
   score.wait_until(placement.start)
   score.add(phrase, :phrase(1))
   score.add(gap, :gap)
@@ -203,6 +214,32 @@ pub fn Closing.add_to(self, edit score: Score, tala: Tala) -> Placement {
   prove score.events[last].part == :phrase(3)
     and score.events[last].start + score.events[last].ticks == placement.end
   placement
+}
+
+// How much to cut from the music, in place of a wait of more than half a cycle.
+pub fn Placement.cut(self, tala: Tala) -> Int? {
+  wait = @start - @music_end
+  cut = tala.ticks() - wait
+  if @outcome is :lands and wait > cut and cut <= @music_end - @music_start { cut } else { none }
+}
+
+// A cut is taken from this closing's own music, and lands it a cycle sooner with no wait.
+pub proof fn a_cut_leaves_no_wait(closing: Closing, tala: Tala, before: Placement, cut: Int) {
+  require before.music_start >= 0 and before.phrase > 0 and before.gap >= 0 and closing.fits(tala)
+  require is_truthful(before, closing.target, tala) and closing.begins_as_asked(before, tala)
+  require before.cut(tala) returns _ and before.cut(tala) == some(cut)
+  claim 0 < cut <= before.music_end - before.music_start
+  claim if closing.place(
+    tala,
+    before.music_start,
+    before.music_end - cut,
+    before.phrase,
+    before.gap,
+  ) returns after {
+    after.outcome is :lands
+      and after.start == after.music_end
+      and after.start == before.start - tala.ticks()
+  }
 }
 
 const most_added_pulses = 12

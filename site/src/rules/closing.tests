@@ -82,3 +82,25 @@ test "a longer gap is the old one, and then its commas" {
   expect after[..before.size] == before
   expect after[before.size..].map(it => it.sound) == [:hold, :hold]
 }
+
+fn cut_after(pulses: Int, closing: Closing = fives) -> Text? {
+  placed(closing, pulses).cut(adi).map(it => length_text(it))
+}
+
+test "a cut is offered for a wait of more than half a cycle, and no shorter one" {
+  expect [13, 14, 28, 29].map(it => cut_after(it)) == [none, some("¼ beat"), some("3¾ beats"), none]
+}
+
+test "a cut may take all of the music, and no more" {
+  // These take a whole cycle, and a pulse less.
+  (whole, less) =
+    (Closing { phrase: "s".repeat(10), gap: "," }, Closing { phrase: "s".repeat(9), gap: ";" })
+  expect cut_after(3, closing: whole) == "¾ beat"
+  expect cut_after(3, closing: less) == "½ beat"
+  expect cut_after(3, closing: Closing { phrase: "s".repeat(11) }) is none
+}
+
+test "a closing that misses is offered no cut, however long it waits" {
+  chosen = Closing { ..fives, entry: :chosen, chosen_start: Place { beat: 4 } }
+  expect cut_after(16, closing: chosen) is none
+}

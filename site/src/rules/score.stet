@@ -66,6 +66,25 @@ pub fn Score.wait_until(edit self, time: Int) {
   @end = time
 }
 
+// When the last closing so far ends. It's 0 if there has been none.
+pub fn Score.music_start(self) -> Int {
+  claim @has_only_music(result, @end)
+
+  last = @events.last_where(event => event.part is not :music) else return 0
+  last.start + last.ticks
+}
+
+// Whether there's nothing but music between these times, and the first is where that music begins.
+pub spec fn Score.has_only_music(self, from: Int, to: Int) -> Bool {
+  0 <= from <= to
+    and (every event in @events {
+      event.part is :music or event.start + event.ticks <= from or to <= event.start
+    })
+    and (from == 0 or any event in @events {
+      event.part is not :music and event.start + event.ticks == from
+    })
+}
+
 // The position of the event that's under way at this time.
 pub fn Score.event_at(self, time: Int) -> Size? {
   claim (result is none) == (time < 0 or time >= @end)

@@ -27,6 +27,15 @@ pub fn judge(ending: Ending, tala: Tala) -> Verdict? {
       and verdict.detail.ends_with("To land, begin at {tala.time_text(placement.right_start)}.")
   }
 
+  // A cut is given exactly, with the start that it leads to.
+  claim if ending is :placed(placement) and placement.cut(tala) is some(cut) {
+    start = tala.time_text(placement.music_end - cut)
+    result is some(verdict)
+      and verdict.detail.ends_with(
+        "Or cut {length_text(cut)} from the music before it, and begin at {start}."
+      )
+  }
+
   match ending {
     :unplaced(:no_phrase) => none
     :unplaced(:no_such_beat(beat)) => Verdict {
@@ -45,11 +54,13 @@ pub fn judge(ending: Ending, tala: Tala) -> Verdict? {
 fn landed(placement: Placement, tala: Tala) -> Verdict {
   wait = placement.start - placement.music_end
   after = if wait == 0 { "with no wait" } else { "after a wait of {length_text(wait)}" }
-  Verdict {
-    lands: true,
-    headline: "Begin at {tala.time_text(placement.start)}",
-    detail: "Begun there, {after}, the closing lands on {tala.time_text(placement.end)}.",
+  var detail = "Begun there, {after}, the closing lands on {tala.time_text(placement.end)}."
+  if placement.cut(tala) is some(cut) {
+    start = tala.time_text(placement.music_end - cut)
+    detail.add(" Or cut {length_text(cut)} from the music before it, and begin at {start}.")
   }
+
+  Verdict { lands: true, headline: "Begin at {tala.time_text(placement.start)}", detail }
 }
 
 fn missed(headline: Str, placement: Placement, tala: Tala) -> Verdict {

@@ -101,11 +101,18 @@ test "every word of the report on a typed sheet agrees with a plain model" (case
       "after a wait of {length(start - music_end)}"
     }
 
+    cut = music_end - (start - cycle)
+    offer = if 2 * (start - music_end) > cycle and cut <= music_end {
+      " Or cut {length(cut)} from the music before it, and begin at {moment(start - cycle, cycle)}."
+    } else {
+      ""
+    }
+
     expected = if aim == end {
       Verdict {
         lands: true,
         headline: "Begin at {moment(start, cycle)}",
-        detail: "Begun there, {wait}, the closing lands on {moment(end, cycle)}.",
+        detail: "Begun there, {wait}, the closing lands on {moment(end, cycle)}.{offer}",
       }
     } else {
       Verdict {

@@ -34,6 +34,21 @@ test "the closing is placed so that it lands" {
   expect tab.texts(in_cycle(2, ".beat:first-child .cell:has(.flag) .sign")) == ["sa"]
 }
 
+test "music that runs a little long is offered a cut, which leaves no wait" {
+  tab = closing_after(16)
+  expect verdict(tab) == [
+    "Begin at cycle 2, beat 4 + ¼",
+    "Begun there, after a wait of 7¼ beats, the closing lands on cycle 3, beat 1. Or cut ¾ beat from the music before it, and begin at cycle 1, beat 4 + ¼.",
+  ]
+
+  tab.click("Write")
+  tab.type("Notation", "n".repeat(13))
+  expect verdict(tab) == [
+    "Begin at cycle 1, beat 4 + ¼",
+    "Begun there, with no wait, the closing lands on cycle 2, beat 1.",
+  ]
+}
+
 test "a shortfall is exact, and one click mends it" {
   tab = closing_after(10)
   tab.type("Begin", "Straight after the music")

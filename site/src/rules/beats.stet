@@ -66,7 +66,7 @@ pub fn in_beats(ticks: Int) -> Beats {
 }
 
 // Only these fractions are sure to be in every font.
-table fraction_sign(numerator: Int, denominator: Int) -> Str? {
+pub table fraction_sign(numerator: Int, denominator: Int) -> Str? {
   1 | 2 => "½"
   1 | 3 => "⅓"
   2 | 3 => "⅔"

@@ -2,6 +2,7 @@
 // the third has to fall on the target.
 import json { Json }
 import ./beats { Nadai, Pace, usual_nadai }
+import ./closing_line { Label }
 import ./landing { Outcome }
 import ./notation { Passage, Step, length, read_phrase }
 import ./score { Event, Part, Score, played_as, silence }
@@ -25,8 +26,12 @@ pub data Closing {
 
 Closing is Json
 
-// Why a closing isn't on the sheet.
-pub type Unplaced = no_phrase | no_such_beat(beat: Int)
+// Why a closing isn't on the sheet. The last two are only for one that's typed as a line.
+pub type Unplaced =
+  | no_phrase
+  | no_such_beat(beat: Int)
+  | given_twice(label: Label)
+  | unreadable(label: Label, text: Text)
 
 // `start` and `end` are where the three phrases are. `right_start` is where they'd have to begin in
 // order to land. The music before them runs from the last closing, or the sheet's start.
@@ -169,6 +174,7 @@ pub spec fn is_on_time(event: Event, placement: Placement) -> Bool {
 pub fn Closing.add_to(self, edit score: Score, tala: Tala) -> Placement {
   claim succeeds == (length(@read_phrase().steps) > 0 and @fits(tala))
   claim if fails { identical(score, old score) }
+  claim not (fails Unplaced.given_twice(_)) and not (fails Unplaced.unreadable(..))
   claim if fails Unplaced.no_phrase { @read_phrase().steps.is_empty() }
   claim if fails Unplaced.no_such_beat(beat) {
     not @read_phrase().steps.is_empty() and @lacks(beat, tala)

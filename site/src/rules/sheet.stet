@@ -65,6 +65,7 @@ pub fn Sheet.arrange(self) -> Arrangement {
     :placed(_) => not phrase.is_empty() and @closing.fits(@tala)
     :unplaced(:no_phrase) => phrase.is_empty()
     :unplaced(:no_such_beat(beat)) => not phrase.is_empty() and @closing.lacks(beat, @tala)
+    :unplaced(_) => false
   }
 
   // The placement is worked out from what was typed, and describes this very score.

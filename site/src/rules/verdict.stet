@@ -1,6 +1,6 @@
 // Says in words where a closing begins, and whether it lands.
 import ./beats { length_text, number_text }
-import ./closing { Placement }
+import ./closing { Placement, Unplaced }
 import ./sheet { Ending }
 import ./tala { Tala }
 
@@ -38,17 +38,33 @@ pub fn judge(ending: Ending, tala: Tala) -> Verdict? {
 
   match ending {
     :unplaced(:no_phrase) => none
-    :unplaced(:no_such_beat(beat)) => Verdict {
-      lands: false,
-      headline: "This tala has no beat {beat}",
-      detail: "The closing is left off the sheet until you choose another beat for it.",
-    }
+    :unplaced(why) => left_off(why)
     :placed(placement) => match placement.outcome {
       :lands => landed(placement, tala)
       :short(ticks) => missed("Falls short by {length_text(ticks)}", placement, tala)
       :over(ticks) => missed("Overshoots by {length_text(ticks)}", placement, tala)
     }
   }
+}
+
+pub fn left_off(why: Unplaced) -> Verdict {
+  match why {
+    :no_phrase => to_mend("This closing has no phrase", "give it one")
+    :no_such_beat(beat) => to_mend("This tala has no beat {beat}", "choose another beat for it")
+    :given_twice(label) => to_mend("“{label.word}” is given twice", "take one out")
+    :unreadable(label, text) => {
+      typed = if text.is_empty() { "{label.word}" } else { "{label.word} {text}" }
+      place = "a place such as 5 or 1+1/2, with a denominator from 2 to 9"
+      to_mend(
+        "“{typed}” can't be read",
+        if label is :begin { "write “now”, or {place}" } else { "write {place}" },
+      )
+    }
+  }
+}
+
+fn to_mend(headline: Str, cure: Str) -> Verdict {
+  Verdict { lands: false, headline, detail: "The closing is left off the sheet until you {cure}." }
 }
 
 fn landed(placement: Placement, tala: Tala) -> Verdict {

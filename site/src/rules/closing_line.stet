@@ -1,0 +1,137 @@
+// Reads a line of the music that begins with "closing:".
+import unicode
+import ./beats { Nadai, fraction_sign, ticks_per_beat }
+import ./closing { Closing, Unplaced }
+import ./notation { Problem, Span, read_phrase }
+import ./tala { BeatNumber, Offset, Place }
+
+// Each part of the line begins with its label. The phrase's is the line's first word.
+pub table Label | word: Str {
+  phrase        | "closing:"
+  gap           | "gap:"
+  land          | "land:"
+  begin         | "begin:"
+}
+
+// A reason to leave a closing off, and where it was typed.
+pub data Fault { span: Span, why: Unplaced }
+
+// `span` is that of the line's first word. `mistakes` are those in the phrase and the gap, which
+// are stepped over.
+pub data ClosingLine {
+  span: Span,
+  closing: Closing,
+  mistakes: List<Problem> = [],
+  faults: List<Fault> = [],
+}
+
+pub fn is_closing(line: Str) -> Bool {
+  unicode.trim(line).bytes.starts_with_no_case_ascii(Label.phrase.word)
+}
+
+// `nadai` is the music's, at this line.
+pub fn read_closing(line: Str, number: Size, nadai: Nadai) -> ClosingLine {
+  claim never panics
+  claim terminates
+  claim result.span.line == number and result.closing.nadai == nadai and result.closing.finish == ""
+
+  var read = ClosingLine {
+    span: Span { line: number, start: 0, end: line.size },
+    closing: Closing { nadai },
+  }
+
+  var seen = List<Label>()
+  for part in parts_of(line, number) {
+    if seen.has(part.label) {
+      read.faults.push(Fault { span: part.label_span, why: :given_twice(part.label) })
+    } else {
+      seen.push(part.label)
+      read.add(part)
+    }
+  }
+
+  read
+}
+
+// The text runs from the end of the label to the start of the next.
+data Part { label: Label, label_span: Span, text: Text }
+
+fn parts_of(line: Str, number: Size) -> List<Part> {
+  var parts = List<Part>(), rest = line
+  for start in reverse 0..line.size {
+    label = label_at(rest, start) else continue
+    end = start + label.word.size
+    parts.push(Part { label, label_span: Span { line: number, start, end }, text: rest[end..] })
+    rest = rest[..start]
+  }
+
+  parts.reversed()
+}
+
+// A label has to begin a word, so that a slip such as "ggap:" can't add a note to the phrase.
+fn label_at(line: Str, start: Size) -> Label? {
+  if start > 0 and line.get(start - 1) is some('a'..='z' | 'A'..='Z') { return none }
+  text = try line.slice(start, line.size)
+  Label.all.first_where(it => text.bytes.starts_with_no_case_ascii(it.word))
+}
+
+fn ClosingLine.add(edit self, part: Part) {
+  match part.label {
+    :phrase => {
+      @span = part.label_span
+      @closing.phrase = part.text
+      @add_mistakes(part)
+    }
+    :gap => {
+      @closing.gap = part.text
+      @add_mistakes(part)
+    }
+    :land => @closing.target = @place_in(part) else return
+    :begin if unicode.trim(part.text).equals_no_case_ascii("now") => @closing.entry = :after_music
+    :begin => {
+      @closing.chosen_start = @place_in(part) else return
+      @closing.entry = :chosen
+    }
+  }
+}
+
+fn ClosingLine.add_mistakes(edit self, part: Part) {
+  Span { line, end: from, .. } = part.label_span
+  for problem in read_phrase(part.text, @closing.nadai).problems {
+    span = Span { line, start: from + problem.span.start, end: from + problem.span.end }
+    @mistakes.push(Problem { ..problem, span })
+  }
+}
+
+fn ClosingLine.place_in(edit self, part: Part) -> Place? {
+  read_place(part) catch why {
+    span = Span { ..part.label_span, end: part.label_span.end + part.text.trim_end().size }
+    @faults.push(Fault { span, why })
+    none
+  }
+}
+
+fn read_place(part: Part) -> Place {
+  unreadable = Unplaced.unreadable(part.label, unicode.trim(part.text))
+  (whole, fraction) = part.text.cut('+')
+  beat = unicode.trim(whole).parse_digits(10) else fail unreadable
+  var offset: Offset = 0
+  if fraction is some(text) {
+    offset = read_fraction(unicode.trim(text)) else fail unreadable
+  }
+
+  Place { beat: BeatNumber.of(beat) else fail Unplaced.no_such_beat(beat), offset }
+}
+
+// A fraction may also be copied from a report, as "¼".
+fn read_fraction(text: Str) -> Offset? {
+  for denominator in 2..=9 {
+    for numerator in 0..denominator {
+      if text == "{numerator}/{denominator}" or fraction_sign(numerator, denominator) == text {
+        return numerator * ticks_per_beat / denominator
+      }
+    }
+  }
+
+  none
+}

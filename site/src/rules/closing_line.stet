@@ -23,6 +23,10 @@ pub data ClosingLine {
   closing: Closing,
   mistakes: List<Problem> = [],
   faults: List<Fault> = [],
+
+  // How much of the music is above the line, leaving out any closings.
+  steps_above: Size = 0,
+  time: Int = 0,
 }
 
 pub fn is_closing(line: Str) -> Bool {

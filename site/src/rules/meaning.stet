@@ -2,6 +2,7 @@
 // notation.stet is proved to agree with it.
 import unicode
 import ./beats { Nadai, Pace, max_speed, usual_nadai }
+import ./closing_line { ClosingLine, is_closing }
 import ./notation { Sound, Step }
 import ./tokens { Token }
 
@@ -43,10 +44,14 @@ pub spec fn meaning_of_line(line: [Token], first_nadai: Nadai) -> [(Sound, Pace)
 
 pub spec fn tokens_of(line: Str) -> [Token] { tokens.scan(line).map(found => found.token) }
 
-// Headings and lyrics have no swaras, and nor does a blank line.
+// Headings, lyrics and closings have none of the music's swaras, and nor does a blank line.
 spec fn swaras_of(line: Str) -> [Token] {
   trimmed = unicode.trim(line)
-  if trimmed.is_empty() or trimmed[0] is '#' | '>' { [] } else { tokens_of(line) }
+  if trimmed.is_empty() or trimmed[0] is '#' | '>' or is_closing(line) {
+    []
+  } else {
+    tokens_of(line)
+  }
 }
 
 // A nadai carries on from one line to the next, and a bracket doesn't.
@@ -59,6 +64,15 @@ pub spec fn meaning_of_lines(lines: [Str]) -> [(Sound, Pace)] {
   last = lines.last() else return []
   above = lines[..lines.size - 1]
   meaning_of_lines(above) + meaning_of_line(swaras_of(last), nadai_below(above))
+}
+
+// Whether a closing comes from one of these lines, follows just the music above that line, and
+// starts from its nadai.
+pub spec fn stands_in(closing: ClosingLine, lines: [Str]) -> Bool {
+  1 <= closing.span.line <= lines.size
+    and is_closing(lines[closing.span.line - 1])
+    and closing.steps_above == meaning_of_lines(lines[..closing.span.line - 1]).size
+    and closing.closing.nadai == nadai_below(lines[..closing.span.line - 1])
 }
 
 pub spec fn without_lyrics(steps: [Step]) -> [(Sound, Pace)] {

@@ -2,8 +2,9 @@
 // shown.
 import unicode
 import ./beats { Nadai, Pace, max_speed, usual_nadai }
+import ./closing_line { ClosingLine, is_closing, read_closing }
 import ./meaning {
-  depth_after, meaning_of_line, meaning_of_lines, nadai_after, nadai_below, tokens_of,
+  depth_after, meaning_of_line, meaning_of_lines, nadai_after, nadai_below, stands_in, tokens_of,
   without_lyrics,
 }
 import ./swara { Note }
@@ -19,16 +20,29 @@ pub data Step { sound: Sound, pace: Pace = Pace {}, lyric: Text = "" }
 pub data Span { line: Size, start: Size, end: Size }
 
 pub data Problem { span: Span, message: Text }
-pub data Heading { time: Int, text: Text }
+pub data Heading { time: Int, text: Text, line: Size }
 
 // A bar takes no time. It says where the writer believes that an anga or a cycle ends.
 pub data Bar { time: Int, is_double: Bool, span: Span }
 
+// Its steps and times leave out the closings, which can't be placed without a tala.
 pub data Passage {
   steps: List<Step> = [],
   headings: List<Heading> = [],
   bars: List<Bar> = [],
+  closings: List<ClosingLine> = [],
   problems: List<Problem> = [],
+}
+
+// Whether the closings are in the order of their lines, and each stands within the music.
+pub spec fn Passage.is_in_order(self) -> Bool {
+  every i, it in @closings {
+    it.steps_above <= @steps.size
+      and it.closing.finish == ""
+      and (i == 0
+        or (@closings[i - 1].steps_above <= it.steps_above
+          and @closings[i - 1].span.line < it.span.line))
+  }
 }
 
 pub fn length(steps: [Step]) -> Int {
@@ -48,15 +62,23 @@ type Reader {
 
   // The positions of the notes on the last line of swaras, until a line of lyrics takes them.
   unsung: List<Size> = [],
+
+  // The position of the last closing, if the next line of lyrics belongs to it.
+  unsung_closing: Size? = none,
 }
   // Bars and headings are put at this time, so it has to keep up with the notes.
   claim @time == length(@passage.steps)
   claim every position in @unsung { position < @passage.steps.size }
+  claim if @unsung_closing is some(position) { position < @passage.closings.size }
 
 pub fn read_music(text: Str) -> Passage {
   claim never panics
   claim terminates
   claim without_lyrics(result.steps) == meaning_of_lines(text.lines())
+
+  // Every closing line is read once, where it stands.
+  claim result.closings.size == text.lines().count(is_closing) and result.is_in_order()
+  claim every closing in result.closings { stands_in(closing, text.lines()) }
 
   var reader = Reader { nadai: usual_nadai }
   lines = text.lines()
@@ -68,7 +90,13 @@ pub fn read_music(text: Str) -> Passage {
     if trimmed.strip_prefix("#") is some(heading) {
       reader.add_heading(unicode.trim(heading))
     } else if trimmed.strip_prefix(">") is some(lyrics) {
-      reader.add_lyrics(lyrics, line.size)
+      if reader.unsung_closing is some(position) {
+        reader.add_closing_lyrics(position, lyrics, line.size)
+      } else {
+        reader.add_lyrics(lyrics, line.size)
+      }
+    } else if is_closing(line) {
+      reader.add_closing(line)
     } else if not trimmed.is_empty() {
       reader.add_swaras(line)
     }
@@ -96,7 +124,17 @@ fn Reader.report(edit self, span: Span, message: Str) {
 }
 
 fn Reader.add_heading(edit self, text: Str) {
-  if not text.is_empty() { @passage.headings.push(Heading { time: @time, text }) }
+  if not text.is_empty() {
+    @passage.headings.push(Heading { time: @time, text, line: @line })
+  }
+}
+
+fn Reader.add_closing(edit self, line: Str) {
+  read = read_closing(line, @line, @nadai)
+  @passage.problems += read.mistakes
+  @unsung.clear()
+  @unsung_closing = @passage.closings.size
+  @passage.closings.push(ClosingLine { ..read, steps_above: @passage.steps.size, time: @time })
 }
 
 fn Reader.add_swaras(edit self, line: Str) {
@@ -108,6 +146,7 @@ fn Reader.add_swaras(edit self, line: Str) {
     and @line == old @line
 
   @unsung.clear()
+  @unsung_closing = none
   for done, found in tokens.scan(line) {
     spec so_far = tokens_of(line)[..done]
 
@@ -154,12 +193,21 @@ fn Reader.add_lyrics(edit self, lyrics: Str, line_size: Size) {
 
   sung = syllables(lyrics)
   for index, position in @unsung { @passage.steps[position].lyric = sung.get(index) else break }
-  if sung.size > @unsung.size {
-    spare = (sung.size - @unsung.size).with_noun("syllable has", "syllables have")
-    @report(Span { line: @line, start: 0, end: line_size }, "{spare} no note to go under.")
-  }
-
+  @report_spare(sung.size - @unsung.size, line_size)
   @unsung.clear()
+}
+
+fn Reader.add_closing_lyrics(edit self, position: Size, lyrics: Str, line_size: Size) {
+  @passage.closings[position].closing.lyrics = lyrics
+  phrase = @passage.closings[position].closing.read_phrase().steps
+  @report_spare(syllables(lyrics).size - phrase.count(it => it.sound is :note(_)), line_size)
+  @unsung_closing = none
+}
+
+fn Reader.report_spare(edit self, count: Int, line_size: Size) {
+  if count <= 0 { return }
+  spare = count.with_noun("syllable has", "syllables have")
+  @report(Span { line: @line, start: 0, end: line_size }, "{spare} no note to go under.")
 }
 
 // A hyphen ends a syllable and stays with it, and a lone "_" or "-" stands for a note that has no

@@ -38,8 +38,10 @@ expect lyrics("s r\ng m\n\n> la") == ["", "", "la", ""]
 expect lyrics("s r g\n> kā - lai") == ["kā", "", "lai"]
 
 test "a heading stands at the time of the music after it" {
-  expect read_music("# One\nsrgm pd\n  # Two\n#\nn").headings
-    == [Heading { time: 0, text: "One" }, Heading { time: ticks_per_beat * 3 / 2, text: "Two" }]
+  expect read_music("# One\nsrgm pd\n  # Two\n#\nn").headings == [
+    Heading { time: 0, text: "One", line: 1 },
+    Heading { time: ticks_per_beat * 3 / 2, text: "Two", line: 3 },
+  ]
 }
 
 test "a stray word adds no note, even if it begins like one" {
@@ -95,7 +97,7 @@ test "lyrics, headings and bars stay with the line that they were typed for" (li
     if line.is_headed {
       text.add("# Part {number}\n")
       time = expected.steps.size * ticks_per_beat / 4
-      expected.headings.push(Heading { time, text: "Part {number}" })
+      expected.headings.push(Heading { time, text: "Part {number}", line: text.lines().size })
     }
 
     var words = List<Text>(), lyrics_line = ">"
@@ -166,3 +168,23 @@ test "every kind of space reads as a plain one, wherever it stands" {
     expect read.steps == plain.steps and read.headings == plain.headings
   }
 }
+
+test "a closing stands after the music above it, and neither takes its nadai nor gives one" {
+  text = "s nadai 3 r\nclosing: nadai 5 p gap: nadai 7 d\ng\n  CLOSING: n"
+  expect signs(text) == "sa / ri / ga" and lengths(text) == "¼ ⅓ ⅓"
+  expect read_music(text).closings.map(it => (it.span.line, it.steps_above, number_text(it.time)))
+    == [(2, 2, "7/12"), (4, 3, "11/12")]
+  expect read_music(text).closings.map(it => it.closing.nadai) == [3, 3]
+}
+
+test "the lyrics beneath a closing are its own, even if it has a fault" {
+  text = "s r\nclosing: p d {each("", "land: x")}\n\n> ta ka\ng\n> la"
+  expect lyrics(text) == ["", "", "la"] and problems(text).is_empty()
+  expect read_music(text).closings[0].closing.read_phrase().steps.map(it => it.lyric)
+    == ["ta", "ka"]
+}
+
+expect lyrics("closing: p\ns\n> la") == ["la"]
+expect problems("s\nclosing: p ,\n> a b") == ["3:0-5 1 syllable has no note to go under."]
+expect problems("s\nclosing: p\n> a\n> b") == ["4:0-3 1 syllable has no note to go under."]
+expect problems("s\nclosing: p ha") == ["2:11-13 “ha” isn't a swara, so it's left out."]

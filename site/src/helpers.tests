@@ -1,9 +1,25 @@
 import json
 import test_tabs { BrowserTab, css, open_blank_tab, role }
+import ./rules/closing { Closing }
 import ./rules/sheet { Sheet }
 import ./rules/shelf { Saved, Shelf }
 import ./rules/tala { Gesture }
 import ./speaker { Speaker }
+
+pub const sheet_a = Sheet {
+  notation: """
+    srgm srgm srgm
+    closing: dpgrs gap: g ,
+    > ta di gi na tom
+    # Pallavi
+    srgm srgm srgm srgm srgm srgm srgm srgm ||
+    """,
+}
+
+pub const three_closings = Sheet {
+  notation: "{sheet_a.notation}\nsrgm srgm\nclosing: nadai 3 s' d p g r land: 1 + 1/2\ng , r s",
+  closing: Closing { phrase: "dpgrs", gap: "g ," },
+}
 
 // A test reads what was played from the port's calls.
 pub data QuietSpeaker {}

@@ -3,9 +3,15 @@ import ./beats { length_text, ticks_per_beat }
 import ./notation { Bar, Problem }
 import ./tala { Tala }
 
-pub fn check(bars: [Bar], tala: Tala) -> List<Problem> {
-  var problems = List<Problem>(), drift = 0
+// The music begins afresh at each of `closing_ends`, so an earlier slip excuses no bar after one.
+pub fn check(bars: [Bar], tala: Tala, closing_ends: [Int] = []) -> List<Problem> {
+  var problems = List<Problem>(), drift = 0, passed = 0
   for bar in bars {
+    while closing_ends.get(passed) is some(end) and end <= bar.time {
+      passed += 1
+      drift = 0
+    }
+
     miss = distance(bar.time, bar.is_double, tala)
 
     // One slip shifts every bar after it, so only a bar that's out by a new amount is reported.

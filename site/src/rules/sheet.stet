@@ -1,10 +1,11 @@
 import json { Json }
 import ./bars
 import ./closing { Closing, Placement, Unplaced, is_on_time, is_truthful }
-import ./notation { Heading, Problem, length, read_music, read_phrase }
+import ./notation { Bar, Heading, Problem, length, read_music, read_phrase }
 import ./pitch { Home }
 import ./raga { Raga }
 import ./score { Score, played_as }
+import ./sections { Closed, delay_at, set_in_time }
 import ./swara { Script }
 import ./tala { Tala, adi }
 
@@ -30,11 +31,12 @@ Sheet is Json
 
 pub type Ending = placed(Placement) | unplaced(Unplaced)
 
-// A sheet's music and its closing, set in time.
+// A sheet's music and its closings, set in time. `ending` is the Closing tab's.
 pub data Arrangement {
   score: Score,
   headings: List<Heading>,
   problems: List<Problem>,
+  closings: List<Closed>,
   ending: Ending,
 }
 
@@ -115,18 +117,42 @@ pub proof fn longer_gaps_leave_no_wait(
 
 fn arrange(notation: Str, closing: Closing, tala: Tala) -> Arrangement {
   music = read_music(notation)
-  var score = Score()
-  score.add(music.steps, :music)
+  var (score, closings) = set_in_time(music, tala)
   ending = Ending.placed(closing.add_to(edit score, tala)) catch why { Ending.unplaced(why) }
-  problems = (music.problems + bars.check(music.bars, tala)).sorted_by(it => it.span.line)
-  Arrangement { score, headings: music.headings, problems, ending }
+  headings = music.headings.map(it => Heading { ..it, time: it.time + delay_at(it.line, closings) })
+  problems = music.problems
+    + closings.flat_map(it => it.problems(tala))
+    + check_bars(music.bars, closings, tala)
+  Arrangement {
+    score,
+    headings,
+    problems: problems.sorted_by(it => it.span.line),
+    closings,
+    ending,
+  }
 }
 
+fn check_bars(typed: [Bar], closings: [Closed], tala: Tala) -> List<Problem> {
+  timed = typed.map(it => Bar { ..it, time: it.time + delay_at(it.span.line, closings) })
+  ends = closings.filter(it => it.ending is :placed(_)).map(it => it.end)
+  bars.check(timed, tala, closing_ends: ends)
+}
+
+pub fn Ending.placement(self) -> Placement? {
+  if self is :placed(placement) { placement } else { none }
+}
+
+// Every closing that's on the sheet, in order.
+pub fn Arrangement.placements(self) -> List<Placement> {
+  (@closings.map(it => it.ending) + [@ending]).filter_map(it => it.placement())
+}
+
+// The Closing tab's placement.
 pub fn Arrangement.placement(self) -> Placement? {
   claim match result {
     some(placement) => @ending == :placed(placement)
     none => @ending is :unplaced(_)
   }
 
-  if @ending is :placed(placement) { placement } else { none }
+  @ending.placement()
 }

@@ -47,6 +47,11 @@ pub fn judge(ending: Ending, tala: Tala) -> Verdict? {
   }
 }
 
+// A closing line gets a verdict even if it has no phrase.
+pub fn judge_line(ending: Ending, tala: Tala) -> Verdict {
+  judge(ending, tala) else left_off(:no_phrase)
+}
+
 pub fn left_off(why: Unplaced) -> Verdict {
   match why {
     :no_phrase => to_mend("This closing has no phrase", "give it one")

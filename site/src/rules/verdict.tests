@@ -1,6 +1,7 @@
 import ./beats { Nadai }
 import ./closing { Closing, Entry }
 import ./sheet { Sheet }
+import ./swara { Swara }
 import ./tala { Place }
 
 type Pulses = Int where 0 <= it <= 40
@@ -78,57 +79,170 @@ fn Case.sheet(self, entry: Entry) -> Sheet {
   }
 }
 
+// The music runs from `music_start` to `music_end`, and the three phrases take `whole`.
+data Timing { cycle: Int, music_start: Int, music_end: Int, whole: Int, target: Int, chosen: Int }
+
+fn Timing.start(self, entry: Entry) -> Int {
+  match entry {
+    :calculated => first_from(@music_end + @whole, @target, @cycle) - @whole
+    :after_music => @music_end
+    :chosen => first_from(@music_end, @chosen, @cycle)
+  }
+}
+
+fn Timing.verdict(self, entry: Entry) -> Verdict {
+  Timing { cycle, music_start, music_end, whole, target, .. } = self
+  (start, right_start) = (@start(entry), @start(:calculated))
+  end = start + whole
+  var aim = first_from(start + 1, target, cycle)
+  while (aim + cycle - end).abs() <= (aim - end).abs() { aim += cycle }
+
+  wait = if start == music_end {
+    "with no wait"
+  } else {
+    "after a wait of {length(start - music_end)}"
+  }
+
+  cut = music_end - (start - cycle)
+  offer = if 2 * (start - music_end) > cycle and cut <= music_end - music_start {
+    " Or cut {length(cut)} from the music before it, and begin at {moment(start - cycle, cycle)}."
+  } else {
+    ""
+  }
+
+  if aim == end {
+    Verdict {
+      lands: true,
+      headline: "Begin at {moment(start, cycle)}",
+      detail: "Begun there, {wait}, the closing lands on {moment(end, cycle)}.{offer}",
+    }
+  } else {
+    Verdict {
+      lands: false,
+      headline: "{if end < aim { "Falls short" } else { "Overshoots" }} by {length((aim - end).abs())}",
+      detail: "The closing arrives at {moment(end, cycle)}, and was meant for {moment(aim, cycle)}. "
+        + "To land, begin at {moment(right_start, cycle)}.",
+    }
+  }
+}
+
 test "every word of the report on a typed sheet agrees with a plain model" (case: Case) {
-  cycle = case.tala.angas.sum() * beat
-  music_end = case.music.sum(it => it.1 * beat / it.0)
   (phrase, gap) = ((case.phrase + 1) * beat / case.nadai, case.gap * beat / case.nadai)
   whole = phrase + gap + phrase + gap + phrase
-  target = case.target.time(case.tala)
-  right_start = first_from(music_end + whole, target, cycle) - whole
-  chosen_start = first_from(music_end, case.chosen.time(case.tala), cycle)
-  for (entry, start) in [
-    (Entry.calculated, right_start),
-    (Entry.after_music, music_end),
-    (Entry.chosen, chosen_start),
-  ] {
-    end = start + whole
-    var aim = first_from(start + 1, target, cycle)
-    while (aim + cycle - end).abs() <= (aim - end).abs() { aim += cycle }
+  timing = Timing {
+    cycle: case.tala.angas.sum() * beat,
+    music_start: 0,
+    music_end: case.music.sum(it => it.1 * beat / it.0),
+    whole,
+    target: case.target.time(case.tala),
+    chosen: case.chosen.time(case.tala),
+  }
 
-    wait = if start == music_end {
-      "with no wait"
-    } else {
-      "after a wait of {length(start - music_end)}"
-    }
-
-    cut = music_end - (start - cycle)
-    offer = if 2 * (start - music_end) > cycle and cut <= music_end {
-      " Or cut {length(cut)} from the music before it, and begin at {moment(start - cycle, cycle)}."
-    } else {
-      ""
-    }
-
-    expected = if aim == end {
-      Verdict {
-        lands: true,
-        headline: "Begin at {moment(start, cycle)}",
-        detail: "Begun there, {wait}, the closing lands on {moment(end, cycle)}.{offer}",
-      }
-    } else {
-      Verdict {
-        lands: false,
-        headline: "{if end < aim { "Falls short" } else { "Overshoots" }} by {length((aim - end).abs())}",
-        detail: "The closing arrives at {moment(end, cycle)}, and was meant for {moment(aim, cycle)}. "
-          + "To land, begin at {moment(right_start, cycle)}.",
-      }
-    }
-
+  for entry in Entry.all {
     arrangement = case.sheet(entry).arrange()
-    expect judge(arrangement.ending, case.tala) == expected
+    expect judge(arrangement.ending, case.tala) == timing.verdict(entry)
     gaps = if gap == 0 { "" } else { " + 2 × {number(gap)}" }
     expect arrangement.placement().map(it => working(it))
       == "3 × {number(phrase)}{gaps} = {length(whole)}"
   }
+}
+
+// A place as it's typed. Its fraction has the nadai for a denominator.
+data Typed { beat: u8, pulse: u8, nadai: Nadai }
+
+fn Typed.time(self, tala: Tala) -> Int {
+  Int(@beat) % tala.angas.sum() * beat + Int(@pulse) % @nadai * beat / @nadai
+}
+
+fn Typed.text(self, tala: Tala) -> Text {
+  number = @time(tala) / beat + 1
+  if @nadai == 1 { "{number}" } else { "{number}+{Int(@pulse) % @nadai}/{@nadai}" }
+}
+
+// A heading, some music and a closing line. A nadai that's none isn't typed.
+data Section {
+  nadai: Nadai?,
+  music: Pulses,
+  phrase: (Nadai?, Pulses),
+  gap: (Nadai?, Pulses),
+  target: Typed,
+  entry: Entry,
+  chosen: Typed,
+  is_left_off: Bool,
+}
+
+fn run_of(swara: Str, nadai: Nadai?, pulses: Int) -> Text {
+  (nadai.map(it => "nadai {it} ") else "") + swara.repeat(pulses)
+}
+
+fn Section.text(self, tala: Tala) -> Text {
+  begin = match @entry {
+    :calculated => ""
+    :after_music => "begin: now"
+    :chosen => "begin: {@chosen.text(tala)}"
+  }
+
+  phrase = run_of("r", @phrase.0, @phrase.1 + 1)
+  parts = "land: {@target.text(tala)} gap: {run_of("p", @gap.0, @gap.1)} {begin}"
+  "# Part\n{run_of("s", @nadai, @music)}\nclosing: {phrase} {parts} {if @is_left_off { "land: 1" } else { "" }}\n"
+}
+
+// The notes so far, each with its start.
+data Played { notes: List<(Swara, Int)> = [], time: Int = 0 }
+
+fn Played.add(edit self, swara: Swara, nadai: Nadai, pulses: Int) {
+  for _ in 0..pulses {
+    @notes.push((swara, @time))
+    @time += beat / nadai
+  }
+}
+
+test "the notes, headings and reports of many sections agree with a plain model" (
+  sections: List<Section>,
+  tala: Tala,
+) {
+  notation = sections.map(it => it.text(tala)).join("") + "n"
+  arrangement = Sheet { tala, notation }.arrange()
+  expect arrangement.closings.size == sections.size
+
+  var played = Played {}, nadai: Nadai = 4, music_start = 0, problem_lines = List<Int>()
+  for at, section in sections {
+    expect arrangement.headings[at].time == 8 * played.time
+    nadai = section.nadai else nadai
+    played.add(:sa, nadai, section.music)
+    if section.is_left_off {
+      problem_lines.push(3 * at + 3)
+      continue
+    }
+
+    (phrase_nadai, gap_nadai) = (section.phrase.0 else nadai, section.gap.0 else nadai)
+    timing = Timing {
+      cycle: tala.angas.sum() * beat,
+      music_start,
+      music_end: played.time,
+      whole: 3 * (section.phrase.1 + 1) * beat / phrase_nadai
+        + 2 * section.gap.1 * beat / gap_nadai,
+      target: section.target.time(tala),
+      chosen: section.chosen.time(tala),
+    }
+
+    verdict = timing.verdict(section.entry)
+    expect judge_line(arrangement.closings[at].ending, tala) == verdict
+    if not verdict.lands { problem_lines.push(3 * at + 3) }
+    played.time = timing.start(section.entry)
+    for round in 1..=3 {
+      played.add(:ri, phrase_nadai, section.phrase.1 + 1)
+      if round < 3 { played.add(:pa, gap_nadai, section.gap.1) }
+    }
+
+    music_start = played.time
+  }
+
+  played.add(:ni, nadai, 1)
+  expect arrangement.problems.map(it => Int(it.span.line)) == problem_lines
+  expect arrangement.score.events.filter_map(it => {
+    if it.step.sound is :note(note) { (note.swara, it.start) } else { none }
+  }) == played.notes.map(it => (it.0, 8 * it.1))
 }
 
 test "a start on a beat that the tala has lost is named, as a lost landing is" {

@@ -61,13 +61,13 @@ pub fn engrave(sheet: Sheet) -> Engraving {
     }
   }
 
-  // The rows take in all of the music and the landing, and go no further.
+  // The rows take in all of the music and every landing, and go no further.
+  claim arrangement.score.end <= result.cycles.size * cycle_ticks
+  claim every it in arrangement.placements() { it.intended < result.cycles.size * cycle_ticks }
   claim {
-    last = max(
-      arrangement.score.end,
-      if arrangement.ending is :placed(it) { it.intended + 1 } else { 0 },
-    )
-    (result.cycles.size - 1) * cycle_ticks < last <= result.cycles.size * cycle_ticks
+    last_row = (result.cycles.size - 1) * cycle_ticks
+    last_row < arrangement.score.end
+      or any it in arrangement.placements() { last_row <= it.intended }
   }
 
   Engraver { tala: sheet.tala, raga: sheet.raga, script: sheet.script }.engrave(sheet.arrange())
@@ -79,7 +79,7 @@ pub proof fn home_pitch_changes_nothing_written(sheet: Sheet, home: Home) {
 
 fn Engraver.engrave(self, arrangement: Arrangement) -> Engraving {
   // A closing that falls short needs a row to show the beat that it didn't reach.
-  until = arrangement.placement().map(it => it.intended + 1) else 0
+  until = arrangement.last_aim().map(it => it + 1) else 0
   var cycles = List<Cycle>(), beat_widths = List.filled(@tala.beats(), least_beat_width)
   for index, row in layout.lay_out(arrangement.score, @tala, until: until) {
     angas = @angas(row, arrangement.score)

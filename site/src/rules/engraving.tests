@@ -42,3 +42,10 @@ test "a beat is as wide as its fullest cycle needs" {
 test "there's a row for the beat that a closing is aimed at, even if nothing is played there" {
   expect engrave(Sheet { closing: Closing { phrase: "s" } }).cycles.size == 2
 }
+
+test "there's a row for an early closing's aim, even if a later one lands before it" {
+  expect engrave(Sheet { notation: "closing: s begin: now\nclosing: r land: 3" }).cycles.size == 2
+}
+
+expect labels(Sheet { notation: "closing: s begin: now\nclosing: nadai 3 r begin: now\ng" })
+  == ["1", "2", "3", "1 · tisram", "2", "3", "chatusram"]

@@ -1,4 +1,5 @@
 import codec
+import ../helpers { sheet_a }
 import ./beats { Nadai }
 import ./pitch { Home }
 
@@ -44,6 +45,11 @@ fn notes_in(file: [u8]) -> List<Heard> {
   }
 
   notes
+}
+
+test "the file has a closing line's notes, and then the next section's" {
+  notes = notes_in(encode(sheet_a))
+  expect notes.size == 61 and notes[29].start == 8 * ticks_per_beat
 }
 
 type Sign = sa | upper_pa | hold | rest

@@ -46,9 +46,9 @@ pub fn perform(sheet: Sheet, has_hand: Bool = true, has_drone: Bool = true) -> P
   Performance { cues, end }
 }
 
-// The tala goes on through the landing, so that a closing that falls short can be heard to.
+// The tala goes on through every landing, so that a closing that falls short can be heard to.
 fn end_of(arrangement: Arrangement) -> Int {
-  max(arrangement.score.end, arrangement.placement().map(it => it.intended + ticks_per_beat) else 0)
+  max(arrangement.score.end, arrangement.last_aim().map(it => it + ticks_per_beat) else 0)
 }
 
 fn melody(sheet: Sheet, arrangement: Arrangement) -> List<Cue> {

@@ -32,6 +32,11 @@ test "the hand goes on to the beat that a closing didn't reach" {
   expect perform(sheet, has_drone: false).cues.last().map(cue => cue_text(cue)) == "8: clap"
 }
 
+test "the hand goes on to the beat that a closing line didn't reach" {
+  sheet = Sheet { notation: "closing: s begin: now\nclosing: r land: 3" }
+  expect perform(sheet, has_drone: false).cues.last().map(cue => cue_text(cue)) == "8: clap"
+}
+
 expect seconds(3 * ticks_per_beat, 90) == 2.0 and ticks_in(2s, 90) == 3 * ticks_per_beat
 
 test "the hand claps at the start of every anga, and nowhere else" (tala: Tala) {

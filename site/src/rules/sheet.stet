@@ -147,6 +147,9 @@ pub fn Arrangement.placements(self) -> List<Placement> {
   (@closings.map(it => it.ending) + [@ending]).filter_map(it => it.placement())
 }
 
+// The latest time that any closing is aimed at.
+pub fn Arrangement.last_aim(self) -> Int? { @placements().map(it => it.intended).max() }
+
 // The Closing tab's placement.
 pub fn Arrangement.placement(self) -> Placement? {
   claim match result {

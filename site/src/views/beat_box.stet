@@ -5,11 +5,12 @@ import ../player
 import ../rules/beats { ticks_per_beat }
 import ../rules/engraving { Beat, Cell, ems }
 
-// The time that the closing is aimed at.
+// The time that a closing is aimed at.
 data Aim { time: Int, is_missed: Bool }
 
-live aim = library.arrangement.placement()
+live aims = library.arrangement.placements()
   .map(it => Aim { time: it.intended, is_missed: it.outcome is not :lands })
+  .sorted_by(it => it.time)
 
 live note_positions = library.arrangement.score.note_positions()
 
@@ -36,7 +37,7 @@ pub view BeatBox(beat: Beat, width: Int) {
     for index, cell in beat.cells key index { <CellBox cell={cell}/> }
     if beat.spare > 0 {
       <span class="spare" style.flex-grow={beat.spare}>
-        <Flag start={beat.start + ticks_per_beat - beat.spare} ticks={beat.spare}/>
+        <Flags start={beat.start + ticks_per_beat - beat.spare} ticks={beat.spare}/>
       </span>
     }
   </div>
@@ -79,7 +80,7 @@ view CellBox(cell: Cell) {
       </span>
     </span>
     <span class="lyric">{cell.lyric}</span>
-    <Flag start={cell.start} ticks={cell.ticks}/>
+    <Flags start={cell.start} ticks={cell.ticks}/>
     if cell.note is some(note) {
       <button
         id="note-{cell.event}"
@@ -93,9 +94,11 @@ view CellBox(cell: Cell) {
   </div>
 }
 
-// Marks the landing, if it falls in this stretch of time.
-view Flag(start: Int, ticks: Int) {
-  if @aim is some(aim) and start <= aim.time < start + ticks {
+// Marks each landing that falls in this stretch of time.
+view Flags(start: Int, ticks: Int) {
+  from = @aims.partition_point(it => it.time < start)
+  to = @aims.partition_point(it => it.time < start + ticks)
+  for index, aim in @aims[from..to] key index {
     percent = 100.0 * F64(aim.time - start) / F64(ticks)
     <span
       class="flag"

@@ -40,8 +40,10 @@ h2 { margin: 0.8rem 0 0; overflow-wrap: anywhere }
 
 .cycle { break-inside: avoid; scroll-margin-block: 5rem; border-bottom: 1px solid var(--rule) }
 
-/* Labels are lifted over the landing's flag, in a cycle where it might stand among them. */
-.cycle:has(:global(.label)):has(:global(.flag.missed), :global(.finish .label)) { --lift: 1em }
+/* Labels are lifted over a landing's flag, in a cycle where it might stand among them. */
+.cycle:has(:global(.label)):has(
+  :global(.flag.missed), :global(.finish .label), :global(.cell:not(.finish) > .flag)
+) { --lift: 1em }
 
 /* The later cycles of a long sheet are laid out only when they're in view. That clips them, so their
    boxes are stretched to take in their numbers. */

@@ -1,5 +1,5 @@
 import test_tabs { BoundingBox, BrowserTab, css, open_tab }
-import ../helpers { beats_of, in_cycle, open_sheet }
+import ../helpers { beats_of, in_cycle, open_sheet, three_closings }
 import ../rules/beats { ticks_per_beat }
 import ../rules/closing { Closing }
 import ../rules/engraving { Cell }
@@ -75,7 +75,7 @@ const crowded = Sheet {
 
 // The proofs stop at the engraving, so this carries them over to the page.
 test "the page draws all that's engraved, and nothing else" {
-  sheet = each(samples.all + [crowded])
+  sheet = each(samples.all + [crowded, three_closings])
   tab = open_sheet(sheet)
   tab.set_printing(true)
   cycles = engrave(sheet).cycles
@@ -96,7 +96,32 @@ test "the page draws all that's engraved, and nothing else" {
     expect_on(tab, ":has(.below i:nth-child({nth}))", cells, it => (it.note?.octave else 0) <= -nth)
   }
 
-  expect tab.count(css(".flag")) == if sheet.closing.phrase == "" { 0 } else { 1 }
+  expect tab.count(css(".flag"))
+    == sheet.notation.count("closing:") + if sheet.closing.phrase == "" { 0 } else { 1 }
+}
+
+test "each closing line is drawn with its wait, its lyrics and its flag" {
+  tab = open_sheet(three_closings)
+  expect tab.texts(css(".cycle-number")) == ["1", "2", "3", "4", "5"]
+  expect tab.texts(in_cycle(1, ".lyric:not(:empty)")).join(" ")
+    == "ta di gi na tom ".repeat(3).trim()
+  expect tab.texts(in_cycle(2, "h2")) == ["Pallavi"]
+  expect beats_of(tab, 4).starts_with("‿ ri ga , / ri sa /")
+  expect [1, 2, 3, 4].map(it => tab.texts(in_cycle(it, ".label")).join(", "))
+    == ["wait ¼, 1, 2, 3", "", "wait 1½, 1 · tisram, 2, 3", "chatusram, wait 1¾, 1, 2, 3"]
+
+  expect tab.count(css(".flag")) == 3 and tab.count(in_cycle(5, ".flag")) == 1
+  expect tab.attribute(in_cycle(2, ".flag ~ button"), "aria-label") == "sa at cycle 2, beat 1"
+  expect tab.attribute(in_cycle(4, ".flag ~ button"), "aria-label") == "ga at cycle 4, beat 1 + ½"
+}
+
+test "flags stand at their own times, in whatever order the closings aim at them" {
+  tab = open_sheet(Sheet {
+    notation: "closing: s begin: now land: 5+1/2\nclosing: r land: 3\nclosing: g land: 5+1/2",
+  })
+
+  flags = [".beat:nth-child(3) .flag", ".anga:nth-of-type(2) .flag", ".flag.missed"]
+  expect flags.map(it => tab.count(in_cycle(1, it))) == [1, 2, 1]
 }
 
 test "the last note takes only its share of a beat that it doesn't fill" {
@@ -224,6 +249,10 @@ const wordy_sheets: List<Sheet> = [
       target: Place { offset: ticks_per_beat * 3 / 4 },
     },
   },
+  three_closings,
+  Sheet {
+    notation: "closing: s land: 2\nclosing: nadai 9 r land: 4\n((,)) nadai 7 g\nclosing: m begin: now land: 4+1/9",
+  },
 ]
 
 test "no word is cut off or touches another, whatever is written, and the beats still line up" {
@@ -243,9 +272,10 @@ test "no word is cut off or touches another, whatever is written, and the beats 
     if tab.count(css(".flag")) == 0 { continue }
 
     // The pennant is a fifth as wide as its pole is high.
-    pole = tab.bounding_box(css(".flag"))
-    flag = BoundingBox { ..pole, width: pole.height / 5.0 }
-    expect not tab.bounding_boxes(css(".label")).any(it => it.overlaps(flag))
+    for pole in tab.bounding_boxes(css(".flag")) {
+      flag = BoundingBox { ..pole, width: pole.height / 5.0 }
+      expect not tab.bounding_boxes(css(".label")).any(it => it.overlaps(flag))
+    }
   }
 }
 

@@ -3,7 +3,7 @@ import page
 import router
 import storage
 import ./rules/own_choices { OwnChoices }
-import ./rules/report { report_on }
+import ./rules/report { report_on, report_on_line }
 import ./rules/sheet { Sheet }
 import ./rules/shelf { Saved, Shelf }
 
@@ -19,6 +19,7 @@ pub live current = @shelf.value.find(@open_id)
 pub live sheet = @current.sheet
 pub live arrangement = @sheet.arrange()
 pub live report = report_on(@sheet.closing, @arrangement.ending, @sheet.tala)
+pub live line_reports = @arrangement.closings.map(it => report_on_line(it, @sheet.tala))
 
 task remember_open_sheet {
   restart on @current.id

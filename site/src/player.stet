@@ -60,6 +60,8 @@ pub fn play_from(time: Int) {
   @starts += 1
 }
 
+pub fn play_from_top_of_cycle(time: Int) { play_from(time - time % library.sheet.tala.ticks()) }
+
 pub fn stop() {
   @is_playing = false
   Speaker.reset()

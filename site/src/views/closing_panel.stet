@@ -155,10 +155,8 @@ view Result() {
 }
 
 view Actions(placement: Placement) {
-  cycle_start = placement.start - placement.start % library.sheet.tala.ticks()
-
   <div class="row actions">
-    <button class="small" on.click={player.play_from(cycle_start)}>
+    <button class="small" on.click={player.play_from_top_of_cycle(placement.start)}>
       <Icon name={icons.play}/>"Hear it"
     </button>
     if placement.outcome is not :lands {

@@ -1,7 +1,7 @@
 import icons { Icon }
 import extra/code_view { CodeField, Mark }
 import ../library
-import ../rules/notation { Problem }
+import ../rules/notation { Problem, Span }
 import ./text_field { TextField }
 
 const most_listed = 5
@@ -46,7 +46,7 @@ pub view NotationPanel() {
       on.edit={library.change(it => it.title = copy value)}
     />
   </label>
-  <div class="editor">
+  <div id="editor" class="editor">
     <CodeField
       key={@replacements}
       id="notation"
@@ -57,7 +57,7 @@ pub view NotationPanel() {
       on.input={save()}
     />
   </div>
-  <Problems problems={@problems} on.pick={go_to(value)}/>
+  <Problems problems={@problems} on.pick={go_to(value.span)}/>
   <dl class="signs">
     for (sign, meaning) in signs key sign {
       <dt><code>{sign}</code></dt>
@@ -66,12 +66,13 @@ pub view NotationPanel() {
   </dl>
 }
 
-// Puts the caret just after the mistake.
-fn go_to(problem: Problem) {
+// Puts the caret just after this part of the text, and scrolls to it.
+pub fn go_to(span: Span) {
   lines = library.sheet.notation.lines()
-  above = lines[..problem.span.line - 1].map(line => "{line}\n").join("")
+  above = lines[..span.line - 1].map(line => "{line}\n").join("")
   Window.focus("notation")
-  Window.place_caret("notation", above + lines[problem.span.line - 1][..problem.span.end])
+  Window.place_caret("notation", above + lines[span.line - 1][..span.end])
+  Window.reveal_row("editor", "{span.line}")
 }
 
 view Problems(problems: [Problem], on.pick: Problem) {

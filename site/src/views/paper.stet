@@ -6,6 +6,7 @@ import ../rules/pitch { kattai, key_name }
 import ../rules/sheet { Sheet }
 import ../rules/tala { Tala }
 import ./beat_box { BeatBox }
+import ./line_reports { LineReports }
 import ./verdict_note { VerdictNote }
 
 live engraving = engrave(library.sheet)
@@ -30,6 +31,7 @@ pub view Paper() {
       style.--angas={sheet.tala.angas.size}
     >
       <Ruler tala={sheet.tala} widths={@engraving.beat_widths}/>
+      <LineReports row={0}/>
       for cycle in @engraving.cycles {
         <CycleRow cycle={cycle} widths={@engraving.beat_widths}/>
       }
@@ -89,5 +91,6 @@ view CycleRow(cycle: Cycle, widths: [Int]) {
         </div>
       }
     </div>
+    <LineReports row={cycle.number}/>
   </section>
 }

@@ -164,7 +164,8 @@ fn spans(outer: BoundingBox, inner: BoundingBox) -> Bool {
   outer.x <= inner.x and inner.x + inner.width <= outer.x + outer.width + 0.5
 }
 
-// Every word is whole, stands over or under its own note alone, and has some room around it.
+// Every word is whole, stands over or under its own note alone, and has some room around it. So has
+// every report.
 fn expect_clear_words(tab: BrowserTab) {
   var boxes = List<BoundingBox>(), words = List<Text>()
   for word in [".label", ".lyric:not(:empty)"] {
@@ -177,6 +178,12 @@ fn expect_clear_words(tab: BrowserTab) {
 
     boxes += found
     words += texts
+  }
+
+  if tab.count(css(".cycles .verdict")) > 0 {
+    expect not tab.overflows_horizontally(css(".cycles .verdict"))
+    boxes += tab.bounding_boxes(css(".cycles .verdict"))
+    words += tab.texts(css(".cycles .verdict strong"))
   }
 
   paper = tab.bounding_box(css(".cycles"))
@@ -274,7 +281,7 @@ test "no word is cut off or touches another, whatever is written, and the beats 
     // The pennant is a fifth as wide as its pole is high.
     for pole in tab.bounding_boxes(css(".flag")) {
       flag = BoundingBox { ..pole, width: pole.height / 5.0 }
-      expect not tab.bounding_boxes(css(".label")).any(it => it.overlaps(flag))
+      expect not tab.bounding_boxes(css(".label, .verdict")).any(it => it.overlaps(flag))
     }
   }
 }

@@ -1,8 +1,8 @@
 import icons { Icon }
 import ../rules/report { Report }
 
-pub view VerdictNote(report: Report, children: view(), ...div) {
-  <div class="verdict" class.missed={not report.is_right()} ...>
+pub view VerdictNote(report: Report, is_compact: Bool = false, children: view(), ...div) {
+  <div class="verdict" class.compact={is_compact} class.missed={not report.is_right()} ...>
     <Icon name={if report.is_right() { icons.circle_check } else { icons.triangle_alert }}/>
     <div>
       if not report.mistakes.is_empty() {
@@ -13,7 +13,7 @@ pub view VerdictNote(report: Report, children: view(), ...div) {
         </ul>
       }
       if report.verdict is some(verdict) {
-        <strong>{verdict.headline}</strong>
+        <strong>{verdict.headline}</strong> " "
         <p>{verdict.detail}</p>
       }
       children()

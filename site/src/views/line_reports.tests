@@ -1,0 +1,156 @@
+import test_tabs { BrowserTab, css, wait }
+import ../helpers { QuietSpeaker, in_cycle, open_sheet, saved_sheet, sheet_a, three_closings }
+import ../rules/sheet { Sheet }
+import ../speaker { Speaker }
+
+with test_tabs
+
+const line_2 = "closing: dpgrs gap: g ,"
+
+fn words_under(tab: BrowserTab, row: Int) -> List<Text> {
+  tab.texts(in_cycle(row, ".verdict :is(li, strong, p)"))
+}
+
+fn count_green(tab: BrowserTab) -> Int { tab.count(css(".paper .verdict:not(.missed)")) }
+fn problem_lines(tab: BrowserTab) -> List<Text> { tab.texts(css(".problems b")) }
+
+test "a report is beneath the row where its last pulse ends, and not the one that it lands on" {
+  tab = open_sheet(sheet_a)
+  expect words_under(tab, 1) == [
+    "Begin at cycle 1, beat 4 + ¼",
+    "Begun there, after a wait of ¼ beat, the closing lands on cycle 2, beat 1.",
+  ]
+  expect tab.count(css(".cycle")) == 2 and tab.count(css(".verdict")) == 1
+  expect count_green(tab) == 1 and problem_lines(tab).is_empty()
+}
+
+test "each closing has its own report, on the screen and in print, and the tab's is at the foot" {
+  tab = open_sheet(three_closings)
+  for is_printing in [false, true] {
+    tab.set_printing(is_printing)
+    expect count_green(tab) == 3
+    expect [1, 2, 3, 4, 5].map(row => words_under(tab, row).size) == [2, 0, 0, 2, 0]
+    expect words_under(tab, 4) == [
+      "Begin at cycle 3, beat 4 + ½",
+      "Begun there, after a wait of 1½ beats, the closing lands on cycle 4, beat 1 + ½.",
+    ]
+    expect tab.texts(css(".paper footer :is(strong, p)")) == [
+      "Begin at cycle 4, beat 4 + ¼",
+      "Begun there, after a wait of 1¾ beats, the closing lands on cycle 5, beat 1.",
+    ]
+    expect tab.is_visible(in_cycle(4, ".verdict"))
+      and tab.is_visible(in_cycle(4, ".verdict button")) != is_printing
+  }
+}
+
+test "a new home pitch changes neither the text nor the rows" {
+  tab = open_sheet(three_closings)
+  before = tab.texts(css(".cycles"))
+  tab.click("Raga and pitch")
+  tab.type("Home pitch", "D4, 2 kattai")
+  expect tab.texts(css(".cycles")) == before
+    and saved_sheet(tab) == Sheet { ..three_closings, home: 62 }
+}
+
+test "a miss is red, and is listed in Write" {
+  set_time_limit(120s)
+  tab = open_sheet(three_closings)
+  tab.type("Notation", three_closings.notation.replace(line_2, "{line_2} begin: now"))
+  expect words_under(tab, 1) == [
+    "Falls short by ¼ beat",
+    "The closing arrives at cycle 1, beat 8 + ¾, and was meant for cycle 2, beat 1. To land, begin at cycle 1, beat 4 + ¼.",
+  ]
+  expect tab.texts(css(".paper h2")) == ["Pallavi (from beat 8 + ¾)"]
+  expect problem_lines(tab) == ["Line 2:", "Line 5:"] and count_green(tab) == 2
+  expect tab.count(in_cycle(2, ".flag.missed")) == 1
+
+  tab.type("Notation", three_closings.notation.replace(line_2, "{line_2} begin: 5"))
+  expect words_under(tab, 1).is_empty() and words_under(tab, 2)[0] == "Overshoots by ¾ beat"
+  expect tab.texts(in_cycle(2, "h2")) == ["Pallavi (from beat 1 + ¾)"] and count_green(tab) == 2
+}
+
+test "a mistyped phrase is stepped over, and its report is red" {
+  tab = open_sheet(Sheet {
+    notation: sheet_a.notation.replace("dpgrs", "da pa ha ri sa").replace(" tom", ""),
+  })
+
+  expect words_under(tab, 1)[..2] == [
+    "Phrase, played three times: “ha” isn't a swara, so it's left out.",
+    "Begin at cycle 1, beat 5",
+  ]
+  expect problem_lines(tab) == ["Line 2:"] and count_green(tab) == 0
+  expect tab.texts(css(".editor .is-marked")) == ["ha"]
+    and tab.texts(in_cycle(2, "h2")) == ["Pallavi"]
+}
+
+test "a report names each part that has a mistake, with its first" {
+  tab = open_sheet(Sheet { notation: "closing: s x y gap: p ) z\n> a b" })
+  expect words_under(tab, 1)[..3] == [
+    "Phrase, played three times: “x” isn't a swara, so it's left out.",
+    "Its lyrics: 1 syllable has no note to go under.",
+    "Gap between: This ) has no ( before it.",
+  ]
+}
+
+test "a closing that's left off has a red report, and nothing to hear" {
+  set_time_limit(120s)
+  tab = open_sheet(sheet_a)
+  for (line, why, cure) in [
+    ("{line_2} land: 9", "This tala has no beat 9", "choose another beat for it"),
+    (
+      "{line_2} land: 1+1/11",
+      "“land: 1+1/11” can't be read",
+      "write a place such as 5 or 1+1/2, with a denominator from 2 to 9",
+    ),
+    (
+      "{line_2} begin: soon",
+      "“begin: soon” can't be read",
+      "write “now”, or a place such as 5 or 1+1/2, with a denominator from 2 to 9",
+    ),
+    ("{line_2} gap: p", "“gap:” is given twice", "take one out"),
+    ("closing: ", "This closing has no phrase", "give it one"),
+  ] {
+    tab.type("Notation", sheet_a.notation.replace(line_2, line))
+    expect tab.texts(in_cycle(1, ".missed :is(strong, p)"))
+      == [why, "The closing is left off the sheet until you {cure}."]
+    expect tab.texts(css(".verdict button")) == ["Go to line 2"]
+      and problem_lines(tab)[0] == "Line 2:"
+    expect tab.texts(in_cycle(1, "h2")) == ["Pallavi (from beat 4)"]
+    expect tab.count(css(".lyric:not(:empty), .flag")) == 0
+  }
+}
+
+test "a closing that's left off is reported even if there's no music above it" {
+  tab = open_sheet(Sheet { notation: "closing:\n{each("", "srgm")}" })
+  expect tab.texts(css(".cycles > .verdict strong")) == ["This closing has no phrase"]
+}
+
+test "a closing can be heard from the top of its cycle, and its notes clicked"
+    with Speaker = QuietSpeaker {} {
+  tab = open_sheet(Sheet { ..three_closings, tempo: 60 })
+  tab.click(css("[aria-label='Closing on line 7'] button", text: "Hear it"))
+  wait(3.6s)
+  expect tab.texts(in_cycle(3, ".round-1.sounding .sign")) == ["sa"]
+
+  tab.click("da at cycle 1, beat 4 + ¼")
+  expect tab.texts(css(".western")) == ["A4"]
+}
+
+test "a report leads to its line, whichever tool is open" {
+  tab = open_sheet(three_closings)
+  tab.click(each("Write", "Closing"))
+  tab.click("Go to line 7")
+  expect tab.is_focused("Notation")
+  tab.press("backspace")
+  expect tab.value("Notation") == three_closings.notation.replace("closing: nadai", "closing nadai")
+}
+
+test "a line that's far down the text is scrolled into view" {
+  padding = "\n".repeat(80)
+  tab = open_sheet(Sheet { notation: "{padding}closing: s begin: now{padding}" })
+  tab.resize(each(1440, 390), 700)
+  tab.click("Closing")
+  tab.click("Go to line 81")
+  line = tab.bounding_box(css(".editor .is-marked"))
+  expect line.overlaps(tab.bounding_box(css(".editor"))) and 0.0 <= line.y < 700.0 - line.height
+}

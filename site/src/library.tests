@@ -7,7 +7,13 @@ with test_tabs
 const one = Saved { id: "1", sheet: Sheet { title: "One", notation: "sa ri", home: 50 } }
 const two = Saved { id: "2", sheet: Sheet { title: "Two", notation: "ga ma pa", tempo: 99 } }
 const three = Saved { id: "3", sheet: Sheet { title: "Three", notation: "da ni", script: :tamil } }
-const sample_names: List<Text> = ["Morning on the Marina", "Vara Veena", "A closing to mend"]
+
+const sample_names: List<Text> = [
+  "Morning on the Marina",
+  "Vara Veena",
+  "A closing to mend",
+  "Three sections, three closings",
+]
 
 // A save as the page's first version wrote it, but with the text of one sheet damaged.
 fn save_with(victim: Saved, damage: fn(Str) -> Text) -> Text {

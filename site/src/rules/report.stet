@@ -44,11 +44,17 @@ pub fn report_on(closing: Closing, ending: Ending, tala: Tala) -> Report? {
   }
 
   verdict = judge(ending, tala)
-  mistakes: List<Mistake> = if unicode.trim(closing.phrase).is_empty() { [] } else { mistakes_in(closing) }
+  mistakes: List<Mistake> = if unicode.trim(closing.phrase).is_empty() {
+    []
+  } else {
+    mistakes_in(closing)
+  }
+
   if verdict is none and mistakes.is_empty() { none } else { Report { verdict, mistakes } }
 }
 
-// It goes beneath `row`, and row 0 is above the first. There's no `start` if the closing is left off.
+// It goes beneath `row`, and row 0 is above the first. There's no `start` if the closing is left
+// off.
 pub data LineReport { span: Span, row: Int, start: Int?, report: Report }
 
 pub fn report_on_line(closed: Closed, tala: Tala) -> LineReport {
@@ -63,7 +69,10 @@ pub fn report_on_line(closed: Closed, tala: Tala) -> LineReport {
     span: closed.line.span,
     row: closed.end.ceil_div(tala.ticks()),
     start: closed.ending.placement()?.start,
-    report: Report { verdict: judge_line(closed.ending, tala), mistakes: mistakes_in(closed.line.closing) },
+    report: Report {
+      verdict: judge_line(closed.ending, tala),
+      mistakes: mistakes_in(closed.line.closing),
+    },
   }
 }
 

@@ -76,4 +76,34 @@ const riddle = Sheet {
   },
 }
 
-pub const all: List<Sheet> = [morning, vara_veena, riddle]
+// Each section ends with a closing line, and the next enters on its landing.
+const three_sections = Sheet {
+  title: "Three sections, three closings",
+  raga: Raga { melakarta: 28, omitted: [:ma, :ni] },
+  tempo: 80,
+  notation: """
+    # Pallavi
+    g , p ,  d , s' ,  d p g r  g , , , |
+    p g r s  r , g , | p , d p  g , , , ||
+    g p d s'  d p g r  s r g p  ,
+    closing: s' d p g r  gap: g ,
+    > ta di gi na tom
+
+    # Anupallavi
+    s , , ,  p , d ,  s' , r' ,  g' , , , |
+    r' s' d p  d , s' , | d p g p  d , , , ||
+    s' , d ,  p , g p  d , s' ,
+    closing: nadai 3 g' r' s' d p  begin: now
+    > ta di gi na tom
+
+    # Charanam
+    g , g ,  p g r s  r , g ,  p , , , |
+    d p g r  g , p , | d , s' ,  d , p , ||
+    g p d ,  p , g ,  r g p ,
+    closing: d , p g r  gap: g ;  land: 1+1/2
+    > tām ta ki ta
+    s ,  , , , ,
+    """,
+}
+
+pub const all: List<Sheet> = [morning, vara_veena, riddle, three_sections]

@@ -4,6 +4,10 @@ import ./samples
 expect samples.all.all(sheet => sheet.arrange().problems.is_empty())
 expect samples.morning.arrange().placement()?.start == 107 * ticks_per_beat / 4
 expect samples.all[2].arrange().placement()?.outcome == some(:short(2 * ticks_per_beat))
+
+expect samples.all[3].arrange().closings.map(it => it.end)
+  == [32, 64, 97].map(it => it * ticks_per_beat / 2)
+
 expect Sheet {}.arrange().ending == :unplaced(:no_phrase)
 
 test "mistakes in the notes and in the bars are listed together, by line" {

@@ -98,6 +98,7 @@ view CellBox(cell: Cell) {
 view Flags(start: Int, ticks: Int) {
   from = @aims.partition_point(it => it.time < start)
   to = @aims.partition_point(it => it.time < start + ticks)
+
   for index, aim in @aims[from..to] key index {
     percent = 100.0 * F64(aim.time - start) / F64(ticks)
     <span

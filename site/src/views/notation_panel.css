@@ -1,4 +1,4 @@
-.editor { --code-min-height: 12rem; --code-max-height: max(12rem, 100dvh - 26.5rem) }
+.editor { --code-min-height: 12rem; --code-max-height: max(12rem, 100dvh - 32rem) }
 
 .problems { display: grid; gap: 0.25rem; margin: 0; padding: 0; list-style: none }
 .problems:empty { position: absolute }

@@ -15,6 +15,10 @@ const signs: List<(Text, Text)> = [
   ("| ||", "check that an anga or a cycle ends"),
   ("> va-ra _", "lyrics, where _ skips a note"),
   ("# Pallavi", "a heading"),
+  ("closing: dpgrs", "a line with a phrase to play three times"),
+  ("  gap: g ,", "on that line, what goes between them"),
+  ("  land: 1+1/2", "where it lands, if not on beat 1"),
+  ("  begin: now", "straight after the music, or at a place"),
 ]
 
 pub view NotationPanel() {

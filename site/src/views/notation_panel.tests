@@ -48,3 +48,11 @@ test "a mistake is marked where it was typed" {
   tab.type("Notation", "sa ri ga\nஸ xa ma")
   expect tab.texts(css(".editor .is-marked")) == ["xa"]
 }
+
+test "the help's closing line can be typed as it stands" {
+  tab = open_tab("/")
+  help = tab.texts(css(".signs dt")).filter(it => it.contains(":"))
+  expect help == ["closing: dpgrs", "gap: g ,", "land: 1+1/2", "begin: now"]
+  tab.type("Notation", "{"s".repeat(15)}\n{help.join(" ")}")
+  expect tab.count(css(".problems li")) == 0 and tab.count(css(".cycle .verdict:not(.missed)")) == 1
+}

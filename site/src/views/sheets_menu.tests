@@ -4,6 +4,8 @@ import ../rules/sheet { Sheet }
 
 with test_tabs
 
+const last_sample = "Three sections, three closings"
+
 test "each sheet keeps its own work, through a reload" {
   tab = open_tab("/")
   choose(tab, "New sheet")
@@ -29,11 +31,12 @@ test "a duplicate can be changed without its original" {
 
 test "a deleted sheet can be brought back, even the last one" {
   tab = open_tab("/")
-  for _ in 0..3 { choose(tab, "Delete this sheet") }
+  for _ in 0..4 { choose(tab, "Delete this sheet") }
   expect listed(tab) == ["Untitled"]
   tab.click(css(".toast:first-of-type button", text: "Undo"))
-  expect listed(tab) == ["Untitled", "A closing to mend"]
-  expect tab.texts(css(".paper .verdict strong")) == ["Falls short by 2 beats"]
+  expect listed(tab) == ["Untitled", last_sample]
+  expect tab.texts(css(".paper .verdict strong"))
+    == ["Begin at cycle 2, beat 4 + ¼", "Begin at cycle 4, beat 4", "Begin at cycle 6, beat 4 + ¼"]
 }
 
 test "opening another sheet stops the music" {
@@ -50,7 +53,7 @@ test "two tabs working in turn lose nothing of each other's" {
   choose(second, "Vara Veena")
   second.type("Title", "Geetham")
   first.type("Title", "Dawn")
-  expect listed(second) == ["Dawn", "Geetham", "A closing to mend"]
+  expect listed(second) == ["Dawn", "Geetham", "A closing to mend", last_sample]
 
   // The field has to follow when the sheet is deleted under it, or it would overwrite the next one.
   choose(first, "Geetham")
@@ -89,7 +92,7 @@ test "typing keeps what another tab saved at the same moment, in another sheet" 
   second.type("Title", "Geetham")
   first.store(:local, "sheets", second.stored(:local, "sheets"), is_heard: false)
   first.type("Title", "Dawn")
-  expect listed(first) == ["Dawn", "Geetham", "A closing to mend"]
+  expect listed(first) == ["Dawn", "Geetham", "A closing to mend", last_sample]
 }
 
 test "typing keeps what another tab saved at the same moment, in the same sheet" {
@@ -106,7 +109,7 @@ test "typing in a sheet that another tab has just deleted brings it back, and ha
   choose(second, "Delete this sheet")
   first.store(:local, "sheets", second.stored(:local, "sheets"), is_heard: false)
   first.type("Title", "Dawn")
-  expect listed(first) == ["Vara Veena", "A closing to mend", "Dawn"]
+  expect listed(first) == ["Vara Veena", "A closing to mend", last_sample, "Dawn"]
   expect first.texts(css("h1")) == ["Dawn"]
 }
 

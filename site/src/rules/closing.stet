@@ -170,6 +170,21 @@ pub spec fn is_on_time(event: Event, placement: Placement) -> Bool {
   }
 }
 
+// Whether the placement describes this score. The music before it is all music, nothing but the
+// closing is played from then until its end, and that's the moment that a third phrase stops.
+pub spec fn is_played_in(placement: Placement, score: Score) -> Bool {
+  score.has_only_music(placement.music_start, placement.music_end)
+    and placement.music_end < placement.end <= score.end
+    and (every event in score.events {
+      event.start + event.ticks <= placement.music_end
+        or placement.end <= event.start
+        or is_on_time(event, placement)
+    })
+    and any event in score.events {
+      event.part == :phrase(3) and event.start + event.ticks == placement.end
+    }
+}
+
 // Adds the closing to the end of the score, after any wait that it needs.
 pub fn Closing.add_to(self, edit score: Score, tala: Tala) -> Placement {
   claim succeeds == (length(@read_phrase().steps) > 0 and @fits(tala))
@@ -198,7 +213,7 @@ pub fn Closing.add_to(self, edit score: Score, tala: Tala) -> Placement {
   // They follow the music in the right order, and each is played when the placement says it is.
   claim if succeeds {
     score.played() == old score.played() + @played(result.start > result.music_end)
-      and (old score.events).is_prefix_of(score.events)
+      and score.extends(old score)
       and every i in (old score.events).size..score.events.size {
         is_on_time(score.events[i], result)
       }
@@ -206,6 +221,8 @@ pub fn Closing.add_to(self, edit score: Score, tala: Tala) -> Placement {
 
   // The end that's reported is the very moment that the third phrase stops.
   claim if succeeds { score.stops_at(:phrase(3), result.end) }
+  claim if succeeds { is_played_in(result, score) }
+  claim score.music() == old score.music()
 
   (phrase, gap) = (@read_phrase().steps, @read_gap().steps)
   placement = @place(tala, score.music_start(), score.end, length(phrase), length(gap))
@@ -219,7 +236,20 @@ pub fn Closing.add_to(self, edit score: Score, tala: Tala) -> Placement {
   score.add(@read_finish().steps, :landing)
   prove score.events[last].part == :phrase(3)
     and score.events[last].start + score.events[last].ticks == placement.end
+  prove score.stops_at(:phrase(3), placement.end)
+  proof is_played_once_added(placement, old score, score)
   placement
+}
+
+proof fn is_played_once_added(placement: Placement, before: Score, after: Score) {
+  require before.has_only_music(placement.music_start, before.end) and after.extends(before)
+  require before.end == placement.music_end and placement.music_end < placement.end <= after.end
+  require every i in before.events.size..after.events.size {
+    is_on_time(after.events[i], placement)
+  }
+
+  require after.stops_at(:phrase(3), placement.end)
+  claim is_played_in(placement, after)
 }
 
 // How much to cut from the music, in place of a wait of more than half a cycle.

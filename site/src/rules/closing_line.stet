@@ -58,9 +58,12 @@ pub fn read_closing(line: Str, number: Size, nadai: Nadai) -> ClosingLine {
 }
 
 // The text runs from the end of the label to the start of the next.
-data Part { label: Label, label_span: Span, text: Text }
+type Part { label: Label, label_span: Span, text: Text }
+  claim Size.of(@label_span.end + @text.size) is not none
 
 fn parts_of(line: Str, number: Size) -> List<Part> {
+  claim every part in result { part.label_span.line == number }
+
   var parts = List<Part>(), rest = line
   for start in reverse 0..line.size {
     label = label_at(rest, start) else continue

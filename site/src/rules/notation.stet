@@ -19,6 +19,8 @@ pub data Step { sound: Sound, pace: Pace = Pace {}, lyric: Text = "" }
 // Where something was typed. Lines count from 1, and `start` and `end` are bytes of that line.
 pub data Span { line: Size, start: Size, end: Size }
 
+spec fn Span.is_within(self, size: Int) -> Bool { @start <= size and @end <= size }
+
 pub data Problem { span: Span, message: Text }
 pub data Heading { time: Int, text: Text, line: Size }
 
@@ -85,6 +87,11 @@ pub fn read_music(text: Str) -> Passage {
   for done, line in lines {
     invariant without_lyrics(reader.passage.steps) == meaning_of_lines(lines[..done])
     invariant reader.nadai == nadai_below(lines[..done]) and reader.brackets.is_empty()
+    invariant reader.line == done + 1
+      and reader.passage.steps.size == meaning_of_lines(lines[..done]).size
+    invariant reader.passage.closings.size == lines[..done].count(is_closing)
+    invariant reader.passage.is_in_order()
+    invariant every it in reader.passage.closings { it.span.line <= done and stands_in(it, lines) }
 
     trimmed = unicode.trim(line)
     if trimmed.strip_prefix("#") is some(heading) {
@@ -112,7 +119,10 @@ pub fn read_phrase(swaras: Str, nadai: Nadai, lyrics: Str = "") -> Passage {
   claim never panics
   claim terminates
   claim without_lyrics(result.steps) == meaning_of_line(tokens_of(swaras), nadai)
+  claim if swaras.is_empty() { result.steps.is_empty() }
+  claim every it in result.problems { it.span.is_within(max(swaras.size, lyrics.size)) }
 
+  prove if swaras.is_empty() { tokens.scan(swaras).first() is none }
   var reader = Reader { nadai }
   reader.add_swaras(swaras)
   reader.add_lyrics(lyrics, lyrics.size)
@@ -144,6 +154,10 @@ fn Reader.add_swaras(edit self, line: Str) {
   claim @nadai == nadai_after(tokens_of(line), old @nadai)
     and @brackets.is_empty()
     and @line == old @line
+  claim @passage.closings == old @passage.closings
+  claim every it in @passage.problems {
+    (old @passage.problems).has(it) or it.span.is_within(line.size)
+  }
 
   @unsung.clear()
   @unsung_closing = none
@@ -152,6 +166,11 @@ fn Reader.add_swaras(edit self, line: Str) {
 
     invariant without_lyrics(@passage.steps)
       == without_lyrics(old @passage.steps) + meaning_of_line(so_far, old @nadai)
+    invariant every span in @brackets { span.is_within(line.size) }
+    invariant every it in @passage.problems {
+      (old @passage.problems).has(it) or it.span.is_within(line.size)
+    }
+
     invariant @nadai == nadai_after(so_far, old @nadai) and @brackets.size == depth_after(so_far)
 
     @add_token(found.token, Span { line: @line, start: found.start, end: found.end })
@@ -190,6 +209,8 @@ fn Reader.add_step(edit self, sound: Sound) {
 fn Reader.add_lyrics(edit self, lyrics: Str, line_size: Size) {
   // Lyrics never change the music.
   claim without_lyrics(@passage.steps) == without_lyrics(old @passage.steps)
+  claim @passage.steps.size == (old @passage.steps).size
+    and @passage.closings == old @passage.closings
 
   sung = syllables(lyrics)
   for index, position in @unsung { @passage.steps[position].lyric = sung.get(index) else break }

@@ -62,7 +62,11 @@ pub fn report_on_line(closed: Closed, tala: Tala) -> LineReport {
 
   // It's shown as right just if it lands, and has no mistake in it.
   claim result.report.is_right() == (lands and is_well_typed(closed.line.closing))
-  claim result.report.verdict == judge_line(closed.ending, tala)
+
+  // It always has a verdict, in the words that the tab's would have.
+  claim result.report.verdict is not none
+  claim closed.ending is :unplaced(:no_phrase)
+    or result.report.verdict == judge(closed.ending, tala)
   claim (result.row - 1) * tala.ticks() < closed.end <= result.row * tala.ticks()
 
   LineReport {

@@ -15,6 +15,7 @@ pub type Score { pub readonly events: List<Event> = [], pub readonly end: Int = 
         == if i + 1 < @events.size { @events[i + 1].start } else { @end }
   }
   claim if @events.is_empty() { @end == 0 } else { @events[0].start == 0 and @end > 0 }
+  claim every event in @events { event.start + event.ticks <= @end }
   // Whatever was written lasts for just the pulse that it was written as.
   claim every event in @events {
     event.part is :wait or event.ticks == event.step.pace.ticks()
@@ -24,6 +25,9 @@ pub fn Score.new() -> Score { Score {} }
 
 // What's played, in order, without its times.
 pub spec fn Score.played(self) -> [(Part, Step)] { @events.map(event => (event.part, event.step)) }
+
+// What's played apart from the closings.
+pub spec fn Score.music(self) -> [(Part, Step)] { @played().filter(it => it.0 is :music) }
 
 pub spec fn played_as(part: Part, steps: [Step]) -> [(Part, Step)] {
   steps.map(step => (part, step))
@@ -38,9 +42,17 @@ pub spec fn Score.stops_at(self, part: Part, time: Int) -> Bool {
     and every event in @events { event.part != part or event.start + event.ticks <= time }
 }
 
+// Whether this is an earlier score, with more after its end.
+pub spec fn Score.extends(self, earlier: Score) -> Bool {
+  earlier.end <= @end
+    and earlier.events.is_prefix_of(@events)
+    and every i in earlier.events.size..@events.size { earlier.end <= @events[i].start }
+}
+
 pub fn Score.add(edit self, steps: [Step], part: Part) {
   claim @end == old @end + length(steps)
   claim @played() == old @played() + played_as(part, steps)
+  claim @music() == old @music() + (if part is :music { played_as(part, steps) } else { [] })
   claim (old @events).is_prefix_of(@events)
   claim every i in (old @events).size..@events.size {
     @events[i].part == part
@@ -58,7 +70,7 @@ pub fn Score.add(edit self, steps: [Step], part: Part) {
 // Fills the time up to `time` with silence.
 pub fn Score.wait_until(edit self, time: Int) {
   require time >= @end
-  claim @end == time
+  claim @end == time and @music() == old @music()
   claim @played() == old @played() + (if time > old @end { silence() } else { [] })
 
   if time == @end { return }

@@ -1,5 +1,5 @@
 // Sets the music in time, with each closing line placed after the section above it.
-import ./closing { Placement }
+import ./closing { is_played_in }
 import ./closing_line { ClosingLine, Fault }
 import ./notation { Passage, Problem, Span, Step, length }
 import ./score { Part, Score, played_as }
@@ -10,22 +10,97 @@ import ./verdict { Verdict, judge_line, left_off }
 // What came of a closing line. `end` is when the music below it goes on.
 pub data Closed { line: ClosingLine, ending: Ending, end: Int }
 
+// The first `count` steps of the music, with each of these closings after the steps above its line.
+pub spec fn woven(music: [Step], closings: [Closed], count: Int) -> [(Part, Step)] {
+  last = closings.last() else return played_as(:music, between(music, 0, count))
+  woven(music, closings[..closings.size - 1], last.line.steps_above)
+    + last.ending.played(last.line.closing)
+    + played_as(:music, between(music, last.line.steps_above, count))
+}
+
+// When those steps end. They count from the last of the closings.
+pub spec fn end_of(music: [Step], closings: [Closed], count: Int) -> Int {
+  last = closings.last() else return length(between(music, 0, count))
+  last.end + length(between(music, last.line.steps_above, count))
+}
+
+spec fn between(music: [Step], from: Int, to: Int) -> [Step] { music.slice(from, to) else [] }
+
+// Whether this is what should come of the line, after music that ends at this time. A closing
+// that's left off takes no time, and the music goes on from the end of any other, even if it
+// missed.
+spec fn Closed.is_true(self, music_end: Int, tala: Tala) -> Bool {
+  @end == (if @ending is :placed(placement) { placement.end } else { music_end })
+    and match @line.faults.first() {
+      some(fault) => @ending == :unplaced(fault.why)
+      none => @ending.is_true(@line.closing, music_end, tala)
+    }
+}
+
+// Whether each of these closings is worked out from the music and the closings above it.
+pub spec fn are_true(closings: [Closed], music: [Step], tala: Tala) -> Bool {
+  every i, it in closings {
+    it.is_true(end_of(music, closings[..i], it.line.steps_above), tala)
+  }
+}
+
+pub spec fn are_played_in(closings: [Closed], score: Score) -> Bool {
+  every it in closings {
+    it.end <= score.end and if it.ending is :placed(placement) { is_played_in(placement, score) }
+  }
+}
+
 pub fn set_in_time(music: Passage, tala: Tala) -> (Score, List<Closed>) {
+  proved require music.is_in_order()
+  claim result.1.map(it => it.line) == music.closings
+  claim result.0.played() == woven(music.steps, result.1, music.steps.size)
+  claim result.0.end == end_of(music.steps, result.1, music.steps.size)
+  claim are_true(result.1, music.steps, tala) and are_played_in(result.1, result.0)
+  claim result.0.music() == played_as(:music, music.steps)
+
   var score = Score(), closings = List<Closed>(), done = 0
-  for line in music.closings {
+  for at, line in music.closings {
+    invariant closings.map(it => it.line) == music.closings[..at]
+    invariant done == if at == 0 { 0 } else { music.closings[at - 1].steps_above }
+    invariant score.played() == woven(music.steps, closings, done)
+    invariant score.end == end_of(music.steps, closings, done)
+    invariant are_true(closings, music.steps, tala) and are_played_in(closings, score)
+    invariant score.music() == played_as(:music, music.steps[..done])
+
     score.add(music.steps[done..line.steps_above], :music)
     done = line.steps_above
-    ending = Ending.placed(add_closing(edit score, line, tala)) catch why { Ending.unplaced(why) }
-    closings.push(Closed { line, ending, end: score.end })
+    prove score.end == end_of(music.steps, closings, done)
+    closed = close(edit score, line, tala)
+    proof stay_true(closings, closed, music.steps, tala)
+    closings.push(closed)
   }
 
   score.add(music.steps[done..], :music)
   (score, closings)
 }
 
-fn add_closing(edit score: Score, line: ClosingLine, tala: Tala) -> Placement {
-  if line.faults.first() is some(fault) { fail fault.why }
-  line.closing.add_to(edit score, tala)
+proof fn stay_true(closings: [Closed], next: Closed, music: [Step], tala: Tala) {
+  require are_true(closings, music, tala)
+  require next.is_true(end_of(music, closings, next.line.steps_above), tala)
+  claim are_true(closings + [next], music, tala)
+
+  prove every i in 0..=closings.size { (closings + [next])[..i] == closings[..i] }
+}
+
+fn close(edit score: Score, line: ClosingLine, tala: Tala) -> Closed {
+  proved require line.closing.finish == ""
+  claim result.line == line and result.end == score.end and result.is_true(old score.end, tala)
+  claim score.played() == old score.played() + result.ending.played(line.closing)
+  claim score.extends(old score) and score.music() == old score.music()
+  claim if result.ending is :placed(placement) { is_played_in(placement, score) }
+
+  ending = if line.faults.first() is some(fault) {
+    Ending.unplaced(fault.why)
+  } else {
+    Ending.placed(line.closing.add_to(edit score, tala)) catch why { Ending.unplaced(why) }
+  }
+
+  Closed { line, ending, end: score.end }
 }
 
 // How much later the closings above a line make whatever is on it.
@@ -36,8 +111,10 @@ pub fn delay_at(line: Size, closings: [Closed]) -> Int {
 
 // Its miss, or every reason that it's left off.
 pub fn Closed.problems(self, tala: Tala) -> List<Problem> {
-  // A closing that doesn't land is always among the problems.
-  claim result.is_empty() == (@ending is :placed(placement) and placement.outcome is :lands)
+  claim if @ending is :placed(placement) { result.is_empty() == (placement.outcome is :lands) }
+
+  // A closing that's rightly left off always has a problem.
+  claim if @ending is :unplaced(_) and @is_true(@end, tala) { not result.is_empty() }
 
   if @ending is :placed(placement) {
     if placement.outcome is :lands { return [] }

@@ -1,11 +1,11 @@
 import json { Json }
 import ./bars
-import ./closing { Closing, Placement, Unplaced, is_on_time, is_truthful }
-import ./notation { Bar, Heading, Problem, length, read_music, read_phrase }
+import ./closing { Closing, Placement, Unplaced, is_on_time, is_played_in, is_truthful }
+import ./notation { Bar, Heading, Problem, Step, length, read_music, read_phrase }
 import ./pitch { Home }
 import ./raga { Raga }
-import ./score { Score, played_as }
-import ./sections { Closed, delay_at, set_in_time }
+import ./score { Part, Score, played_as }
+import ./sections { Closed, are_played_in, are_true, delay_at, end_of, set_in_time, woven }
 import ./swara { Script }
 import ./tala { Tala, adi }
 
@@ -50,34 +50,62 @@ pub fn Sheet.set_home(edit self, home: Home) {
   @home = home
 }
 
-pub fn Sheet.arrange(self) -> Arrangement {
-  spec music = read_music(@notation).steps
-  spec phrase = read_phrase(@closing.phrase, @closing.nadai, lyrics: @closing.lyrics).steps
-  spec gap = read_phrase(@closing.gap, @closing.nadai).steps
+// What a closing adds to the score.
+pub spec fn Ending.played(self, closing: Closing) -> [(Part, Step)] {
+  match self {
+    :placed(placement) => closing.played(placement.start > placement.music_end)
+    :unplaced(_) => []
+  }
+}
 
-  // The score is the typed music and then its closing, with nothing lost, added or out of order.
-  claim result.score.played()
-    == played_as(:music, music) + match result.ending {
-      :placed(placement) => @closing.played(placement.start > placement.music_end)
-      :unplaced(_) => []
-    }
-
-  // The closing is left off only for a reason that's true.
-  claim match result.ending {
-    :placed(_) => not phrase.is_empty() and @closing.fits(@tala)
+// Whether a closing is placed by what was typed, after music that ends at this time, or else is
+// left off for a reason that's true.
+pub spec fn Ending.is_true(self, closing: Closing, music_end: Int, tala: Tala) -> Bool {
+  phrase = read_phrase(closing.phrase, closing.nadai, lyrics: closing.lyrics).steps
+  match self {
+    :placed(placement) => not phrase.is_empty()
+      and closing.fits(tala)
+      and placement.music_end == music_end
+      and placement.phrase == length(phrase)
+      and placement.gap == length(read_phrase(closing.gap, closing.nadai).steps)
+      and is_truthful(placement, closing.target, tala)
+      and closing.begins_as_asked(placement, tala)
     :unplaced(:no_phrase) => phrase.is_empty()
-    :unplaced(:no_such_beat(beat)) => not phrase.is_empty() and @closing.lacks(beat, @tala)
+    :unplaced(:no_such_beat(beat)) => not phrase.is_empty() and closing.lacks(beat, tala)
     :unplaced(_) => false
   }
+}
 
-  // The placement is worked out from what was typed, and describes this very score.
+pub fn Sheet.arrange(self) -> Arrangement {
+  spec passage = read_music(@notation)
+  spec music = passage.steps
+
+  // The score is the typed music, with each closing line in its place, and then the tab's closing.
+  claim result.closings.map(it => it.line) == passage.closings
+  claim result.score.played()
+    == woven(music, result.closings, music.size) + result.ending.played(@closing)
+
+  // Whatever the closings are, none of the music is dropped, repeated or moved past the rest.
+  claim result.score.music() == played_as(:music, music)
+
+  // Every placement is worked out from what was typed, and describes this very score.
+  claim are_true(result.closings, music, @tala) and are_played_in(result.closings, result.score)
+  claim result.ending.is_true(@closing, end_of(music, result.closings, music.size), @tala)
   claim if result.ending is :placed(placement) {
-    placement.music_end == length(music)
-      and placement.phrase == length(phrase)
-      and placement.gap == length(gap)
-      and is_truthful(placement, @closing.target, @tala)
-      and @closing.begins_as_asked(placement, @tala)
-      and every event in result.score.events { is_on_time(event, placement) }
+    is_played_in(placement, result.score) and every i, event in result.score.events {
+      if i < woven(music, result.closings, music.size).size {
+        event.start + event.ticks <= placement.music_end
+      } else {
+        is_on_time(event, placement)
+      }
+    }
+  }
+
+  // A line that leaves its start to the page lands on its target, whatever comes before it.
+  claim every it in result.closings {
+    if it.ending is :placed(placement) and it.line.closing.entry is :calculated {
+      placement.outcome is :lands and it.end % @tala.ticks() == it.line.closing.target.ticks()
+    }
   }
 
   // Nobody is told that a closing lands unless its third phrase's last pulse ends on the target.

@@ -1,6 +1,7 @@
 import ../helpers { sheet_a, three_closings }
 import ./beats { length_text, ticks_per_beat }
 import ./closing { Closing }
+import ./report { report_on_line }
 import ./sheet { Sheet }
 import ./tala { adi }
 
@@ -142,4 +143,44 @@ test "the same slip is reported again after a closing has been placed, and only 
   expect problems(Sheet { notation: "{slip}\n{closing}\n{below}" })
       .count(it => it.contains("This ||"))
     == lines
+}
+
+type Syllables = Int where 0 <= it <= 2
+
+const scraps: List<Text> = [
+  " s",
+  "ஸ ",
+  " ",
+  "\u{a0}",
+  ",",
+  "(",
+  ")",
+  "||",
+  " ha",
+  ":",
+  " nadai 3 ",
+  " gap:",
+  " LAND:",
+  " begin:",
+  " closing:",
+  "now",
+  "1",
+  "9",
+  "+1/2",
+  "+½",
+]
+
+test "whatever a closing line says, its report is green just if Write lists no problem" (
+  picks: List<u8>,
+  syllables: Syllables,
+) {
+  line = "closing:" + picks.map(it => scraps[it % scraps.size]).join("")
+  lines: List<Text> = ["srgm", line, ">{" la".repeat(syllables)}", "pdn"]
+  arrangement = Sheet { notation: lines.join("\n") }.arrange()
+  expect report_on_line(arrangement.closings[0], adi).report.is_right()
+    == arrangement.problems.is_empty()
+  for problem in arrangement.problems {
+    Span { line: number, start, end } = problem.span
+    expect number is 2 | 3 and start < end and lines[number - 1].slice(start, end) is not none
+  }
 }

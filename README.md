@@ -42,13 +42,15 @@ A mistake in a closing line's phrase, gap or lyrics is stepped over, and turns i
 
 ## The rules that it keeps
 
-These are proved for every sheet, of calls that return. The claims are in site/src/rules/. They run from the typed text to what `arrange`, `engrave`, `report_on` and `perform` hand to the page, and none covers a view.
+These are proved for every sheet, of calls that return. The claims are in site/src/rules/. They run from the typed text to what `arrange`, `engrave`, `report_on`, `report_on_line` and `perform` hand to the page, and none covers a view.
 
 - **Note lengths are exact fractions of a beat.** The pulses of every nadai at every speed fill a beat with nothing left over. Each note, comma and rest lasts one pulse of the latest nadai, halved for each open bracket up to three, and begins exactly where the one before it ends. No comma, rest or bracket in a line of swaras is lost or made up, and lyrics never change the music. Which notes a word spells, and which number follows `nadai`, are only tested.
 - **Every complete row holds exactly one cycle.** The nth engraved row is the nth cycle, cut into the tala's angas. Each beat has what's played then, in order, with its signs, octaves, speeds and lyrics. No music is left off the end. Labels, headings, widths and the marks on swaras outside the raga are only tested.
-- **A closing that the page places lands.** The score is the typed music, any wait, the phrase three times with the gap between, and what's played on landing, in that order. The third phrase stops on the target. No closing begins before the music ends, or waits a whole cycle. One is left off only if it has no phrase, or names a beat that the tala doesn't have. If longer gaps are offered, they land it with no wait, and change nothing but the gap and the choice of where to begin. That the gap keeps its own notes, and that the button does no more than this, are only tested.
-- **A closing that misses is reported with the exact shortfall or excess.** It's said to land just when its third phrase stops on the target. Otherwise the headline says which way it misses and how far it is from the nearest landing, in figures that read back as exactly that length. The report ends with a start that would land. The rest of its wording, and the sum under the wheel, are only tested.
-- **A closing with a mistake in it is never reported as simply right.** If the reader finds a mistake in any of its fields, and the phrase isn't blank, the report has a warning, beside any verdict on the notes that could be read. Which fields the warning names, and what counts as a mistake, are only tested.
+- **Closings never drop, overlap or reorder the music.** The score is the typed music, with each closing line just after the music above it, and then the tab's closing. A closing is any wait, the phrase three times with the gap between, and for the tab's, what's played on landing. What follows a line's closing begins exactly where its third phrase stops, even if it missed, and one that's left off takes no time. Each line starts from the music's nadai, and doesn't change it. Telling a closing line from others, reading its parts, places and lyrics, and moving later bars and headings are only tested.
+- **A closing that the page places lands,** whatever comes before it. The third phrase stops on the target. No closing begins before the music above it ends, or waits a whole cycle. One is left off only if it has no phrase, names a beat that the tala doesn't have, or is a line in which the reader found a part given twice or a place that it couldn't read. If longer gaps are offered in the tab, they land it with no wait, and change nothing but the gap and the choice of where to begin. That the gap keeps its own notes, and that the button does no more than this, are only tested.
+- **A closing that misses is reported with the exact shortfall or excess.** It's said to land just when its third phrase stops on the target. Otherwise the headline says which way it misses and how far it is from the nearest landing, in figures that read back as exactly that length. The report ends with a start that would land. The rest of its wording, and the sum under the wheel, are only tested. A closing line that misses or is left off gives Write a problem, though that it's listed, and on which line, are only tested.
+- **A cut that's offered leaves no wait,** and takes only music from since the last placed closing. The report gives its exact length and the new start. When one is offered is only tested.
+- **A closing with a mistake in it is never reported as simply right.** If the reader finds a mistake in any of its fields, and the phrase isn't blank, the report has a warning, beside any verdict on the notes that could be read. A closing line's report is green just when it lands and its phrase, gap and lyrics have no mistake, and it's given the row where it ends. Which fields the warning names, and what counts as a mistake, are only tested.
 - **Changing the home pitch never alters the written syllables.** `set_home` changes nothing else in the sheet, the rows are engraved just the same, and every note's pitch moves by the same interval. That the page's field does no more than this is only tested.
 - The melody that's handed to the player has every note of the score and no other, at its time and pitch, held through its commas.
 - A note's Western letter is as many letters above sa's as the swara is above sa. With its octave and its count of sharps or flats, it gives the pitch that's played. Every scale rises from sa to ni. Which kind of each swara a raga has, that the pitch follows it, and writing the name out are only tested.
@@ -56,21 +58,21 @@ These are proved for every sheet, of calls that return. The claims are in site/s
 
 Reading the notation is also proved to end without a panic, whatever is typed. Elsewhere, an index or a sum that the compiler can't prove safe is checked as the page runs.
 
-The rest is only tested. That includes two rules that must always hold: older saves and files still open, with damage to one sheet never costing another, and no label or lyric is printed over another.
+The rest is only tested. That includes two rules that must always hold: older saves and files still open, with damage to one sheet never costing another, and no label, lyric or report is printed over another.
 
-- **Against plain models, on generated input or on every small case:** the reading of words, lyrics and headings, the check of a single bar, every word of the report on a placed closing, the 72 scales, the claps, the MIDI file's notes, and a save that's damaged or cut short at each byte.
+- **Against plain models, on generated input or on every small case:** the reading of words, lyrics and headings, the check of a single bar, every word of the report on a placed closing, the notes, headings and reports of a sheet with many closing lines, the 72 scales, the claps, the MIDI file's notes, and a save that's damaged or cut short at each byte.
 - **On chosen examples:** several bars that are out, the janyas, all names, the drone, and the files.
-- **On the page, in Chromium:** every sign, dot, speed line, lyric and label of four sheets is read back and compared with its engraving. Labels and lyrics are measured on seven crowded sheets, at two widths and in print, to see that they're whole and apart. The wheel, the piano, the reports, the controls and saving, also from two tabs at once, are compared with answers worked out by hand. The tests check which frequencies are asked for and when, but nothing tests how they sound, or how Tamil looks.
+- **On the page, in Chromium:** every sign, dot, speed line, lyric and label of six sheets is read back and compared with its engraving. Labels, lyrics and the reports between rows are measured on nine crowded sheets, at two widths and in print, to see that they're whole and apart. The wheel, the piano, the reports, the controls and saving, also from two tabs at once, are compared with answers worked out by hand. The tests check which frequencies are asked for and when, but nothing tests how they sound, or how Tamil looks.
 
 ## Choices where the brief is silent
 
 - The landing is the moment just after the third phrase. For a closing whose own last note falls on the beat, put that note at the start of the gap, and in "Played on landing".
 - A miss is measured to the nearest time that the target comes round after the closing has begun. Half a cycle either way counts as a shortfall.
-- Bars are checked in the music alone. In a closing's fields they're passed over, since the phrase falls at three different places.
+- Bars are checked in the music alone. In a closing's fields and on its line they're passed over, since the phrase falls at three different places.
 - Each of a closing's fields starts from the closing's own nadai, whatever the music or another field ended in.
-- A closing line's `gap:`, `land:` and `begin:` have to begin a word, so `ggap:` is a mistake and adds no note. A place may also use ½, ⅓, ⅔, ¼ and ¾, as the reports do.
+- A closing line's `gap:`, `land:` and `begin:` have to begin a word, so `ggap:` is a mistake and adds no note. A place may also use ½, ⅓, ⅔, ¼ and ¾, as the reports do. A second `closing:` on the line counts as a part given twice.
 - A closing line has one line of lyrics. A second is a problem on its own line, as it is under any music.
-- The report on a closing that's left off is beneath the row where the music above it ends, or above the first row if there's no such music. It gives the first reason, and Write lists them all.
+- The report on a closing that's left off is beneath the row where the music above it ends, or above the first row if there's no such music. It gives one reason, and Write lists them all. It has no **Hear it**.
 - A bar that's out by just as much as the one before it isn't reported again, unless a closing has been placed between them.
 - Syllables to spare in a closing's lyrics count as a mistake in that field.
 - The time between the music and the closing is silent, and is drawn hatched.
@@ -88,7 +90,7 @@ The rest is only tested. That includes two rules that must always hold: older sa
 
 ## The code
 
-site/src/rules/ has no vars or views. `notation` reads the text into steps, `score` sets them in time, `closing` adds the ending, `layout` cuts the rows, and `engraving` decides what's drawn. `report` says how the closing went, `salvage` finds the sheets in a damaged save, and `own_choices` remembers one's own tala and scale. `meaning`, `numerals` and `depiction` are never built. They say, for the claims, what the notation means, how a number reads and what a drawn row has to show, so keep them apart from the code that they judge. `library`, `player` and `speaker` hold the state, and views/ draws it.
+site/src/rules/ has no vars or views. `notation` reads the text into steps, `closing_line` reads a closing's line, `score` sets steps in time, `closing` adds a closing, `sections` puts each line's in its place, `layout` cuts the rows, and `engraving` decides what's drawn. `report` says how each closing went, `salvage` finds the sheets in a damaged save, and `own_choices` remembers one's own tala and scale. `meaning`, `numerals` and `depiction` are never built. They say, for the claims, what the notation means, how a number reads and what a drawn row has to show, so keep them apart from the code that they judge. `library`, `player` and `speaker` hold the state, and views/ draws it.
 
 The page uses Stet's look, icons, tabs, menus, toasts, tooltips, shortcuts, list keys, file button, code field and divider. It leaves these parts:
 

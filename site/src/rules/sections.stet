@@ -83,6 +83,9 @@ proof fn stay_true(closings: [Closed], next: Closed, music: [Step], tala: Tala) 
   require are_true(closings, music, tala)
   require next.is_true(end_of(music, closings, next.line.steps_above), tala)
   claim are_true(closings + [next], music, tala)
+
+  // A closing depends only on those above it, and one more at the end changes none of them.
+  prove every i in 0..=closings.size { (closings + [next])[..i] == closings[..i] }
 }
 
 fn close(edit score: Score, line: ClosingLine, tala: Tala) -> Closed {

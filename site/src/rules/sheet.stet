@@ -172,7 +172,10 @@ pub fn Ending.placement(self) -> Placement? {
 
 // Every closing that's on the sheet, in order.
 pub fn Arrangement.placements(self) -> List<Placement> {
-  claim every it in @closings { if it.ending is :placed(placement) { result.has(placement) } }
+  claim every it in @closings {
+    if it.ending is :placed(placement) { result.has(placement) }
+  }
+
   claim if @ending is :placed(placement) { result.has(placement) }
   claim every placement in result {
     @ending == :placed(placement) or any it in @closings { it.ending == :placed(placement) }

@@ -17,6 +17,7 @@ It's written in Stet, whose pages are experimental. It has been tried only in Ch
 - **Your latest own tala and scale** stay in their lists while you try known ones, until you open another sheet or reload the page.
 - **Closing** takes a phrase, the gap between its three playings, and the beat to land on. Let the page choose the start, or choose one yourself and see by how much it misses. While any of its fields has a mistake, the report is red, and names each such field and its first mistake. Its figures are then those of the notes that could be read.
 - **Close each section** with a `closing:` line in Write. It's placed and judged as the Closing tab's is, which still comes last, and the music below goes on the moment that its third phrase stops. Its report is beneath the row where it ends, with **Hear it** and a button that goes to its line. A miss is also among Write's problems.
+- **Misses, waits and cuts are counted in pulses,** as in "Falls short by 5 pulses in nadai 4" and the label "wait 29 pulses". A pulse is what one comma would last just after the music above the closing, outside any brackets. So it's in the music's nadai there, and not the Closing tab's, a phrase's or a gap's. Places, the sum under the wheel, the messages about bars and a clicked note's length are in beats, and the tab's offer of longer gaps counts the gap's own commas.
 - **A closing that waits more than half a cycle** to land also says how much to cut from the music instead, if there's that much since the last closing.
 - **Click a note** to hear it and see its Western name. The arrow keys go on to the next. **Play**, or Ctrl+Enter, plays the sheet with claps and a drone.
 - **Sheets** has your pieces and four samples. A reloaded tab comes back to its own sheet. A new tab, or one whose sheet has gone, opens the last that any tab opened. **Export** prints one, or saves it as MIDI or as a file for **Open**.
@@ -68,6 +69,8 @@ The rest is only tested. That includes two rules that must always hold: older sa
 
 - The landing is the moment just after the third phrase. For a closing whose own last note falls on the beat, put that note at the start of the gap, and in "Played on landing".
 - A miss is measured to the nearest time that the target comes round after the closing has begun. Half a cycle either way counts as a shortfall.
+- A miss, a wait or a cut isn't always a whole number of pulses, as after brackets or when nadais are mixed. It's never rounded, since a miss has to be exact, so it may read "1⅔ pulses" or "½ pulse". Plain commas alone can't mend that.
+- A `nadai` after the music's last note counts, since a comma typed there would follow it. A cut is counted in that nadai too, even if it reaches back into notes of another.
 - Bars are checked in the music alone. In a closing's fields and on its line they're passed over, since the phrase falls at three different places.
 - Each of a closing's fields starts from the closing's own nadai, whatever the music or another field ended in.
 - A closing line's `gap:`, `land:` and `begin:` have to begin a word, so `ggap:` is a mistake and adds no note. A place may also use ½, ⅓, ⅔, ¼ and ¾, as the reports do. A second `closing:` on the line counts as a part given twice.

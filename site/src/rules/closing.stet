@@ -38,6 +38,9 @@ pub type Unplaced =
 pub data Placement {
   music_start: Int,
   music_end: Int,
+
+  // The nadai that the music ends in. The wait, and any miss or cut, are counted in its pulses.
+  music_nadai: Nadai,
   phrase: Int,
   gap: Int,
   start: Int,
@@ -105,6 +108,7 @@ fn Closing.place(
   tala: Tala,
   music_start: Int,
   music_end: Int,
+  music_nadai: Nadai,
   phrase: Int,
   gap: Int,
 ) -> Placement {
@@ -113,6 +117,7 @@ fn Closing.place(
   claim if succeeds {
     result.music_start == music_start
       and result.music_end == music_end
+      and result.music_nadai == music_nadai
       and result.phrase == phrase
       and result.gap == gap
       and is_truthful(result, @target, tala)
@@ -132,7 +137,18 @@ fn Closing.place(
   end = start + whole
   intended = landing.intended_time(start, end, target, cycle)
   outcome = landing.outcome(end, intended)
-  Placement { music_start, music_end, phrase, gap, start, end, intended, right_start, outcome }
+  Placement {
+    music_start,
+    music_end,
+    music_nadai,
+    phrase,
+    gap,
+    start,
+    end,
+    intended,
+    right_start,
+    outcome,
+  }
 }
 
 // A tala that has been shortened may have lost the beat, and no other beat can stand in for it.
@@ -142,10 +158,10 @@ fn ticks_within(place: Place, tala: Tala) -> Int {
 }
 
 // What a closing plays, in order.
-pub spec fn Closing.played(self, has_wait: Bool) -> [(Part, Step)] {
+pub spec fn Closing.played(self, placement: Placement) -> [(Part, Step)] {
   phrase = read_phrase(@phrase, @nadai, lyrics: @lyrics).steps
   gap = played_as(:gap, read_phrase(@gap, @nadai).steps)
-  (if has_wait { silence() } else { [] })
+  (if placement.start > placement.music_end { silence(placement.music_nadai) } else { [] })
     + played_as(:phrase(1), phrase)
     + gap
     + played_as(:phrase(2), phrase)
@@ -186,7 +202,7 @@ pub spec fn is_played_in(placement: Placement, score: Score) -> Bool {
 }
 
 // Adds the closing to the end of the score, after any wait that it needs.
-pub fn Closing.add_to(self, edit score: Score, tala: Tala) -> Placement {
+pub fn Closing.add_to(self, edit score: Score, music_nadai: Nadai, tala: Tala) -> Placement {
   claim succeeds == (length(@read_phrase().steps) > 0 and @fits(tala))
   claim if fails { identical(score, old score) }
   claim not (fails Unplaced.given_twice(_)) and not (fails Unplaced.unreadable(..))
@@ -198,6 +214,7 @@ pub fn Closing.add_to(self, edit score: Score, tala: Tala) -> Placement {
   claim if succeeds {
     result.music_start == old score.music_start()
       and result.music_end == old score.end
+      and result.music_nadai == music_nadai
       and is_truthful(result, @target, tala)
   }
 
@@ -212,7 +229,7 @@ pub fn Closing.add_to(self, edit score: Score, tala: Tala) -> Placement {
 
   // They follow the music in the right order, and each is played when the placement says it is.
   claim if succeeds {
-    score.played() == old score.played() + @played(result.start > result.music_end)
+    score.played() == old score.played() + @played(result)
       and score.extends(old score)
       and every i in (old score.events).size..score.events.size {
         is_on_time(score.events[i], result)
@@ -225,8 +242,8 @@ pub fn Closing.add_to(self, edit score: Score, tala: Tala) -> Placement {
   claim score.music() == old score.music()
 
   (phrase, gap) = (@read_phrase().steps, @read_gap().steps)
-  placement = @place(tala, score.music_start(), score.end, length(phrase), length(gap))
-  score.wait_until(placement.start)
+  placement = @place(tala, score.music_start(), score.end, music_nadai, length(phrase), length(gap))
+  score.wait_until(placement.start, music_nadai)
   score.add(phrase, :phrase(1))
   score.add(gap, :gap)
   score.add(phrase, :phrase(2))
@@ -269,6 +286,7 @@ pub proof fn a_cut_leaves_no_wait(closing: Closing, tala: Tala, before: Placemen
     tala,
     before.music_start,
     before.music_end - cut,
+    before.music_nadai,
     before.phrase,
     before.gap,
   ) returns after {

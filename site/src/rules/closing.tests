@@ -1,4 +1,4 @@
-import ./beats { length_text, ticks_per_beat }
+import ./beats { length_text, ticks_per_beat, usual_nadai }
 import ./notation { read_music }
 import ./tala { adi }
 
@@ -13,7 +13,7 @@ fn music_of(pulses: Int) -> Score {
 
 fn placed(closing: Closing, pulses: Int, tala: Tala = adi) -> Placement {
   var score = music_of(pulses)
-  closing.add_to(edit score, tala)
+  closing.add_to(edit score, usual_nadai, tala)
 }
 
 fn begins(closing: Closing, pulses: Int, tala: Tala = adi) -> Text {
@@ -58,7 +58,7 @@ expect placed(Closing { ..fives, target: Place { beat: 9 } }, 0) fails Unplaced.
 
 test "the phrase is played three times, with the gap between and the finish on the target" {
   var score = music_of(1)
-  _ = Closing { phrase: "g r", gap: "p", finish: "s" }.add_to(edit score, adi)
+  _ = Closing { phrase: "g r", gap: "p", finish: "s" }.add_to(edit score, usual_nadai, adi)
   heard = score.events.map(it => if it.step.sound is :note(note) { note.swara.name } else { "_" })
   expect heard.join(" ") == "sa _ ga ri pa ga ri pa ga ri sa"
   expect score.events.last()?.start == adi.ticks()

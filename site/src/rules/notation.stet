@@ -34,6 +34,9 @@ pub data Passage {
   bars: List<Bar> = [],
   closings: List<ClosingLine> = [],
   problems: List<Problem> = [],
+
+  // The nadai at its end, which may have been set after its last step.
+  nadai: Nadai = usual_nadai,
 }
 
 // Whether the closings are in the order of their lines, and each stands within the music.
@@ -55,7 +58,6 @@ pub fn length(steps: [Step]) -> Int {
 
 type Reader {
   passage: Passage = Passage {},
-  nadai: Nadai,
   time: Int = 0,
   line: Size = 1,
 
@@ -77,16 +79,17 @@ pub fn read_music(text: Str) -> Passage {
   claim never panics
   claim terminates
   claim without_lyrics(result.steps) == meaning_of_lines(text.lines())
+  claim result.nadai == nadai_below(text.lines())
 
   // Every closing line is read once, where it stands.
   claim result.closings.size == text.lines().count(is_closing) and result.is_in_order()
   claim every closing in result.closings { stands_in(closing, text.lines()) }
 
-  var reader = Reader { nadai: usual_nadai }
+  var reader = Reader {}
   lines = text.lines()
   for done, line in lines {
     invariant without_lyrics(reader.passage.steps) == meaning_of_lines(lines[..done])
-    invariant reader.nadai == nadai_below(lines[..done]) and reader.brackets.is_empty()
+    invariant reader.passage.nadai == nadai_below(lines[..done]) and reader.brackets.is_empty()
     invariant reader.line == done + 1
       and reader.passage.steps.size == meaning_of_lines(lines[..done]).size
     invariant reader.passage.closings.size == lines[..done].count(is_closing)
@@ -123,7 +126,7 @@ pub fn read_phrase(swaras: Str, nadai: Nadai, lyrics: Str = "") -> Passage {
   claim every it in result.problems { it.span.is_within(max(swaras.size, lyrics.size)) }
 
   prove if swaras.is_empty() { tokens.scan(swaras).first() is none }
-  var reader = Reader { nadai }
+  var reader = Reader { passage: Passage { nadai } }
   reader.add_swaras(swaras)
   reader.add_lyrics(lyrics, lyrics.size)
   reader.passage
@@ -140,7 +143,7 @@ fn Reader.add_heading(edit self, text: Str) {
 }
 
 fn Reader.add_closing(edit self, line: Str) {
-  read = read_closing(line, @line, @nadai)
+  read = read_closing(line, @line, @passage.nadai)
   @passage.problems += read.mistakes
   @unsung.clear()
   @unsung_closing = @passage.closings.size
@@ -150,8 +153,8 @@ fn Reader.add_closing(edit self, line: Str) {
 fn Reader.add_swaras(edit self, line: Str) {
   require @brackets.is_empty()
   claim without_lyrics(@passage.steps)
-    == without_lyrics(old @passage.steps) + meaning_of_line(tokens_of(line), old @nadai)
-  claim @nadai == nadai_after(tokens_of(line), old @nadai)
+    == without_lyrics(old @passage.steps) + meaning_of_line(tokens_of(line), old @passage.nadai)
+  claim @passage.nadai == nadai_after(tokens_of(line), old @passage.nadai)
     and @brackets.is_empty()
     and @line == old @line
   claim @passage.closings == old @passage.closings
@@ -165,13 +168,14 @@ fn Reader.add_swaras(edit self, line: Str) {
     spec so_far = tokens_of(line)[..done]
 
     invariant without_lyrics(@passage.steps)
-      == without_lyrics(old @passage.steps) + meaning_of_line(so_far, old @nadai)
+      == without_lyrics(old @passage.steps) + meaning_of_line(so_far, old @passage.nadai)
     invariant every span in @brackets { span.is_within(line.size) }
     invariant every it in @passage.problems {
       (old @passage.problems).has(it) or it.span.is_within(line.size)
     }
 
-    invariant @nadai == nadai_after(so_far, old @nadai) and @brackets.size == depth_after(so_far)
+    invariant @passage.nadai == nadai_after(so_far, old @passage.nadai)
+      and @brackets.size == depth_after(so_far)
 
     @add_token(found.token, Span { line: @line, start: found.start, end: found.end })
   }
@@ -194,14 +198,14 @@ fn Reader.add_token(edit self, token: Token, span: Span) {
     }
     :slower => if @brackets.pop() is none { @report(span, "This ) has no ( before it.") }
     :bar(is_double) => @passage.bars.push(Bar { time: @time, is_double, span })
-    :nadai(nadai) => @nadai = nadai
+    :nadai(nadai) => @passage.nadai = nadai
     :mistake(message) => @report(span, message)
   }
 }
 
 fn Reader.add_step(edit self, sound: Sound) {
   if sound is :note(_) { @unsung.push(@passage.steps.size) }
-  pace = Pace { nadai: @nadai, speed: min(@brackets.size, max_speed) }
+  pace = Pace { nadai: @passage.nadai, speed: min(@brackets.size, max_speed) }
   @passage.steps.push(Step { sound, pace })
   @time += pace.ticks()
 }

@@ -1,3 +1,4 @@
+import ./beats { Nadai, Pace }
 import ./notation { Step, length }
 
 // What an event belongs to. All but the first are parts of the closing.
@@ -33,8 +34,10 @@ pub spec fn played_as(part: Part, steps: [Step]) -> [(Part, Step)] {
   steps.map(step => (part, step))
 }
 
-// A wait is played as one long rest.
-pub spec fn silence() -> [(Part, Step)] { [(Part.wait, Step { sound: :rest })] }
+// A wait is played as one long rest, at the pace that it's counted in.
+pub spec fn silence(nadai: Nadai) -> [(Part, Step)] {
+  [(Part.wait, Step { sound: :rest, pace: Pace { nadai } })]
+}
 
 // Whether the last of this part's events ends at this time.
 pub spec fn Score.stops_at(self, part: Part, time: Int) -> Bool {
@@ -68,13 +71,14 @@ pub fn Score.add(edit self, steps: [Step], part: Part) {
 }
 
 // Fills the time up to `time` with silence.
-pub fn Score.wait_until(edit self, time: Int) {
+pub fn Score.wait_until(edit self, time: Int, nadai: Nadai) {
   require time >= @end
   claim @end == time and @music() == old @music()
-  claim @played() == old @played() + (if time > old @end { silence() } else { [] })
+  claim @played() == old @played() + (if time > old @end { silence(nadai) } else { [] })
 
   if time == @end { return }
-  @events.push(Event { start: @end, ticks: time - @end, step: Step { sound: :rest }, part: :wait })
+  step = Step { sound: :rest, pace: Pace { nadai } }
+  @events.push(Event { start: @end, ticks: time - @end, step, part: :wait })
   @end = time
 }
 

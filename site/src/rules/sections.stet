@@ -98,7 +98,9 @@ fn close(edit score: Score, line: ClosingLine, tala: Tala) -> Closed {
   ending = if line.faults.first() is some(fault) {
     Ending.unplaced(fault.why)
   } else {
-    Ending.placed(line.closing.add_to(edit score, tala)) catch why { Ending.unplaced(why) }
+    Ending.placed(line.closing.add_to(edit score, line.closing.nadai, tala)) catch why {
+      Ending.unplaced(why)
+    }
   }
 
   Closed { line, ending, end: score.end }

@@ -69,6 +69,28 @@ test "a line is offered the same cut as the tab" {
     == "Begun there, after a wait of 7¼ beats, the closing lands on cycle 3, beat 1. Or cut ¾ beat from the music before it, and begin at cycle 1, beat 4 + ¼."
 }
 
+test "a closing and its wait have the nadai that a comma would, just after the music above" {
+  (music, nadai) = each(
+    ("", 4),
+    ("nadai 5 srgmp", 5),
+    ("nadai 7 s (r g)", 7),
+    ("s (r nadai 5 g", 5),
+    ("srgm nadai 3", 3),
+    ("srgm\nnadai 3\n# nadai 5\n> nadai 7", 3),
+    ("nadai 3 s\nclosing: nadai 5 r gap: nadai 7 g", 3),
+    ("nadai 3 s\nclosing: nadai 5 r land: 9", 3),
+  )
+
+  sheet = each(
+    Sheet { notation: "{music}\nclosing: nadai 9 s\nnadai 2 s" },
+    Sheet { notation: music, closing: Closing { phrase: "s", nadai: 9 } },
+  )
+
+  arrangement = sheet.arrange()
+  expect arrangement.placements().last()?.music_nadai == nadai
+  expect arrangement.score.events.last_where(it => it.part is :wait)?.step.pace.nadai == nadai
+}
+
 test "a cut never reaches back into the last closing that was placed" {
   between = each("s", "s\nclosing:")
   sheet = Sheet { notation: "closing: srgm land: 5\n{between}\nclosing: dpgrs gap: g ," }

@@ -53,7 +53,7 @@ pub fn Sheet.set_home(edit self, home: Home) {
 // What a closing adds to the score.
 pub spec fn Ending.played(self, closing: Closing) -> [(Part, Step)] {
   match self {
-    :placed(placement) => closing.played(placement.start > placement.music_end)
+    :placed(placement) => closing.played(placement)
     :unplaced(_) => []
   }
 }
@@ -146,7 +146,7 @@ pub proof fn longer_gaps_leave_no_wait(
 fn arrange(notation: Str, closing: Closing, tala: Tala) -> Arrangement {
   music = read_music(notation)
   var (score, closings) = set_in_time(music, tala)
-  ending = Ending.placed(closing.add_to(edit score, tala)) catch why { Ending.unplaced(why) }
+  ending = Ending.placed(closing.add_to(edit score, music.nadai, tala)) catch why { Ending.unplaced(why) }
   headings = music.headings.map(it => Heading { ..it, time: it.time + delay_at(it.line, closings) })
   problems = music.problems
     + closings.flat_map(it => it.problems(tala))

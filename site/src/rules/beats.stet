@@ -97,3 +97,11 @@ pub fn length_text(ticks: Int) -> Text {
   noun = if 0 < ticks <= ticks_per_beat { "beat" } else { "beats" }
   "{number_text(ticks)} {noun}"
 }
+
+// Writes a length as "5 pulses". It's never rounded, so it may be "1⅔ pulses" or "½ pulse".
+pub fn pulses_text(ticks: Int, nadai: Nadai) -> Text {
+  // A length has as many pulses as `nadai` of those lengths have beats.
+  scaled = ticks * nadai
+  noun = if 0 < scaled <= ticks_per_beat { "pulse" } else { "pulses" }
+  "{number_text(scaled)} {noun}"
+}

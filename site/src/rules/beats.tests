@@ -4,6 +4,13 @@ expect length_text(Pace { nadai: 7, speed: 3 }.ticks()) == "1/56 beat"
 expect length_text(Pace {}.ticks() * 10) == "2½ beats"
 expect number_text(ticks_per_beat * 29 / 12) == "2\u{a0}5/12"
 
+expect pulses_text(ticks_per_beat * 5 / 4, 4) == "5 pulses"
+expect pulses_text(ticks_per_beat / 3, 3) == "1 pulse"
+expect pulses_text(ticks_per_beat * 191, 9) == "1719 pulses"
+expect pulses_text(ticks_per_beat * 5 / 12, 4) == "1⅔ pulses"
+expect pulses_text(Pace { speed: 1 }.ticks(), 4) == "½ pulse"
+expect pulses_text(1, 1) == "1/20160 pulse"
+
 test "pulses of different nadais add up exactly" {
   total = Pace { nadai: 3 }.ticks() + Pace { nadai: 5 }.ticks() + Pace { nadai: 7 }.ticks()
   expect number_text(total) == "71/105"

@@ -1,6 +1,6 @@
 // Turns the rows into what's drawn: signs, dots, lines, lyrics and labels, and the room they need.
 import unicode
-import ./beats { Speed, nadai_name, number_text, ticks_per_beat, usual_nadai }
+import ./beats { Speed, nadai_name, pulses_text, ticks_per_beat, usual_nadai }
 import ./depiction { angas_add_up, depicts, drawn_time, shows_beat, shows_cycle }
 import ./layout { Piece, Row, filled, is_cycle }
 import ./notation { Heading }
@@ -146,7 +146,9 @@ fn Engraver.cell(self, piece: Piece, score: Score) -> Cell {
   }
 
   if event.part is :wait {
-    if start == event.start { cell.label = "wait {number_text(event.ticks)}" }
+    if start == event.start {
+      cell.label = "wait {pulses_text(event.ticks, event.step.pace.nadai)}"
+    }
   } else if start > event.start {
     cell.sign = tie
   } else {

@@ -23,7 +23,7 @@ expect cells(Sheet { notation: "g m", raga: Raga { omitted: [:ma] } }).map(it =>
 expect labels(Sheet { notation: "s nadai 5 r g nadai 4 m" }) == ["khandam", "chatusram"]
 
 expect labels(Sheet { notation: "nadai 3 s", closing: Closing { phrase: "s r", nadai: 3 } })
-  == ["tisram", "wait 5⅔", "1", "2", "3"]
+  == ["tisram", "wait 17 pulses", "1", "2", "3"]
 
 test "a heading inside a cycle says where it begins" {
   sheet = Sheet { notation: "# A\nsrgm p\n# B\ndns\n# C\ns", tala: two_beats }

@@ -45,7 +45,7 @@ test "the music goes on from a closing that falls short, and the later closings 
   sheet = with_line_2(three_closings, "closing: dpgrs gap: g , begin: now")
   expect pallavi(sheet) == "cycle 1, beat 8 + ¾"
   expect problems(sheet) == [
-    "2: Falls short by ¼ beat. The closing arrives at cycle 1, beat 8 + ¾, and was meant for cycle 2, beat 1. To land, begin at cycle 1, beat 4 + ¼.",
+    "2: Falls short by 1 pulse in nadai 4. The closing arrives at cycle 1, beat 8 + ¾, and was meant for cycle 2, beat 1. To land, begin at cycle 1, beat 4 + ¼.",
     "5: This || comes ¼ beat before the cycle ends.",
   ]
   expect timings(sheet)[1..]
@@ -54,7 +54,7 @@ test "the music goes on from a closing that falls short, and the later closings 
 
 test "the music goes on from a closing that overshoots, and the later closings still land" {
   sheet = with_line_2(three_closings, "closing: dpgrs gap: g , begin: 5")
-  expect verdicts(sheet)[0].headline == "Overshoots by ¾ beat"
+  expect verdicts(sheet)[0].headline == "Overshoots by 3 pulses in nadai 4"
   expect pallavi(sheet) == "cycle 2, beat 1 + ¾"
   expect timings(sheet)[1..]
     == ["¾ beat; cycle 3, beat 4 + ½; cycle 4, beat 1 + ½", timings(three_closings)[2]]
@@ -66,7 +66,7 @@ test "a line is offered the same cut as the tab" {
   expect verdicts(Sheet { notation: "{music}\nclosing: dpgrs gap: g ," })
     == [judge_line(in_tab.arrange().ending, adi)]
   expect judge_line(in_tab.arrange().ending, adi).detail
-    == "Begun there, after a wait of 7¼ beats, the closing lands on cycle 3, beat 1. Or cut ¾ beat from the music before it, and begin at cycle 1, beat 4 + ¼."
+    == "Begun there, after a wait of 29 pulses in nadai 4, the closing lands on cycle 3, beat 1. Or cut 3 pulses from the music before it, and begin at cycle 1, beat 4 + ¼."
 }
 
 test "a closing and its wait have the nadai that a comma would, just after the music above" {
@@ -101,7 +101,7 @@ test "a cut never reaches back into the last closing that was placed" {
 
 test "a cut may reach back past a closing that's left off" {
   sheet = Sheet { notation: "{"srgm ".repeat(4)}\nclosing:\nclosing: dpgrs gap: g ," }
-  expect verdicts(sheet)[1].detail.contains("Or cut ¾ beat")
+  expect verdicts(sheet)[1].detail.contains("Or cut 3 pulses")
 }
 
 test "a closing that's left off says why, and takes no time" {

@@ -1,5 +1,5 @@
 // Says in words where a closing begins, and whether it lands.
-import ./beats { length_text, number_text }
+import ./beats { Nadai, length_text, number_text, pulses_text }
 import ./closing { Placement, Unplaced }
 import ./sheet { Ending }
 import ./tala { Tala }
@@ -13,11 +13,12 @@ pub fn judge(ending: Ending, tala: Tala) -> Verdict? {
 
   // The words give the way that it misses, and the very distance from its end to the landing.
   claim if ending is :placed(placement) {
+    nadai = placement.music_nadai
     result is some(verdict)
       and verdict.headline == match placement.outcome {
         :lands => "Begin at {tala.time_text(placement.start)}"
-        :short(ticks) => "Falls short by {length_text(ticks)}"
-        :over(ticks) => "Overshoots by {length_text(ticks)}"
+        :short(ticks) => "Falls short by {pulses_text(ticks, nadai)} in nadai {nadai}"
+        :over(ticks) => "Overshoots by {pulses_text(ticks, nadai)} in nadai {nadai}"
       }
   }
 
@@ -29,10 +30,11 @@ pub fn judge(ending: Ending, tala: Tala) -> Verdict? {
 
   // A cut is given exactly, with the start that it leads to.
   claim if ending is :placed(placement) and placement.cut(tala) is some(cut) {
+    pulses = pulses_text(cut, placement.music_nadai)
     start = tala.time_text(placement.music_end - cut)
     result is some(verdict)
       and verdict.detail.ends_with(
-        "Or cut {length_text(cut)} from the music before it, and begin at {start}."
+        "Or cut {pulses} from the music before it, and begin at {start}."
       )
   }
 
@@ -41,8 +43,10 @@ pub fn judge(ending: Ending, tala: Tala) -> Verdict? {
     :unplaced(why) => left_off(why)
     :placed(placement) => match placement.outcome {
       :lands => landed(placement, tala)
-      :short(ticks) => missed("Falls short by {length_text(ticks)}", placement, tala)
-      :over(ticks) => missed("Overshoots by {length_text(ticks)}", placement, tala)
+      :short(ticks) =>
+        missed("Falls short by {in_nadai(ticks, placement.music_nadai)}", placement, tala)
+      :over(ticks) =>
+        missed("Overshoots by {in_nadai(ticks, placement.music_nadai)}", placement, tala)
     }
   }
 }
@@ -72,13 +76,21 @@ fn to_mend(headline: Str, cure: Str) -> Verdict {
   Verdict { lands: false, headline, detail: "The closing is left off the sheet until you {cure}." }
 }
 
+fn in_nadai(ticks: Int, nadai: Nadai) -> Text { "{pulses_text(ticks, nadai)} in nadai {nadai}" }
+
 fn landed(placement: Placement, tala: Tala) -> Verdict {
   wait = placement.start - placement.music_end
-  after = if wait == 0 { "with no wait" } else { "after a wait of {length_text(wait)}" }
+  after = if wait == 0 {
+    "with no wait"
+  } else {
+    "after a wait of {in_nadai(wait, placement.music_nadai)}"
+  }
+
   var detail = "Begun there, {after}, the closing lands on {tala.time_text(placement.end)}."
   if placement.cut(tala) is some(cut) {
+    pulses = pulses_text(cut, placement.music_nadai)
     start = tala.time_text(placement.music_end - cut)
-    detail.add(" Or cut {length_text(cut)} from the music before it, and begin at {start}.")
+    detail.add(" Or cut {pulses} from the music before it, and begin at {start}.")
   }
 
   Verdict { lands: true, headline: "Begin at {tala.time_text(placement.start)}", detail }

@@ -41,6 +41,11 @@ fn length(time: Int) -> Text {
   number(time) + if time > beat { " beats" } else { " beat" }
 }
 
+// `comma` is how long one comma lasts.
+fn pulses(time: Int, comma: Int) -> Text {
+  number(time * beat / comma) + if time > comma { " pulses" } else { " pulse" }
+}
+
 fn moment(time: Int, cycle: Int) -> Text {
   within = "cycle {time / cycle + 1}, beat {time % cycle / beat + 1}"
   if time % beat == 0 { within } else { "{within} + {number(time % beat)}" }
@@ -79,8 +84,17 @@ fn Case.sheet(self, entry: Entry) -> Sheet {
   }
 }
 
-// The music runs from `music_start` to `music_end`, and the three phrases take `whole`.
-data Timing { cycle: Int, music_start: Int, music_end: Int, whole: Int, target: Int, chosen: Int }
+// The music runs from `music_start` to `music_end`, where it's in `nadai`. The three phrases take
+// `whole`.
+data Timing {
+  cycle: Int,
+  music_start: Int,
+  music_end: Int,
+  nadai: Nadai,
+  whole: Int,
+  target: Int,
+  chosen: Int,
+}
 
 fn Timing.start(self, entry: Entry) -> Int {
   match entry {
@@ -91,7 +105,8 @@ fn Timing.start(self, entry: Entry) -> Int {
 }
 
 fn Timing.verdict(self, entry: Entry) -> Verdict {
-  Timing { cycle, music_start, music_end, whole, target, .. } = self
+  Timing { cycle, music_start, music_end, nadai, whole, target, .. } = self
+  comma = beat / nadai
   (start, right_start) = (@start(entry), @start(:calculated))
   end = start + whole
   var aim = first_from(start + 1, target, cycle)
@@ -100,12 +115,12 @@ fn Timing.verdict(self, entry: Entry) -> Verdict {
   wait = if start == music_end {
     "with no wait"
   } else {
-    "after a wait of {length(start - music_end)}"
+    "after a wait of {pulses(start - music_end, comma)} in nadai {nadai}"
   }
 
   cut = music_end - (start - cycle)
   offer = if 2 * (start - music_end) > cycle and cut <= music_end - music_start {
-    " Or cut {length(cut)} from the music before it, and begin at {moment(start - cycle, cycle)}."
+    " Or cut {pulses(cut, comma)} from the music before it, and begin at {moment(start - cycle, cycle)}."
   } else {
     ""
   }
@@ -117,9 +132,10 @@ fn Timing.verdict(self, entry: Entry) -> Verdict {
       detail: "Begun there, {wait}, the closing lands on {moment(end, cycle)}.{offer}",
     }
   } else {
+    way = if end < aim { "Falls short" } else { "Overshoots" }
     Verdict {
       lands: false,
-      headline: "{if end < aim { "Falls short" } else { "Overshoots" }} by {length((aim - end).abs())}",
+      headline: "{way} by {pulses((aim - end).abs(), comma)} in nadai {nadai}",
       detail: "The closing arrives at {moment(end, cycle)}, and was meant for {moment(aim, cycle)}. "
         + "To land, begin at {moment(right_start, cycle)}.",
     }
@@ -133,6 +149,7 @@ test "every word of the report on a typed sheet agrees with a plain model" (case
     cycle: case.tala.angas.sum() * beat,
     music_start: 0,
     music_end: case.music.sum(it => it.1 * beat / it.0),
+    nadai: case.music.last().map(it => it.0) else 4,
     whole,
     target: case.target.time(case.tala),
     chosen: case.chosen.time(case.tala),
@@ -220,6 +237,7 @@ test "the notes, headings and reports of many sections agree with a plain model"
       cycle: tala.angas.sum() * beat,
       music_start,
       music_end: played.time,
+      nadai,
       whole: 3 * (section.phrase.1 + 1) * beat / phrase_nadai
         + 2 * section.gap.1 * beat / gap_nadai,
       target: section.target.time(tala),

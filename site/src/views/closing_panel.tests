@@ -24,12 +24,12 @@ test "the closing is placed so that it lands" {
   tab = closing_after(2)
   expect verdict(tab) == [
     "Begin at cycle 1, beat 4 + ¼",
-    "Begun there, after a wait of 2¾ beats, the closing lands on cycle 2, beat 1.",
+    "Begun there, after a wait of 11 pulses in nadai 4, the closing lands on cycle 2, beat 1.",
   ]
   expect tab.is_visible("3 × 1¼ + 2 × ½ = 4¾ beats")
   expect beats_of(tab, 1)
     == "ni ni /  /  / da pa ga | ri sa pa , / da pa ga ri | sa pa , da / pa ga ri sa"
-  expect tab.texts(in_cycle(1, ".label")) == ["wait 2¾", "1", "2", "3"]
+  expect tab.texts(in_cycle(1, ".label")) == ["wait 11 pulses", "1", "2", "3"]
   expect tab.texts(css(".round-2 .lyric")) == ["ta", "di", "gi", "na", "tom"]
   expect tab.texts(in_cycle(2, ".beat:first-child .cell:has(.flag) .sign")) == ["sa"]
 }
@@ -38,7 +38,7 @@ test "music that runs a little long is offered a cut, which leaves no wait" {
   tab = closing_after(16)
   expect verdict(tab) == [
     "Begin at cycle 2, beat 4 + ¼",
-    "Begun there, after a wait of 7¼ beats, the closing lands on cycle 3, beat 1. Or cut ¾ beat from the music before it, and begin at cycle 1, beat 4 + ¼.",
+    "Begun there, after a wait of 29 pulses in nadai 4, the closing lands on cycle 3, beat 1. Or cut 3 pulses from the music before it, and begin at cycle 1, beat 4 + ¼.",
   ]
 
   tab.click("Write")
@@ -53,7 +53,7 @@ test "a shortfall is exact, and one click mends it" {
   tab = closing_after(10)
   tab.type("Begin", "Straight after the music")
   expect verdict(tab) == [
-    "Falls short by ¾ beat",
+    "Falls short by 3 pulses in nadai 4",
     "The closing arrives at cycle 1, beat 8 + ¼, and was meant for cycle 2, beat 1. To land, begin at cycle 1, beat 4 + ¼.",
   ]
   expect tab.count(in_cycle(2, ".flag.missed")) == 1
@@ -71,8 +71,8 @@ test "an excess is exact across nadais" {
   tab.type("Begin on beat", "beat 3")
   tab.type("Begin on fraction", "+ ⅓")
 
-  // It runs from 2⅓ for 6⅓ to 8⅔, and is aimed at 8¼.
-  expect verdict(tab)[0] == "Overshoots by 5/12 beat"
+  // It runs from 2⅓ for 6⅓ to 8⅔, and is aimed at 8¼. That's 5/12 beat, in the music's nadai.
+  expect verdict(tab)[0] == "Overshoots by 1⅔ pulses in nadai 4"
 }
 
 test "longer gaps can take the place of the wait" {
@@ -170,7 +170,8 @@ test "the panel and the sheet give the same report, and look like a miss only wh
 
   // It runs from 1¾ for 4¾, which is half a beat past the end of Rupakam's 6.
   tab.type("Begin", "Straight after the music")
-  expect tab.texts(css(".verdict strong")) == ["Overshoots by ½ beat", "Overshoots by ½ beat"]
+  expect tab.texts(css(".verdict strong"))
+    == ["Overshoots by 2 pulses in nadai 4", "Overshoots by 2 pulses in nadai 4"]
   expect tab.count(css(".verdict.missed")) == 2
   expect tab.attribute(css(".paper .verdict > svg path"), "d") != tick
 }

@@ -18,7 +18,7 @@ test "a report is beneath the row where its last pulse ends, and not the one tha
   tab = open_sheet(sheet_a)
   expect words_under(tab, 1) == [
     "Begin at cycle 1, beat 4 + ¼",
-    "Begun there, after a wait of ¼ beat, the closing lands on cycle 2, beat 1.",
+    "Begun there, after a wait of 1 pulse in nadai 4, the closing lands on cycle 2, beat 1.",
   ]
   expect tab.count(css(".cycle")) == 2 and tab.count(css(".verdict")) == 1
   expect count_green(tab) == 1 and problem_lines(tab).is_empty()
@@ -32,11 +32,11 @@ test "each closing has its own report, on the screen and in print, and the tab's
     expect [1, 2, 3, 4, 5].map(row => words_under(tab, row).size) == [2, 0, 0, 2, 0]
     expect words_under(tab, 4) == [
       "Begin at cycle 3, beat 4 + ½",
-      "Begun there, after a wait of 1½ beats, the closing lands on cycle 4, beat 1 + ½.",
+      "Begun there, after a wait of 6 pulses in nadai 4, the closing lands on cycle 4, beat 1 + ½.",
     ]
     expect tab.texts(css(".paper footer :is(strong, p)")) == [
       "Begin at cycle 4, beat 4 + ¼",
-      "Begun there, after a wait of 1¾ beats, the closing lands on cycle 5, beat 1.",
+      "Begun there, after a wait of 7 pulses in nadai 4, the closing lands on cycle 5, beat 1.",
     ]
     expect tab.is_visible(in_cycle(4, ".verdict"))
       and tab.is_visible(in_cycle(4, ".verdict button")) != is_printing
@@ -57,7 +57,7 @@ test "a miss is red, and is listed in Write" {
   tab = open_sheet(three_closings)
   tab.type("Notation", three_closings.notation.replace(line_2, "{line_2} begin: now"))
   expect words_under(tab, 1) == [
-    "Falls short by ¼ beat",
+    "Falls short by 1 pulse in nadai 4",
     "The closing arrives at cycle 1, beat 8 + ¾, and was meant for cycle 2, beat 1. To land, begin at cycle 1, beat 4 + ¼.",
   ]
   expect tab.texts(css(".paper h2")) == ["Pallavi (from beat 8 + ¾)"]
@@ -65,7 +65,8 @@ test "a miss is red, and is listed in Write" {
   expect tab.count(in_cycle(2, ".flag.missed")) == 1
 
   tab.type("Notation", three_closings.notation.replace(line_2, "{line_2} begin: 5"))
-  expect words_under(tab, 1).is_empty() and words_under(tab, 2)[0] == "Overshoots by ¾ beat"
+  expect words_under(tab, 1).is_empty()
+    and words_under(tab, 2)[0] == "Overshoots by 3 pulses in nadai 4"
   expect tab.texts(in_cycle(2, "h2")) == ["Pallavi (from beat 1 + ¾)"] and count_green(tab) == 2
 }
 

@@ -107,8 +107,12 @@ test "each closing line is drawn with its wait, its lyrics and its flag" {
     == "ta di gi na tom ".repeat(3).trim()
   expect tab.texts(in_cycle(2, "h2")) == ["Pallavi"]
   expect beats_of(tab, 4).starts_with("‿ ri ga , / ri sa /")
-  expect [1, 2, 3, 4].map(it => tab.texts(in_cycle(it, ".label")).join(", "))
-    == ["wait ¼, 1, 2, 3", "", "wait 1½, 1 · tisram, 2, 3", "chatusram, wait 1¾, 1, 2, 3"]
+  expect [1, 2, 3, 4].map(it => tab.texts(in_cycle(it, ".label")).join(", ")) == [
+    "wait 1 pulse, 1, 2, 3",
+    "",
+    "wait 6 pulses, 1 · tisram, 2, 3",
+    "chatusram, wait 7 pulses, 1, 2, 3",
+  ]
 
   expect tab.count(css(".flag")) == 3 and tab.count(in_cycle(5, ".flag")) == 1
   expect tab.attribute(in_cycle(2, ".flag ~ button"), "aria-label") == "sa at cycle 2, beat 1"
@@ -202,7 +206,7 @@ test "a short wait, close nadais and wide lyrics can all be read" {
   (sheet, labels) = each(
     (
       Sheet { notation: "srgm ".repeat(11), closing: Closing { phrase: "dpgrs", gap: "s ," } },
-      "wait ¼, 1, 2, 3",
+      "wait 1 pulse, 1, 2, 3",
     ),
     (
       Sheet { notation: "nadai 5 s nadai 7 r nadai 3 g nadai 4 m" },

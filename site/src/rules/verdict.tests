@@ -1,5 +1,6 @@
 import ./beats { Nadai }
 import ./closing { Closing, Entry }
+import ./engraving { engrave }
 import ./sheet { Sheet }
 import ./swara { Swara }
 import ./tala { Place }
@@ -164,6 +165,41 @@ test "every word of the report on a typed sheet agrees with a plain model" (case
   }
 }
 
+fn judge_first(notation: Str, tala: Tala) -> Verdict {
+  judge_line(Sheet { notation, tala }.arrange().closings[0].ending, tala)
+}
+
+// The whole number that follows these words.
+fn count_after(words: Str, text: Str) -> Int? { (try text.cut_text(words).1).cut(' ').0.to_int() }
+
+test "typing or deleting as many commas as the report says mends the closing" (
+  tala: Tala,
+  nadai: Nadai,
+  commas: Pulses,
+  phrase: Pulses,
+) {
+  // The phrase sets its own nadai, so that it's whole beats and leaves whole pulses.
+  line = "closing: nadai 1 r{",".repeat(phrase)}"
+  music = "nadai {nadai} {",".repeat(commas)}"
+  placed = judge_first("{music}\n{line}", tala)
+  if count_after("wait of ", placed.detail) is some(wait) {
+    expect judge_first("{music}{",".repeat(wait)}\n{line}", tala).detail.contains("with no wait")
+  } else {
+    expect placed.detail.contains("with no wait")
+  }
+
+  if count_after("Or cut ", placed.detail) is some(cut) {
+    expect judge_first("{music[..music.size - cut]}\n{line}", tala).detail.contains("with no wait")
+  }
+
+  missed = judge_first("{music}\n{line} begin: now", tala).headline
+  change =
+    (count_after("short by ", missed) else 0) - (count_after("Overshoots by ", missed) else 0)
+  if commas + change >= 0 {
+    expect judge_first("nadai {nadai} {",".repeat(commas + change)}\n{line} begin: now", tala).lands
+  }
+}
+
 // A place as it's typed. Its fraction has the nadai for a denominator.
 data Typed { beat: u8, pulse: u8, nadai: Nadai }
 
@@ -214,7 +250,7 @@ fn Played.add(edit self, swara: Swara, nadai: Nadai, pulses: Int) {
   }
 }
 
-test "the notes, headings and reports of many sections agree with a plain model" (
+test "the notes, headings, waits and reports of many sections agree with a plain model" (
   sections: List<Section>,
   tala: Tala,
 ) {
@@ -223,6 +259,7 @@ test "the notes, headings and reports of many sections agree with a plain model"
   expect arrangement.closings.size == sections.size
 
   var played = Played {}, nadai: Nadai = 4, music_start = 0, problem_lines = List<Int>()
+  var waits = List<Text>()
   for at, section in sections {
     expect arrangement.headings[at].time == 8 * played.time
     nadai = section.nadai else nadai
@@ -247,7 +284,9 @@ test "the notes, headings and reports of many sections agree with a plain model"
     verdict = timing.verdict(section.entry)
     expect judge_line(arrangement.closings[at].ending, tala) == verdict
     if not verdict.lands { problem_lines.push(3 * at + 3) }
-    played.time = timing.start(section.entry)
+    wait = timing.start(section.entry) - played.time
+    if wait > 0 { waits.push("wait {pulses(wait, beat / nadai)}") }
+    played.time += wait
     for round in 1..=3 {
       played.add(:ri, phrase_nadai, section.phrase.1 + 1)
       if round < 3 { played.add(:pa, gap_nadai, section.gap.1) }
@@ -261,6 +300,10 @@ test "the notes, headings and reports of many sections agree with a plain model"
   expect arrangement.score.events.filter_map(it => {
     if it.step.sound is :note(note) { (note.swara, it.start) } else { none }
   }) == played.notes.map(it => (it.0, 8 * it.1))
+
+  beats = engrave(Sheet { tala, notation }).cycles.flat_map(it => it.angas.flat_map(anga => anga))
+  cells = beats.flat_map(it => it.cells).filter(it => it.part is :wait and it.label != "")
+  expect cells.map(it => it.label) == waits
 }
 
 test "a start on a beat that the tala has lost is named, as a lost landing is" {

@@ -40,6 +40,7 @@ test "music that runs a little long is offered a cut, which leaves no wait" {
     "Begin at cycle 2, beat 4 + ¼",
     "Begun there, after a wait of 29 pulses in nadai 4, the closing lands on cycle 3, beat 1. Or cut 3 pulses from the music before it, and begin at cycle 1, beat 4 + ¼.",
   ]
+  expect tab.is_visible("3 × 1¼ + 2 × ½ = 4¾ beats")
 
   tab.click("Write")
   tab.type("Notation", "n".repeat(13))
@@ -73,6 +74,27 @@ test "an excess is exact across nadais" {
 
   // It runs from 2⅓ for 6⅓ to 8⅔, and is aimed at 8¼. That's 5/12 beat, in the music's nadai.
   expect verdict(tab)[0] == "Overshoots by 1⅔ pulses in nadai 4"
+}
+
+test "the wait is in the music's pulses, and the longer gaps are in the tab's" {
+  tab = open_sheet(Sheet { notation: "nadai 5 srgmp srgmp", closing: Closing { phrase: "srgm" } })
+  tab.click("Closing")
+  words: List<Text> = [
+    "Begin at cycle 1, beat 6",
+    "Begun there, after a wait of 15 pulses in nadai 5, the closing lands on cycle 2, beat 1.",
+  ]
+
+  expect tab.texts(css(".verdict :is(strong, p)")) == words + words
+  expect tab.texts(css(".wait .label")) == ["wait 15 pulses"]
+  expect tab.is_visible("Add 6 pulses to each gap, with no wait")
+}
+
+test "with no music, the wait is in nadai 4" {
+  tab = open_sheet(Sheet { closing: Closing { phrase: "srgm srgm" } })
+  expect verdict(tab) == [
+    "Begin at cycle 1, beat 3",
+    "Begun there, after a wait of 8 pulses in nadai 4, the closing lands on cycle 2, beat 1.",
+  ]
 }
 
 test "longer gaps can take the place of the wait" {

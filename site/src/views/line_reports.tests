@@ -1,5 +1,6 @@
 import test_tabs { BrowserTab, css, wait }
 import ../helpers { QuietSpeaker, in_cycle, open_sheet, saved_sheet, sheet_a, three_closings }
+import ../rules/closing { Closing }
 import ../rules/sheet { Sheet }
 import ../speaker { Speaker }
 
@@ -68,6 +69,86 @@ test "a miss is red, and is listed in Write" {
   expect words_under(tab, 1).is_empty()
     and words_under(tab, 2)[0] == "Overshoots by 3 pulses in nadai 4"
   expect tab.texts(in_cycle(2, "h2")) == ["Pallavi (from beat 1 + ¾)"] and count_green(tab) == 2
+}
+
+fn waits(tab: BrowserTab) -> List<Text> { tab.texts(css(".wait .label")) }
+fn reports(tab: BrowserTab) -> List<Text> { tab.texts(css(".paper .verdict :is(strong, p)")) }
+
+test "Write gives a miss in the report's pulses, and a bar that's out in beats" {
+  notation = "srgm srgm srgm\n{line_2} begin: now\n{"srgm ".repeat(8)}||"
+  tab = open_sheet(Sheet { notation })
+  detail = "The closing arrives at cycle 1, beat 8 + ¾, and was meant for cycle 2, beat 1. To land, begin at cycle 1, beat 4 + ¼."
+  expect reports(tab) == ["Falls short by 1 pulse in nadai 4", detail] and waits(tab).is_empty()
+  expect tab.texts(css(".problems li")) == [
+    "Line 2: Falls short by 1 pulse in nadai 4. {detail}",
+    "Line 3: This || comes ¼ beat before the cycle ends.",
+  ]
+
+  tab.type("Notation", notation.replace("now", "5"))
+  expect reports(tab)[0] == "Overshoots by 3 pulses in nadai 4" and waits(tab) == ["wait 4 pulses"]
+}
+
+test "a long wait and its cut are in pulses, on a line and in the tab alike" {
+  music = "srgm ".repeat(4)
+  tab = open_sheet(
+    each(
+      Sheet { notation: "{music}\n{line_2}" },
+      Sheet { notation: music, closing: Closing { phrase: "dpgrs", gap: "g ," } },
+    )
+  )
+
+  for is_printing in [false, true] {
+    tab.set_printing(is_printing)
+    expect reports(tab) == [
+      "Begin at cycle 2, beat 4 + ¼",
+      "Begun there, after a wait of 29 pulses in nadai 4, the closing lands on cycle 3, beat 1. Or cut 3 pulses from the music before it, and begin at cycle 1, beat 4 + ¼.",
+    ]
+    expect waits(tab) == ["wait 29 pulses"] and count_green(tab) == 1
+  }
+}
+
+test "typing as many commas as the wait has pulses takes it away" {
+  tab = open_sheet(Sheet { notation: "nadai 3\nsrg srg\nclosing: dpgrs" })
+  expect reports(tab) == [
+    "Begin at cycle 1, beat 4",
+    "Begun there, after a wait of 3 pulses in nadai 3, the closing lands on cycle 2, beat 1.",
+  ]
+
+  tab.type("Notation", "nadai 3\nsrg srg , , ,\nclosing: dpgrs")
+  expect reports(tab) == [
+    "Begin at cycle 1, beat 4",
+    "Begun there, with no wait, the closing lands on cycle 2, beat 1.",
+  ]
+}
+
+test "a wait is in the music's nadai, and not its phrase's" {
+  tab = open_sheet(Sheet { notation: "srgm srgm\nclosing: nadai 3 s' d p g r land: 1+1/2" })
+  expect reports(tab) == [
+    "Begin at cycle 1, beat 4 + ½",
+    "Begun there, after a wait of 6 pulses in nadai 4, the closing lands on cycle 2, beat 1 + ½.",
+  ]
+  expect waits(tab) == ["wait 6 pulses"]
+}
+
+test "each closing counts in the nadai above it, outside any brackets" {
+  tab = open_sheet(Sheet {
+    notation: "srgm srgm srgm\n{line_2}\nnadai 7 srgmpdn (srgmpdn srgmpdn)\nclosing: srgmpdn",
+  })
+
+  expect reports(tab) == [
+    "Begin at cycle 1, beat 4 + ¼",
+    "Begun there, after a wait of 1 pulse in nadai 4, the closing lands on cycle 2, beat 1.",
+    "Begin at cycle 2, beat 6",
+    "Begun there, after a wait of 21 pulses in nadai 7, the closing lands on cycle 3, beat 1.",
+  ]
+  expect waits(tab) == ["wait 1 pulse", "wait 21 pulses"] and count_green(tab) == 2
+}
+
+test "a wait and a cut that aren't whole pulses keep their fractions" {
+  tab = open_sheet(Sheet { notation: "srgm srgm srgm s (r)\n{line_2}" })
+  expect reports(tab)[1]
+    == "Begun there, after a wait of 31½ pulses in nadai 4, the closing lands on cycle 3, beat 1. Or cut ½ pulse from the music before it, and begin at cycle 1, beat 4 + ¼."
+  expect waits(tab) == ["wait 31½ pulses"]
 }
 
 test "a mistyped phrase is stepped over, and its report is red" {

@@ -208,6 +208,7 @@ test "a short wait, close nadais and wide lyrics can all be read" {
       Sheet { notation: "srgm ".repeat(11), closing: Closing { phrase: "dpgrs", gap: "s ," } },
       "wait 1 pulse, 1, 2, 3",
     ),
+    (Sheet { notation: "srgm srgm srgm\nclosing: dpgrs gap: g ," }, "wait 1 pulse, 1, 2, 3"),
     (
       Sheet { notation: "nadai 5 s nadai 7 r nadai 3 g nadai 4 m" },
       "khandam, misram, tisram, chatusram",
@@ -261,6 +262,7 @@ const wordy_sheets: List<Sheet> = [
     },
   },
   three_closings,
+  Sheet { notation: "nadai 5 s nadai 7 s nadai 8 (((s))) nadai 9 s nadai 1\nclosing: s" },
   Sheet {
     notation: "closing: s land: 2\nclosing: nadai 9 r land: 4\n((,)) nadai 7 g\nclosing: m begin: now land: 4+1/9",
   },

@@ -1,4 +1,4 @@
-import ./numerals { reads_as, fraction_reads_back }
+import ./numerals { reads_as, reads_as_pulses, fraction_reads_back }
 
 // Time is counted in whole ticks, so nothing is ever rounded. A beat has as many ticks as it takes
 // for every nadai to divide it at every speed: 2,520 for the nadais, times 8 for the speeds.
@@ -100,6 +100,15 @@ pub fn length_text(ticks: Int) -> Text {
 
 // Writes a length as "5 pulses". It's never rounded, so it may be "1⅔ pulses" or "½ pulse".
 pub fn pulses_text(ticks: Int, nadai: Nadai) -> Text {
+  claim reads_as_pulses(result, ticks, nadai)
+
+  // Whoever types this many commas fills just this length.
+  claim every commas: Int {
+    if commas * Pace { nadai }.ticks() == ticks {
+      result == if commas == 1 { "1 pulse" } else { "{commas} pulses" }
+    }
+  }
+
   // A length has as many pulses as `nadai` of those lengths have beats.
   scaled = ticks * nadai
   noun = if 0 < scaled <= ticks_per_beat { "pulse" } else { "pulses" }

@@ -176,7 +176,7 @@ pub spec fn is_on_time(event: Event, placement: Placement) -> Bool {
   (from, to) = (event.start, event.start + event.ticks)
   match event.part {
     :music => to <= music_end
-    :wait => from == music_end and to == start
+    :wait => from == music_end and to == start and event.step.pace.nadai == placement.music_nadai
     :phrase(1) => start <= from and to <= start + phrase
     :phrase(2) => start + phrase + gap <= from and to <= end - phrase - gap
     :phrase(round) => round == 3 and end - phrase <= from and to <= end

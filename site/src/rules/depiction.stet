@@ -3,6 +3,7 @@
 import ./beats { ticks_per_beat }
 import ./engraving { Beat, Cell }
 import ./layout { Piece, filled, is_beat }
+import ./numerals { reads_as_pulses }
 import ./score { Event, Score }
 import ./swara { Script }
 import ./tala { Tala }
@@ -13,6 +14,7 @@ pub spec fn depicts(cell: Cell, event: Event, script: Script) -> Bool {
   is_written = cell.start == event.start and event.part is not :wait
   cell.part == event.part
     and cell.speed == step.pace.speed
+    and (event.part is not :wait or labels_wait(cell, event))
     and if is_written {
       cell.lyric == step.lyric and match step.sound {
         :note(note) => cell.note == some(note) and cell.sign == note.swara.written(script)
@@ -24,6 +26,13 @@ pub spec fn depicts(cell: Cell, event: Event, script: Script) -> Bool {
         and cell.lyric == ""
         and cell.sign == (if event.part is :wait { "" } else { "‿" })
     }
+}
+
+// A wait's first cell gives its whole length, in pulses of its own nadai.
+spec fn labels_wait(cell: Cell, wait: Event) -> Bool {
+  if cell.start != wait.start { return cell.label == "" }
+  cell.label.bytes.strip_prefix("wait ") is some(count)
+    and reads_as_pulses(count, wait.ticks, wait.step.pace.nadai)
 }
 
 pub spec fn drawn_time(beat: Beat) -> Int { beat.cells.sum(cell => cell.ticks) }

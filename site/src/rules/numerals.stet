@@ -1,6 +1,6 @@
-// How a person reads a number of beats. None of this is built. `number_text` is proved to write
-// what reads back exactly.
-import ./beats { ticks_per_beat }
+// How a person reads a number of beats or pulses. None of this is built. `number_text` and
+// `pulses_text` are proved to write what reads back exactly.
+import ./beats { Nadai, ticks_per_beat }
 
 // Whether someone who reads this number would take it for exactly this many ticks.
 pub spec fn reads_as(text: [u8], ticks: Int) -> Bool {
@@ -15,6 +15,12 @@ pub spec fn reads_as(text: [u8], ticks: Int) -> Bool {
   parsed_int(top) is some(numerator)
     and parsed_int(below) is some(denominator)
     and is_exactly(ticks, whole, numerator, denominator)
+}
+
+// The same for a count of pulses, of which a beat has `nadai`.
+pub spec fn reads_as_pulses(text: [u8], ticks: Int, nadai: Nadai) -> Bool {
+  (text.strip_suffix(" pulse") is some(one) and reads_as(one, ticks * nadai))
+    or (text.strip_suffix(" pulses") is some(many) and reads_as(many, ticks * nadai))
 }
 
 // A space parts the whole beats, if there are any, from the top of a fraction.

@@ -33,7 +33,7 @@ spec fn Closed.is_true(self, music_end: Int, tala: Tala) -> Bool {
   @end == (if @ending is :placed(placement) { placement.end } else { music_end })
     and match @line.faults.first() {
       some(fault) => @ending == :unplaced(fault.why)
-      none => @ending.is_true(@line.closing, music_end, tala)
+      none => @ending.is_true(@line.closing, music_end, @line.closing.nadai, tala)
     }
 }
 
@@ -115,6 +115,14 @@ pub fn delay_at(line: Size, closings: [Closed]) -> Int {
 // Its miss, or every reason that it's left off.
 pub fn Closed.problems(self, tala: Tala) -> List<Problem> {
   claim if @ending is :placed(placement) { result.is_empty() == (placement.outcome is :lands) }
+
+  // A miss is listed in its report's own words.
+  claim if @ending is :placed(_) {
+    every it in result {
+      verdict = judge_line(@ending, tala)
+      it.message == "{verdict.headline}. {verdict.detail}"
+    }
+  }
 
   // A closing that's rightly left off always has a problem.
   claim if @ending is :unplaced(_) and @is_true(@end, tala) { not result.is_empty() }

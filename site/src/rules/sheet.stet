@@ -1,6 +1,8 @@
 import json { Json }
 import ./bars
+import ./beats { Nadai }
 import ./closing { Closing, Placement, Unplaced, is_on_time, is_played_in, is_truthful }
+import ./meaning { nadai_below }
 import ./notation { Bar, Heading, Problem, Step, length, read_music, read_phrase }
 import ./pitch { Home }
 import ./raga { Raga }
@@ -58,14 +60,21 @@ pub spec fn Ending.played(self, closing: Closing) -> [(Part, Step)] {
   }
 }
 
-// Whether a closing is placed by what was typed, after music that ends at this time, or else is
-// left off for a reason that's true.
-pub spec fn Ending.is_true(self, closing: Closing, music_end: Int, tala: Tala) -> Bool {
+// Whether a closing is placed by what was typed, after music that ends at this time and in this
+// nadai, or else is left off for a reason that's true.
+pub spec fn Ending.is_true(
+  self,
+  closing: Closing,
+  music_end: Int,
+  music_nadai: Nadai,
+  tala: Tala,
+) -> Bool {
   phrase = read_phrase(closing.phrase, closing.nadai, lyrics: closing.lyrics).steps
   match self {
     :placed(placement) => not phrase.is_empty()
       and closing.fits(tala)
       and placement.music_end == music_end
+      and placement.music_nadai == music_nadai
       and placement.phrase == length(phrase)
       and placement.gap == length(read_phrase(closing.gap, closing.nadai).steps)
       and is_truthful(placement, closing.target, tala)
@@ -90,7 +99,12 @@ pub fn Sheet.arrange(self) -> Arrangement {
 
   // Every placement is worked out from what was typed, and describes this very score.
   claim are_true(result.closings, music, @tala) and are_played_in(result.closings, result.score)
-  claim result.ending.is_true(@closing, end_of(music, result.closings, music.size), @tala)
+  claim result.ending.is_true(
+    @closing,
+    end_of(music, result.closings, music.size),
+    passage.nadai,
+    @tala,
+  )
   claim if result.ending is :placed(placement) {
     is_played_in(placement, result.score) and every i, event in result.score.events {
       if i < woven(music, result.closings, music.size).size {
@@ -99,6 +113,17 @@ pub fn Sheet.arrange(self) -> Arrangement {
         is_on_time(event, placement)
       }
     }
+  }
+
+  // Each closing is counted in the nadai that a comma would have, just after the music above it.
+  claim every it in result.closings {
+    if it.ending is :placed(placement) {
+      placement.music_nadai == nadai_below(@notation.lines()[..it.line.span.line - 1])
+    }
+  }
+
+  claim if result.ending is :placed(placement) {
+    placement.music_nadai == nadai_below(@notation.lines())
   }
 
   // A line that leaves its start to the page lands on its target, whatever comes before it.
@@ -146,7 +171,10 @@ pub proof fn longer_gaps_leave_no_wait(
 fn arrange(notation: Str, closing: Closing, tala: Tala) -> Arrangement {
   music = read_music(notation)
   var (score, closings) = set_in_time(music, tala)
-  ending = Ending.placed(closing.add_to(edit score, music.nadai, tala)) catch why { Ending.unplaced(why) }
+  ending = Ending.placed(closing.add_to(edit score, music.nadai, tala)) catch why {
+    Ending.unplaced(why)
+  }
+
   headings = music.headings.map(it => Heading { ..it, time: it.time + delay_at(it.line, closings) })
   problems = music.problems
     + closings.flat_map(it => it.problems(tala))

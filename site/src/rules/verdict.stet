@@ -22,6 +22,19 @@ pub fn judge(ending: Ending, tala: Tala) -> Verdict? {
       }
   }
 
+  // One that lands gives the very time from the end of the music to its start.
+  claim if ending is :placed(placement) and placement.outcome is :lands {
+    (wait, nadai) = (placement.start - placement.music_end, placement.music_nadai)
+    result is some(verdict)
+      and if wait == 0 {
+        verdict.detail.starts_with("Begun there, with no wait, ")
+      } else {
+        verdict.detail.starts_with(
+          "Begun there, after a wait of {pulses_text(wait, nadai)} in nadai {nadai}, "
+        )
+      }
+  }
+
   // Whoever misses is told where to begin instead.
   claim if ending is :placed(placement) and placement.outcome is not :lands {
     result is some(verdict)

@@ -46,10 +46,11 @@ A mistake in a closing line's phrase, gap or lyrics is stepped over, and turns i
 These are proved for every sheet, of calls that return. The claims are in site/src/rules/. They run from the typed text to what `arrange`, `engrave`, `report_on`, `report_on_line` and `perform` hand to the page, and none covers a view.
 
 - **Note lengths are exact fractions of a beat.** The pulses of every nadai at every speed fill a beat with nothing left over. Each note, comma and rest lasts one pulse of the latest nadai, halved for each open bracket up to three, and begins exactly where the one before it ends. No comma, rest or bracket in a line of swaras is lost or made up, and lyrics never change the music. Which notes a word spells, and which number follows `nadai`, are only tested.
-- **Every complete row holds exactly one cycle.** The nth engraved row is the nth cycle, cut into the tala's angas. Each beat has what's played then, in order, with its signs, octaves, speeds and lyrics. No music is left off the end. Labels, headings, widths and the marks on swaras outside the raga are only tested.
+- **Every complete row holds exactly one cycle.** The nth engraved row is the nth cycle, cut into the tala's angas. Each beat has what's played then, in order, with its signs, octaves, speeds and lyrics. No music is left off the end. Labels other than a wait's, headings, widths and the marks on swaras outside the raga are only tested.
 - **Closings never drop, overlap or reorder the music.** The score is the typed music, with each closing line just after the music above it, and then the tab's closing. A closing is any wait, the phrase three times with the gap between, and for the tab's, what's played on landing. What follows a line's closing begins exactly where its third phrase stops, even if it missed, and one that's left off takes no time. Each line starts from the music's nadai, and doesn't change it. Telling a closing line from others, reading its parts, places and lyrics, and moving later bars and headings are only tested.
 - **A closing that the page places lands,** whatever comes before it. The third phrase stops on the target. No closing begins before the music above it ends, or waits a whole cycle. One is left off only if it has no phrase, names a beat that the tala doesn't have, or is a line in which the reader found a part given twice or a place that it couldn't read. If longer gaps are offered in the tab, they land it with no wait, and change nothing but the gap and the choice of where to begin. That the gap keeps its own notes, and that the button does no more than this, are only tested.
-- **A closing that misses is reported with the exact shortfall or excess.** It's said to land just when its third phrase stops on the target. Otherwise the headline says which way it misses and how far it is from the nearest landing, in figures that read back as exactly that length. The report ends with a start that would land. The rest of its wording, and the sum under the wheel, are only tested. A closing line that misses or is left off gives Write a problem, though that it's listed, and on which line, are only tested.
+- **A closing that misses is reported with the exact shortfall or excess.** It's said to land just when its third phrase stops on the target. Otherwise the headline says which way it misses and how far it is from the nearest landing, in pulses that read back as exactly that length. The report ends with a start that would land. The rest of its wording, and the sum under the wheel, are only tested. A closing line that misses or is left off gives Write a problem, though that it's listed, and on which line, are only tested.
+- **A closing's miss or wait is the same figure wherever it's shown.** A miss, a wait and a cut are counted in the nadai that the music has reached just above the closing, and a whole number is just the commas that would fill that time. A wait's label, and the report on a closing that lands, both give exactly the time from the end of the music to the closing's start. A line's miss is given to Write in its report's own words. That typing or deleting those commas mends the closing is only tested.
 - **A cut that's offered leaves no wait,** and takes only music from since the last placed closing. The report gives its exact length and the new start. When one is offered is only tested.
 - **A closing with a mistake in it is never reported as simply right.** If the reader finds a mistake in any of its fields, and the phrase isn't blank, the report has a warning, beside any verdict on the notes that could be read. A closing line's report is green just when it lands and its phrase, gap and lyrics have no mistake, and it's given the row where it ends. Which fields the warning names, and what counts as a mistake, are only tested.
 - **Changing the home pitch never alters the written syllables.** `set_home` changes nothing else in the sheet, the rows are engraved just the same, and every note's pitch moves by the same interval. That the page's field does no more than this is only tested.
@@ -61,9 +62,9 @@ Reading the notation is also proved to end without a panic, whatever is typed. E
 
 The rest is only tested. That includes two rules that must always hold: older saves and files still open, with damage to one sheet never costing another, and no label, lyric or report is printed over another.
 
-- **Against plain models, on generated input or on every small case:** the reading of words, lyrics and headings, the check of a single bar, every word of the report on a placed closing, the notes, headings and reports of a sheet with many closing lines, the 72 scales, the claps, the MIDI file's notes, and a save that's damaged or cut short at each byte.
+- **Against plain models, on generated input or on every small case:** the reading of words, lyrics and headings, the check of a single bar, every word of the report on a placed closing, the notes, headings, waits and reports of a sheet with many closing lines, the 72 scales, the claps, the MIDI file's notes, and a save that's damaged or cut short at each byte.
 - **On chosen examples:** several bars that are out, the janyas, all names, the drone, and the files.
-- **On the page, in Chromium:** every sign, dot, speed line, lyric and label of six sheets is read back and compared with its engraving. Labels, lyrics and the reports between rows are measured on nine crowded sheets, at two widths and in print, to see that they're whole and apart. The wheel, the piano, the reports, the controls and saving, also from two tabs at once, are compared with answers worked out by hand. The tests check which frequencies are asked for and when, but nothing tests how they sound, or how Tamil looks.
+- **On the page, in Chromium:** every sign, dot, speed line, lyric and label of six sheets is read back and compared with its engraving. Labels, lyrics and the reports between rows are measured on eleven crowded sheets, at two widths and in print, to see that they're whole and apart. The wheel, the piano, the reports, the controls and saving, also from two tabs at once, are compared with answers worked out by hand. The tests check which frequencies are asked for and when, but nothing tests how they sound, or how Tamil looks.
 
 ## Choices where the brief is silent
 

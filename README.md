@@ -43,22 +43,29 @@ A mistake in a closing line's phrase, gap or lyrics is stepped over, and turns i
 
 ## The rules that it keeps
 
-These are proved for every sheet, of calls that return. The claims are in site/src/rules/. They run from the typed text to what `arrange`, `engrave`, `report_on`, `report_on_line` and `perform` hand to the page, and none covers a view.
+The rules below are proved for every sheet, by the claims in site/src/rules/. The proofs are about the answers that the page works out, and don't promise that it always reaches one. Two jobs lie outside all of them, and are only tested:
 
-- **Note lengths are exact fractions of a beat.** The pulses of every nadai at every speed fill a beat with nothing left over. Each note, comma and rest lasts one pulse of the latest nadai, halved for each open bracket up to three, and begins exactly where the one before it ends. No comma, rest or bracket in a line of swaras is lost or made up, and lyrics never change the music. Which notes a word spells, and which number follows `nadai`, are only tested.
-- **Every complete row holds exactly one cycle.** The nth engraved row is the nth cycle, cut into the tala's angas. Each beat has what's played then, in order, with its signs, octaves, speeds and lyrics. No music is left off the end. Labels other than a wait's, headings, widths and the marks on swaras outside the raga are only tested.
-- **Closings never drop, overlap or reorder the music.** The score is the typed music, with each closing line just after the music above it, and then the tab's closing. A closing is any wait, the phrase three times with the gap between, and for the tab's, what's played on landing. What follows a line's closing begins exactly where its third phrase stops, even if it missed, and one that's left off takes no time. Each line starts from the music's nadai, and doesn't change it. Telling a closing line from others, reading its parts, places and lyrics, and moving later bars and headings are only tested.
-- **A closing that the page places lands,** whatever comes before it. The third phrase stops on the target. No closing begins before the music above it ends, or waits a whole cycle. One is left off only if it has no phrase, names a beat that the tala doesn't have, or is a line in which the reader found a part given twice or a place that it couldn't read. If longer gaps are offered in the tab, they land it with no wait, and change nothing but the gap and the choice of where to begin. That the gap keeps its own notes, and that the button does no more than this, are only tested.
-- **A closing that misses is reported with the exact shortfall or excess.** It's said to land just when its third phrase stops on the target. Otherwise the headline says which way it misses and how far it is from the nearest landing, in pulses that read back as exactly that length. The report ends with a start that would land. The rest of its wording, and the sum under the wheel, are only tested. A closing line that misses or is left off gives Write a problem, though that it's listed, and on which line, are only tested.
-- **A closing's miss or wait is the same figure wherever it's shown.** A miss, a wait and a cut are counted in the nadai that the music has reached just above the closing, and a whole number is just the commas that would fill that time. A wait's label, and the report on a closing that lands, both give exactly the time from the end of the music to the closing's start. A line's miss is given to Write in its report's own words. That typing or deleting those commas mends the closing is only tested.
-- **A cut that's offered leaves no wait,** and takes only music from since the last placed closing. The report gives its exact length and the new start. When one is offered is only tested.
-- **A closing with a mistake in it is never reported as simply right.** If the reader finds a mistake in any of its fields, and the phrase isn't blank, the report has a warning, beside any verdict on the notes that could be read. A closing line's report is green just when it lands and its phrase, gap and lyrics have no mistake, and it's given the row where it ends. Which fields the warning names, and what counts as a mistake, are only tested.
-- **Changing the home pitch never alters the written syllables.** `set_home` changes nothing else in the sheet, the rows are engraved just the same, and every note's pitch moves by the same interval. That the page's field does no more than this is only tested.
-- The melody that's handed to the player has every note of the score and no other, at its time and pitch, held through its commas.
-- A note's Western letter is as many letters above sa's as the swara is above sa. With its octave and its count of sharps or flats, it gives the pitch that's played. Every scale rises from sa to ni. Which kind of each swara a raga has, that the pitch follows it, and writing the name out are only tested.
-- Changing, opening or deleting one sheet leaves the others on the shelf, and any unread text. Saving the shelf in the browser, and reading it back, damaged or not, are only tested.
+- **Making sense of what you type:** which notes a word spells, the number after `nadai`, which note each syllable of the lyrics goes under, which lines are closings and what their parts say, and what counts as a mistake. The rules hold for the sheet as it was read.
+- **The page itself:** drawing and printing the answers, making the sound, saving in the browser, and what each field and button does.
 
-Reading the notation is also proved to end without a panic, whatever is typed. Elsewhere, an index or a sum that the compiler can't prove safe is checked as the page runs.
+The rules:
+
+- **Note lengths are exact fractions of a beat.** Each note, comma and rest lasts one pulse of the latest nadai, halved for each open bracket up to three, and begins exactly where the one before it ends. No comma, rest or bracket in a line of swaras is lost or made up, and lyrics never change the music.
+- **Every complete row holds exactly one cycle.** The rows are the cycles in order, each cut into the tala's angas. Each beat has what's played then, with its octaves, speeds and lyrics, and no music is left off the end. Headings, widths, the marks on swaras outside the raga, and every label but a wait's are only tested.
+- **Closings never drop, overlap or reorder the music.** Each closing line comes just after the music above it, and the tab's closing comes last. A closing is any wait, the phrase three times with the gap between, and for the tab's, what's played on landing. The music goes on exactly where the third phrase stops, even after a miss. A closing line starts from the music's nadai, and doesn't change it. That later bars and headings move along too is only tested.
+- **A closing lands if you let the page choose its start,** whatever comes before it. However its start is chosen, no closing begins before the music above it ends, or waits a whole cycle.
+- **A closing is left off only for a reason:** it has no phrase, a beat that the tala lacks, a part given twice or a place that can't be read. It then takes no time.
+- **A closing that misses is reported with the exact shortfall or excess.** If its third phrase stops on the target, the report says that it lands. If not, it says which way it misses the nearest landing, by exactly how many pulses, and where to begin instead. The rest of its wording, and the sum under the wheel, are only tested.
+- **A closing's miss or wait is the same figure wherever it's shown.** It's counted in the nadai that the music has reached just above the closing. A wait's label, and the report on a closing that lands, both give exactly the time from the end of the music to the closing's start. A closing line that misses has a problem in its report's own words, and one that's left off has a problem too. That Write lists them, on the right line, is only tested.
+- **A whole number of pulses lasts as long as that many commas** typed just after the music. That typing or deleting those commas mends the closing is only tested, for music in one nadai with no brackets. It doesn't mend a miss from a start that you chose, as with `begin: 5`.
+- **A cut that's offered leaves no wait,** and never reaches back into an earlier closing. The report gives its exact length and the new start. When one is offered is only tested.
+- **Longer gaps that the tab offers land the closing with no wait.** They change nothing but the gap and the choice of where to begin. That the gap keeps its own notes is only tested.
+- **A closing in which a mistake is found is never reported as simply right.** The tab's report has a warning, unless the phrase is blank. A closing line's report is green if it lands with no mistake in its phrase, gap or lyrics, and red otherwise, and it goes with the row where the closing ends. A mistake in the music above a closing doesn't count. Which fields a warning names is only tested.
+- **Changing the home pitch never alters the written syllables,** or anything else in the sheet. Every note's pitch moves by the same interval.
+- **The melody has every note of the sheet and no other,** at its time and pitch, held through its commas.
+- **A note's Western name is a name of the pitch that's played.** Its letter is as many letters above sa's as the swara is above sa, and every scale rises from sa to ni. That the pitch is the right one for the raga, and writing the name out, are only tested.
+- **Changing, opening or deleting one sheet leaves the others,** and any unread text from a damaged save.
+- **Reading the notation never crashes or goes on forever,** whatever is typed. Elsewhere, an index or a sum that the compiler can't prove safe is checked as the page runs.
 
 The rest is only tested. That includes two rules that must always hold: older saves and files still open, with damage to one sheet never costing another, and no label, lyric or report is printed over another.
 

@@ -40,3 +40,44 @@ These may be as intended, but each could mislead or cost you.
 - **A report can advise a start that can't be typed.** After `srgm srgm srgm`, `closing: dpgrs gap: g , land: 1+1/3 begin: now` says to begin at beat 4 + 7/12, and `begin: 4 + 7/12` is refused.
 - **Some signs in lyrics take a note, which README.md doesn't say.** `> va - ra` skips the second note, and a test expects that. In `> pā- (_ _) du-dē`, each bracket is printed under a note of its own.
 - **A tab whose save failed for lack of room doesn't save again once another tab has saved,** even after room is made. It goes on saying that its changes couldn't be saved, and the other tab's work is safe.
+
+## 2027-01-09, second review, at 811dbdf
+
+The released page was driven in Chromium, where the first review didn't look. The code is the same, so that review's bugs still stand.
+
+**Tried, and found right:** 450 random uses of the Tala, Raga and Closing controls, which showed the same when redrawn or reloaded. The Western name, frequency and piano key of 1,512 notes, from all 24 home pitches, matched a separate model. Also Ctrl+Enter from eight places, print from dark mode, blocked storage, a tab that was frozen or reached by Back while another saved, 200 sheets, huge numbers and odd characters in the notation, and a sheet of 10,800 notes, where a key takes about half a second. Nothing was listened to.
+
+### Bugs, worst first
+
+1. **Ctrl+Z with another tool open spoils Write's undo, which then loses or scrambles the music.**
+   - Input: open "Vara Veena". In the notation, press Ctrl+A and Backspace. Click **Tala**, and press Ctrl+Z. Go back to **Write**, click in the notation, and press Ctrl+Z.
+   - Right: the music comes back, at one Ctrl+Z or the other. README.md says that the fields have the browser's own undo, and it does come back if the first Ctrl+Z is left out.
+   - Seen: neither does anything, nor does redo. The sheet stays saved as blank. It's the same with **Closing** open.
+   - Input: open a sheet that has `srgm pdns`. In the notation, press End, Backspace twice and Home, and type `ggg`. Click **Tala**, and press Ctrl+Z. Go back to the notation, and press Ctrl+Z until nothing changes.
+   - Right: `srgm pdns`, as it is without the Ctrl+Z in Tala.
+   - Seen: `gsrgm pnsd`, which was never typed, and is saved.
+
+2. **In high contrast, the sheet has no octave dots.**
+   - Input: "Morning on the Marina", or `s. s s' s''`, with forced colours on, as under a Windows contrast theme. I used Chromium's emulation of `forced-colors: active`, light and dark.
+   - Right: the dots above and below the swaras, as SPEC.md asks.
+   - Seen: none can be seen, so lower, middle and upper sa look the same, on a sheet that otherwise looks complete. The hatching of a wait and the landing's pennant are gone too.
+
+3. **A heading after the last note is dropped if the music ends with its cycle.**
+   - Input: in Adi, `srgm` eight times and `||`, and then the line `# Repeat Pallavi`.
+   - Right: the heading on the sheet, or a problem that says it's left off. With seven `srgm` and no bar, it's shown as "Repeat Pallavi (from beat 8)".
+   - Seen: it's on neither the screen nor the printout, and no problem is listed.
+
+4. **In a long tala, the beat numbers cover the music.**
+   - Input: a tala of 8 angas of 16 beats, and two lines of `(srgm pdns)` 128 times, in a window of 1366 by 650. Or 12 angas of 16, with plain `srgm`, at 1024 by 700.
+   - Right: the notes can be scrolled into view and clicked. README.md allows 12 angas of 16 beats.
+   - Seen: the beat numbers stay fixed over the whole preview, and scrolling brings no note out from under them. In 9 + 2 + 9 + 9, with `(srgm pdns)` on each beat at 1366 by 650, **Play** scrolls the first line of each cycle under them, so it's hidden while it sounds.
+
+### For the owner to decide
+
+- **A heading above a closing line names the start of the wait, and not of the closing.** The lines `srgm srgm srgm srgm`, `# Korvai` and `closing: dpgrs gap: g ,` print "Korvai (from beat 5)" over cycle 1. The closing begins at cycle 2, beat 4 + ¼.
+- **A deletion can be final in less than the ten seconds that README.md gives.** Delete asks nothing, and a reload straight after it takes **Undo** away.
+- **The Closing tab's fields lose their undo when you look at another tool.** Delete the phrase, click **Write** and then **Closing**, and Ctrl+Z doesn't bring it back.
+- **A killed browser loses recent work with no notice,** as README.md's limits say. All 38 notes that were typed in the last 20 seconds were gone.
+- **Any change during Play disturbs the time.** Typing in the title for eight seconds at 60 bpm left the music three pulses late. Dragging the tempo nearly stops it, and after **Drone** is switched, a held note isn't taken up again.
+- **On a phone, Play follows the cycle and not the note.** In Khanda Ata, with `(srgm pdns)` on each beat at 390 by 750, the sounding note is out of view for about a third of each cycle.
+- **In lyrics, only the plain hyphen parts syllables.** With a pasted en dash or non-breaking hyphen, as in `> va–ra`, both go under one note, and no problem is listed.

@@ -61,6 +61,40 @@ test "undo takes back what was typed, whatever has been saved in other sheets" {
   expect tab.value(field) == before
 }
 
+const other_tools: List<Text> = ["Tala", "Raga and pitch", "Closing"]
+
+test "deleted music can be brought back, after an undo in another tool" {
+  set_time_limit(120s)
+  tab = open_tab("/")
+  choose(tab, "Vara Veena")
+  (music, paper) = (tab.value("Notation"), tab.texts(css(".paper")))
+  tab.press_in("Notation", "ctrl+a")
+  tab.press("backspace")
+  expect saved_sheet(tab).notation == ""
+
+  tab.click(each(other_tools))
+  tab.press("ctrl+z")
+  tab.click("Write")
+  tab.click("Notation")
+  tab.press("ctrl+z")
+  expect tab.value("Notation") == music and tab.texts(css(".paper")) == paper
+  tab.reload()
+  expect tab.value("Notation") == music
+}
+
+test "an undo in another tool doesn't scramble the music" {
+  tab = open_sheet(Sheet { notation: "srgm pdns" })
+  tab.focus("Notation")
+  for key in ["end", "backspace", "backspace", "home", "g", "g", "g"] { tab.press(key) }
+  tab.click("Tala")
+  tab.press("ctrl+z")
+  tab.click("Write")
+  for _ in 0..6 { tab.press_in("Notation", "ctrl+z") }
+  expect tab.value("Notation") == "srgm pdns"
+  for _ in 0..6 { tab.press("ctrl+shift+z") }
+  expect tab.value("Notation") == "gggsrgm pd"
+}
+
 const handmade = Sheet {
   title: "Handmade",
   tala: Tala { angas: [3, 9] },

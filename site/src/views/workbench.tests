@@ -95,6 +95,65 @@ test "an undo in another tool doesn't scramble the music" {
   expect tab.value("Notation") == "gggsrgm pd"
 }
 
+// Write's title and notation, which have to be what's saved.
+fn written(tab: BrowserTab) -> (Text, Text) {
+  saved = saved_sheet(tab)
+  expect (tab.value("Title"), tab.value("Notation")) == (saved.title, saved.notation)
+  (saved.title, saved.notation)
+}
+
+// Presses a key until nothing changes, and returns each text on the way.
+fn steps_by(tab: BrowserTab, key: Str) -> List<(Text, Text)> {
+  var steps: List<(Text, Text)> = [written(tab)]
+  loop {
+    tab.press(key)
+    now = written(tab)
+    if steps.last() == now { return steps }
+    steps.push(now)
+  }
+}
+
+test "undo and redo step through just what I typed, whatever was pressed in another tool" {
+  set_time_limit(120s)
+  (other, key) = (each(other_tools), each("ctrl+z", "ctrl+shift+z"))
+  tab = open_sheet(Sheet { title: "One", notation: "srgm" })
+  var typed: List<(Text, Text)> = [written(tab)]
+  for (field, place, change) in [
+    ("Notation", "end", "backspace"),
+    ("Title", "home", "x"),
+    ("Notation", "home", "g"),
+  ] {
+    tab.press_in(field, place)
+    tab.press(change)
+    typed.push(written(tab))
+  }
+
+  // The other tool is visited from each point in the history.
+  for undone in 0..typed.size {
+    for _ in 0..undone { tab.press("ctrl+z") }
+    tab.click(other)
+    if other == "Closing" and undone % 2 == 1 { tab.focus(phrase) }
+    tab.press(key)
+    tab.click("Write")
+    tab.focus("Notation")
+    back = steps_by(tab, "ctrl+z")
+    expect back.reversed() == typed[..back.size]
+    expect steps_by(tab, "ctrl+shift+z") == typed
+  }
+}
+
+test "undo in the Closing tab takes back what was typed there, and going on costs Write nothing" {
+  tab = open_sheet(Sheet { notation: "srgm" })
+  tab.type("Notation", "")
+  tab.click("Closing")
+  tab.type(phrase, "pa")
+  for _ in 0..3 { tab.press("ctrl+z") }
+  expect tab.value(phrase) == ""
+  tab.click("Write")
+  tab.press_in("Notation", "ctrl+z")
+  expect tab.value("Notation") == "srgm"
+}
+
 const handmade = Sheet {
   title: "Handmade",
   tala: Tala { angas: [3, 9] },

@@ -11,7 +11,7 @@ It's written in Stet, whose pages are experimental. It has been tried only in Ch
 
 ## Using it
 
-- **Write** the music, as below. Click a problem to go to it.
+- **Write** the music, as below. Click a problem to go to it. Undo and redo step through what you typed there, and leave Write's fields alone while another tool is open.
 - **Tala** starts from a known tala or builds your own, with up to 12 angas of up to 16 beats.
 - **Raga and pitch** has the 72 melakartas, any of them with swaras left out, and the pitch of sa. A swara outside the raga is underlined in red.
 - **Your latest own tala and scale** stay in their lists while you try known ones, until you open another sheet or reload the page.

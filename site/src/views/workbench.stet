@@ -36,8 +36,16 @@ pub view Workbench() {
       }
     </tabs.Tabs>
     <tabs.Panel id="tools">
-      // This one is only hidden, so that its field keeps its caret and its undo history.
-      <div class="panel" hidden={@tool != :notation}><NotationPanel key={library.current.id}/></div>
+      // This one is only hidden, so that its field keeps its caret and its undo history. The
+      // browser sends it an undo or a redo wherever the focus is, and would use up that step
+      // without being able to change a hidden field.
+      <div
+        class="panel"
+        hidden={@tool != :notation}
+        on.beforeinput={if @tool != :notation { event.prevent_default() }}
+      >
+        <NotationPanel key={library.current.id}/>
+      </div>
       match @tool {
         :notation => {}
         :tala => <div class="panel"><TalaPanel/></div>

@@ -60,6 +60,24 @@ test "a damaged sheet hides no other, and is offered until it's dismissed" {
   expect listed(tab) == ["Dawn", "Three"] and not has_notice(tab)
 }
 
+test "a sheet with a misspelled field is set aside, with its music" {
+  set_time_limit(120s)
+  (good, bad) = each(
+    (`"notation"`, `"notatiom"`),
+    (`"tala"`, `"tbla"`),
+    (`"phrase"`, `"phrasd"`),
+    (`"target":{"beat":1,"offset"`, `"target":{"beat":1,"ofset"`),
+  )
+
+  tab = open_save(save_with(two, it => it.replace(good, bad)))
+  expect listed(tab) == ["One", "Three"] and has_notice(tab)
+  tab.type("Title", "Dawn")
+  tab.reload()
+  expect has_notice(tab) and download_unread(tab).contains("ga ma pa")
+  expect json.decode<Shelf>(tab.stored(:local, "sheets") else "").sheets
+    == [Saved { ..one, sheet: Sheet { ..one.sheet, title: "Dawn" } }, three]
+}
+
 test "the samples stand in, with the notice, if no sheet can be read" {
   text = each(`{"sheets":[`, `{"sheets":[],"last_opened":""}`, "")
   tab = open_save(text)

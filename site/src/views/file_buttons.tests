@@ -1,4 +1,5 @@
-import test_tabs { css, open_tab }
+import test_tabs { BrowserTab, css, open_tab }
+import ../helpers { listed, saved_sheet }
 
 with test_tabs
 
@@ -27,6 +28,34 @@ test "some other file is refused, and the open sheet stays" {
   tab.type(css("input[type=file]"), "bad.json")
   expect tab.is_visible("“bad.json” isn't a sheet file from this page.")
   expect tab.texts(css("h1")) == ["Morning on the Marina"]
+}
+
+fn open_text(tab: BrowserTab, name: Str, text: Str) {
+  tab.add_file(name, "application/json", text.bytes)
+  tab.type(css("input[type=file]"), name)
+}
+
+test "a damaged file is refused, and adds no sheet" {
+  set_time_limit(120s)
+  (good, bad) =
+    each((`"notation"`, `"notatiom"`), (`["ma","da"]`, `["sa"]`), (`["ma","da"]`, `["ri","ri"]`))
+
+  tab = open_tab("/")
+  before = listed(tab)
+  tab.click("Export")
+  tab.click("Sheet file, to open here later")
+  text = tab.downloads()[0].text()
+  open_text(tab, "bad.json", text.replace(good, bad))
+  expect tab.is_visible("“bad.json” isn't a sheet file from this page.") and listed(tab) == before
+  open_text(tab, "good.json", text)
+  expect listed(tab) == before + ["Morning on the Marina"]
+}
+
+test "a field that a file leaves out has its default" {
+  tab = open_tab("/")
+  open_text(tab, "short.json", `{"swara_sheet":{"title":"Short","notation":"srgm"}}`)
+  expect tab.texts(css(".paper dd")) == ["Sankarabharanam", "Adi (4 + 2 + 2)", "C4, 1 kattai", "72"]
+  expect saved_sheet(tab) == Sheet { title: "Short", notation: "srgm" }
 }
 
 test "the MIDI file has the open sheet's name and notes" {

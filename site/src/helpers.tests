@@ -70,6 +70,17 @@ pub fn saved_sheet(tab: BrowserTab) -> Sheet {
   shelf.find(shelf.last_opened).sheet
 }
 
+// The JSON with each of its names in turn misspelled.
+pub fn misspellings(text: Str) -> List<Text> {
+  var found = List<Text>()
+  for end in 0..text.size {
+    if not text.bytes[end..].starts_with(`":`) { continue }
+    found.push("{text[..end - 1]}X{text[end..]}")
+  }
+
+  found
+}
+
 // Picks an item of the Sheets menu.
 pub fn choose(tab: BrowserTab, item: Str) {
   tab.click("Sheets")

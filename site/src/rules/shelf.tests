@@ -1,3 +1,6 @@
+import ../helpers { misspellings }
+import ./swara { Swara }
+
 // The middle sheet is the one to damage. Their texts look as much like JSON as they can.
 const before = Saved { id: "1", sheet: Sheet { title: `{"id":"1"} \`, notation: "ஸ }\n\{" } }
 const victim = Saved { id: "2", sheet: Sheet { title: "Two", notation: "ga ma" } }
@@ -17,6 +20,47 @@ test "whichever byte of a sheet is lost or changed, the others are read" {
       expect shelf.sheets.size == 3 or (shelf.unread else "").contains(damaged)
     }
   }
+}
+
+test "whichever of a sheet's names is damaged, that sheet is kept as text, and the others are read" {
+  for damaged in misspellings(json.encode(victim)) {
+    shelf = Shelf.read(json.encode(whole).replace(json.encode(victim), damaged))
+    expect (damaged, shelf.sheets) == (damaged, [before, after])
+    expect (shelf.unread else "").contains(damaged)
+  }
+}
+
+test "whichever name in a save is damaged, all of its work is listed or kept as text" {
+  save = Shelf { sheets: [victim], last_opened: "2", unread: "pa da" }
+  for damaged in misspellings(json.encode(save)) {
+    shelf = Shelf.read(damaged)
+    unread = shelf.unread else ""
+    expect (damaged, unread.contains("pa da")) == (damaged, true)
+    expect shelf.sheets == [victim] or unread.contains("ga ma")
+  }
+}
+
+test "a name that's damaged into another doesn't hide either's value" {
+  (name, other) = each((`"notation"`, `"title"`), (`"title"`, `"notation"`), (`"gap"`, `"phrase"`))
+  damaged = json.encode(victim).replace(name, other)
+  shelf = Shelf.read(json.encode(whole).replace(json.encode(victim), damaged))
+  expect shelf.sheets == [before, after] and (shelf.unread else "").contains(damaged)
+}
+
+test "a raga is damaged just if it leaves out sa, or a swara twice" {
+  omitted = [each(0..=7), each(0..=7), each(0..=7)].filter_map(at => Swara.all.get(at)?.name)
+  text = json.encode(victim).replace(`"omitted":[]`, `"omitted":` + json.encode(omitted))
+  shelf = Shelf.read(json.encode(whole).replace(json.encode(victim), text))
+  if omitted.has("sa") or Set.of(omitted).size < omitted.size {
+    expect shelf.sheets == [before, after] and (shelf.unread else "").contains(text)
+  } else {
+    expect json.encode(shelf.sheets[1]) == text and shelf.unread is none
+  }
+}
+
+test "any sheet that's saved reads back the same" (sheet: Sheet) {
+  save = Shelf { ..whole, sheets: [Saved { id: "1", sheet }] }
+  expect Shelf.read(json.encode(save)) == save
 }
 
 test "a save that's cut short keeps the sheets that are whole, and the rest as text" {

@@ -1,5 +1,5 @@
 import test_tabs { BrowserTab, css, open_tab }
-import ../helpers { listed, saved_sheet }
+import ../helpers { listed, misspellings, saved_sheet }
 
 with test_tabs
 
@@ -49,6 +49,17 @@ test "a damaged file is refused, and adds no sheet" {
   expect tab.is_visible("“bad.json” isn't a sheet file from this page.") and listed(tab) == before
   open_text(tab, "good.json", text)
   expect listed(tab) == before + ["Morning on the Marina"]
+}
+
+test "whichever of a file's names is damaged, it's refused" {
+  set_time_limit(120s)
+  tab = open_tab("/")
+  for damaged in misspellings(json.encode(SheetFile { swara_sheet: Sheet {} })) {
+    open_text(tab, "bad.json", damaged)
+    expect (damaged, tab.texts(css("h1"))) == (damaged, ["Morning on the Marina"])
+  }
+
+  expect tab.stored(:local, "sheets") is none
 }
 
 test "a field that a file leaves out has its default" {

@@ -22,6 +22,7 @@ It's written in Stet, whose pages are experimental. It has been tried only in Ch
 - **Click a note** to hear it and see its Western name. The arrow keys go on to the next. **Play**, or Ctrl+Enter, plays the sheet with claps and a drone.
 - **Sheets** has your pieces and four samples. A reloaded tab comes back to its own sheet. A new tab, or one whose sheet has gone, opens the last that any tab opened. **Export** prints one, or saves it as MIDI or as a file for **Open**.
 - **If the save is damaged,** every sheet that can be read is still listed, and the samples stand in only if none can. A notice offers the rest of the save as a download, at each visit, until you dismiss it. That discards the text. Sheets that an earlier version of the page hid are added to the end of the list.
+- **A sheet is damaged** if it can't be read, if it has a field that the page has never written, at any depth, or if its raga leaves out sa, or a swara twice. **Open** refuses such a file. A field that's absent keeps its default, but `null` for one of a sheet's fields is damage.
 
 | Type | For |
 |-|-|

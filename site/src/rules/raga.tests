@@ -6,6 +6,8 @@ fn scale(name: Str) -> Text {
 expect melakarta_names.size == 72
 expect Set.of(named.map(raga => raga.name())).size == named.size
 
+expect named.all(raga => raga.is_sound())
+
 expect scale("Kanakangi") == "S R1 G1 M1 P D1 N1"
 expect scale("Hanumatodi") == "S R1 G2 M1 P D1 N2"
 expect scale("Mayamalavagowla") == "S R1 G3 M1 P D1 N3"

@@ -42,6 +42,9 @@ pub data Arrangement {
   ending: Ending,
 }
 
+// The types of its fields see to the rest.
+pub fn Sheet.is_sound(self) -> Bool { @raga.is_sound() }
+
 pub fn Sheet.name(self) -> Text {
   if @title.is_blank() { "Untitled" } else { @title.trim() }
 }

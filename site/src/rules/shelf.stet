@@ -2,9 +2,14 @@ import json { Json }
 import ./salvage { salvage }
 import ./samples
 import ./sheet { Sheet }
+import ./soundness { Checked, read_sound }
 
 pub data Saved { key id: Text, sheet: Sheet }
 Saved is Json
+
+pub Saved is Checked {
+  fn is_sound(self) -> Bool { @sheet.is_sound() }
+}
 
 // All of someone's sheets. There's always one to show.
 pub type Shelf {
@@ -19,6 +24,10 @@ pub type Shelf {
 
 pub Shelf is Json
 
+Shelf is Checked {
+  fn is_sound(self) -> Bool { @sheets.all(it => it.is_sound()) }
+}
+
 // A new shelf holds the samples.
 pub fn Shelf.new() -> Shelf {
   var shelf = Shelf { sheets: [Saved { id: "sample-0", sheet: samples.morning }], last_opened: "" }
@@ -31,7 +40,7 @@ pub fn Shelf.new() -> Shelf {
 
 // Reads a save, however damaged it is. The samples stand in only if no sheet can be read.
 pub fn Shelf.read(text: Str) -> Shelf {
-  var shelf = json.try_decode<Shelf>(text) else Shelf.salvaged(text)
+  var shelf = read_sound<Shelf>(text) else Shelf.salvaged(text)
   shelf.separate_ids()
   shelf
 }

@@ -1,4 +1,5 @@
 import ../helpers { misspellings }
+import ./raga { named }
 import ./swara { Swara }
 
 // The middle sheet is the one to damage. Their texts look as much like JSON as they can.
@@ -58,8 +59,14 @@ test "a raga is damaged just if it leaves out sa, or a swara twice" {
   }
 }
 
-test "any sheet that's saved reads back the same" (sheet: Sheet) {
-  save = Shelf { ..whole, sheets: [Saved { id: "1", sheet }] }
+test "any sheet that the page can make reads back the same" (
+  sheet: Sheet,
+  choice: u8,
+  ticks: List<(Swara, Bool)>,
+) {
+  var raga = named[choice % named.size]
+  for (swara, is_used) in ticks { raga.set_used(swara, is_used) }
+  save = Shelf { ..whole, sheets: [Saved { id: "1", sheet: Sheet { ..sheet, raga } }] }
   expect Shelf.read(json.encode(save)) == save
 }
 

@@ -7,10 +7,15 @@ import ../library
 import ../player
 import ../rules/midi
 import ../rules/sheet { Sheet }
+import ../rules/soundness { Checked, read_sound }
 
 // A sheet's fields all have defaults, so without this wrapper any JSON would open as a blank sheet.
 data SheetFile { swara_sheet: Sheet }
 SheetFile is json.Json
+
+SheetFile is Checked {
+  fn is_sound(self) -> Bool { @swara_sheet.is_sound() }
+}
 
 pub view FileButtons() {
   <uploads.FileButton class="ghost" accept=".json" on.files={for file in value { open_file(file) }}>
@@ -39,7 +44,7 @@ action open_file(file: File) {
   queue if running
 
   text = await Files.read_text(file) else ""
-  opened = json.try_decode<SheetFile>(text) else {
+  opened = read_sound<SheetFile>(text) else {
     toasts.show("“{Files.name(file)}” isn't a sheet file from this page.", kind: :error)
     return
   }

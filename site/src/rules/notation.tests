@@ -1,4 +1,5 @@
 import ./beats { Speed, number_text, ticks_per_beat }
+import ./sheet { Sheet }
 import ./swara { Script, Swara }
 
 fn sign(step: Step) -> Text {
@@ -150,6 +151,25 @@ test "each syllable and each skip takes one note, whatever stands between them" 
   sung = lyrics("s r g m\n> tā{first}{middle}{second}கி").map(it => it.replace("-", ""))
   expect sung == ["tā", middle.replace("_", ""), "கி", ""]
 }
+
+test "a word can run over a bar or a comma" {
+  sung = each("va-ra vī|-nā", "va-ra vī- | -nā", "va-ra vī-|-nā", "va,-ra vī;-nā", "va,- ra vī -nā")
+
+  word: List<Text> = ["va-", "ra", "vī-", "nā"]
+  expect lyrics("srgm pdns\n> {sung}") == word + ["", "", "", ""]
+  expect problems("srgm pdns\n> {sung}").is_empty()
+
+  closed = Sheet { notation: "closing: srgm\n> {sung}" }.arrange()
+  expect closed.score.events[1..].map(it => it.step.lyric) == word + word + word
+  expect closed.problems.is_empty()
+}
+
+expect lyrics("srgm\n> -nā mṛ-du") == ["nā", "mṛ-", "du", ""]
+expect lyrics("sr\n> va\ngm\n> -ra") == ["va", "", "ra", ""]
+expect lyrics("srgm\n> va - ra") == ["va", "", "ra", ""]
+expect lyrics("srgm\n> va--ra") == ["va-", "", "ra", ""]
+expect lyrics("srgm\n> va-_-ra") == ["va-", "", "ra", ""]
+expect lyrics("srgm\n> va,ra|vī") == ["va", "ra", "vī", ""]
 
 test "a pasted no-break space is a space" {
   expect signs("sa\u{a0}ri ga") == "sa / ri / ga"

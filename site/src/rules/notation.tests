@@ -171,6 +171,62 @@ expect lyrics("srgm\n> va--ra") == ["va-", "", "ra", ""]
 expect lyrics("srgm\n> va-_-ra") == ["va-", "", "ra", ""]
 expect lyrics("srgm\n> va,ra|vī") == ["va", "ra", "vī", ""]
 
+// Every line of this many signs. Its syllables are single letters, and a bar stands for the commas.
+fn lines_of(size: Int) -> List<Text> {
+  if size == 0 { return [""] }
+  signs: List<Text> = ["{Char(u8(96 + size))}", "-", "|", "_", " "]
+  lines_of(size - 1).flat_map(line => signs.map(it => line + it))
+}
+
+fn is_letter(sign: u8?) -> Bool { sign is some('a'..='z') }
+
+// README.md's rules for lyrics, taken a sign at a time.
+fn plainly_sung(line: Str) -> List<Text> {
+  var sung = List<Text>()
+  for at, sign in line.bytes {
+    before = line.bytes[..at].last()
+    is_touching = is_letter(line.bytes[..at].last_where(it => it != '|'))
+      or is_letter(line.bytes[at + 1..].first_where(it => it != '|'))
+
+    match sign {
+      'a'..='z' if is_letter(before) => sung[sung.size - 1].push(sign)
+      'a'..='z' => sung.push(line[at..at + 1])
+      '_' => sung.push("")
+      '-' if before == '-' => sung.push("")
+      '-' if is_touching => {
+        last = sung.find_last_where(it => it != "") else continue
+        sung[last] = sung[last].replace("-", "") + "-"
+      }
+      '-' if before != '_' => sung.push("")
+      else => {}
+    }
+  }
+
+  sung
+}
+
+test "every short line of lyrics is read as the rules say" {
+  set_time_limit(120s)
+  mark = each("|", ",", ";")
+  for line in lines_of(6) {
+    expect (line, syllables(line.replace("|", mark))) == (line, plainly_sung(line))
+  }
+}
+
+test "a bar or a comma between a syllable and its hyphen moves nothing" {
+  set_time_limit(120s)
+  mark = each("|", "||", ",", ";", ",|")
+  for line in lines_of(5) {
+    for at in 1..line.size {
+      (before, after) = (line.bytes[at - 1], line.bytes[at])
+      if (is_letter(before) and after == '-') or (before == '-' and is_letter(after)) {
+        marked = "{line[..at]}{mark}{line[at..]}"
+        expect (marked, syllables(marked)) == (marked, syllables(line))
+      }
+    }
+  }
+}
+
 test "a pasted no-break space is a space" {
   expect signs("sa\u{a0}ri ga") == "sa / ri / ga"
   expect lyrics("s r g\n> va\u{a0}ra vī") == ["va", "ra", "vī"]

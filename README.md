@@ -40,6 +40,8 @@ It's written in Stet, whose pages are experimental. It has been tried only in Ch
 | `land: 1+1/2` | The beat to land on, and perhaps a fraction below one, with a denominator from 2 to 9. It's beat 1 if left out |
 | `begin: now` or `begin: 5` | Straight after the music, or at a place. Left out, the closing begins where it will land |
 
+In lyrics, a closing's too, a hyphen that touches a syllable skips no note, even across commas, semicolons or bars, as in `vī|-nā`. It's printed once, after the syllable before it on its line, if there is one. A hyphen that stands alone, as in `va - ra`, or directly follows another, as in `va--ra`, skips a note. `_-` skips just one.
+
 A mistake in a closing line's phrase, gap or lyrics is stepped over, and turns its report red. The closing is left off, and takes no time, if it has no phrase, a part given twice, a place that can't be read, or a beat that the tala lacks. Its report then says why, and its lyrics go under no other notes.
 
 ## The rules that it keeps

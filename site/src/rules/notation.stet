@@ -235,14 +235,45 @@ fn Reader.report_spare(edit self, count: Int, line_size: Size) {
   @report(Span { line: @line, start: 0, end: line_size }, "{spare} no note to go under.")
 }
 
-// A hyphen ends a syllable and stays with it, and a lone "_" or "-" stands for a note that has no
-// syllable. Commas and bars are passed over, since people copy them down to line things up.
+// A hyphen that touches a syllable is printed after the syllable before it. One that stands alone,
+// or directly follows another, stands for a note that has no syllable, as "_" does.
 fn syllables(lyrics: Str) -> List<Text> {
-  sung = lyrics.replace(",", " ").replace(";", " ").replace("|", " ").replace("_-", "_")
   var found = List<Text>()
-  for word in unicode.words(sung.replace("-", "- ").replace("_", " _ ")) {
-    found.push(if word is "_" | "-" { "" } else { word })
+  for word in unicode.words(lyrics) {
+    parts = word.split('-').list()
+    for at, part in parts {
+      after = syllables_between_hyphens(part)
+      if at > 0 {
+        before = parts[at - 1]
+        is_doubled = at > 1 and before.is_empty()
+        is_touching =
+          (syllables_between_hyphens(before).last() else "") != "" or (after.first() else "") != ""
+        if is_touching and not is_doubled {
+          hyphenate_last(edit found)
+        } else if not before.ends_with("_") {
+          found.push("")
+        }
+      }
+
+      found += after
+    }
   }
 
   found
+}
+
+// Commas and bars are passed over, since people copy them down to line things up.
+fn syllables_between_hyphens(part: Str) -> List<Text> {
+  spaced = part.replace(",", " ").replace(";", " ").replace("|", " ").replace("_", " _ ")
+  var found = List<Text>()
+  for word in spaced.words() {
+    found.push(if word == "_" { "" } else { word })
+  }
+
+  found
+}
+
+fn hyphenate_last(edit sung: List<Text>) {
+  last = sung.find_last_where(it => it != "") else return
+  if not sung[last].ends_with("-") { sung[last] = "{sung[last]}-" }
 }

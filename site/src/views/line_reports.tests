@@ -165,6 +165,42 @@ test "a mistyped phrase is stepped over, and its report is red" {
     and tab.texts(in_cycle(2, "h2")) == ["Pallavi"]
 }
 
+const no_colon =
+  "“gap” has no colon, so it's left out. Write “gap:” for the gap, or “ga pa” for the notes."
+
+test "a gap without its colon adds no notes, and its report is red" {
+  tab = open_sheet(Sheet { notation: "srgm srgm srgm\nclosing: dpgrs {each("gap", "GAP")} g ," })
+  expect tab.texts(css(".problems li")) == ["Line 2: {no_colon}"] and count_green(tab) == 0
+  expect words_under(tab, 2)[..2]
+    == ["Phrase, played three times: {no_colon}", "Begin at cycle 2, beat 3 + ¾"]
+  expect waits(tab) == ["wait 31 pulses"] and tab.count(css(".cell.gap")) == 0
+  expect tab.texts(css(".round-1 .sign")) == ["da", "pa", "ga", "ri", "sa", "ga", ","]
+  expect tab.texts(css(".editor .is-marked")).map(it => it.lower_ascii()) == ["gap"]
+}
+
+test "ga and pa are still notes on a closing's line, and gap is still two notes elsewhere" {
+  set_time_limit(120s)
+  tab = open_sheet(Sheet {})
+  for (word, start) in [
+    ("gapa", "cycle 2, beat 2 + ¼"),
+    ("ga pa", "cycle 2, beat 2 + ¼"),
+    ("gap:", "cycle 1, beat 4 + ¼"),
+  ] {
+    tab.type("Notation", "srgm srgm srgm\nclosing: dpgrs {word} g ,\ngap")
+    expect reports(tab)[0] == "Begin at {start}" and count_green(tab) == 1
+    expect problem_lines(tab).is_empty() and tab.texts(css(".music .sign"))[12..] == ["ga", "pa"]
+  }
+
+  tab.type("Notation", "")
+  tab.click("Closing")
+  for field in ["Phrase, played three times", "Gap between", "Played on landing"] {
+    tab.type(field, "gap")
+  }
+
+  expect tab.texts(css(".cell:not(.wait) .sign")).join("") == "gapa".repeat(6)
+  expect count_green(tab) == 1
+}
+
 test "a report names each part that has a mistake, with its first" {
   tab = open_sheet(Sheet { notation: "closing: s x y gap: p ) z\n> a b" })
   expect words_under(tab, 1)[..3] == [

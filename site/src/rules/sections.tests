@@ -1,7 +1,8 @@
 import ../helpers { sheet_a, three_closings }
 import ./beats { length_text, ticks_per_beat }
 import ./closing { Closing }
-import ./report { report_on_line }
+import ./closing_line { Label }
+import ./report { Field, report_on_line }
 import ./sheet { Sheet }
 import ./tala { adi }
 
@@ -167,6 +168,32 @@ test "the same slip is reported again after a closing has been placed, and only 
     == lines
 }
 
+test "whichever part's colon is forgotten, wherever it stands, the closing isn't green" {
+  label = each(Label.all.filter(it => it is not :phrase))
+  word = each(label.word, label.word.upper_ascii()).replace(":", "")
+  (before, after) = (each("s ", "s,", "s|", "s gap: r ", "s land: 2 "), each("", " g", ",", " 1"))
+  arrangement = Sheet { notation: "closing: {before}{word}{after}" }.arrange()
+  expect not report_on_line(arrangement.closings[0], adi).report.is_right()
+  expect not arrangement.problems.is_empty()
+}
+
+test "the word gap is one mistake in the part where it stands, and changes nothing that's played" {
+  (part, field) = each(("", Field.phrase), ("p gap:", Field.gap))
+  (before, after) =
+    each(("", " s"), ("s ", ""), ("s,", ",r"), ("(", ")s"), ("s-", "|"), ("s\u{a0}", "_"))
+  word = each("gap", "Gap", "gAP")
+  line = "closing:{part}{before}{word}{after}"
+  arrangement = Sheet { notation: line }.arrange()
+  expect arrangement.score == Sheet { notation: "closing:{part}{before}{after}" }.arrange().score
+  expect arrangement.problems.map(it => "{line[it.span.start..it.span.end]}") == [word]
+  expect report_on_line(arrangement.closings[0], adi).report.mistakes.map(it => it.field) == [field]
+}
+
+test "a longer word, a dotted one and a lyric aren't the word gap" {
+  text = each("gapa", "sgap", "gap'", "gap.", "ga p", "s\n> gap")
+  expect problems(Sheet { notation: "closing: {text}" }).is_empty()
+}
+
 type Syllables = Int where 0 <= it <= 2
 
 const scraps: List<Text> = [
@@ -182,6 +209,7 @@ const scraps: List<Text> = [
   ":",
   " nadai 3 ",
   " gap:",
+  " gap",
   " LAND:",
   " begin:",
   " closing:",

@@ -42,6 +42,8 @@ It's written in Stet, whose pages are experimental. It has been tried only in Ch
 
 In lyrics, a closing's too, a hyphen that touches a syllable skips no note, even across commas, semicolons or bars, as in `vī|-nā`. It's printed once, after the syllable before it on its line, if there is one. A hyphen that stands alone, as in `va - ra`, or directly follows another, as in `va--ra`, skips a note. `_-` skips just one.
 
+On a closing's line, `gap` as a word of its own, in any capitals and with no colon, is a mistake in the phrase or gap where it stands, and adds no notes. Write `gap:` for the gap, or `ga pa` for the notes. Everywhere else, the Closing tab included, `gap` is two notes.
+
 A mistake in a closing line's phrase, gap or lyrics is stepped over, and turns its report red. The closing is left off, and takes no time, if it has no phrase, a part given twice, a place that can't be read, or a beat that the tala lacks. Its report then says why, and its lyrics go under no other notes.
 
 ## The rules that it keeps

@@ -7,6 +7,7 @@ import ./landing { Outcome }
 import ./notation { Passage, Step, length, read_phrase }
 import ./score { Event, Part, Score, played_as, silence }
 import ./tala { Place, Tala }
+import ./tokens { Setting }
 
 // Where the first phrase begins.
 pub type Entry = calculated | after_music | chosen
@@ -22,9 +23,11 @@ pub data Closing {
   target: Place = Place {},
   entry: Entry = :calculated,
   chosen_start: Place = Place {},
+  setting: Setting = :plain,
 }
 
-Closing is Json
+// Only the Closing tab's is saved, and its setting is always plain.
+Closing is Json { skip setting }
 
 // Why a closing isn't on the sheet. The last two are only for one that's typed as a line.
 pub type Unplaced =
@@ -50,9 +53,12 @@ pub data Placement {
   outcome: Outcome,
 }
 
-pub fn Closing.read_phrase(self) -> Passage { read_phrase(@phrase, @nadai, lyrics: @lyrics) }
-pub fn Closing.read_gap(self) -> Passage { read_phrase(@gap, @nadai) }
-pub fn Closing.read_finish(self) -> Passage { read_phrase(@finish, @nadai) }
+pub fn Closing.read_phrase(self) -> Passage {
+  read_phrase(@phrase, @nadai, @setting, lyrics: @lyrics)
+}
+
+pub fn Closing.read_gap(self) -> Passage { read_phrase(@gap, @nadai, @setting) }
+pub fn Closing.read_finish(self) -> Passage { read_phrase(@finish, @nadai, @setting) }
 
 // Whether `intended` is a time that the target comes round after the closing has begun, and no
 // other such time is nearer to its end. Of two that are as near, it has to be the later.
@@ -159,15 +165,15 @@ fn ticks_within(place: Place, tala: Tala) -> Int {
 
 // What a closing plays, in order.
 pub spec fn Closing.played(self, placement: Placement) -> [(Part, Step)] {
-  phrase = read_phrase(@phrase, @nadai, lyrics: @lyrics).steps
-  gap = played_as(:gap, read_phrase(@gap, @nadai).steps)
+  phrase = read_phrase(@phrase, @nadai, @setting, lyrics: @lyrics).steps
+  gap = played_as(:gap, read_phrase(@gap, @nadai, @setting).steps)
   (if placement.start > placement.music_end { silence(placement.music_nadai) } else { [] })
     + played_as(:phrase(1), phrase)
     + gap
     + played_as(:phrase(2), phrase)
     + gap
     + played_as(:phrase(3), phrase)
-    + played_as(:landing, read_phrase(@finish, @nadai).steps)
+    + played_as(:landing, read_phrase(@finish, @nadai, @setting).steps)
 }
 
 // Whether an event is played within the time that the placement gives to its part.

@@ -38,10 +38,11 @@ pub fn read_closing(line: Str, number: Size, nadai: Nadai) -> ClosingLine {
   claim never panics
   claim terminates
   claim result.span.line == number and result.closing.nadai == nadai and result.closing.finish == ""
+  claim result.closing.setting is :closing_line
 
   var read = ClosingLine {
     span: Span { line: number, start: 0, end: line.size },
-    closing: Closing { nadai },
+    closing: Closing { nadai, setting: :closing_line },
   }
 
   var seen = List<Label>()
@@ -104,7 +105,7 @@ fn ClosingLine.add(edit self, part: Part) {
 
 fn ClosingLine.add_mistakes(edit self, part: Part) {
   Span { line, end: from, .. } = part.label_span
-  for problem in read_phrase(part.text, @closing.nadai).problems {
+  for problem in read_phrase(part.text, @closing.nadai, @closing.setting).problems {
     span = Span { line, start: from + problem.span.start, end: from + problem.span.end }
     @mistakes.push(Problem { ..problem, span })
   }

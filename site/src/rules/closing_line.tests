@@ -13,7 +13,7 @@ fn mistyped(line: Str) -> List<Text> {
 expect ["closing: s", "\u{a0} CLOSING:", "Closing:s"].all(it => is_closing(it))
 expect ["closing s", "s closing: s", "# closing: s", "> closing:", ""].all(it => not is_closing(it))
 
-expect read("closing:dpgrs").closing == Closing { phrase: "dpgrs" }
+expect read("closing:dpgrs").closing == Closing { phrase: "dpgrs", setting: :closing_line }
 expect read("  Closing: s").span == Span { line: 1, start: 2, end: 10 }
 
 test "the parts may come in any order, in any case, and with any spaces" {
@@ -27,6 +27,7 @@ test "the parts may come in any order, in any case, and with any spaces" {
     target: Place { beat: 2, offset: ticks_per_beat / 2 },
     entry: :chosen,
     chosen_start: Place { beat: 3, offset: ticks_per_beat * 2 / 3 },
+    setting: :closing_line,
   }
 }
 

@@ -4,7 +4,7 @@ import unicode
 import ./beats { Nadai, Pace, max_speed, usual_nadai }
 import ./closing_line { ClosingLine, is_closing }
 import ./notation { Sound, Step }
-import ./tokens { Token }
+import ./tokens { Setting, Token }
 
 // How many brackets are open after these tokens. A ")" that has no "(" is passed over.
 pub spec fn depth_after(line: [Token]) -> Int {
@@ -42,7 +42,7 @@ pub spec fn meaning_of_line(line: [Token], first_nadai: Nadai) -> [(Sound, Pace)
   }
 }
 
-pub spec fn tokens_of(line: Str) -> [Token] { tokens.scan(line).map(found => found.token) }
+pub spec fn tokens_of(line: Str, setting: Setting) -> [Token] { tokens.scan(line, setting).map(found => found.token) }
 
 // Headings, lyrics and closings have none of the music's swaras, and nor does a blank line.
 spec fn swaras_of(line: Str) -> [Token] {
@@ -50,7 +50,7 @@ spec fn swaras_of(line: Str) -> [Token] {
   if trimmed.is_empty() or trimmed[0] is '#' | '>' or is_closing(line) {
     []
   } else {
-    tokens_of(line)
+    tokens_of(line, :plain)
   }
 }
 

@@ -8,7 +8,7 @@ import ./meaning {
   without_lyrics,
 }
 import ./swara { Note }
-import ./tokens { Token }
+import ./tokens { Setting, Token }
 
 // A hold carries on whatever came before it.
 pub type Sound = note(Note) | hold | rest
@@ -108,7 +108,7 @@ pub fn read_music(text: Str) -> Passage {
     } else if is_closing(line) {
       reader.add_closing(line)
     } else if not trimmed.is_empty() {
-      reader.add_swaras(line)
+      reader.add_swaras(line, :plain)
     }
 
     reader.line += 1
@@ -118,16 +118,16 @@ pub fn read_music(text: Str) -> Passage {
 }
 
 // Reads a single line of swaras, whose lyrics are given apart.
-pub fn read_phrase(swaras: Str, nadai: Nadai, lyrics: Str = "") -> Passage {
+pub fn read_phrase(swaras: Str, nadai: Nadai, setting: Setting, lyrics: Str = "") -> Passage {
   claim never panics
   claim terminates
-  claim without_lyrics(result.steps) == meaning_of_line(tokens_of(swaras), nadai)
+  claim without_lyrics(result.steps) == meaning_of_line(tokens_of(swaras, setting), nadai)
   claim if swaras.is_empty() { result.steps.is_empty() }
   claim every it in result.problems { it.span.is_within(max(swaras.size, lyrics.size)) }
 
-  prove if swaras.is_empty() { tokens.scan(swaras).first() is none }
+  prove if swaras.is_empty() { tokens.scan(swaras, setting).first() is none }
   var reader = Reader { passage: Passage { nadai } }
-  reader.add_swaras(swaras)
+  reader.add_swaras(swaras, setting)
   reader.add_lyrics(lyrics, lyrics.size)
   reader.passage
 }
@@ -150,11 +150,12 @@ fn Reader.add_closing(edit self, line: Str) {
   @passage.closings.push(ClosingLine { ..read, steps_above: @passage.steps.size, time: @time })
 }
 
-fn Reader.add_swaras(edit self, line: Str) {
+fn Reader.add_swaras(edit self, line: Str, setting: Setting) {
   require @brackets.is_empty()
   claim without_lyrics(@passage.steps)
-    == without_lyrics(old @passage.steps) + meaning_of_line(tokens_of(line), old @passage.nadai)
-  claim @passage.nadai == nadai_after(tokens_of(line), old @passage.nadai)
+    == without_lyrics(old @passage.steps)
+      + meaning_of_line(tokens_of(line, setting), old @passage.nadai)
+  claim @passage.nadai == nadai_after(tokens_of(line, setting), old @passage.nadai)
     and @brackets.is_empty()
     and @line == old @line
   claim @passage.closings == old @passage.closings
@@ -164,8 +165,8 @@ fn Reader.add_swaras(edit self, line: Str) {
 
   @unsung.clear()
   @unsung_closing = none
-  for done, found in tokens.scan(line) {
-    spec so_far = tokens_of(line)[..done]
+  for done, found in tokens.scan(line, setting) {
+    spec so_far = tokens_of(line, setting)[..done]
 
     invariant without_lyrics(@passage.steps)
       == without_lyrics(old @passage.steps) + meaning_of_line(so_far, old @passage.nadai)

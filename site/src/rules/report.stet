@@ -87,7 +87,7 @@ fn mistakes_in(closing: Closing) -> List<Mistake> {
 }
 
 fn problems_in(closing: Closing, field: Field) -> List<Problem> {
-  in_swaras = read_phrase(closing.phrase, closing.nadai).problems
+  in_swaras = read_phrase(closing.phrase, closing.nadai, closing.setting).problems
   match field {
     :phrase => in_swaras
 

@@ -72,14 +72,14 @@ pub spec fn Ending.is_true(
   music_nadai: Nadai,
   tala: Tala,
 ) -> Bool {
-  phrase = read_phrase(closing.phrase, closing.nadai, lyrics: closing.lyrics).steps
+  phrase = read_phrase(closing.phrase, closing.nadai, closing.setting, lyrics: closing.lyrics).steps
   match self {
     :placed(placement) => not phrase.is_empty()
       and closing.fits(tala)
       and placement.music_end == music_end
       and placement.music_nadai == music_nadai
       and placement.phrase == length(phrase)
-      and placement.gap == length(read_phrase(closing.gap, closing.nadai).steps)
+      and placement.gap == length(read_phrase(closing.gap, closing.nadai, closing.setting).steps)
       and is_truthful(placement, closing.target, tala)
       and closing.begins_as_asked(placement, tala)
     :unplaced(:no_phrase) => phrase.is_empty()

@@ -1,4 +1,5 @@
 import ../helpers { misspellings }
+import ./closing { Closing }
 import ./raga { named }
 import ./swara { Swara }
 
@@ -48,6 +49,12 @@ test "a name that's damaged into another doesn't hide either's value" {
   expect shelf.sheets == [before, after] and (shelf.unread else "").contains(damaged)
 }
 
+test "a field that's added is damage, even one that the page has and doesn't save" {
+  damaged = json.encode(victim).replace(`"gap":`, `"setting":"plain","gap":`)
+  expect Shelf.read(json.encode(whole).replace(json.encode(victim), damaged)).sheets
+    == [before, after]
+}
+
 test "a raga is damaged just if it leaves out sa, or a swara twice" {
   omitted = [each(0..=7), each(0..=7), each(0..=7)].filter_map(at => Swara.all.get(at)?.name)
   text = json.encode(victim).replace(`"omitted":[]`, `"omitted":` + json.encode(omitted))
@@ -66,7 +73,8 @@ test "any sheet that the page can make reads back the same" (
 ) {
   var raga = named[choice % named.size]
   for (swara, is_used) in ticks { raga.set_used(swara, is_used) }
-  save = Shelf { ..whole, sheets: [Saved { id: "1", sheet: Sheet { ..sheet, raga } }] }
+  closing = Closing { ..sheet.closing, setting: :plain }
+  save = Shelf { ..whole, sheets: [Saved { id: "1", sheet: Sheet { ..sheet, raga, closing } }] }
   expect Shelf.read(json.encode(save)) == save
 }
 

@@ -15,6 +15,9 @@ pub type Token =
 // A token, and the bytes of the line that it came from.
 pub data Found { token: Token, start: Size, end: Size }
 
+// Where some swaras were typed. On a closing's line, the word "gap" isn't two notes.
+pub type Setting = plain | closing_line
+
 const signs = ascii_set("-,;_()|")
 
 // A longer spelling has to come before any that it begins with.
@@ -25,6 +28,9 @@ const spellings: List<(Text, Swara)> = Swara.all.map(swara => ("{swara.name}", s
 
 // A phone's keyboard turns a straight quote into a curly one.
 const octave_marks: List<(Text, Int)> = [("'", 1), ("’", 1), ("‘", 1), (".", -1)]
+
+const gap_needs_colon =
+  "“gap” has no colon, so it's left out. Write “gap:” for the gap, or “ga pa” for the notes."
 
 // What a byte means, if it's one of the signs that make or change a length.
 spec fn timing_signs(byte: u8) -> [Token] {
@@ -40,7 +46,7 @@ spec fn timing_signs(byte: u8) -> [Token] {
 
 spec fn is_timing_sign(token: Token) -> Bool { token is :hold | :rest | :faster | :slower }
 
-pub fn scan(line: Str) -> List<Found> {
+pub fn scan(line: Str, setting: Setting = :plain) -> List<Found> {
   claim never panics
   claim terminates
 
@@ -54,7 +60,7 @@ pub fn scan(line: Str) -> List<Found> {
     invariant found.map(it => it.token).filter(is_timing_sign)
       == line.bytes[..start].flat_map(timing_signs)
 
-    (tokens, size) = next_tokens(line[start..])
+    (tokens, size) = next_tokens(line[start..], setting)
     for token in tokens { found.push(Found { token, start, end: start + size }) }
     start += size
   }
@@ -63,7 +69,7 @@ pub fn scan(line: Str) -> List<Found> {
 }
 
 // Returns the tokens that the text begins with, and how many bytes they take.
-fn next_tokens(text: Str) -> (List<Token>, Size) {
+fn next_tokens(text: Str, setting: Setting) -> (List<Token>, Size) {
   require not text.is_empty()
   claim 0 < result.1 <= text.size and text.is_boundary(result.1)
   claim result.0.filter(is_timing_sign) == text.bytes[..result.1].flat_map(timing_signs)
@@ -77,11 +83,11 @@ fn next_tokens(text: Str) -> (List<Token>, Size) {
     '(' => ([:faster], 1)
     ')' => ([:slower], 1)
     '-' => ([], 1)
-    else => next_word(text)
+    else => next_word(text, setting)
   }
 }
 
-fn next_word(text: Str) -> (List<Token>, Size) {
+fn next_word(text: Str, setting: Setting) -> (List<Token>, Size) {
   claim result.1 <= text.size and text.is_boundary(result.1)
   claim every token in result.0 { not is_timing_sign(token) }
   claim every i in 0..result.1 { timing_signs(text[i]).is_empty() }
@@ -89,6 +95,10 @@ fn next_word(text: Str) -> (List<Token>, Size) {
   word = first_run(text)
   if begins_with_space(word) { return ([], word.size) }
   if word.equals_no_case_ascii("nadai") { return next_nadai(text, word.size) }
+  if setting is :closing_line and word.equals_no_case_ascii("gap") {
+    return ([:mistake(gap_needs_colon)], word.size)
+  }
+
   (read_notes(word), word.size)
 }
 

@@ -160,6 +160,44 @@ fn show_in(tab: BrowserTab, window: (Int, Bool)) {
   tab.set_printing(window.1)
 }
 
+const full_cycle = "{"srgm ".repeat(8)}||"
+
+fn headings(tab: BrowserTab) -> List<Text> { tab.texts(css(".paper h2")) }
+
+fn is_beneath(tab: BrowserTab, lower: Str, upper: Str) -> Bool {
+  above = tab.bounding_box(css(upper))
+  tab.bounding_box(css(lower)).y >= above.y + above.height
+}
+
+test "a last heading is beneath the last row, on the screen and in print" {
+  set_time_limit(120s)
+  tab = open_sheet(Sheet { notation: "{full_cycle}\n# Repeat Pallavi" })
+  for window in windows {
+    show_in(tab, window)
+    expect headings(tab) == ["Repeat Pallavi"] and tab.is_visible(css(".paper h2"))
+    expect tab.count(css(".cycle")) == 1 and is_beneath(tab, ".paper h2", ".cycle .angas")
+    expect tab.count(css(".problems li")) == 0
+  }
+}
+
+test "last headings are joined, and stand over a row once there is one" {
+  set_time_limit(120s)
+  notation = "{full_cycle}\n# Repeat Pallavi\n# Twice"
+  tab = open_sheet(Sheet { notation })
+  expect headings(tab) == ["Repeat Pallavi · Twice"]
+  tab.type("Notation", "{notation}\nsrgm")
+  expect headings(tab) == ["Repeat Pallavi · Twice"] and tab.count(in_cycle(2, "h2")) == 1
+  tab.type("Notation", "{"srgm ".repeat(7)}\n# Repeat Pallavi")
+  expect headings(tab) == ["Repeat Pallavi (from beat 8)"] and tab.count(in_cycle(1, "h2")) == 1
+  tab.type("Notation", "# Pallavi")
+  expect headings(tab) == ["Pallavi"] and tab.count(css(".cycle")) == 0
+}
+
+test "a last heading is beneath the last row's reports" {
+  tab = open_sheet(Sheet { notation: "{each("", full_cycle)}\nclosing:\n# End" })
+  expect headings(tab) == ["End"] and is_beneath(tab, ".paper h2", ".cycles .verdict")
+}
+
 fn are_clear(a: BoundingBox, b: BoundingBox) -> Bool {
   not a.overlaps(BoundingBox { ..b, x: b.x - 2.0, width: b.width + 4.0 })
 }

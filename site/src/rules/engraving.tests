@@ -30,6 +30,42 @@ test "a heading inside a cycle says where it begins" {
   expect engrave(sheet).cycles.map(it => it.heading) == ["A · B (from beat 2 + ¼)", "C"]
 }
 
+// All of the sheet's headings, from top to bottom.
+fn headings(engraving: Engraving) -> List<Text> {
+  engraving.cycles.map(it => it.heading).filter(it => it != "")
+}
+
+// Most of these are whole beats, so that the music often ends with its cycle.
+const kinds_of_line: List<Text> = [
+  "srgm",
+  "srgm srgm ||",
+  "s",
+  "> la",
+  "closing:",
+  "closing: srgm",
+  "closing: srgm land: 2",
+  "closing: srgm begin: now",
+]
+
+test "every heading is on the sheet once, in order, and adds no row and no time" (
+  picks: List<u8?>,
+  has_closing: Bool,
+) {
+  var lines = List<Text>(), typed = List<Text>()
+  for at, pick in picks {
+    if pick is none { typed.push("H{at}") }
+    lines.push(pick.map(it => kinds_of_line[it % kinds_of_line.size]) else "# H{at}")
+  }
+
+  closing = Closing { phrase: if has_closing { "s" } else { "" } }
+  sheet = Sheet { notation: lines.join("\n"), tala: two_beats, closing }
+  shown = headings(engrave(sheet)).join(" ").words().list().filter(it => it.starts_with("H"))
+  expect shown.join(" ") == typed.join(" ")
+
+  bare = Sheet { ..sheet, notation: lines.filter(it => not it.starts_with("#")).join("\n") }
+  expect engrave(sheet).cycles.map(it => it.angas) == engrave(bare).cycles.map(it => it.angas)
+}
+
 test "a beat is as wide as its fullest cycle needs" {
   sheet = Sheet { notation: "(srgr srgr) nadai 1 s s s", tala: two_beats, script: :letters }
 

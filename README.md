@@ -34,7 +34,7 @@ It's written in Stet, whose pages are experimental. It has been tried only in Ch
 | `nadai 3` | From here on, this many pulses to a beat, from 1 to 9. It starts at 4 |
 | `\|` and `\|\|` | A check that an anga or a cycle ends here. They're optional, and move nothing |
 | `> va-ra _ vī` | Lyrics for the line above, a syllable to a note. `_` skips a note, and commas and bars are passed over |
-| `# Pallavi` | A heading. It doesn't begin a new cycle |
+| `# Pallavi` | A heading. It doesn't begin a new cycle. One that has no row left to stand over goes beneath the last row and its reports, or stands alone if there's no music |
 | `closing: d p g r s` | A phrase to play three times, so that it lands. A `>` line beneath has the lyrics of all three. These parts may follow it, in any order, once each |
 | `gap: g ,` | What's played between the phrases. Like the phrase, it starts from the music's nadai, and a `nadai` within it ends with it |
 | `land: 1+1/2` | The beat to land on, and perhaps a fraction below one, with a denominator from 2 to 9. It's beat 1 if left out |

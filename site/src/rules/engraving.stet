@@ -33,7 +33,8 @@ pub data Beat { key number: Int, start: Int, cells: List<Cell>, spare: Int }
 pub data Cycle { key number: Int, heading: Text, angas: List<List<Beat>> }
 
 // Every cycle gives its nth beat the nth of `beat_widths`, which is what lines them up.
-pub data Engraving { cycles: List<Cycle>, beat_widths: List<Int> }
+// `last_heading` has the headings that have no row left to stand over.
+pub data Engraving { cycles: List<Cycle>, beat_widths: List<Int>, last_heading: Text }
 
 // This stands for the rest of a sign that was written in an earlier beat.
 const tie = "‿"
@@ -88,21 +89,23 @@ fn Engraver.engrave(self, arrangement: Arrangement) -> Engraving {
       width = max(width, beat.cells.sum(room_for))
     }
 
-    cycles.push(Cycle { number: index + 1, heading: @heading(row, arrangement.headings), angas })
+    cycles.push(Cycle {
+      number: index + 1,
+      heading: @heading(row.start, arrangement.headings),
+      angas,
+    })
   }
 
-  Engraving { cycles, beat_widths }
+  last_heading = @heading(cycles.size * @tala.ticks(), arrangement.headings)
+  Engraving { cycles, beat_widths, last_heading }
 }
 
-fn Engraver.heading(self, row: Row, headings: [Heading]) -> Text {
+// The headings in the cycle that begins at `start`.
+fn Engraver.heading(self, start: Int, headings: [Heading]) -> Text {
   headings
-    .filter(it => row.start <= it.time < row.start + @tala.ticks())
+    .filter(it => start <= it.time < start + @tala.ticks())
     .map(it => {
-      if it.time == row.start {
-        it.text
-      } else {
-        "{it.text} (from {@tala.place_at(it.time).text()})"
-      }
+      if it.time == start { it.text } else { "{it.text} (from {@tala.place_at(it.time).text()})" }
     })
     .join(" · ")
 }

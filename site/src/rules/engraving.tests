@@ -32,7 +32,7 @@ test "a heading inside a cycle says where it begins" {
 
 // All of the sheet's headings, from top to bottom.
 fn headings(engraving: Engraving) -> List<Text> {
-  engraving.cycles.map(it => it.heading).filter(it => it != "")
+  (engraving.cycles.map(it => it.heading) + [engraving.last_heading]).filter(it => it != "")
 }
 
 // Most of these are whole beats, so that the music often ends with its cycle.

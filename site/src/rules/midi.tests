@@ -52,6 +52,8 @@ test "the file has a closing line's notes, and then the next section's" {
   expect notes.size == 61 and notes[29].start == 8 * ticks_per_beat
 }
 
+expect notes_in(encode(Sheet { notation: "{"srgm ".repeat(8)}||\n# Repeat Pallavi" })).size == 32
+
 type Sign = sa | upper_pa | hold | rest
 
 test "the file has each typed note at its exact time" (signs: List<(Nadai, Sign)>, home: Home) {

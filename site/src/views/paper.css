@@ -26,6 +26,7 @@ dt, h2 {
 }
 
 h2 { margin: 0.8rem 0 0; overflow-wrap: anywhere }
+.cycles > h2 { break-before: avoid }
 .blank { margin: 3rem 0; color: var(--muted-foreground); text-align: center }
 
 /* The type shrinks to keep a cycle on one line. Past its least size, a cycle folds between angas. */

@@ -35,6 +35,7 @@ pub view Paper() {
       for cycle in @engraving.cycles {
         <CycleRow cycle={cycle} widths={@engraving.beat_widths}/>
       }
+      if @engraving.last_heading != "" { <h2>{@engraving.last_heading}</h2> }
     </div>
     if @engraving.cycles.is_empty() {
       <p class="blank">

@@ -42,7 +42,9 @@ pub spec fn meaning_of_line(line: [Token], first_nadai: Nadai) -> [(Sound, Pace)
   }
 }
 
-pub spec fn tokens_of(line: Str, setting: Setting) -> [Token] { tokens.scan(line, setting).map(found => found.token) }
+pub spec fn tokens_of(line: Str, setting: Setting) -> [Token] {
+  tokens.scan(line, setting).map(found => found.token)
+}
 
 // Headings, lyrics and closings have none of the music's swaras, and nor does a blank line.
 spec fn swaras_of(line: Str) -> [Token] {

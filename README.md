@@ -63,7 +63,7 @@ The rules:
 - **A closing that misses is reported with the exact shortfall or excess.** If its third phrase stops on the target, the report says that it lands. If not, it says which way it misses the nearest landing, by exactly how many pulses, and where to begin instead. The rest of its wording, and the sum under the wheel, are only tested.
 - **A closing's miss or wait is the same figure wherever it's shown.** It's counted in the nadai that the music has reached just above the closing. A wait's label, and the report on a closing that lands, both give exactly the time from the end of the music to the closing's start. A closing line that misses has a problem in its report's own words, and one that's left off has a problem too. That Write lists them, on the right line, is only tested.
 - **A whole number of pulses lasts as long as that many commas** typed just after the music. That typing or deleting those commas mends the closing is only tested, for music in one nadai with no brackets. It doesn't mend a miss from a start that you chose, as with `begin: 5`.
-- **A cut that's offered leaves no wait,** and never reaches back into an earlier closing. The report gives its exact length and the new start. When one is offered is only tested.
+- **A cut that's offered leaves no wait,** if just that much time is cut, and never reaches back into an earlier closing. The report gives its exact length and the new start. When one is offered is only tested.
 - **Longer gaps that the tab offers land the closing with no wait.** They change nothing but the gap and the choice of where to begin. That the gap keeps its own notes is only tested.
 - **A closing in which a mistake is found is never reported as simply right.** The tab's report has a warning, unless the phrase is blank. A closing line's report is green if it lands with no mistake in its phrase, gap or lyrics, and red otherwise, and it goes with the row where the closing ends. A mistake in the music above a closing doesn't count. Which fields a warning names is only tested.
 - **Changing the home pitch never alters the written syllables,** or anything else in the sheet. Every note's pitch moves by the same interval.
@@ -72,11 +72,19 @@ The rules:
 - **Changing, opening or deleting one sheet leaves the others,** and any unread text from a damaged save.
 - **Reading the notation never crashes or goes on forever,** whatever is typed. Elsewhere, an index or a sum that the compiler can't prove safe is checked as the page runs.
 
-The rest is only tested. That includes two rules that must always hold: older saves and files still open, with damage to one sheet never costing another, and no label, lyric or report is printed over another.
+The rest is only tested. That includes these rules, which must always hold:
 
-- **Against plain models, on generated input or on every small case:** the reading of words, lyrics and headings, the check of a single bar, every word of the report on a placed closing, the notes, headings, waits and reports of a sheet with many closing lines, the 72 scales, the claps, the MIDI file's notes, and a save that's damaged or cut short at each byte.
+- Sound saves and files from older versions still open. Damage to one sheet never costs another, and damage to a field's name never loses work unannounced.
+- Undo never gives text that you didn't have.
+- A bar or comma between a syllable and its hyphen never moves a syllable to another note.
+- Every heading is on the sheet exactly once.
+- No label, lyric or report is printed over another.
+
+The tests are of three kinds:
+
+- **Against plain models, on generated input or on every small case:** the reading of words, lyrics and headings, the check of a single bar, every word of the report on a placed closing, the notes, headings, waits and reports of a sheet with many closing lines, the 72 scales, the claps, the MIDI file's notes, a save that's damaged or cut short at each byte, and a save or a file with each name misspelled.
 - **On chosen examples:** several bars that are out, the janyas, all names, the drone, and the files.
-- **On the page, in Chromium:** every sign, dot, speed line, lyric and label of six sheets is read back and compared with its engraving. Labels, lyrics and the reports between rows are measured on eleven crowded sheets, at two widths and in print, to see that they're whole and apart. The wheel, the piano, the reports, the controls and saving, also from two tabs at once, are compared with answers worked out by hand. The tests check which frequencies are asked for and when, but nothing tests how they sound, or how Tamil looks.
+- **On the page, in Chromium:** every sign, dot, speed line, lyric and label of six sheets is read back and compared with its engraving. Labels, lyrics and the reports between rows are measured on eleven crowded sheets, at two widths and in print, to see that they're whole and apart. The wheel, the piano, the reports, the controls, undo from each tool, and saving, also from two tabs at once, are compared with answers worked out by hand. The tests check which frequencies are asked for and when, but nothing tests how they sound, or how Tamil looks.
 
 ## Choices where the brief is silent
 
@@ -106,12 +114,12 @@ The rest is only tested. That includes two rules that must always hold: older sa
 
 ## The code
 
-site/src/rules/ has no vars or views. `notation` reads the text into steps, `closing_line` reads a closing's line, `score` sets steps in time, `closing` adds a closing, `sections` puts each line's in its place, `layout` cuts the rows, and `engraving` decides what's drawn. `report` says how each closing went, `salvage` finds the sheets in a damaged save, and `own_choices` remembers one's own tala and scale. `meaning`, `numerals` and `depiction` are never built. They say, for the claims, what the notation means, how a number reads and what a drawn row has to show, so keep them apart from the code that they judge. `library`, `player` and `speaker` hold the state, and views/ draws it.
+site/src/rules/ has no vars or views. `notation` reads the text into steps, `closing_line` reads a closing's line, `score` sets steps in time, `closing` adds a closing, `sections` puts each line's in its place, `layout` cuts the rows, and `engraving` decides what's drawn. `report` says how each closing went, `soundness` tells a damaged save or file from a sound one, `salvage` finds the sheets in a damaged save, and `own_choices` remembers one's own tala and scale. `meaning`, `numerals` and `depiction` are never built. They say, for the claims, what the notation means, how a number reads and what a drawn row has to show, so keep them apart from the code that they judge. `library`, `player` and `speaker` hold the state, and views/ draws it.
 
 The page uses Stet's look, icons, tabs, menus, toasts, tooltips, shortcuts, list keys, file button, code field and divider. It leaves these parts:
 
 - extra/panes, apart from its divider, since the two sides have to stack on a phone and give way to the sheet alone on paper.
 - extra/data_table, since neither the sheet nor the seven swaras of a scale can be sorted or filtered.
 - extra/sortable, since an anga is only a number, and it's as quick to change two as to swap them.
-- extra/undo, since the fields have the browser's own undo, and a deleted sheet has a toast's.
+- extra/undo, since the fields have the browser's own undo, within the limits above, and a deleted sheet has a toast's.
 - widgets/combobox, since a select shows the ragas in their numbered order, and finds one by its first letters.

@@ -26,14 +26,14 @@ It's written in Stet, whose pages are experimental. It has been tried only in Ch
 
 | Type | For |
 |-|-|
-| `sa ri ga`, `s r g`, `srg` or `ஸ ரி க` | Notes of one pulse each. Capitals, spaces and hyphens make no difference |
+| `sa ri ga`, `s r g`, `srg` or `ஸ ரி க` | Notes of one pulse each. Capitals, spaces and hyphens make no difference, apart from `gap` on a closing's line |
 | `sa'` and `ni.` | An octave up or down, and two at most |
 | `,` and `;` | Holding for one more pulse, or two |
 | `_` | A pulse of silence |
 | `(sa ri)` | Twice the speed, with a line above. Brackets go three deep, within one line |
 | `nadai 3` | From here on, this many pulses to a beat, from 1 to 9. It starts at 4 |
 | `\|` and `\|\|` | A check that an anga or a cycle ends here. They're optional, and move nothing |
-| `> va-ra _ vī` | Lyrics for the line above, a syllable to a note. `_` skips a note, and commas and bars are passed over |
+| `> va-ra _ vī` | Lyrics for the line above, a syllable to a note. `_` skips a note, as does a lone hyphen, and commas, semicolons and bars are passed over |
 | `# Pallavi` | A heading. It doesn't begin a new cycle. One that has no row left to stand over goes beneath the last row and its reports, or stands alone if there's no music |
 | `closing: d p g r s` | A phrase to play three times, so that it lands. A `>` line beneath has the lyrics of all three. These parts may follow it, in any order, once each |
 | `gap: g ,` | What's played between the phrases. Like the phrase, it starts from the music's nadai, and a `nadai` within it ends with it |
@@ -91,10 +91,14 @@ The tests are of three kinds:
 - The landing is the moment just after the third phrase. For a closing whose own last note falls on the beat, put that note at the start of the gap, and in "Played on landing".
 - A miss is measured to the nearest time that the target comes round after the closing has begun. Half a cycle either way counts as a shortfall.
 - A miss, a wait or a cut isn't always a whole number of pulses, as after brackets or when nadais are mixed. It's never rounded, since a miss has to be exact, so it may read "1⅔ pulses" or "½ pulse". Plain commas alone can't mend that.
-- A `nadai` after the music's last note counts, since a comma typed there would follow it. A cut is counted in that nadai too, even if it reaches back into notes of another.
-- Bars are checked in the music alone. In a closing's fields and on its line they're passed over, since the phrase falls at three different places.
+- A `nadai` after the music's last note counts, since a comma typed there would follow it. A cut is counted in that nadai too, even if it reaches back into notes of another, so it isn't always the number of commas to delete.
+- A start that you chose, as with `begin: 5`, stays where it is, so more or fewer commas in the music don't mend its miss.
+- A mistake in the music leaves the closing below it green, with the figures of the notes that could be read. Write lists the mistake, but the sheet and its printout have no warning.
+- Bars are checked in the music alone. In a closing's phrase, gap and other notes they're passed over, since the phrase falls at three different places. A bar in `land:` or `begin:`, as in `land: 1 ||`, makes that part unreadable, and the closing is left off.
 - Each of a closing's fields starts from the closing's own nadai, whatever the music or another field ended in.
 - A closing line's `gap:`, `land:` and `begin:` have to begin a word, so `ggap:` is a mistake and adds no note. A place may also use ½, ⅓, ⅔, ¼ and ¾, as the reports do. A second `closing:` on the line counts as a part given twice.
+- A heading above a closing line stands where the music above it ends, so it names the start of any wait, which can be a cycle before the closing.
+- In lyrics, only the plain hyphen parts syllables, and not an en dash or a non-breaking hyphen. Any other sign that stands alone, such as a bracket, is a syllable and takes a note. No problem is listed for either.
 - A closing line has one line of lyrics. A second is a problem on its own line, as it is under any music.
 - The report on a closing that's left off is beneath the row where the music above it ends, or above the first row if there's no such music. It gives one reason, and Write lists them all. It has no **Hear it**.
 - A bar that's out by just as much as the one before it isn't reported again, unless a closing has been placed between them.
@@ -108,8 +112,16 @@ The tests are of three kinds:
 ## Limits
 
 - Of two tabs' changes to one field, the later wins, even from a tab that was frozen and missed the other's save.
-- A deletion is final after ten seconds.
-- A browser that's killed can lose its last minute of saves.
+- A tab whose save failed for lack of room doesn't save again once another tab has saved, even after room is made. It goes on saying so, and the other tab's work is safe.
+- Deleting a sheet asks nothing. It's final after ten seconds, or sooner if the page is reloaded.
+- The Closing tab's fields lose their undo when you look at another tool.
+- A browser that's killed can lose its last minute of saves, with no notice.
+- A report can advise a start that `begin:` can't read, such as beat 4 + 7/12. Leave `begin:` out to begin there.
+- From cycle 100 on, a row's number loses its first digit, on the screen and in print. From 10 on, it can lose part of it.
+- In high contrast, with forced colours, the octave dots, a wait's hatching and a landing's pennant can't be seen.
+- In a long tala, the fixed beat numbers can cover the line that's being played, as at 29 beats in a laptop's window, or all of the music, as at 128.
+- Any change during **Play** disturbs its time. Dragging the tempo nearly stops it, and a held note isn't taken up again after **Drone** is switched.
+- **Play** scrolls to the cycle and not the note, so on a phone the note that's sounding can be out of view.
 - Sheets of many thousand notes are slow.
 
 ## The code

@@ -116,6 +116,7 @@ The tests are of three kinds:
 - Deleting a sheet asks nothing. It's final after ten seconds, or sooner if the page is reloaded.
 - The Closing tab's fields lose their undo when you look at another tool.
 - A browser that's killed can lose its last minute of saves, with no notice.
+- The Closing tab offers longer gaps only if adding 12 pulses or fewer to each would leave no wait.
 - A report can advise a start that `begin:` can't read, such as beat 4 + 7/12. Leave `begin:` out to begin there.
 - From cycle 100 on, a row's number loses its first digit, on the screen and in print. From 10 on, it can lose part of it.
 - In high contrast, with forced colours, the octave dots, a wait's hatching and a landing's pennant can't be seen.

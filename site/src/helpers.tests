@@ -1,6 +1,7 @@
 import json
 import test_tabs { BrowserTab, css, open_blank_tab, role }
 import ./rules/closing { Closing }
+import ./rules/engraving { Cell, Engraving }
 import ./rules/sheet { Sheet }
 import ./rules/shelf { Saved, Shelf }
 import ./rules/tala { Gesture }
@@ -20,6 +21,8 @@ pub const three_closings = Sheet {
   notation: "{sheet_a.notation}\nsrgm srgm\nclosing: nadai 3 s' d p g r land: 1 + 1/2\ng , r s",
   closing: Closing { phrase: "dpgrs", gap: "g ," },
 }
+
+pub const phrase_field = "Phrase, played three times"
 
 // A test reads what was played from the port's calls.
 pub data QuietSpeaker {}
@@ -47,6 +50,21 @@ fn anga_text(tab: BrowserTab, cycle: Int, anga: Str) -> Text {
     .filled_by(count, at => tab.texts(in_cycle(cycle, "{anga} .beat:nth-child({at + 1}) .sign")))
     .map(signs => signs.filter(sign => sign != "").join(" "))
     .join(" / ")
+}
+
+// The headline and the detail of each report on the sheet.
+pub fn reports(tab: BrowserTab) -> List<Text> { tab.texts(css(".paper .verdict :is(strong, p)")) }
+
+// The Closing tab shows its report a second time, which `within: whole_page` takes in.
+pub fn count_green(tab: BrowserTab, within: Str = ".paper") -> Int {
+  tab.count(css("{within} .verdict:not(.missed)"))
+}
+
+pub const whole_page = ".app"
+
+// Every cell of every row, in order.
+pub fn cells_of(engraving: Engraving) -> List<Cell> {
+  engraving.cycles.flat_map(it => it.angas.flat_map(anga => anga.flat_map(beat => beat.cells)))
 }
 
 // Saves a shelf on which this is the sheet that was opened last.

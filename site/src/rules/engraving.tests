@@ -1,10 +1,9 @@
+import ../helpers { cells_of }
 import ./closing { Closing }
 
 const two_beats = Tala { angas: [2] }
 
-fn cells(sheet: Sheet) -> List<Cell> {
-  engrave(sheet).cycles.flat_map(it => it.angas.flat_map(anga => anga.flat_map(beat => beat.cells)))
-}
+fn cells(sheet: Sheet) -> List<Cell> { cells_of(engrave(sheet)) }
 
 fn labels(sheet: Sheet) -> List<Text> { cells(sheet).map(it => it.label).filter(it => it != "") }
 

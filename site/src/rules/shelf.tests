@@ -9,15 +9,20 @@ const victim = Saved { id: "2", sheet: Sheet { title: "Two", notation: "ga ma" }
 const after = Saved { id: "3", sheet: Sheet { title: `"`, notation: json.encode(victim) } }
 const whole = Shelf { sheets: [before, victim, after], last_opened: "3" }
 
+// Reads the whole save, with this text in the place of the victim's.
+fn read_with_victim_as(text: Str) -> Shelf {
+  (head, some(tail)) = json.encode(whole).cut_text(json.encode(victim)) else panic("it's there")
+  Shelf.read(head + text + tail)
+}
+
 expect Shelf.read(json.encode(whole)) == whole
 
 test "whichever byte of a sheet is lost or changed, the others are read" {
-  (head, some(tail)) = json.encode(whole).cut_text(json.encode(victim)) else panic("it's there")
   text = json.encode(victim)
   for at in 0..text.size {
     for wrong in ["", "\"", "\\", "\{", "}", "[", "]", ",", "9", "\n"] {
       damaged = text[..at] + wrong + text[at + 1..]
-      shelf = Shelf.read(head + damaged + tail)
+      shelf = read_with_victim_as(damaged)
       expect shelf.sheets.first() == before and shelf.sheets.last() == after
       expect shelf.sheets.size == 3 or (shelf.unread else "").contains(damaged)
     }
@@ -26,7 +31,7 @@ test "whichever byte of a sheet is lost or changed, the others are read" {
 
 test "whichever of a sheet's names is damaged, that sheet is kept as text, and the others are read" {
   for damaged in misspellings(json.encode(victim)) {
-    shelf = Shelf.read(json.encode(whole).replace(json.encode(victim), damaged))
+    shelf = read_with_victim_as(damaged)
     expect (damaged, shelf.sheets) == (damaged, [before, after])
     expect (shelf.unread else "").contains(damaged)
   }
@@ -45,20 +50,20 @@ test "whichever name in a save is damaged, all of its work is listed or kept as 
 test "a name that's damaged into another doesn't hide either's value" {
   (name, other) = each((`"notation"`, `"title"`), (`"title"`, `"notation"`), (`"gap"`, `"phrase"`))
   damaged = json.encode(victim).replace(name, other)
-  shelf = Shelf.read(json.encode(whole).replace(json.encode(victim), damaged))
+  shelf = read_with_victim_as(damaged)
   expect shelf.sheets == [before, after] and (shelf.unread else "").contains(damaged)
 }
 
 test "a field that's added is damage, even one that the page has and doesn't save" {
   damaged = json.encode(victim).replace(`"gap":`, `"setting":"plain","gap":`)
-  expect Shelf.read(json.encode(whole).replace(json.encode(victim), damaged)).sheets
+  expect read_with_victim_as(damaged).sheets
     == [before, after]
 }
 
 test "a raga is damaged just if it leaves out sa, or a swara twice" {
   omitted = [each(0..=7), each(0..=7), each(0..=7)].filter_map(at => Swara.all.get(at)?.name)
   text = json.encode(victim).replace(`"omitted":[]`, `"omitted":` + json.encode(omitted))
-  shelf = Shelf.read(json.encode(whole).replace(json.encode(victim), text))
+  shelf = read_with_victim_as(text)
   if omitted.has("sa") or Set.of(omitted).size < omitted.size {
     expect shelf.sheets == [before, after] and (shelf.unread else "").contains(text)
   } else {

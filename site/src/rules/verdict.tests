@@ -1,3 +1,4 @@
+import ../helpers { cells_of }
 import ./beats { Nadai }
 import ./closing { Closing, Entry }
 import ./engraving { engrave }
@@ -301,9 +302,8 @@ test "the notes, headings, waits and reports of many sections agree with a plain
     if it.step.sound is :note(note) { (note.swara, it.start) } else { none }
   }) == played.notes.map(it => (it.0, 8 * it.1))
 
-  beats = engrave(Sheet { tala, notation }).cycles.flat_map(it => it.angas.flat_map(anga => anga))
-  cells = beats.flat_map(it => it.cells).filter(it => it.part is :wait and it.label != "")
-  expect cells.map(it => it.label) == waits
+  cells = cells_of(engrave(Sheet { tala, notation }))
+  expect cells.filter(it => it.part is :wait and it.label != "").map(it => it.label) == waits
 }
 
 test "a start on a beat that the tala has lost is named, as a lost landing is" {

@@ -1,6 +1,6 @@
 import math
 import test_tabs { BrowserTab, css, open_tab, wait }
-import ../helpers { QuietSpeaker, beats_of, in_cycle, open_sheet, saved_sheet, store_sheet }
+import ../helpers { QuietSpeaker, beats_of, count_green, in_cycle, open_sheet, phrase_field, reports, saved_sheet, store_sheet, whole_page }
 import ../rules/closing { Closing }
 import ../rules/sheet { Sheet }
 import ../speaker { Speaker }
@@ -12,17 +12,15 @@ fn closing_after(pulses: Int) -> BrowserTab {
   tab = open_tab("/")
   tab.type("Notation", "n".repeat(pulses))
   tab.click("Closing")
-  tab.type("Phrase, played three times", "d p g r s")
+  tab.type(phrase_field, "d p g r s")
   tab.type("Gap between", "p ,")
   tab.type("Played on landing", "s'")
   tab
 }
 
-fn verdict(tab: BrowserTab) -> List<Text> { tab.texts(css(".paper .verdict :is(strong, p)")) }
-
 test "the closing is placed so that it lands" {
   tab = closing_after(2)
-  expect verdict(tab) == [
+  expect reports(tab) == [
     "Begin at cycle 1, beat 4 + ¼",
     "Begun there, after a wait of 11 pulses in nadai 4, the closing lands on cycle 2, beat 1.",
   ]
@@ -36,7 +34,7 @@ test "the closing is placed so that it lands" {
 
 test "music that runs a little long is offered a cut, which leaves no wait" {
   tab = closing_after(16)
-  expect verdict(tab) == [
+  expect reports(tab) == [
     "Begin at cycle 2, beat 4 + ¼",
     "Begun there, after a wait of 29 pulses in nadai 4, the closing lands on cycle 3, beat 1. Or cut 3 pulses from the music before it, and begin at cycle 1, beat 4 + ¼.",
   ]
@@ -44,7 +42,7 @@ test "music that runs a little long is offered a cut, which leaves no wait" {
 
   tab.click("Write")
   tab.type("Notation", "n".repeat(13))
-  expect verdict(tab) == [
+  expect reports(tab) == [
     "Begin at cycle 1, beat 4 + ¼",
     "Begun there, with no wait, the closing lands on cycle 2, beat 1.",
   ]
@@ -53,14 +51,14 @@ test "music that runs a little long is offered a cut, which leaves no wait" {
 test "a shortfall is exact, and one click mends it" {
   tab = closing_after(10)
   tab.type("Begin", "Straight after the music")
-  expect verdict(tab) == [
+  expect reports(tab) == [
     "Falls short by 3 pulses in nadai 4",
     "The closing arrives at cycle 1, beat 8 + ¼, and was meant for cycle 2, beat 1. To land, begin at cycle 1, beat 4 + ¼.",
   ]
   expect tab.count(in_cycle(2, ".flag.missed")) == 1
 
   tab.click("Begin there")
-  expect verdict(tab)[0] == "Begin at cycle 1, beat 4 + ¼"
+  expect reports(tab)[0] == "Begin at cycle 1, beat 4 + ¼"
   expect tab.count(css(".flag.missed")) == 0
 }
 
@@ -73,7 +71,7 @@ test "an excess is exact across nadais" {
   tab.type("Begin on fraction", "+ ⅓")
 
   // It runs from 2⅓ for 6⅓ to 8⅔, and is aimed at 8¼. That's 5/12 beat, in the music's nadai.
-  expect verdict(tab)[0] == "Overshoots by 1⅔ pulses in nadai 4"
+  expect reports(tab)[0] == "Overshoots by 1⅔ pulses in nadai 4"
 }
 
 test "the wait is in the music's pulses, and the longer gaps are in the tab's" {
@@ -91,7 +89,7 @@ test "the wait is in the music's pulses, and the longer gaps are in the tab's" {
 
 test "with no music, the wait is in nadai 4" {
   tab = open_sheet(Sheet { closing: Closing { phrase: "srgm srgm" } })
-  expect verdict(tab) == [
+  expect reports(tab) == [
     "Begin at cycle 1, beat 3",
     "Begun there, after a wait of 8 pulses in nadai 4, the closing lands on cycle 2, beat 1.",
   ]
@@ -101,7 +99,7 @@ test "longer gaps can take the place of the wait" {
   tab = closing_after(9)
   tab.click("Add 2 pulses to each gap, with no wait")
   expect tab.value("Gap between") == "p , , ,"
-  expect verdict(tab)[1] == "Begun there, with no wait, the closing lands on cycle 2, beat 1."
+  expect reports(tab)[1] == "Begun there, with no wait, the closing lands on cycle 2, beat 1."
 }
 
 test "longer gaps change nothing else, and the landing is still drawn and played"
@@ -117,7 +115,7 @@ test "longer gaps change nothing else, and the landing is still drawn and played
   tab.click("Closing")
   tab.click("Add 2 pulses to each gap, with no wait")
   expect saved_sheet(tab) == Sheet { ..sheet, closing: Closing { ..typed, gap: "p , , ," } }
-  expect verdict(tab)[0] == "Begin at cycle 1, beat 3 + ¼"
+  expect reports(tab)[0] == "Begin at cycle 1, beat 3 + ¼"
   expect tab.texts(in_cycle(2, ".beat:first-child .finish:has(.above i) .sign")) == ["sa"]
 
   // A beat lasts for a second, and upper sa is at 523 Hz.
@@ -132,17 +130,17 @@ test "a tala that loses the landing beat says so, and doesn't pick another" {
   tab.type("Land on beat", "beat 8")
   tab.click("Tala")
   tab.click("Shorten anga 1")
-  expect verdict(tab)[0] == "This tala has no beat 8" and tab.count(css(".cell")) == 0
+  expect reports(tab)[0] == "This tala has no beat 8" and tab.count(css(".cell")) == 0
   tab.click("Lengthen anga 1")
-  expect verdict(tab)[0] == "Begin at cycle 1, beat 3 + ¼"
+  expect reports(tab)[0] == "Begin at cycle 1, beat 3 + ¼"
 }
 
 test "a mistake in the phrase is named, and a blank phrase takes the closing away" {
   tab = closing_after(4)
   tab.type("Gap between", "p x")
   expect tab.is_visible("“x” isn't a swara, so it's left out.")
-  tab.type("Phrase, played three times", "")
-  expect verdict(tab).is_empty() and tab.count(css(".cell")) == 4
+  tab.type(phrase_field, "")
+  expect reports(tab).is_empty() and tab.count(css(".cell")) == 4
 }
 
 // The beat of Adi that a point of the wheel is at, where the top is 0.
@@ -208,7 +206,7 @@ test "choosing a beat keeps the fraction that was chosen" {
   tab = closing_after(0)
   tab.type("Land on fraction", "+ ½")
   tab.type("Land on beat", "beat 7")
-  expect verdict(tab)[0] == "Begin at cycle 1, beat 2 + ¾"
+  expect reports(tab)[0] == "Begin at cycle 1, beat 2 + ¾"
 }
 
 test "each field changes its own part of the closing, and names its own mistakes" {
@@ -221,10 +219,7 @@ test "each field changes its own part of the closing, and names its own mistakes
     == ["“y” isn't a swara, so it's left out."]
 }
 
-const phrase = "Phrase, played three times"
-
 fn warnings(tab: BrowserTab) -> List<Text> { tab.texts(css(".paper .verdict li")) }
-fn green_reports(tab: BrowserTab) -> Int { tab.count(css(".verdict:not(.missed)")) }
 
 fn after_one_cycle(phrase_text: Str) -> BrowserTab {
   open_sheet(Sheet {
@@ -235,27 +230,27 @@ fn after_one_cycle(phrase_text: Str) -> BrowserTab {
 
 test "a mistyped closing is flagged on the sheet, until it's mended" {
   tab = after_one_cycle("da pa ha ri sa")
-  expect warnings(tab) == ["{phrase}: “ha” isn't a swara, so it's left out."]
-  expect verdict(tab)[0] == "Begin at cycle 2, beat 5" and green_reports(tab) == 0
+  expect warnings(tab) == ["{phrase_field}: “ha” isn't a swara, so it's left out."]
+  expect reports(tab)[0] == "Begin at cycle 2, beat 5" and count_green(tab, within: whole_page) == 0
 
   tab.click("Closing")
-  tab.type(phrase, "da pa ga ri sa")
+  tab.type(phrase_field, "da pa ga ri sa")
   expect warnings(tab).is_empty()
-  expect verdict(tab)[0] == "Begin at cycle 2, beat 4 + ¼" and green_reports(tab) == 2
+  expect reports(tab)[0] == "Begin at cycle 2, beat 4 + ¼" and count_green(tab, within: whole_page) == 2
 
   tab.type("Played on landing", "x")
   expect warnings(tab) == ["Played on landing: “x” isn't a swara, so it's left out."]
-  expect verdict(tab)[0] == "Begin at cycle 2, beat 4 + ¼" and green_reports(tab) == 0
+  expect reports(tab)[0] == "Begin at cycle 2, beat 4 + ¼" and count_green(tab, within: whole_page) == 0
 }
 
 test "a phrase that's all mistakes gets the warning alone, and a blank one gets none" {
   tab = after_one_cycle("ha ha")
-  expect warnings(tab) == ["{phrase}: “ha” isn't a swara, so it's left out."]
-  expect verdict(tab).is_empty() and tab.count(css(".cycle")) == 1
+  expect warnings(tab) == ["{phrase_field}: “ha” isn't a swara, so it's left out."]
+  expect reports(tab).is_empty() and tab.count(css(".cycle")) == 1
 
   tab.click("Closing")
   tab.type("Gap between", "x")
-  tab.type(phrase, each("", " \u{a0}"))
+  tab.type(phrase_field, each("", " \u{a0}"))
   expect tab.count(css(".verdict")) == 0
 }
 
@@ -284,14 +279,14 @@ test "a report names just the fields that have mistakes, wherever it's shown" {
       (finish, in_finish) = right_and_wrong[finish_at]
       store_sheet(tab, Sheet { closing: Closing { ..aim, phrase: typed, lyrics, gap, finish } })
       expected = [
-        mistake.map(it => "{phrase}: {it}"),
+        mistake.map(it => "{phrase_field}: {it}"),
         spare.map(it => "Its lyrics: {it}"),
         in_gap.map(it => "Gap between: {it}"),
         in_finish.map(it => "Played on landing: {it}"),
       ].filter_map(it => it)
 
       expect tab.texts(css(".verdict li")) == expected + expected
-      expect green_reports(tab) == if expected.is_empty() and aim == Closing {} { 2 } else { 0 }
+      expect count_green(tab, within: whole_page) == if expected.is_empty() and aim == Closing {} { 2 } else { 0 }
       tab.set_printing(true)
       expect warnings(tab) == expected
       tab.set_printing(false)

@@ -1,38 +1,35 @@
 import test_tabs { BrowserTab, css, open_tab }
-import ../helpers { listed, misspellings, saved_sheet }
+import ../helpers { choose, listed, misspellings, saved_sheet }
 
 with test_tabs
 
-test "an exported sheet opens the same in another browser" {
-  tab = open_tab("/")
-  tab.click("Sheets")
-  tab.click("A closing to mend")
+fn open_text(tab: BrowserTab, name: Str, text: Str) {
+  tab.add_file(name, "application/json", text.bytes)
+  tab.type(css("input[type=file]"), name)
+}
+
+fn export_sheet(tab: BrowserTab) {
   tab.click("Export")
   tab.click("Sheet file, to open here later")
+}
+
+test "an exported sheet opens the same in another browser" {
+  tab = open_tab("/")
+  choose(tab, "A closing to mend")
+  export_sheet(tab)
   file = tab.downloads()[0]
   expect file.name == "A closing to mend.json"
 
   other = open_tab("/", browser: "other")
-  other.add_file(file.name, "application/json", file.body)
-  other.type(css("input[type=file]"), file.name)
+  open_text(other, file.name, file.text())
   expect other.texts(css(".paper")) == tab.texts(css(".paper"))
 }
 
 test "some other file is refused, and the open sheet stays" {
   tab = open_tab("/")
-  tab.add_file(
-    "bad.json",
-    "application/json",
-    each("\{}", "sa", `{"swara_sheet":{"home":3}}`).bytes,
-  )
-  tab.type(css("input[type=file]"), "bad.json")
+  open_text(tab, "bad.json", each("\{}", "sa", `{"swara_sheet":{"home":3}}`))
   expect tab.is_visible("“bad.json” isn't a sheet file from this page.")
   expect tab.texts(css("h1")) == ["Morning on the Marina"]
-}
-
-fn open_text(tab: BrowserTab, name: Str, text: Str) {
-  tab.add_file(name, "application/json", text.bytes)
-  tab.type(css("input[type=file]"), name)
 }
 
 test "a damaged file is refused, and adds no sheet" {
@@ -42,8 +39,7 @@ test "a damaged file is refused, and adds no sheet" {
 
   tab = open_tab("/")
   before = listed(tab)
-  tab.click("Export")
-  tab.click("Sheet file, to open here later")
+  export_sheet(tab)
   text = tab.downloads()[0].text()
   open_text(tab, "bad.json", text.replace(good, bad))
   expect tab.is_visible("“bad.json” isn't a sheet file from this page.") and listed(tab) == before

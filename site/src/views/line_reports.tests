@@ -1,5 +1,5 @@
 import test_tabs { BrowserTab, css, wait }
-import ../helpers { QuietSpeaker, in_cycle, open_sheet, saved_sheet, sheet_a, three_closings }
+import ../helpers { QuietSpeaker, count_green, in_cycle, open_sheet, phrase_field, reports, saved_sheet, sheet_a, three_closings }
 import ../rules/closing { Closing }
 import ../rules/sheet { Sheet }
 import ../speaker { Speaker }
@@ -12,7 +12,6 @@ fn words_under(tab: BrowserTab, row: Int) -> List<Text> {
   tab.texts(in_cycle(row, ".verdict :is(li, strong, p)"))
 }
 
-fn count_green(tab: BrowserTab) -> Int { tab.count(css(".paper .verdict:not(.missed)")) }
 fn problem_lines(tab: BrowserTab) -> List<Text> { tab.texts(css(".problems b")) }
 
 test "a report is beneath the row where its last pulse ends, and not the one that it lands on" {
@@ -72,7 +71,6 @@ test "a miss is red, and is listed in Write" {
 }
 
 fn waits(tab: BrowserTab) -> List<Text> { tab.texts(css(".wait .label")) }
-fn reports(tab: BrowserTab) -> List<Text> { tab.texts(css(".paper .verdict :is(strong, p)")) }
 
 test "Write gives a miss in the report's pulses, and a bar that's out in beats" {
   notation = "srgm srgm srgm\n{line_2} begin: now\n{"srgm ".repeat(8)}||"
@@ -193,7 +191,7 @@ test "ga and pa are still notes on a closing's line, and gap is still two notes 
 
   tab.type("Notation", "")
   tab.click("Closing")
-  for field in ["Phrase, played three times", "Gap between", "Played on landing"] {
+  for field in [phrase_field, "Gap between", "Played on landing"] {
     tab.type(field, "gap")
   }
 

@@ -1,5 +1,5 @@
 import test_tabs { css, open_tab }
-import ../helpers { beats_of, in_cycle }
+import ../helpers { beats_of, count_green, in_cycle }
 
 with test_tabs
 
@@ -54,5 +54,5 @@ test "the help's closing line can be typed as it stands" {
   help = tab.texts(css(".signs dt")).filter(it => it.contains(":"))
   expect help == ["closing: dpgrs", "gap: g ,", "land: 1+1/2", "begin: now"]
   tab.type("Notation", "{"s".repeat(15)}\n{help.join(" ")}")
-  expect tab.count(css(".problems li")) == 0 and tab.count(css(".cycle .verdict:not(.missed)")) == 1
+  expect tab.count(css(".problems li")) == 0 and count_green(tab, within: ".cycle") == 1
 }

@@ -1,5 +1,5 @@
 import test_tabs { BoundingBox, BrowserTab, css, open_tab }
-import ../helpers { beats_of, in_cycle, open_sheet, three_closings }
+import ../helpers { beats_of, cells_of, in_cycle, open_sheet, three_closings }
 import ../rules/beats { ticks_per_beat }
 import ../rules/closing { Closing }
 import ../rules/engraving { Cell }
@@ -78,12 +78,13 @@ test "the page draws all that's engraved, and nothing else" {
   sheet = each(samples.all + [crowded, three_closings])
   tab = open_sheet(sheet)
   tab.set_printing(true)
-  cycles = engrave(sheet).cycles
+  engraved = engrave(sheet)
+  cycles = engraved.cycles
   expect tab.texts(css(".cycle-number")) == cycles.map(cycle => "{cycle.number}")
   expect tab.texts(css(".ruler b")) == List.filled_by(sheet.tala.angas.sum(), at => "{at + 1}")
   for cycle in cycles { expect beats_of(tab, cycle.number) == cycle_text(cycle) }
 
-  cells = cycles.flat_map(it => it.angas.flat_map(anga => anga.flat_map(beat => beat.cells)))
+  cells = cells_of(engraved)
   expect tab.texts(css(".cell .lyric")) == cells.map(it => it.lyric)
 
   // A test reads a no-break space as a plain one.

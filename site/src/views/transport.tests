@@ -1,5 +1,5 @@
 import test_tabs { BrowserTab, css, open_tab, wait }
-import ../helpers { QuietSpeaker }
+import ../helpers { QuietSpeaker, phrase_field }
 import ../speaker { Speaker }
 
 with test_tabs, Speaker = QuietSpeaker {}
@@ -15,7 +15,7 @@ fn heard() -> List<Text> {
 fn sheet_of(notation: Str) -> BrowserTab {
   tab = open_tab("/")
   tab.click("Closing")
-  tab.type("Phrase, played three times", "")
+  tab.type(phrase_field, "")
   tab.click("Write")
   tab.type("Notation", notation)
   tab.type("Tempo", "60")

@@ -1,26 +1,24 @@
 import test_tabs { BrowserTab, css, open_tab }
-import ../helpers { choose, open_sheet, saved_sheet }
+import ../helpers { choose, open_sheet, phrase_field, saved_sheet }
 import ../rules/raga { Raga }
 import ../rules/sheet { Sheet }
 import ../rules/tala { Tala }
 
 with test_tabs
 
-const phrase = "Phrase, played three times"
-
 test "undo doesn't put one sheet's phrase into another" {
   tab = open_tab("/")
   tab.click("Closing")
-  tab.type(phrase, "")
+  tab.type(phrase_field, "")
   choose(tab, "A closing to mend")
-  tab.press_in(phrase, "ctrl+z")
-  expect tab.value(phrase) == "ni da pa ma ga"
+  tab.press_in(phrase_field, "ctrl+z")
+  expect tab.value(phrase_field) == "ni da pa ma ga"
 }
 
 const fields: List<(Text, Text)> = [
   ("Write", "Title"),
   ("Write", "Notation"),
-  ("Closing", phrase),
+  ("Closing", phrase_field),
   ("Closing", "Its lyrics"),
   ("Closing", "Gap between"),
   ("Closing", "Played on landing"),
@@ -132,7 +130,7 @@ test "undo and redo step through just what I typed, whatever was pressed in anot
   for undone in 0..typed.size {
     for _ in 0..undone { tab.press("ctrl+z") }
     tab.click(other)
-    if other == "Closing" and undone % 2 == 1 { tab.focus(phrase) }
+    if other == "Closing" and undone % 2 == 1 { tab.focus(phrase_field) }
     tab.press(key)
     tab.click("Write")
     tab.focus("Notation")
@@ -146,9 +144,9 @@ test "undo in the Closing tab takes back what was typed there, and going on cost
   tab = open_sheet(Sheet { notation: "srgm" })
   tab.type("Notation", "")
   tab.click("Closing")
-  tab.type(phrase, "pa")
+  tab.type(phrase_field, "pa")
   for _ in 0..3 { tab.press("ctrl+z") }
-  expect tab.value(phrase) == ""
+  expect tab.value(phrase_field) == ""
   tab.click("Write")
   tab.press_in("Notation", "ctrl+z")
   expect tab.value("Notation") == "srgm"

@@ -7,19 +7,29 @@ import ./rules/shelf { Saved, Shelf }
 import ./rules/tala { Gesture }
 import ./speaker { Speaker }
 
-pub const sheet_a = Sheet {
+// It takes 3 × 5 + 2 × 2 = 19 pulses, so it has to begin 13 pulses into Adi's 32.
+pub const first_closing = "closing: dpgrs gap: g ,"
+
+// The closing on line 2 waits for a pulse, and the Pallavi enters on its landing.
+pub const one_closing = Sheet {
   notation: """
     srgm srgm srgm
-    closing: dpgrs gap: g ,
+    {first_closing}
     > ta di gi na tom
     # Pallavi
     srgm srgm srgm srgm srgm srgm srgm srgm ||
     """,
 }
 
+// This goes on to a second closing on line 7, and has a third in the Closing tab.
 pub const three_closings = Sheet {
-  notation: "{sheet_a.notation}\nsrgm srgm\nclosing: nadai 3 s' d p g r land: 1 + 1/2\ng , r s",
+  notation: "{one_closing.notation}\nsrgm srgm\nclosing: nadai 3 s' d p g r land: 1 + 1/2\ng , r s",
   closing: Closing { phrase: "dpgrs", gap: "g ," },
+}
+
+// One of those two sheets, with this line in the place of its first closing.
+pub fn with_first_closing(sheet: Sheet, line: Str) -> Sheet {
+  Sheet { ..sheet, notation: sheet.notation.replace(first_closing, line) }
 }
 
 pub const phrase_field = "Phrase, played three times"

@@ -1,5 +1,5 @@
 import codec
-import ../helpers { sheet_a }
+import ../helpers { one_closing }
 import ./beats { Nadai }
 import ./pitch { Home }
 
@@ -48,7 +48,7 @@ fn notes_in(file: [u8]) -> List<Heard> {
 }
 
 test "the file has a closing line's notes, and then the next section's" {
-  notes = notes_in(encode(sheet_a))
+  notes = notes_in(encode(one_closing))
   expect notes.size == 61 and notes[29].start == 8 * ticks_per_beat
 }
 

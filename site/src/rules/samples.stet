@@ -53,7 +53,7 @@ const vara_veena = Sheet {
 }
 
 // The closing here misses on purpose, and is aimed half a beat into the cycle.
-const riddle = Sheet {
+pub const closing_to_mend = Sheet {
   title: "A closing to mend",
   raga: Raga { melakarta: 22 },
   tala: Tala { angas: [3, 2, 2], is_chapu: true },
@@ -77,7 +77,7 @@ const riddle = Sheet {
 }
 
 // Each section ends with a closing line, and the next enters on its landing.
-const three_sections = Sheet {
+pub const three_sections = Sheet {
   title: "Three sections, three closings",
   raga: Raga { melakarta: 28, omitted: [:ma, :ni] },
   tempo: 80,
@@ -106,4 +106,4 @@ const three_sections = Sheet {
     """,
 }
 
-pub const all: List<Sheet> = [morning, vara_veena, riddle, three_sections]
+pub const all: List<Sheet> = [morning, vara_veena, closing_to_mend, three_sections]

@@ -1,14 +1,10 @@
-import ../helpers { sheet_a, three_closings }
+import ../helpers { one_closing, three_closings, with_first_closing }
 import ./beats { length_text, ticks_per_beat }
 import ./closing { Closing }
 import ./closing_line { Label }
 import ./report { Field, report_on_line }
 import ./sheet { Sheet }
 import ./tala { adi }
-
-fn with_line_2(sheet: Sheet, line: Str) -> Sheet {
-  Sheet { ..sheet, notation: sheet.notation.replace("closing: dpgrs gap: g ,", line) }
-}
 
 // Each placed closing's wait, its start and its end.
 fn timings(sheet: Sheet) -> List<Text> {
@@ -29,8 +25,8 @@ fn problems(sheet: Sheet) -> List<Text> {
 fn pallavi(sheet: Sheet) -> Text { adi.time_text(sheet.arrange().headings[0].time) }
 
 test "the next section enters on the landing" {
-  expect timings(sheet_a) == ["¼ beat; cycle 1, beat 4 + ¼; cycle 2, beat 1"]
-  expect pallavi(sheet_a) == "cycle 2, beat 1" and problems(sheet_a).is_empty()
+  expect timings(one_closing) == ["¼ beat; cycle 1, beat 4 + ¼; cycle 2, beat 1"]
+  expect pallavi(one_closing) == "cycle 2, beat 1" and problems(one_closing).is_empty()
 }
 
 test "each closing counts from the one before, and the tab's comes last" {
@@ -43,7 +39,7 @@ test "each closing counts from the one before, and the tab's comes last" {
 }
 
 test "the music goes on from a closing that falls short, and the later closings still land" {
-  sheet = with_line_2(three_closings, "closing: dpgrs gap: g , begin: now")
+  sheet = with_first_closing(three_closings, "closing: dpgrs gap: g , begin: now")
   expect pallavi(sheet) == "cycle 1, beat 8 + ¾"
   expect problems(sheet) == [
     "2: Falls short by 1 pulse in nadai 4. The closing arrives at cycle 1, beat 8 + ¾, and was meant for cycle 2, beat 1. To land, begin at cycle 1, beat 4 + ¼.",
@@ -54,7 +50,7 @@ test "the music goes on from a closing that falls short, and the later closings 
 }
 
 test "the music goes on from a closing that overshoots, and the later closings still land" {
-  sheet = with_line_2(three_closings, "closing: dpgrs gap: g , begin: 5")
+  sheet = with_first_closing(three_closings, "closing: dpgrs gap: g , begin: 5")
   expect verdicts(sheet)[0].headline == "Overshoots by 3 pulses in nadai 4"
   expect pallavi(sheet) == "cycle 2, beat 1 + ¾"
   expect timings(sheet)[1..]
@@ -115,7 +111,7 @@ test "a closing that's left off says why, and takes no time" {
     ("closing:", "This closing has no phrase"),
   )
 
-  sheet = with_line_2(sheet_a, line)
+  sheet = with_first_closing(one_closing, line)
   expect verdicts(sheet).map(it => it.headline) == [why]
   expect problems(sheet)[0].starts_with("2: {why}. The closing is left off the sheet until you ")
   expect pallavi(sheet) == "cycle 1, beat 4"
@@ -135,8 +131,8 @@ test "every reason to leave a closing off is a problem" {
 }
 
 test "a longer tala brings back a closing whose beat was lacking" {
-  sheet = with_line_2(
-    Sheet { ..sheet_a, tala: Tala { angas: [5, 5, 2, 2] } },
+  sheet = with_first_closing(
+    Sheet { ..one_closing, tala: Tala { angas: [5, 5, 2, 2] } },
     "closing: dpgrs gap: g , land: 9",
   )
   expect timings(sheet) == ["¼ beat; cycle 1, beat 4 + ¼; cycle 1, beat 9"]

@@ -3,9 +3,9 @@ import ./samples
 
 expect samples.all.all(sheet => sheet.arrange().problems.is_empty())
 expect samples.morning.arrange().placement()?.start == 107 * ticks_per_beat / 4
-expect samples.all[2].arrange().placement()?.outcome == some(:short(2 * ticks_per_beat))
+expect samples.closing_to_mend.arrange().placement()?.outcome == some(:short(2 * ticks_per_beat))
 
-expect samples.all[3].arrange().closings.map(it => it.end)
+expect samples.three_sections.arrange().closings.map(it => it.end)
   == [32, 64, 97].map(it => it * ticks_per_beat / 2)
 
 expect Sheet {}.arrange().ending == :unplaced(:no_phrase)

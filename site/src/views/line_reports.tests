@@ -1,12 +1,13 @@
 import test_tabs { BrowserTab, css, wait }
-import ../helpers { QuietSpeaker, count_green, in_cycle, open_sheet, phrase_field, reports, saved_sheet, sheet_a, three_closings }
+import ../helpers {
+  QuietSpeaker, count_green, first_closing, in_cycle, one_closing, open_sheet, phrase_field,
+  reports, saved_sheet, three_closings, with_first_closing,
+}
 import ../rules/closing { Closing }
 import ../rules/sheet { Sheet }
 import ../speaker { Speaker }
 
 with test_tabs
-
-const line_2 = "closing: dpgrs gap: g ,"
 
 fn words_under(tab: BrowserTab, row: Int) -> List<Text> {
   tab.texts(in_cycle(row, ".verdict :is(li, strong, p)"))
@@ -15,7 +16,7 @@ fn words_under(tab: BrowserTab, row: Int) -> List<Text> {
 fn problem_lines(tab: BrowserTab) -> List<Text> { tab.texts(css(".problems b")) }
 
 test "a report is beneath the row where its last pulse ends, and not the one that it lands on" {
-  tab = open_sheet(sheet_a)
+  tab = open_sheet(one_closing)
   expect words_under(tab, 1) == [
     "Begin at cycle 1, beat 4 + ¼",
     "Begun there, after a wait of 1 pulse in nadai 4, the closing lands on cycle 2, beat 1.",
@@ -55,7 +56,7 @@ test "a new home pitch changes neither the text nor the rows" {
 test "a miss is red, and is listed in Write" {
   set_time_limit(120s)
   tab = open_sheet(three_closings)
-  tab.type("Notation", three_closings.notation.replace(line_2, "{line_2} begin: now"))
+  tab.type("Notation", with_first_closing(three_closings, "{first_closing} begin: now").notation)
   expect words_under(tab, 1) == [
     "Falls short by 1 pulse in nadai 4",
     "The closing arrives at cycle 1, beat 8 + ¾, and was meant for cycle 2, beat 1. To land, begin at cycle 1, beat 4 + ¼.",
@@ -64,7 +65,7 @@ test "a miss is red, and is listed in Write" {
   expect problem_lines(tab) == ["Line 2:", "Line 5:"] and count_green(tab) == 2
   expect tab.count(in_cycle(2, ".flag.missed")) == 1
 
-  tab.type("Notation", three_closings.notation.replace(line_2, "{line_2} begin: 5"))
+  tab.type("Notation", with_first_closing(three_closings, "{first_closing} begin: 5").notation)
   expect words_under(tab, 1).is_empty()
     and words_under(tab, 2)[0] == "Overshoots by 3 pulses in nadai 4"
   expect tab.texts(in_cycle(2, "h2")) == ["Pallavi (from beat 1 + ¾)"] and count_green(tab) == 2
@@ -73,7 +74,7 @@ test "a miss is red, and is listed in Write" {
 fn waits(tab: BrowserTab) -> List<Text> { tab.texts(css(".wait .label")) }
 
 test "Write gives a miss in the report's pulses, and a bar that's out in beats" {
-  notation = "srgm srgm srgm\n{line_2} begin: now\n{"srgm ".repeat(8)}||"
+  notation = "srgm srgm srgm\n{first_closing} begin: now\n{"srgm ".repeat(8)}||"
   tab = open_sheet(Sheet { notation })
   detail = "The closing arrives at cycle 1, beat 8 + ¾, and was meant for cycle 2, beat 1. To land, begin at cycle 1, beat 4 + ¼."
   expect reports(tab) == ["Falls short by 1 pulse in nadai 4", detail] and waits(tab).is_empty()
@@ -90,7 +91,7 @@ test "a long wait and its cut are in pulses, on a line and in the tab alike" {
   music = "srgm ".repeat(4)
   tab = open_sheet(
     each(
-      Sheet { notation: "{music}\n{line_2}" },
+      Sheet { notation: "{music}\n{first_closing}" },
       Sheet { notation: music, closing: Closing { phrase: "dpgrs", gap: "g ," } },
     )
   )
@@ -130,7 +131,7 @@ test "a wait is in the music's nadai, and not its phrase's" {
 
 test "each closing counts in the nadai above it, outside any brackets" {
   tab = open_sheet(Sheet {
-    notation: "srgm srgm srgm\n{line_2}\nnadai 7 srgmpdn (srgmpdn srgmpdn)\nclosing: srgmpdn",
+    notation: "srgm srgm srgm\n{first_closing}\nnadai 7 srgmpdn (srgmpdn srgmpdn)\nclosing: srgmpdn",
   })
 
   expect reports(tab) == [
@@ -143,7 +144,7 @@ test "each closing counts in the nadai above it, outside any brackets" {
 }
 
 test "a wait and a cut that aren't whole pulses keep their fractions" {
-  tab = open_sheet(Sheet { notation: "srgm srgm srgm s (r)\n{line_2}" })
+  tab = open_sheet(Sheet { notation: "srgm srgm srgm s (r)\n{first_closing}" })
   expect reports(tab)[1]
     == "Begun there, after a wait of 31½ pulses in nadai 4, the closing lands on cycle 3, beat 1. Or cut ½ pulse from the music before it, and begin at cycle 1, beat 4 + ¼."
   expect waits(tab) == ["wait 31½ pulses"]
@@ -151,7 +152,7 @@ test "a wait and a cut that aren't whole pulses keep their fractions" {
 
 test "a mistyped phrase is stepped over, and its report is red" {
   tab = open_sheet(Sheet {
-    notation: sheet_a.notation.replace("dpgrs", "da pa ha ri sa").replace(" tom", ""),
+    notation: one_closing.notation.replace("dpgrs", "da pa ha ri sa").replace(" tom", ""),
   })
 
   expect words_under(tab, 1)[..2] == [
@@ -191,9 +192,7 @@ test "ga and pa are still notes on a closing's line, and gap is still two notes 
 
   tab.type("Notation", "")
   tab.click("Closing")
-  for field in [phrase_field, "Gap between", "Played on landing"] {
-    tab.type(field, "gap")
-  }
+  for field in [phrase_field, "Gap between", "Played on landing"] { tab.type(field, "gap") }
 
   expect tab.texts(css(".cell:not(.wait) .sign")).join("") == "gapa".repeat(6)
   expect count_green(tab) == 1
@@ -210,23 +209,23 @@ test "a report names each part that has a mistake, with its first" {
 
 test "a closing that's left off has a red report, and nothing to hear" {
   set_time_limit(120s)
-  tab = open_sheet(sheet_a)
+  tab = open_sheet(one_closing)
   for (line, why, cure) in [
-    ("{line_2} land: 9", "This tala has no beat 9", "choose another beat for it"),
+    ("{first_closing} land: 9", "This tala has no beat 9", "choose another beat for it"),
     (
-      "{line_2} land: 1+1/11",
+      "{first_closing} land: 1+1/11",
       "“land: 1+1/11” can't be read",
       "write a place such as 5 or 1+1/2, with a denominator from 2 to 9",
     ),
     (
-      "{line_2} begin: soon",
+      "{first_closing} begin: soon",
       "“begin: soon” can't be read",
       "write “now”, or a place such as 5 or 1+1/2, with a denominator from 2 to 9",
     ),
-    ("{line_2} gap: p", "“gap:” is given twice", "take one out"),
+    ("{first_closing} gap: p", "“gap:” is given twice", "take one out"),
     ("closing: ", "This closing has no phrase", "give it one"),
   ] {
-    tab.type("Notation", sheet_a.notation.replace(line_2, line))
+    tab.type("Notation", with_first_closing(one_closing, line).notation)
     expect tab.texts(in_cycle(1, ".missed :is(strong, p)"))
       == [why, "The closing is left off the sheet until you {cure}."]
     expect tab.texts(css(".verdict button")) == ["Go to line 2"]

@@ -43,7 +43,7 @@ test "the swaras can be shown as letters or in Tamil" {
 
 // Nothing in this sheet is as a new one has it, so anything that's reset would show.
 test "the home pitch's field saves the home pitch, and nothing else" {
-  sheet = Sheet { ..samples.all[2], script: :letters }
+  sheet = Sheet { ..samples.closing_to_mend, script: :letters }
   tab = open_sheet(sheet)
   drawn = tab.texts(css(".cycle, .verdict"))
   tab.click("Raga and pitch")

@@ -1,5 +1,5 @@
 import json
-import test_tabs { BrowserTab, open_blank_tab, open_tab, role }
+import test_tabs { BrowserTab, css, open_blank_tab, open_tab, role }
 import ./helpers { choose, listed, store_sheet }
 
 with test_tabs
@@ -8,11 +8,13 @@ const one = Saved { id: "1", sheet: Sheet { title: "One", notation: "sa ri", hom
 const two = Saved { id: "2", sheet: Sheet { title: "Two", notation: "ga ma pa", tempo: 99 } }
 const three = Saved { id: "3", sheet: Sheet { title: "Three", notation: "da ni", script: :tamil } }
 
+const last_sample = "Three sections, three closings"
+
 const sample_names: List<Text> = [
   "Morning on the Marina",
   "Vara Veena",
   "A closing to mend",
-  "Three sections, three closings",
+  last_sample,
 ]
 
 // A save as the page's first version wrote it, but with the text of one sheet damaged.
@@ -82,6 +84,7 @@ test "the samples stand in, with the notice, if no sheet can be read" {
   text = each(`{"sheets":[`, `{"sheets":[],"last_opened":""}`, "")
   tab = open_save(text)
   expect listed(tab) == sample_names and has_notice(tab)
+  expect tab.texts(css("h1")) == ["Morning on the Marina"]
   tab.type("Title", "Dawn")
   tab.reload()
   expect has_notice(tab) and download_unread(tab) == text
@@ -187,11 +190,84 @@ test "a reload keeps a tab's sheet, however the tab came by it" {
   expect title(tab) == before
 }
 
+// Gives the tab another's save without telling it, as when both save at the same moment.
+fn miss_save_from(tab: BrowserTab, other: BrowserTab) {
+  tab.store(:local, "sheets", other.stored(:local, "sheets"), is_heard: false)
+}
+
 test "a tab whose sheet has been deleted while it was away opens the last that was opened" {
   (tab, other) = (open_tab("/"), open_tab("/", browser: "other"))
   choose(other, "Delete this sheet")
   choose(other, "A closing to mend")
-  tab.store(:local, "sheets", other.stored(:local, "sheets"), is_heard: false)
+  miss_save_from(tab, other)
   tab.reload()
   expect title(tab) == "A closing to mend"
+}
+
+test "two tabs working in turn lose nothing of each other's" {
+  (first, second) = (open_tab("/"), open_tab("/"))
+  first.type("Notation", "sa ri")
+  expect second.value("Notation") == "sa ri"
+  choose(second, "Vara Veena")
+  second.type("Title", "Geetham")
+  first.type("Title", "Dawn")
+  expect listed(second) == ["Dawn", "Geetham", "A closing to mend", last_sample]
+
+  // The field has to follow when the sheet is deleted under it, or it would overwrite the next one.
+  choose(first, "Geetham")
+  choose(first, "Delete this sheet")
+  expect second.value("Title") == "Dawn" and second.value("Notation") == "sa ri"
+}
+
+test "typing keeps what another tab saved at the same moment, in another sheet" {
+  (first, second) = (open_tab("/"), open_tab("/", browser: "other"))
+  choose(second, "Vara Veena")
+  second.type("Title", "Geetham")
+  miss_save_from(first, second)
+  first.type("Title", "Dawn")
+  expect listed(first) == ["Dawn", "Geetham", "A closing to mend", last_sample]
+}
+
+test "typing keeps what another tab saved at the same moment, in the same sheet" {
+  (first, second) = (open_tab("/"), open_tab("/", browser: "other"))
+  second.type("Notation", "sa ri")
+  miss_save_from(first, second)
+  first.type("Title", "Dawn")
+  first.reload()
+  expect first.value("Title") == "Dawn" and first.value("Notation") == "sa ri"
+}
+
+test "typing in a sheet that another tab has just deleted brings it back, and harms no other" {
+  (first, second) = (open_tab("/"), open_tab("/", browser: "other"))
+  choose(second, "Delete this sheet")
+  miss_save_from(first, second)
+  first.type("Title", "Dawn")
+  expect listed(first) == ["Vara Veena", "A closing to mend", last_sample, "Dawn"]
+  expect first.texts(css("h1")) == ["Dawn"]
+}
+
+test "undoing a deletion brings back the newest save, even one that this tab missed" {
+  (first, second) = (open_tab("/"), open_tab("/", browser: "other"))
+  second.type("Notation", "sa ri")
+  miss_save_from(first, second)
+  choose(first, "Delete this sheet")
+  first.click("Undo")
+  expect first.value("Notation") == "sa ri"
+}
+
+test "work goes on when the browser's storage is full" {
+  tab = open_tab("/")
+  tab.set_storage_full(true)
+  tab.type("Notation", "sa pa")
+  expect tab.texts(css(".music .sign")) == ["sa", "pa"]
+  tab.type("Title", "Dawn")
+  expect tab.texts(css("h1, .music .sign")) == ["Dawn", "sa", "pa"]
+}
+
+test "the browser asks before leaving, just when there's work that couldn't be saved" {
+  (tab, is_full) = (open_tab("/"), each(true, false))
+  tab.set_storage_full(is_full)
+  tab.type("Notation", "sa pa")
+  tab.reload()
+  expect tab.browser_messages().has("Leave site?") == is_full
 }

@@ -122,3 +122,9 @@ pub fn listed(tab: BrowserTab) -> List<Text> {
   tab.press("escape")
   names
 }
+
+// Gives Open a file with this text.
+pub fn open_text(tab: BrowserTab, name: Str, text: Str) {
+  tab.add_file(name, "application/json", text.bytes)
+  tab.type(css("input[type=file]"), name)
+}

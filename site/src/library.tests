@@ -80,6 +80,11 @@ test "a sheet with a misspelled field is set aside, with its music" {
     == [Saved { ..one, sheet: Sheet { ..one.sheet, title: "Dawn" } }, three]
 }
 
+test "an unknown field beside the sheets hides none of them, and gets the notice" {
+  tab = open_save(save_with(two, it => it).replace(`{"sheets"`, `{"version":1,"sheets"`))
+  expect listed(tab) == ["One", "Two", "Three"] and has_notice(tab)
+}
+
 test "the samples stand in, with the notice, if no sheet can be read" {
   text = each(`{"sheets":[`, `{"sheets":[],"last_opened":""}`, "")
   tab = open_save(text)

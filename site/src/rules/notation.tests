@@ -171,6 +171,17 @@ expect lyrics("srgm\n> va--ra") == ["va-", "", "ra", ""]
 expect lyrics("srgm\n> va-_-ra") == ["va-", "", "ra", ""]
 expect lyrics("srgm\n> va,ra|vī") == ["va", "ra", "vī", ""]
 
+test "only a plain hyphen parts syllables, and it skips a note only if it touches none" {
+  (line, sung) = each(
+    ("va–ra ( vī ) nā", "va–ra/(/vī/)/nā///"),
+    ("va |- ra", "va//ra/////"),
+    ("va _ -ra", "va-//ra/////"),
+  )
+
+  expect lyrics("srgm pdns\n> {line}").join("/") == sung
+  expect problems("srgm pdns\n> {line}").is_empty()
+}
+
 // Every line of this many signs. Its syllables are single letters, and a bar stands for the commas.
 fn lines_of(size: Int) -> List<Text> {
   if size == 0 { return [""] }

@@ -306,6 +306,11 @@ test "the notes, headings, waits and reports of many sections agree with a plain
   expect cells.filter(it => it.part is :wait and it.label != "").map(it => it.label) == waits
 }
 
+test "a tab with no phrase has no closing to judge, whatever beat it names" {
+  sheet = Sheet { closing: Closing { phrase: each("", "ha"), target: Place { beat: 9 } } }
+  expect judge(sheet.arrange().ending, sheet.tala) is none
+}
+
 test "a start on a beat that the tala has lost is named, as a lost landing is" {
   sheet = Sheet {
     closing: Closing { phrase: "s", entry: :chosen, chosen_start: Place { beat: 9 } },

@@ -1,6 +1,9 @@
 import math
 import test_tabs { BrowserTab, css, open_tab, wait }
-import ../helpers { QuietSpeaker, beats_of, count_green, in_cycle, open_sheet, phrase_field, reports, saved_sheet, store_sheet, whole_page }
+import ../helpers {
+  QuietSpeaker, beats_of, count_green, in_cycle, open_sheet, phrase_field, reports, saved_sheet,
+  store_sheet, whole_page,
+}
 import ../rules/closing { Closing }
 import ../rules/sheet { Sheet }
 import ../speaker { Speaker }
@@ -236,11 +239,13 @@ test "a mistyped closing is flagged on the sheet, until it's mended" {
   tab.click("Closing")
   tab.type(phrase_field, "da pa ga ri sa")
   expect warnings(tab).is_empty()
-  expect reports(tab)[0] == "Begin at cycle 2, beat 4 + ¼" and count_green(tab, within: whole_page) == 2
+  expect reports(tab)[0] == "Begin at cycle 2, beat 4 + ¼"
+    and count_green(tab, within: whole_page) == 2
 
   tab.type("Played on landing", "x")
   expect warnings(tab) == ["Played on landing: “x” isn't a swara, so it's left out."]
-  expect reports(tab)[0] == "Begin at cycle 2, beat 4 + ¼" and count_green(tab, within: whole_page) == 0
+  expect reports(tab)[0] == "Begin at cycle 2, beat 4 + ¼"
+    and count_green(tab, within: whole_page) == 0
 }
 
 test "a phrase that's all mistakes gets the warning alone, and a blank one gets none" {
@@ -286,10 +291,49 @@ test "a report names just the fields that have mistakes, wherever it's shown" {
       ].filter_map(it => it)
 
       expect tab.texts(css(".verdict li")) == expected + expected
-      expect count_green(tab, within: whole_page) == if expected.is_empty() and aim == Closing {} { 2 } else { 0 }
+      expect count_green(tab, within: whole_page)
+        == if expected.is_empty() and aim == Closing {} { 2 } else { 0 }
       tab.set_printing(true)
       expect warnings(tab) == expected
       tab.set_printing(false)
     }
   }
+}
+
+test "each field starts from the tab's nadai, and its bars are passed over" {
+  typed = Closing { phrase: "d p | g r s", gap: "nadai 2 g ||", finish: "s" }
+  tab = open_sheet(Sheet { notation: "nadai 3 srg", closing: typed })
+  expect tab.count(css(".problems li")) == 0 and count_green(tab) == 1
+  expect reports(tab) == [
+    "Begin at cycle 1, beat 4 + ¼",
+    "Begun there, after a wait of 6¾ pulses in nadai 3, the closing lands on cycle 2, beat 1.",
+  ]
+
+  tab.click("sa at cycle 2, beat 1")
+  expect tab.texts(css(".note-bar p.muted"))[0].starts_with("¼ beat from cycle 2, beat 1")
+}
+
+test "longer gaps are offered up to 12 pulses, and no further" {
+  (notation, wait_label, offers) = each(
+    ("srgmp", "wait 24 pulses", "Add 12 pulses to each gap, with no wait"),
+    ("srg", "wait 26 pulses", ""),
+  )
+
+  tab = open_sheet(Sheet { notation, closing: Closing { phrase: "s" } })
+  tab.click("Closing")
+  expect tab.texts(css(".wait .label")) == [wait_label]
+  expect tab.texts(css(".actions button")).filter(it => it != "Hear it").join("") == offers
+}
+
+test "spare syllables are named beneath the phrase, unless it has a mistake of its own" {
+  (phrase, shown) = each(
+    ("s", "1 syllable has no note to go under."),
+    ("", "2 syllables have no note to go under."),
+    ("s x", "“x” isn't a swara, so it's left out."),
+  )
+
+  tab = open_sheet(Sheet { closing: Closing { phrase, lyrics: "a b" } })
+  tab.click("Closing")
+  expect tab.texts(css("label .danger")) == [shown]
+  expect tab.texts(css("label:has([aria-invalid=true][aria-label^=Phrase]) .danger")) == [shown]
 }

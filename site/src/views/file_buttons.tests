@@ -1,12 +1,7 @@
 import test_tabs { BrowserTab, css, open_tab }
-import ../helpers { choose, listed, misspellings, saved_sheet }
+import ../helpers { choose, listed, misspellings, open_text, saved_sheet }
 
 with test_tabs
-
-fn open_text(tab: BrowserTab, name: Str, text: Str) {
-  tab.add_file(name, "application/json", text.bytes)
-  tab.type(css("input[type=file]"), name)
-}
 
 fn export_sheet(tab: BrowserTab) {
   tab.click("Export")
@@ -26,8 +21,18 @@ test "an exported sheet opens the same in another browser" {
 }
 
 test "some other file is refused, and the open sheet stays" {
+  set_time_limit(120s)
+  text = each(
+    "\{}",
+    "sa",
+    `{"swara_sheet":{"home":3}}`,
+    `{"swara_sheet":{"notation":null}}`,
+    `{"swara_sheet":{},"version":1}`,
+    `{"swara_sheet":{"closing":{"setting":"plain"}}}`,
+  )
+
   tab = open_tab("/")
-  open_text(tab, "bad.json", each("\{}", "sa", `{"swara_sheet":{"home":3}}`))
+  open_text(tab, "bad.json", text)
   expect tab.is_visible("“bad.json” isn't a sheet file from this page.")
   expect tab.texts(css("h1")) == ["Morning on the Marina"]
 }
@@ -63,6 +68,15 @@ test "a field that a file leaves out has its default" {
   open_text(tab, "short.json", `{"swara_sheet":{"title":"Short","notation":"srgm"}}`)
   expect tab.texts(css(".paper dd")) == ["Sankarabharanam", "Adi (4 + 2 + 2)", "C4, 1 kattai", "72"]
   expect saved_sheet(tab) == Sheet { title: "Short", notation: "srgm" }
+}
+
+test "an empty sheet is exported with every field, and no other" {
+  tab = open_tab("/")
+  open_text(tab, "empty.json", `{"swara_sheet":{}}`)
+  expect tab.texts(css("h1")) == ["Untitled"]
+  export_sheet(tab)
+  expect tab.downloads()[0].text()
+    == `{"swara_sheet":{"title":"","notation":"","tala":{"angas":[4,2,2],"is_chapu":false},"closing":{"phrase":"","lyrics":"","gap":"","finish":"","nadai":4,"target":{"beat":1,"offset":0},"entry":"calculated","chosen_start":{"beat":1,"offset":0}},"script":"syllables","raga":{"melakarta":29,"omitted":[]},"home":60,"tempo":72}}`
 }
 
 test "the MIDI file has the open sheet's name and notes" {

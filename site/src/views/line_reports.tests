@@ -269,3 +269,54 @@ test "a line that's far down the text is scrolled into view" {
   line = tab.bounding_box(css(".editor .is-marked"))
   expect line.overlaps(tab.bounding_box(css(".editor"))) and 0.0 <= line.y < 700.0 - line.height
 }
+
+test "a report gives the first reason to leave its closing off, and Write lists them all in order" {
+  set_time_limit(120s)
+  no_phrase = "This closing has no phrase"
+  lines: List<(Text, List<Text>)> = [
+    ("closing: land: 9", [no_phrase, "This tala has no beat 9"]),
+    ("closing: land: 0", ["This tala has no beat 0", no_phrase]),
+    ("closing: s begin: 9 land: 10", ["This tala has no beat 10", "This tala has no beat 9"]),
+    ("closing: s land: 9 begin: 9", ["This tala has no beat 9"]),
+    ("closing: s land: 1 ||", ["“land: 1 ||” can't be read"]),
+  ]
+
+  tab = open_sheet(Sheet {})
+  for (line, reasons) in lines {
+    tab.type("Notation", line)
+    expect tab.texts(css(".verdict.missed strong")) == reasons[..1]
+    expect tab.texts(css(".problems li")).map(it => "{it.cut('.').0}")
+      == reasons.map(it => "Line 1: {it}")
+  }
+}
+
+test "the word gap costs a line's lyrics their notes, but not the Closing tab's" {
+  set_time_limit(120s)
+  spare = "1 syllable has no note to go under."
+  tab = open_sheet(Sheet { notation: "closing: s gap r\n> a b c" })
+  expect words_under(tab, 1)[..3]
+    == ["{phrase_field}: {no_colon}", "Its lyrics: {spare}", "Begin at cycle 1, beat 7 + ½"]
+  expect tab.texts(css(".problems li")) == ["Line 1: {no_colon}", "Line 2: {spare}"]
+  expect count_green(tab) == 0
+
+  tab.type("Notation", "")
+  tab.click("Closing")
+  tab.type(phrase_field, "s gap r")
+  tab.type("Its lyrics", "a b c")
+  for is_reloaded in [false, true] {
+    if is_reloaded { tab.reload() }
+    expect reports(tab)[0] == "Begin at cycle 1, beat 6" and count_green(tab) == 1
+    expect tab.texts(css(".round-1 .sign")) == ["sa", "ga", "pa", "ri"]
+    expect tab.texts(css(".round-1 .lyric")) == ["a", "b", "c", ""]
+  }
+}
+
+test "a mistake in the music leaves the closing below it green" {
+  tab = open_sheet(Sheet { notation: "srgm srgm srgm ha\n{first_closing}" })
+  expect tab.texts(css(".problems li")) == ["Line 1: “ha” isn't a swara, so it's left out."]
+  expect reports(tab) == [
+    "Begin at cycle 1, beat 4 + ¼",
+    "Begun there, after a wait of 1 pulse in nadai 4, the closing lands on cycle 2, beat 1.",
+  ]
+  expect count_green(tab) == 1
+}

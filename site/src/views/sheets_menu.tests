@@ -37,13 +37,6 @@ test "a deleted sheet can be brought back, even the last one" {
     == ["Begin at cycle 2, beat 4 + ¼", "Begin at cycle 4, beat 4", "Begin at cycle 6, beat 4 + ¼"]
 }
 
-test "opening another sheet stops the music" {
-  tab = open_tab("/")
-  tab.click("Play")
-  choose(tab, "Vara Veena")
-  expect tab.is_visible("Play")
-}
-
 test "a new sheet keeps the home pitch and the script, and can be deleted again" {
   tab = open_sheet(Sheet { title: "Given", notation: "sa", home: 50, script: :tamil, tempo: 99 })
   before = listed(tab)

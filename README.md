@@ -127,7 +127,7 @@ The tests are of three kinds:
 
 ## The code
 
-site/src/rules/ has no vars or views. `notation` reads the text into steps, `closing_line` reads a closing's line, `score` sets steps in time, `closing` adds a closing, `sections` puts each line's in its place, `layout` cuts the rows, and `engraving` decides what's drawn. `report` says how each closing went, `soundness` tells a damaged save or file from a sound one, `salvage` finds the sheets in a damaged save, and `own_choices` remembers one's own tala and scale. `meaning`, `numerals` and `depiction` are never built. They say, for the claims, what the notation means, how a number reads and what a drawn row has to show, so keep them apart from the code that they judge. `library`, `player` and `speaker` hold the state, and views/ draws it.
+site/src/rules/ has no vars or views. `notation` reads the text into steps, `closing_line` reads a closing's line, `score` sets steps in time, `closing` adds a closing, `sections` puts each line's in its place, `layout` cuts the rows, and `engraving` decides what's drawn. `report` says how each closing went, `damage` tells a damaged save or file from an intact one, `salvage` finds the sheets in a damaged save, and `own_choices` remembers one's own tala and scale. `meaning`, `numerals` and `depiction` are never built. They say, for the claims, what the notation means, how a number reads and what a drawn row has to show, so keep them apart from the code that they judge. `library`, `player` and `speaker` hold the state, and views/ draws it.
 
 The page uses Stet's look, icons, tabs, menus, toasts, tooltips, shortcuts, list keys, file button, code field and divider. It leaves these parts:
 

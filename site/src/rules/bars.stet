@@ -1,6 +1,7 @@
 // Checks the bars that were typed against the tala. They're how a dropped comma gets noticed.
 import ./beats { length_text, ticks_per_beat }
-import ./notation { Bar, Problem }
+import ./notation { Bar }
+import ./problem { Problem }
 import ./tala { Tala }
 
 // The music begins afresh at each of `closing_ends`, so an earlier slip excuses no bar after one.

@@ -4,8 +4,9 @@ import json { Json }
 import ./beats { Nadai, Pace, usual_nadai }
 import ./closing_line { Label }
 import ./landing { Outcome }
-import ./notation { Passage, Step, length, read_phrase }
+import ./notation { Passage, read_phrase }
 import ./score { Event, Part, Score, played_as, silence }
+import ./step { Step, length }
 import ./tala { Place, Tala }
 import ./tokens { Setting }
 
@@ -173,7 +174,7 @@ pub spec fn Closing.played(self, placement: Placement) -> [(Part, Step)] {
     + played_as(:phrase(2), phrase)
     + gap
     + played_as(:phrase(3), phrase)
-    + played_as(:landing, read_phrase(@finish, @nadai, @setting).steps)
+    + played_as(:finish, read_phrase(@finish, @nadai, @setting).steps)
 }
 
 // Whether an event is played within the time that the placement gives to its part.
@@ -188,7 +189,7 @@ pub spec fn is_on_time(event: Event, placement: Placement) -> Bool {
     :phrase(round) => round == 3 and end - phrase <= from and to <= end
     :gap => (start + phrase <= from and to <= start + phrase + gap)
       or (end - phrase - gap <= from and to <= end - phrase)
-    :landing => end <= from
+    :finish => end <= from
   }
 }
 
@@ -256,7 +257,7 @@ pub fn Closing.add_to(self, edit score: Score, music_nadai: Nadai, tala: Tala) -
   score.add(gap, :gap)
   score.add(phrase, :phrase(3))
   spec last = score.events.size - 1
-  score.add(@read_finish().steps, :landing)
+  score.add(@read_finish().steps, :finish)
   prove score.events[last].part == :phrase(3)
     and score.events[last].start + score.events[last].ticks == placement.end
   prove score.stops_at(:phrase(3), placement.end)
@@ -302,6 +303,8 @@ pub proof fn a_cut_leaves_no_wait(closing: Closing, tala: Tala, before: Placemen
   }
 }
 
+// The offer is meant as a small change to the gap that was written. This is three beats in the
+// usual nadai, and is a matter of taste: nothing else depends on it.
 const most_added_pulses = 12
 
 // How many commas each gap needs, for the closing to land with no wait after the music. It's none

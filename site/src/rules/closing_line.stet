@@ -2,10 +2,11 @@
 import unicode
 import ./beats { Nadai, fraction_sign, ticks_per_beat }
 import ./closing { Closing, Unplaced }
-import ./notation { Problem, Span, read_phrase }
+import ./notation { read_phrase }
+import ./problem { Problem, Span }
 import ./tala { BeatNumber, Offset, Place }
 
-// Each part of the line begins with its label. The phrase's is the line's first word.
+// Each clause of the line begins with its label. The phrase's is the line's first word.
 pub table Label | word: Str {
   phrase        | "closing:"
   gap           | "gap:"
@@ -46,12 +47,12 @@ pub fn read_closing(line: Str, number: Size, nadai: Nadai) -> ClosingLine {
   }
 
   var seen = List<Label>()
-  for part in parts_of(line, number) {
-    if seen.has(part.label) {
-      read.faults.push(Fault { span: part.label_span, why: :given_twice(part.label) })
+  for clause in clauses_of(line, number) {
+    if seen.has(clause.label) {
+      read.faults.push(Fault { span: clause.label_span, why: :given_twice(clause.label) })
     } else {
-      seen.push(part.label)
-      read.add(part)
+      seen.push(clause.label)
+      read.add(clause)
     }
   }
 
@@ -59,21 +60,21 @@ pub fn read_closing(line: Str, number: Size, nadai: Nadai) -> ClosingLine {
 }
 
 // The text runs from the end of the label to the start of the next.
-type Part { label: Label, label_span: Span, text: Text }
+type Clause { label: Label, label_span: Span, text: Text }
   claim Size.of(@label_span.end + @text.size) is not none
 
-fn parts_of(line: Str, number: Size) -> List<Part> {
-  claim every part in result { part.label_span.line == number }
+fn clauses_of(line: Str, number: Size) -> List<Clause> {
+  claim every clause in result { clause.label_span.line == number }
 
-  var parts = List<Part>(), rest = line
+  var clauses = List<Clause>(), rest = line
   for start in reverse 0..line.size {
     label = label_at(rest, start) else continue
     end = start + label.word.size
-    parts.push(Part { label, label_span: Span { line: number, start, end }, text: rest[end..] })
+    clauses.push(Clause { label, label_span: Span { line: number, start, end }, text: rest[end..] })
     rest = rest[..start]
   }
 
-  parts.reversed()
+  clauses.reversed()
 }
 
 // A label has to begin a word, so that a slip such as "ggap:" can't add a note to the phrase.
@@ -83,45 +84,45 @@ fn label_at(line: Str, start: Size) -> Label? {
   Label.all.first_where(it => text.bytes.starts_with_no_case_ascii(it.word))
 }
 
-fn ClosingLine.add(edit self, part: Part) {
-  match part.label {
+fn ClosingLine.add(edit self, clause: Clause) {
+  match clause.label {
     :phrase => {
-      @span = part.label_span
-      @closing.phrase = part.text
-      @add_mistakes(part)
+      @span = clause.label_span
+      @closing.phrase = clause.text
+      @add_mistakes(clause)
     }
     :gap => {
-      @closing.gap = part.text
-      @add_mistakes(part)
+      @closing.gap = clause.text
+      @add_mistakes(clause)
     }
-    :land => @closing.target = @place_in(part) else return
-    :begin if unicode.trim(part.text).equals_no_case_ascii("now") => @closing.entry = :after_music
+    :land => @closing.target = @place_in(clause) else return
+    :begin if unicode.trim(clause.text).equals_no_case_ascii("now") => @closing.entry = :after_music
     :begin => {
-      @closing.chosen_start = @place_in(part) else return
+      @closing.chosen_start = @place_in(clause) else return
       @closing.entry = :chosen
     }
   }
 }
 
-fn ClosingLine.add_mistakes(edit self, part: Part) {
-  Span { line, end: from, .. } = part.label_span
-  for problem in read_phrase(part.text, @closing.nadai, @closing.setting).problems {
+fn ClosingLine.add_mistakes(edit self, clause: Clause) {
+  Span { line, end: from, .. } = clause.label_span
+  for problem in read_phrase(clause.text, @closing.nadai, @closing.setting).problems {
     span = Span { line, start: from + problem.span.start, end: from + problem.span.end }
     @mistakes.push(Problem { ..problem, span })
   }
 }
 
-fn ClosingLine.place_in(edit self, part: Part) -> Place? {
-  read_place(part) catch why {
-    span = Span { ..part.label_span, end: part.label_span.end + part.text.trim_end().size }
+fn ClosingLine.place_in(edit self, clause: Clause) -> Place? {
+  read_place(clause) catch why {
+    span = Span { ..clause.label_span, end: clause.label_span.end + clause.text.trim_end().size }
     @faults.push(Fault { span, why })
     none
   }
 }
 
-fn read_place(part: Part) -> Place {
-  unreadable = Unplaced.unreadable(part.label, unicode.trim(part.text))
-  (whole, fraction) = part.text.cut('+')
+fn read_place(clause: Clause) -> Place {
+  unreadable = Unplaced.unreadable(clause.label, unicode.trim(clause.text))
+  (whole, fraction) = clause.text.cut('+')
   beat = unicode.trim(whole).parse_digits(10) else fail unreadable
   var offset: Offset = 0
   if fraction is some(text) {

@@ -1,5 +1,6 @@
 import ./beats { number_text }
-import ./notation { Step, read_music }
+import ./notation { read_music }
+import ./step { Step }
 
 fn score_of(steps: [Step]) -> Score {
   var score = Score()

@@ -3,7 +3,7 @@
 import unicode
 import ./beats { Nadai, Pace, max_speed, usual_nadai }
 import ./closing_line { ClosingLine, is_closing }
-import ./notation { Sound, Step }
+import ./step { Sound, Step }
 import ./tokens { Setting, Token }
 
 // How many brackets are open after these tokens. A ")" that has no "(" is passed over.

@@ -7,21 +7,10 @@ import ./meaning {
   depth_after, meaning_of_line, meaning_of_lines, nadai_after, nadai_below, stands_in, tokens_of,
   without_lyrics,
 }
-import ./swara { Note }
+import ./problem { Problem, Span }
+import ./step { Sound, Step, length }
 import ./tokens { Setting, Token }
 
-// A hold carries on whatever came before it.
-pub type Sound = note(Note) | hold | rest
-
-// One written sign that takes time, which is always one pulse at its pace.
-pub data Step { sound: Sound, pace: Pace = Pace {}, lyric: Text = "" }
-
-// Where something was typed. Lines count from 1, and `start` and `end` are bytes of that line.
-pub data Span { line: Size, start: Size, end: Size }
-
-spec fn Span.is_within(self, size: Int) -> Bool { @start <= size and @end <= size }
-
-pub data Problem { span: Span, message: Text }
 pub data Heading { time: Int, text: Text, line: Size }
 
 // A bar takes no time. It says where the writer believes that an anga or a cycle ends.
@@ -48,12 +37,6 @@ pub spec fn Passage.is_in_order(self) -> Bool {
         or (@closings[i - 1].steps_above <= it.steps_above
           and @closings[i - 1].span.line < it.span.line))
   }
-}
-
-pub fn length(steps: [Step]) -> Int {
-  claim result >= 0 and (result == 0) == steps.is_empty()
-
-  steps.sum(step => step.pace.ticks())
 }
 
 type Reader {

@@ -1,6 +1,6 @@
 import ./beats { Speed, number_text, ticks_per_beat }
 import ./sheet { Sheet }
-import ./swara { Script, Swara }
+import ./swara { Note, Script, Swara }
 
 fn sign(step: Step) -> Text {
   match step.sound {

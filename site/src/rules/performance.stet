@@ -34,7 +34,7 @@ pub fn perform(sheet: Sheet, has_hand: Bool = true, has_drone: Bool = true) -> P
   claim result.end >= sheet.arrange().score.end
 
   arrangement = sheet.arrange()
-  end = end_of(arrangement)
+  end = playing_time(arrangement)
   var cues = melody(sheet, arrangement)
   if has_hand { cues.append(hand(sheet, end)) }
   if has_drone { cues.append(drone(sheet, end)) }
@@ -47,7 +47,7 @@ pub fn perform(sheet: Sheet, has_hand: Bool = true, has_drone: Bool = true) -> P
 }
 
 // The tala goes on through every landing, so that a closing that falls short can be heard to.
-fn end_of(arrangement: Arrangement) -> Int {
+fn playing_time(arrangement: Arrangement) -> Int {
   max(arrangement.score.end, arrangement.last_aim().map(it => it + ticks_per_beat) else 0)
 }
 

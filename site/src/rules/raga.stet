@@ -59,7 +59,7 @@ pub fn Raga.name(self) -> Text {
 pub fn Raga.has(self, swara: Swara) -> Bool { not @omitted.has(swara) }
 
 // Sa is never left out, and no swara is left out twice.
-pub fn Raga.is_sound(self) -> Bool { @has(:sa) and Set.of(@omitted).size == @omitted.size }
+pub fn Raga.is_intact(self) -> Bool { @has(:sa) and Set.of(@omitted).size == @omitted.size }
 
 // The omitted swaras are kept in order, so that a raga is known however it was arrived at.
 pub fn Raga.set_used(edit self, swara: Swara, is_used: Bool) {

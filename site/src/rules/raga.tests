@@ -6,7 +6,7 @@ fn scale(name: Str) -> Text {
 expect melakarta_names.size == 72
 expect Set.of(named.map(raga => raga.name())).size == named.size
 
-expect named.all(raga => raga.is_sound())
+expect named.all(raga => raga.is_intact())
 
 expect scale("Kanakangi") == "S R1 G1 M1 P D1 N1"
 expect scale("Hanumatodi") == "S R1 G2 M1 P D1 N2"

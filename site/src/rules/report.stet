@@ -1,7 +1,8 @@
 // All that's said of a closing: the verdict on what could be read, and what couldn't be.
 import unicode
 import ./closing { Closing }
-import ./notation { Problem, Span, read_phrase }
+import ./notation { read_phrase }
+import ./problem { Problem, Span }
 import ./sections { Closed }
 import ./sheet { Ending }
 import ./tala { Tala }

@@ -1,6 +1,6 @@
 // Finds the sheets in a damaged save. That may no longer be JSON, so each is looked for by itself.
+import ./damage { read_intact }
 import ./shelf { Saved }
-import ./soundness { read_sound }
 
 // `rest` is the save with those sheets cut out.
 pub data Salvage { sheets: List<Saved>, rest: Text }
@@ -9,7 +9,7 @@ pub fn salvage(text: Str) -> Salvage {
   var sheets = List<Saved>(), rest = "", left = text
   while left.find('{') is some(start) {
     object = leading_object(left[start..])
-    if read_sound<Saved>(object) is some(saved) {
+    if read_intact<Saved>(object) is some(saved) {
       sheets.push(saved)
       rest.add(left[..start])
       left = left[start + object.size..]

@@ -1,8 +1,9 @@
 import ./beats { Nadai, Pace }
-import ./notation { Step, length }
+import ./step { Step, length }
 
-// What an event belongs to. All but the first are parts of the closing.
-pub type Part = music | wait | phrase(round: Int) | gap | landing
+// What an event belongs to. All but the first are parts of a closing, and the finish is what's
+// played on landing.
+pub type Part = music | wait | phrase(round: Int) | gap | finish
 
 pub data Event { start: Int, ticks: Int, step: Step, part: Part }
 

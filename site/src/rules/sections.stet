@@ -1,9 +1,11 @@
 // Sets the music in time, with each closing line placed after the section above it.
 import ./closing { is_played_in }
 import ./closing_line { ClosingLine, Fault }
-import ./notation { Passage, Problem, Span, Step, length }
+import ./notation { Passage }
+import ./problem { Problem, Span }
 import ./score { Part, Score, played_as }
 import ./sheet { Ending }
+import ./step { Step, length }
 import ./tala { Tala }
 import ./verdict { Verdict, judge_line, left_off }
 
@@ -19,7 +21,7 @@ pub spec fn woven(music: [Step], closings: [Closed], count: Int) -> [(Part, Step
 }
 
 // When those steps end. They count from the last of the closings.
-pub spec fn end_of(music: [Step], closings: [Closed], count: Int) -> Int {
+pub spec fn end_of_music(music: [Step], closings: [Closed], count: Int) -> Int {
   last = closings.last() else return length(between(music, 0, count))
   last.end + length(between(music, last.line.steps_above, count))
 }
@@ -40,7 +42,7 @@ spec fn Closed.is_true(self, music_end: Int, tala: Tala) -> Bool {
 // Whether each of these closings is worked out from the music and the closings above it.
 pub spec fn are_true(closings: [Closed], music: [Step], tala: Tala) -> Bool {
   every i, it in closings {
-    it.is_true(end_of(music, closings[..i], it.line.steps_above), tala)
+    it.is_true(end_of_music(music, closings[..i], it.line.steps_above), tala)
   }
 }
 
@@ -54,7 +56,7 @@ pub fn set_in_time(music: Passage, tala: Tala) -> (Score, List<Closed>) {
   proved require music.is_in_order()
   claim result.1.map(it => it.line) == music.closings
   claim result.0.played() == woven(music.steps, result.1, music.steps.size)
-  claim result.0.end == end_of(music.steps, result.1, music.steps.size)
+  claim result.0.end == end_of_music(music.steps, result.1, music.steps.size)
   claim are_true(result.1, music.steps, tala) and are_played_in(result.1, result.0)
   claim result.0.music() == played_as(:music, music.steps)
 
@@ -63,13 +65,13 @@ pub fn set_in_time(music: Passage, tala: Tala) -> (Score, List<Closed>) {
     invariant closings.map(it => it.line) == music.closings[..at]
     invariant done == if at == 0 { 0 } else { music.closings[at - 1].steps_above }
     invariant score.played() == woven(music.steps, closings, done)
-    invariant score.end == end_of(music.steps, closings, done)
+    invariant score.end == end_of_music(music.steps, closings, done)
     invariant are_true(closings, music.steps, tala) and are_played_in(closings, score)
     invariant score.music() == played_as(:music, music.steps[..done])
 
     score.add(music.steps[done..line.steps_above], :music)
     done = line.steps_above
-    prove score.end == end_of(music.steps, closings, done)
+    prove score.end == end_of_music(music.steps, closings, done)
     closed = close(edit score, line, tala)
     proof stay_true(closings, closed, music.steps, tala)
     closings.push(closed)
@@ -81,7 +83,7 @@ pub fn set_in_time(music: Passage, tala: Tala) -> (Score, List<Closed>) {
 
 proof fn stay_true(closings: [Closed], next: Closed, music: [Step], tala: Tala) {
   require are_true(closings, music, tala)
-  require next.is_true(end_of(music, closings, next.line.steps_above), tala)
+  require next.is_true(end_of_music(music, closings, next.line.steps_above), tala)
   claim are_true(closings + [next], music, tala)
 
   // A closing depends only on those above it, and one more at the end changes none of them.

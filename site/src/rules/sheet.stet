@@ -3,11 +3,13 @@ import ./bars
 import ./beats { Nadai }
 import ./closing { Closing, Placement, Unplaced, is_on_time, is_played_in, is_truthful }
 import ./meaning { nadai_below }
-import ./notation { Bar, Heading, Problem, Step, length, read_music, read_phrase }
+import ./notation { Bar, Heading, read_music, read_phrase }
 import ./pitch { Home }
+import ./problem { Problem }
 import ./raga { Raga }
 import ./score { Part, Score, played_as }
-import ./sections { Closed, are_played_in, are_true, delay_at, end_of, set_in_time, woven }
+import ./sections { Closed, are_played_in, are_true, delay_at, end_of_music, set_in_time, woven }
+import ./step { Step, length }
 import ./swara { Script }
 import ./tala { Tala, adi }
 
@@ -43,7 +45,7 @@ pub data Arrangement {
 }
 
 // The types of its fields see to the rest.
-pub fn Sheet.is_sound(self) -> Bool { @raga.is_sound() }
+pub fn Sheet.is_intact(self) -> Bool { @raga.is_intact() }
 
 pub fn Sheet.name(self) -> Text {
   if @title.is_blank() { "Untitled" } else { @title.trim() }
@@ -104,7 +106,7 @@ pub fn Sheet.arrange(self) -> Arrangement {
   claim are_true(result.closings, music, @tala) and are_played_in(result.closings, result.score)
   claim result.ending.is_true(
     @closing,
-    end_of(music, result.closings, music.size),
+    end_of_music(music, result.closings, music.size),
     passage.nadai,
     @tala,
   )

@@ -1,14 +1,14 @@
 import json { Json }
+import ./damage { Checked, read_intact }
 import ./salvage { salvage }
 import ./samples
 import ./sheet { Sheet }
-import ./soundness { Checked, read_sound }
 
 pub data Saved { key id: Text, sheet: Sheet }
 Saved is Json
 
 pub Saved is Checked {
-  fn is_sound(self) -> Bool { @sheet.is_sound() }
+  fn is_intact(self) -> Bool { @sheet.is_intact() }
 }
 
 // All of someone's sheets. There's always one to show.
@@ -25,7 +25,7 @@ pub type Shelf {
 pub Shelf is Json
 
 Shelf is Checked {
-  fn is_sound(self) -> Bool { @sheets.all(it => it.is_sound()) }
+  fn is_intact(self) -> Bool { @sheets.all(it => it.is_intact()) }
 }
 
 // A new shelf holds the samples.
@@ -40,7 +40,7 @@ pub fn Shelf.new() -> Shelf {
 
 // Reads a save, however damaged it is. The samples stand in only if no sheet can be read.
 pub fn Shelf.read(text: Str) -> Shelf {
-  var shelf = read_sound<Shelf>(text) else Shelf.salvaged(text)
+  var shelf = read_intact<Shelf>(text) else Shelf.salvaged(text)
   shelf.separate_ids()
   shelf
 }

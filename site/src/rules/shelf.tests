@@ -56,8 +56,7 @@ test "a name that's damaged into another doesn't hide either's value" {
 
 test "a field that's added is damage, even one that the page has and doesn't save" {
   damaged = json.encode(victim).replace(`"gap":`, `"setting":"plain","gap":`)
-  expect read_with_victim_as(damaged).sheets
-    == [before, after]
+  expect read_with_victim_as(damaged).sheets == [before, after]
 }
 
 test "a raga is damaged just if it leaves out sa, or a swara twice" {

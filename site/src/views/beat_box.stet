@@ -51,7 +51,7 @@ fn part_class(cell: Cell) -> Literal {
     :phrase(2) => "round-2"
     :phrase(_) => "round-3"
     :gap => "gap"
-    :landing => "finish"
+    :finish => "finish"
   }
 }
 

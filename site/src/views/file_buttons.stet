@@ -5,16 +5,16 @@ import widgets/menus
 import widgets/toasts
 import ../library
 import ../player
+import ../rules/damage { Checked, read_intact }
 import ../rules/midi
 import ../rules/sheet { Sheet }
-import ../rules/soundness { Checked, read_sound }
 
 // A sheet's fields all have defaults, so without this wrapper any JSON would open as a blank sheet.
 data SheetFile { swara_sheet: Sheet }
 SheetFile is json.Json
 
 SheetFile is Checked {
-  fn is_sound(self) -> Bool { @swara_sheet.is_sound() }
+  fn is_intact(self) -> Bool { @swara_sheet.is_intact() }
 }
 
 pub view FileButtons() {
@@ -44,7 +44,7 @@ action open_file(file: File) {
   queue if running
 
   text = await Files.read_text(file) else ""
-  opened = read_sound<SheetFile>(text) else {
+  opened = read_intact<SheetFile>(text) else {
     toasts.show("“{Files.name(file)}” isn't a sheet file from this page.", kind: :error)
     return
   }

@@ -2,7 +2,7 @@
 import icons { Icon }
 import ../library
 import ../player
-import ../rules/notation { Span }
+import ../rules/problem { Span }
 import ../rules/report { LineReport }
 import ./notation_panel
 import ./verdict_note { VerdictNote }

@@ -1,7 +1,7 @@
 import icons { Icon }
 import extra/code_view { CodeField, Mark }
 import ../library
-import ../rules/notation { Problem, Span }
+import ../rules/problem { Problem, Span }
 import ./text_field { TextField }
 
 const most_listed = 5

@@ -42,7 +42,7 @@ const part_classes: List<(Text, Part)> = [
   ("round-2", Part.phrase(2)),
   ("round-3", Part.phrase(3)),
   ("gap", Part.gap),
-  ("finish", Part.landing),
+  ("finish", Part.finish),
 ]
 
 fn expect_on(tab: BrowserTab, selector: Str, cells: [Cell], is_wanted: fn(Cell) -> Bool) {

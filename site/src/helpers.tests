@@ -2,6 +2,7 @@ import json
 import test_tabs { BrowserTab, css, open_blank_tab, role }
 import ./rules/closing { Closing }
 import ./rules/engraving { Cell, Engraving }
+import ./rules/notation { read_music }
 import ./rules/sheet { Sheet }
 import ./rules/shelf { Saved, Shelf }
 import ./rules/tala { Gesture }
@@ -30,6 +31,13 @@ pub const three_closings = Sheet {
 // One of those two sheets, with this line in the place of its first closing.
 pub fn with_first_closing(sheet: Sheet, line: Str) -> Sheet {
   Sheet { ..sheet, notation: sheet.notation.replace(first_closing, line) }
+}
+
+// What's under each step of this notation.
+pub fn lyrics_in(text: Str) -> List<Text> { read_music(text).steps.map(step => step.lyric) }
+
+pub fn problems_in(text: Str) -> List<Text> {
+  read_music(text).problems.map(it => "{it.span.line}:{it.span.start}-{it.span.end} {it.message}")
 }
 
 pub const phrase_field = "Phrase, played three times"

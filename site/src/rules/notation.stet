@@ -3,6 +3,7 @@
 import unicode
 import ./beats { Nadai, Pace, max_speed, usual_nadai }
 import ./closing_line { ClosingLine, is_closing, read_closing }
+import ./lyrics { sing }
 import ./meaning {
   depth_after, meaning_of_line, meaning_of_lines, nadai_after, nadai_below, stands_in, tokens_of,
   without_lyrics,
@@ -39,6 +40,10 @@ pub spec fn Passage.is_in_order(self) -> Bool {
   }
 }
 
+// What the next line of lyrics goes under: the notes from this step on, or a closing's phrase. Once
+// a line has taken them, there are no notes left for a second.
+type Unsung = notes_from(step: Size) | closing(position: Size)
+
 type Reader {
   passage: Passage = Passage {},
   time: Int = 0,
@@ -46,17 +51,14 @@ type Reader {
 
   // The brackets that are open on this line.
   brackets: List<Span> = [],
-
-  // The positions of the notes on the last line of swaras, until a line of lyrics takes them.
-  unsung: List<Size> = [],
-
-  // The position of the last closing, if the next line of lyrics belongs to it.
-  unsung_closing: Size? = none,
+  unsung: Unsung = :notes_from(0),
 }
   // Bars and headings are put at this time, so it has to keep up with the notes.
   claim @time == length(@passage.steps)
-  claim every position in @unsung { position < @passage.steps.size }
-  claim if @unsung_closing is some(position) { position < @passage.closings.size }
+  claim match @unsung {
+    :notes_from(first) => first <= @passage.steps.size
+    :closing(position) => position < @passage.closings.size
+  }
 
 pub fn read_music(text: Str) -> Passage {
   claim never panics
@@ -83,11 +85,7 @@ pub fn read_music(text: Str) -> Passage {
     if trimmed.strip_prefix("#") is some(heading) {
       reader.add_heading(unicode.trim(heading))
     } else if trimmed.strip_prefix(">") is some(lyrics) {
-      if reader.unsung_closing is some(position) {
-        reader.add_closing_lyrics(position, lyrics, line.size)
-      } else {
-        reader.add_lyrics(lyrics, line.size)
-      }
+      reader.add_lyrics(lyrics, line.size)
     } else if is_closing(line) {
       reader.add_closing(line)
     } else if not trimmed.is_empty() {
@@ -128,9 +126,8 @@ fn Reader.add_heading(edit self, text: Str) {
 fn Reader.add_closing(edit self, line: Str) {
   read = read_closing(line, @line, @passage.nadai)
   @passage.problems += read.mistakes
-  @unsung.clear()
-  @unsung_closing = @passage.closings.size
   @passage.closings.push(ClosingLine { ..read, steps_above: @passage.steps.size, time: @time })
+  @unsung = :closing(@passage.closings.size - 1)
 }
 
 fn Reader.add_swaras(edit self, line: Str, setting: Setting) {
@@ -146,8 +143,7 @@ fn Reader.add_swaras(edit self, line: Str, setting: Setting) {
     (old @passage.problems).has(it) or it.span.is_within(line.size)
   }
 
-  @unsung.clear()
-  @unsung_closing = none
+  @unsung = :notes_from(@passage.steps.size)
   for done, found in tokens.scan(line, setting) {
     spec so_far = tokens_of(line, setting)[..done]
 
@@ -188,7 +184,6 @@ fn Reader.add_token(edit self, token: Token, span: Span) {
 }
 
 fn Reader.add_step(edit self, sound: Sound) {
-  if sound is :note(_) { @unsung.push(@passage.steps.size) }
   pace = Pace { nadai: @passage.nadai, speed: min(@brackets.size, max_speed) }
   @passage.steps.push(Step { sound, pace })
   @time += pace.ticks()
@@ -198,66 +193,20 @@ fn Reader.add_lyrics(edit self, lyrics: Str, line_size: Size) {
   // Lyrics never change the music.
   claim without_lyrics(@passage.steps) == without_lyrics(old @passage.steps)
   claim @passage.steps.size == (old @passage.steps).size
-    and @passage.closings == old @passage.closings
 
-  sung = syllables(lyrics)
-  for index, position in @unsung { @passage.steps[position].lyric = sung.get(index) else break }
-  @report_spare(sung.size - @unsung.size, line_size)
-  @unsung.clear()
-}
-
-fn Reader.add_closing_lyrics(edit self, position: Size, lyrics: Str, line_size: Size) {
-  @passage.closings[position].closing.lyrics = lyrics
-  phrase = @passage.closings[position].closing.read_phrase().steps
-  @report_spare(syllables(lyrics).size - phrase.count(it => it.sound is :note(_)), line_size)
-  @unsung_closing = none
-}
-
-fn Reader.report_spare(edit self, count: Int, line_size: Size) {
-  if count <= 0 { return }
-  spare = count.with_noun("syllable has", "syllables have")
-  @report(Span { line: @line, start: 0, end: line_size }, "{spare} no note to go under.")
-}
-
-// A hyphen that touches a syllable is printed after the syllable before it. One that stands alone,
-// or directly follows another, stands for a note that has no syllable, as "_" does.
-fn syllables(lyrics: Str) -> List<Text> {
-  var found = List<Text>()
-  for word in unicode.words(lyrics) {
-    parts = word.split('-').list()
-    for at, part in parts {
-      after = syllables_between_hyphens(part)
-      if at > 0 {
-        before = parts[at - 1]
-        is_doubled = at > 1 and before.is_empty()
-        is_touching =
-          (syllables_between_hyphens(before).last() else "") != "" or (after.first() else "") != ""
-        if is_touching and not is_doubled {
-          hyphenate_last(edit found)
-        } else if not before.ends_with("_") {
-          found.push("")
-        }
-      }
-
-      found += after
+  mistake = match @unsung {
+    :notes_from(first) => sing(edit @passage.steps[first..], lyrics)
+    :closing(position) => {
+      edit closing = @passage.closings[position].closing
+      var phrase = closing.read_phrase().steps
+      closing.lyrics = lyrics
+      sing(edit phrase, lyrics)
     }
   }
 
-  found
-}
-
-// Commas and bars are passed over, since people copy them down to line things up.
-fn syllables_between_hyphens(part: Str) -> List<Text> {
-  spaced = part.replace(",", " ").replace(";", " ").replace("|", " ").replace("_", " _ ")
-  var found = List<Text>()
-  for word in spaced.words() {
-    found.push(if word == "_" { "" } else { word })
+  if mistake is some(message) {
+    @report(Span { line: @line, start: 0, end: line_size }, message)
   }
 
-  found
-}
-
-fn hyphenate_last(edit sung: List<Text>) {
-  last = sung.find_last_where(it => it != "") else return
-  if not sung[last].ends_with("-") { sung[last] = "{sung[last]}-" }
+  @unsung = :notes_from(@passage.steps.size)
 }

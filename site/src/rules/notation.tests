@@ -1,5 +1,5 @@
+import ../helpers { lyrics_in, problems_in }
 import ./beats { Speed, number_text, ticks_per_beat }
-import ./sheet { Sheet }
 import ./swara { Note, Script, Swara }
 
 fn sign(step: Step) -> Text {
@@ -16,16 +16,10 @@ fn lengths(text: Str) -> Text {
   read_music(text).steps.map(step => number_text(step.pace.ticks())).join(" ")
 }
 
-fn lyrics(text: Str) -> List<Text> { read_music(text).steps.map(step => step.lyric) }
-
-fn problems(text: Str) -> List<Text> {
-  read_music(text).problems.map(it => "{it.span.line}:{it.span.start}-{it.span.end} {it.message}")
-}
-
 test "swaras may be syllables, letters or Tamil, apart or run together" {
   text = each("sa ri ga da ni", "SRGDN", "sare-gadhani", "s R\tGa d n\r\n", "ஸரிக த நி")
   expect signs(text) == "sa / ri / ga / da / ni"
-  expect problems(text).is_empty()
+  expect problems_in(text).is_empty()
 }
 
 expect signs("n.ss'g’’ d..") == "lower ni / sa / upper sa / highest ga / lowest da"
@@ -33,10 +27,6 @@ expect signs("s,r;_") == "sa / , / ri / , / , / _"
 
 expect lengths("s (r (g (m)) ,) p") == "¼ 1/8 1/16 1/32 1/8 ¼"
 expect lengths("s nadai 3 r\n(g) Nadai 7 m") == "¼ ⅓ 1/6 1/7"
-
-expect lyrics("s , r _ g m\n> kā-lai , _ | o") == ["kā-", "", "lai", "", "", "o"]
-expect lyrics("s r\ng m\n\n> la") == ["", "", "la", ""]
-expect lyrics("s r g\n> kā - lai") == ["kā", "", "lai"]
 
 test "a heading stands at the time of the music after it" {
   expect read_music("# One\nsrgm pd\n  # Two\n#\nn").headings == [
@@ -47,21 +37,19 @@ test "a heading stands at the time of the music after it" {
 
 test "a stray word adds no note, even if it begins like one" {
   expect signs("sa Pallavi ri") == "sa / ri"
-  expect problems("sa\nri Pallavi") == ["2:3-10 “Pallavi” isn't a swara, so it's left out."]
+  expect problems_in("sa\nri Pallavi") == ["2:3-10 “Pallavi” isn't a swara, so it's left out."]
 }
 
 test "a bracket that's left open ends with its line" {
   expect lengths("s (r\ng") == "¼ 1/8 ¼"
-  expect problems("s (r\ng") == ["1:2-3 This ( needs a ) on the same line."]
+  expect problems_in("s (r\ng") == ["1:2-3 This ( needs a ) on the same line."]
 }
 
-expect problems("s r)") == ["1:3-4 This ) has no ( before it."]
-expect problems("((((s))))") == ["1:3-4 Three speed lines are the most there can be."]
-expect problems("s'''") == ["1:0-4 “s'''” is over two octaves from home."]
-expect problems("nadai 10 s") == ["1:0-8 Follow “nadai” with a number from 1 to 9."]
-expect problems("nadai s") == ["1:0-5 Follow “nadai” with a number from 1 to 9."]
-expect problems("s ,\n> a b c") == ["2:0-7 2 syllables have no note to go under."]
-expect problems("s\n> a\n> b") == ["3:0-3 1 syllable has no note to go under."]
+expect problems_in("s r)") == ["1:3-4 This ) has no ( before it."]
+expect problems_in("((((s))))") == ["1:3-4 Three speed lines are the most there can be."]
+expect problems_in("s'''") == ["1:0-4 “s'''” is over two octaves from home."]
+expect problems_in("nadai 10 s") == ["1:0-8 Follow “nadai” with a number from 1 to 9."]
+expect problems_in("nadai s") == ["1:0-5 Follow “nadai” with a number from 1 to 9."]
 
 fn typed(sound: Sound, pace: Pace) -> Text {
   body = match sound {
@@ -141,106 +129,9 @@ test "a swara that's copied from the sheet reads as itself" {
   expect read_music(swara.written(script)).steps == [Step { sound: :note(Note { swara }) }]
 }
 
-test "a bar that touches a syllable isn't sung" {
-  expect lyrics("s r | g m ||\n> va-ra|vī-nā||") == ["va-", "ra", "vī-", "nā"]
-}
-
-test "each syllable and each skip takes one note, whatever stands between them" {
-  marks: List<Text> = [" ", "-", ",", ";", "|", "||", ", ", " |", " , ; ", "-,"]
-  (first, second, middle) = (each(marks), each(marks), each("di", "_"))
-  sung = lyrics("s r g m\n> tā{first}{middle}{second}கி").map(it => it.replace("-", ""))
-  expect sung == ["tā", middle.replace("_", ""), "கி", ""]
-}
-
-test "a word can run over a bar or a comma" {
-  sung = each("va-ra vī|-nā", "va-ra vī- | -nā", "va-ra vī-|-nā", "va,-ra vī;-nā", "va,- ra vī -nā")
-
-  word: List<Text> = ["va-", "ra", "vī-", "nā"]
-  expect lyrics("srgm pdns\n> {sung}") == word + ["", "", "", ""]
-  expect problems("srgm pdns\n> {sung}").is_empty()
-
-  closed = Sheet { notation: "closing: srgm\n> {sung}" }.arrange()
-  expect closed.score.events[1..].map(it => it.step.lyric) == word + word + word
-  expect closed.problems.is_empty()
-}
-
-expect lyrics("srgm\n> -nā mṛ-du") == ["nā", "mṛ-", "du", ""]
-expect lyrics("sr\n> va\ngm\n> -ra") == ["va", "", "ra", ""]
-expect lyrics("srgm\n> va - ra") == ["va", "", "ra", ""]
-expect lyrics("srgm\n> va--ra") == ["va-", "", "ra", ""]
-expect lyrics("srgm\n> va-_-ra") == ["va-", "", "ra", ""]
-expect lyrics("srgm\n> va,ra|vī") == ["va", "ra", "vī", ""]
-
-test "only a plain hyphen parts syllables, and it skips a note only if it touches none" {
-  (line, sung) = each(
-    ("va–ra ( vī ) nā", "va–ra/(/vī/)/nā///"),
-    ("va |- ra", "va//ra/////"),
-    ("va _ -ra", "va-//ra/////"),
-  )
-
-  expect lyrics("srgm pdns\n> {line}").join("/") == sung
-  expect problems("srgm pdns\n> {line}").is_empty()
-}
-
-// Every line of this many signs. Its syllables are single letters, and a bar stands for the commas.
-fn lines_of(size: Int) -> List<Text> {
-  if size == 0 { return [""] }
-  signs: List<Text> = ["{Char(u8(96 + size))}", "-", "|", "_", " "]
-  lines_of(size - 1).flat_map(line => signs.map(it => line + it))
-}
-
-fn is_letter(sign: u8?) -> Bool { sign is some('a'..='z') }
-
-// README.md's rules for lyrics, taken a sign at a time.
-fn plainly_sung(line: Str) -> List<Text> {
-  var sung = List<Text>()
-  for at, sign in line.bytes {
-    before = line.bytes[..at].last()
-    is_touching = is_letter(line.bytes[..at].last_where(it => it != '|'))
-      or is_letter(line.bytes[at + 1..].first_where(it => it != '|'))
-
-    match sign {
-      'a'..='z' if is_letter(before) => sung[sung.size - 1].push(sign)
-      'a'..='z' => sung.push(line[at..at + 1])
-      '_' => sung.push("")
-      '-' if before == '-' => sung.push("")
-      '-' if is_touching => {
-        last = sung.find_last_where(it => it != "") else continue
-        sung[last] = sung[last].replace("-", "") + "-"
-      }
-      '-' if before != '_' => sung.push("")
-      else => {}
-    }
-  }
-
-  sung
-}
-
-test "every short line of lyrics is read as the rules say" {
-  set_time_limit(120s)
-  mark = each("|", ",", ";")
-  for line in lines_of(6) {
-    expect (line, syllables(line.replace("|", mark))) == (line, plainly_sung(line))
-  }
-}
-
-test "a bar or a comma between a syllable and its hyphen moves nothing" {
-  set_time_limit(120s)
-  mark = each("|", "||", ",", ";", ",|")
-  for line in lines_of(5) {
-    for at in 1..line.size {
-      (before, after) = (line.bytes[at - 1], line.bytes[at])
-      if (is_letter(before) and after == '-') or (before == '-' and is_letter(after)) {
-        marked = "{line[..at]}{mark}{line[at..]}"
-        expect (marked, syllables(marked)) == (marked, syllables(line))
-      }
-    }
-  }
-}
-
 test "a pasted no-break space is a space" {
   expect signs("sa\u{a0}ri ga") == "sa / ri / ga"
-  expect lyrics("s r g\n> va\u{a0}ra vī") == ["va", "ra", "vī"]
+  expect lyrics_in("s r g\n> va\u{a0}ra vī") == ["va", "ra", "vī"]
   expect signs("s r\n\u{a0}> ma ni") == "sa / ri"
 }
 
@@ -266,12 +157,12 @@ test "a closing stands after the music above it, and neither takes its nadai nor
 
 test "the lyrics beneath a closing are its own, even if it has a fault" {
   text = "s r\nclosing: p d {each("", "land: x")}\n\n> ta ka\ng\n> la"
-  expect lyrics(text) == ["", "", "la"] and problems(text).is_empty()
+  expect lyrics_in(text) == ["", "", "la"] and problems_in(text).is_empty()
   expect read_music(text).closings[0].closing.read_phrase().steps.map(it => it.lyric)
     == ["ta", "ka"]
 }
 
-expect lyrics("closing: p\ns\n> la") == ["la"]
-expect problems("s\nclosing: p ,\n> a b") == ["3:0-5 1 syllable has no note to go under."]
-expect problems("s\nclosing: p\n> a\n> b") == ["4:0-3 1 syllable has no note to go under."]
-expect problems("s\nclosing: p ha") == ["2:11-13 “ha” isn't a swara, so it's left out."]
+expect lyrics_in("closing: p\ns\n> la") == ["la"]
+expect problems_in("s\nclosing: p ,\n> a b") == ["3:0-5 1 syllable has no note to go under."]
+expect problems_in("s\nclosing: p\n> a\n> b") == ["4:0-3 1 syllable has no note to go under."]
+expect problems_in("s\nclosing: p ha") == ["2:11-13 “ha” isn't a swara, so it's left out."]

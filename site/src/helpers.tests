@@ -3,6 +3,7 @@ import test_tabs { BrowserTab, css, open_blank_tab, role }
 import ./rules/closing { Closing }
 import ./rules/engraving { Cell, Engraving }
 import ./rules/notation { read_music }
+import ./rules/problem { Problem }
 import ./rules/sheet { Sheet }
 import ./rules/shelf { Saved, Shelf }
 import ./rules/tala { Gesture }
@@ -36,8 +37,14 @@ pub fn with_first_closing(sheet: Sheet, line: Str) -> Sheet {
 // What's under each step of this notation.
 pub fn lyrics_in(text: Str) -> List<Text> { read_music(text).steps.map(step => step.lyric) }
 
+// What's stepped over in this notation, in its music and then in its closings.
+pub fn mistakes_in(text: Str) -> List<Problem> {
+  passage = read_music(text)
+  passage.problems + passage.closings.flat_map(it => it.read().mistakes.all())
+}
+
 pub fn problems_in(text: Str) -> List<Text> {
-  read_music(text).problems.map(it => "{it.span.line}:{it.span.start}-{it.span.end} {it.message}")
+  mistakes_in(text).map(it => "{it.span.line}:{it.span.start}-{it.span.end} {it.message}")
 }
 
 pub const phrase_field = "Phrase, played three times"

@@ -1,6 +1,9 @@
 import ./beats { length_text, ticks_per_beat, usual_nadai }
 import ./notation { read_music }
-import ./tala { adi }
+import ./placement { Unplaced, add_phrases }
+import ./score { Score }
+import ./sheet { Sheet }
+import ./tala { Tala, adi }
 
 // Three phrases of 5 pulses and two gaps of 2 come to 19 pulses, or 4¾ beats.
 const fives = Closing { phrase: "d p g r s", gap: "s ,", finish: "s'" }
@@ -13,7 +16,7 @@ fn music_of(pulses: Int) -> Score {
 
 fn placed(closing: Closing, pulses: Int, tala: Tala = adi) -> Placement {
   var score = music_of(pulses)
-  closing.add_to(edit score, usual_nadai, tala)
+  add_phrases(edit score, closing.read(), usual_nadai, tala)
 }
 
 fn begins(closing: Closing, pulses: Int, tala: Tala = adi) -> Text {
@@ -57,8 +60,8 @@ expect placed(Closing { gap: "s" }, 0) fails Unplaced.no_phrase
 expect placed(Closing { ..fives, target: Place { beat: 9 } }, 0) fails Unplaced.no_such_beat(9)
 
 test "the phrase is played three times, with the gap between and the finish on the target" {
-  var score = music_of(1)
-  _ = Closing { phrase: "g r", gap: "p", finish: "s" }.add_to(edit score, usual_nadai, adi)
+  closing = Closing { phrase: "g r", gap: "p", finish: "s" }
+  score = Sheet { notation: "s", closing }.arrange().score
   heard = score.events.map(it => if it.step.sound is :note(note) { note.swara.name } else { "_" })
   expect heard.join(" ") == "sa _ ga ri pa ga ri pa ga ri sa"
   expect score.events.last()?.start == adi.ticks()
@@ -78,7 +81,7 @@ test "longer gaps aren't offered if the commas would fall at another pace" {
 
 test "a longer gap is the old one, and then its commas" {
   closing = Closing { ..fives, gap: each("", " s , ", "(g r) _", "nadai 3 p'", "r x") }
-  (before, after) = (closing.read_gap().steps, closing.with_longer_gaps(2).read_gap().steps)
+  (before, after) = (closing.read().gap, closing.with_longer_gaps(2).read().gap)
   expect after[..before.size] == before
   expect after[before.size..].map(it => it.sound) == [:hold, :hold]
 }

@@ -1,8 +1,8 @@
 // Reads a line of the music that begins with "closing:".
 import unicode
 import ./beats { Nadai, fraction_sign, ticks_per_beat }
-import ./closing { Closing, Unplaced }
-import ./notation { read_phrase }
+import ./placement { Unplaced }
+import ./plan { Begin, Mistakes, Plan, are_well_typed, read_plan }
 import ./problem { Problem, Span }
 import ./tala { BeatNumber, Offset, Place }
 
@@ -17,12 +17,18 @@ pub table Label | word: Str {
 // A reason to leave a closing off, and where it was typed.
 pub data Fault { span: Span, why: Unplaced }
 
-// `span` is that of the line's first word. `mistakes` are those in the phrase and the gap, which
-// are stepped over.
+// The text of a phrase, a gap or some lyrics, and where it stands in the notation.
+pub data Typed { text: Text, span: Span } where Size.of(span.start + text.size) is not none
+
+// `span` is that of the line's first word, and `nadai` is the music's, at this line.
 pub data ClosingLine {
   span: Span,
-  closing: Closing,
-  mistakes: List<Problem> = [],
+  nadai: Nadai,
+  phrase: Typed,
+  gap: Typed,
+  lyrics: Typed,
+  target: Place = Place {},
+  begin: Begin = :calculated,
   faults: List<Fault> = [],
 
   // How much of the music is above the line, leaving out any closings.
@@ -34,34 +40,64 @@ pub fn is_closing(line: Str) -> Bool {
   unicode.trim(line).bytes.starts_with_no_case_ascii(Label.phrase.word)
 }
 
-// `nadai` is the music's, at this line.
+// This only finds the line's clauses. Its swaras are left to `read`, once its lyrics are known.
 pub fn read_closing(line: Str, number: Size, nadai: Nadai) -> ClosingLine {
   claim never panics
   claim terminates
-  claim result.span.line == number and result.closing.nadai == nadai and result.closing.finish == ""
-  claim result.closing.setting is :closing_line
+  claim result.span.line == number and result.nadai == nadai
 
-  var read = ClosingLine {
-    span: Span { line: number, start: 0, end: line.size },
-    closing: Closing { nadai, setting: :closing_line },
-  }
-
+  span = Span { line: number, start: 0, end: line.size }
+  blank = Typed { text: "", span }
+  var found = ClosingLine { span, nadai, phrase: blank, gap: blank, lyrics: blank }
   var seen = List<Label>()
   for clause in clauses_of(line, number) {
     if seen.has(clause.label) {
-      read.faults.push(Fault { span: clause.label_span, why: :given_twice(clause.label) })
+      found.faults.push(Fault { span: clause.label_span, why: :given_twice(clause.label) })
     } else {
       seen.push(clause.label)
-      read.add(clause)
+      found.add(clause)
     }
   }
 
-  read
+  found
+}
+
+// Each mistake's span is where it stands in the notation.
+pub fn ClosingLine.read(self) -> Plan {
+  claim never panics
+  claim terminates
+  claim result == Plan {
+    ..read_plan(@phrase.text, @lyrics.text, @gap.text, @nadai, :closing_line, @target, @begin),
+    mistakes: result.mistakes,
+  }
+
+  claim result.mistakes.all().is_empty() == @is_well_typed()
+
+  var plan =
+    read_plan(@phrase.text, @lyrics.text, @gap.text, @nadai, :closing_line, @target, @begin)
+  plan.mistakes = Mistakes {
+    phrase: plan.mistakes.phrase.map(it => @phrase.locate(it)),
+    lyrics: plan.mistakes.lyrics.map(it => Problem { ..it, span: @lyrics.span }),
+    gap: plan.mistakes.gap.map(it => @gap.locate(it)),
+  }
+
+  plan
+}
+
+pub spec fn ClosingLine.is_well_typed(self) -> Bool {
+  are_well_typed(@phrase.text, @lyrics.text, @gap.text, @nadai, :closing_line)
+}
+
+fn Typed.locate(self, problem: Problem) -> Problem {
+  Span { line, start: from, .. } = @span
+  Problem {
+    ..problem,
+    span: Span { line, start: from + problem.span.start, end: from + problem.span.end },
+  }
 }
 
 // The text runs from the end of the label to the start of the next.
-type Clause { label: Label, label_span: Span, text: Text }
-  claim Size.of(@label_span.end + @text.size) is not none
+type Clause { label: Label, label_span: Span, typed: Typed }
 
 fn clauses_of(line: Str, number: Size) -> List<Clause> {
   claim every clause in result { clause.label_span.line == number }
@@ -70,7 +106,8 @@ fn clauses_of(line: Str, number: Size) -> List<Clause> {
   for start in reverse 0..line.size {
     label = label_at(rest, start) else continue
     end = start + label.word.size
-    clauses.push(Clause { label, label_span: Span { line: number, start, end }, text: rest[end..] })
+    typed = Typed { text: rest[end..], span: Span { line: number, start: end, end: rest.size } }
+    clauses.push(Clause { label, label_span: Span { line: number, start, end }, typed })
     rest = rest[..start]
   }
 
@@ -88,41 +125,30 @@ fn ClosingLine.add(edit self, clause: Clause) {
   match clause.label {
     :phrase => {
       @span = clause.label_span
-      @closing.phrase = clause.text
-      @add_mistakes(clause)
+      @phrase = clause.typed
     }
-    :gap => {
-      @closing.gap = clause.text
-      @add_mistakes(clause)
-    }
-    :land => @closing.target = @place_in(clause) else return
-    :begin if unicode.trim(clause.text).equals_no_case_ascii("now") => @closing.entry = :after_music
-    :begin => {
-      @closing.chosen_start = @place_in(clause) else return
-      @closing.entry = :chosen
-    }
-  }
-}
-
-fn ClosingLine.add_mistakes(edit self, clause: Clause) {
-  Span { line, end: from, .. } = clause.label_span
-  for problem in read_phrase(clause.text, @closing.nadai, @closing.setting).problems {
-    span = Span { line, start: from + problem.span.start, end: from + problem.span.end }
-    @mistakes.push(Problem { ..problem, span })
+    :gap => @gap = clause.typed
+    :land => @target = @place_in(clause) else return
+    :begin if unicode.trim(clause.typed.text).equals_no_case_ascii("now") => @begin = :after_music
+    :begin => @begin = :chosen(@place_in(clause) else return)
   }
 }
 
 fn ClosingLine.place_in(edit self, clause: Clause) -> Place? {
   read_place(clause) catch why {
-    span = Span { ..clause.label_span, end: clause.label_span.end + clause.text.trim_end().size }
+    span = Span {
+      ..clause.label_span,
+      end: clause.typed.span.start + clause.typed.text.trim_end().size,
+    }
+
     @faults.push(Fault { span, why })
     none
   }
 }
 
 fn read_place(clause: Clause) -> Place {
-  unreadable = Unplaced.unreadable(clause.label, unicode.trim(clause.text))
-  (whole, fraction) = clause.text.cut('+')
+  unreadable = Unplaced.unreadable(clause.label, unicode.trim(clause.typed.text))
+  (whole, fraction) = clause.typed.text.cut('+')
   beat = unicode.trim(whole).parse_digits(10) else fail unreadable
   var offset: Offset = 0
   if fraction is some(text) {

@@ -1,46 +1,44 @@
-import ./closing { Entry }
-
-fn read(line: Str) -> ClosingLine { read_closing(line, 1, 4) }
+fn found(line: Str) -> ClosingLine { read_closing(line, 1, 4) }
 
 fn faults(line: Str) -> List<(Text, Unplaced)> {
-  read(line).faults.map(it => ("{line[it.span.start..it.span.end]}", it.why))
+  found(line).faults.map(it => ("{line[it.span.start..it.span.end]}", it.why))
 }
 
 fn mistyped(line: Str) -> List<Text> {
-  read(line).mistakes.map(it => "{line[it.span.start..it.span.end]}")
+  found(line).read().mistakes.all().map(it => "{line[it.span.start..it.span.end]}")
 }
 
 expect ["closing: s", "\u{a0} CLOSING:", "Closing:s"].all(it => is_closing(it))
 expect ["closing s", "s closing: s", "# closing: s", "> closing:", ""].all(it => not is_closing(it))
 
-expect read("closing:dpgrs").closing == Closing { phrase: "dpgrs", setting: :closing_line }
-expect read("  Closing: s").span == Span { line: 1, start: 2, end: 10 }
+// All that a line says, without where it says it.
+fn said(line: ClosingLine) -> (Text, Text, Text, Nadai, Place, Begin) {
+  (line.phrase.text, line.gap.text, line.lyrics.text, line.nadai, line.target, line.begin)
+}
+
+expect said(found("closing:dpgrs")) == ("dpgrs", "", "", 4, Place {}, Begin.calculated)
+expect found("  Closing: s").span == Span { line: 1, start: 2, end: 10 }
 
 test "the parts may come in any order, in any case, and with any spaces" {
   parts: List<Text> = ["GAP:g ,", "Land: 2\u{a0}+ 1/2 ", "begin:3+2/3 "]
   order = each([0, 1, 2], [0, 2, 1], [1, 0, 2], [1, 2, 0], [2, 0, 1], [2, 1, 0])
-  line = read("closing: ஸ r'{order.map(at => parts[at]).join("")}")
-  expect line.faults.is_empty() and line.mistakes.is_empty()
-  expect line.closing == Closing {
-    phrase: " ஸ r'",
-    gap: "g ,",
-    target: Place { beat: 2, offset: ticks_per_beat / 2 },
-    entry: :chosen,
-    chosen_start: Place { beat: 3, offset: ticks_per_beat * 2 / 3 },
-    setting: :closing_line,
-  }
+  line = found("closing: ஸ r'{order.map(at => parts[at]).join("")}")
+  expect line.faults.is_empty() and line.read().mistakes.all().is_empty()
+  target = Place { beat: 2, offset: ticks_per_beat / 2 }
+  start = Place { beat: 3, offset: ticks_per_beat * 2 / 3 }
+  expect said(line) == (" ஸ r'", "g ,", "", 4, target, Begin.chosen(start))
 }
 
-expect read("closing: s begin: Now ").closing.entry == Entry.after_music
+expect found("closing: s begin: Now ").begin == Begin.after_music
 
 test "a fraction is read exactly, if it's below one and its denominator is from 2 to 9" {
   for denominator in 0..=12 {
     for numerator in 0..=12 {
-      line = read("closing: s land: 7+{numerator}/{denominator}")
+      line = found("closing: s land: 7+{numerator}/{denominator}")
       expect line.faults.is_empty() == (2 <= denominator <= 9 and numerator < denominator)
       if line.faults.is_empty() {
-        expect line.closing.target.beat == 7
-        expect line.closing.target.offset * denominator == numerator * ticks_per_beat
+        expect line.target.beat == 7
+        expect line.target.offset * denominator == numerator * ticks_per_beat
       }
     }
   }
@@ -48,10 +46,10 @@ test "a fraction is read exactly, if it's below one and its denominator is from 
 
 test "a place may be copied from a report" {
   place = Place { beat: 4, offset: ticks_per_beat * each(0..12) / 12 }
-  line = read("closing: s begin: {place.text().replace("beat", "")}")
+  line = found("closing: s begin: {place.text().replace("beat", "")}")
   is_twelfths = place.text().ends_with("/12")
   expect line.faults.is_empty() != is_twelfths
-  expect is_twelfths or line.closing.chosen_start == place
+  expect is_twelfths or line.begin == :chosen(place)
 }
 
 test "a place that can't be read is a fault" {
@@ -91,5 +89,5 @@ expect mistyped("closing: ஸ ha (r land: 2 gap: x )") == ["ha", "(", "x", ")"]
 
 test "a label that doesn't begin a word is a mistake, and adds no note" {
   line = "closing: s ggap: p"
-  expect mistyped(line) == ["ggap:"] and read(line).closing.read_phrase().steps.size == 2
+  expect mistyped(line) == ["ggap:"] and found(line).read().phrase.size == 2
 }

@@ -74,7 +74,7 @@ pub spec fn stands_in(closing: ClosingLine, lines: [Str]) -> Bool {
   1 <= closing.span.line <= lines.size
     and is_closing(lines[closing.span.line - 1])
     and closing.steps_above == meaning_of_lines(lines[..closing.span.line - 1]).size
-    and closing.closing.nadai == nadai_below(lines[..closing.span.line - 1])
+    and closing.nadai == nadai_below(lines[..closing.span.line - 1])
 }
 
 pub spec fn without_lyrics(steps: [Step]) -> [(Sound, Pace)] {

@@ -2,7 +2,7 @@
 // shown.
 import unicode
 import ./beats { Nadai, Pace, max_speed, usual_nadai }
-import ./closing_line { ClosingLine, is_closing, read_closing }
+import ./closing_line { ClosingLine, Typed, is_closing, read_closing }
 import ./lyrics { sing }
 import ./meaning {
   depth_after, meaning_of_line, meaning_of_lines, nadai_after, nadai_below, stands_in, tokens_of,
@@ -17,7 +17,7 @@ pub data Heading { time: Int, text: Text, line: Size }
 // A bar takes no time. It says where the writer believes that an anga or a cycle ends.
 pub data Bar { time: Int, is_double: Bool, span: Span }
 
-// Its steps and times leave out the closings, which can't be placed without a tala.
+// Its steps, times and problems leave out the closings, which can't be placed without a tala.
 pub data Passage {
   steps: List<Step> = [],
   headings: List<Heading> = [],
@@ -33,7 +33,6 @@ pub data Passage {
 pub spec fn Passage.is_in_order(self) -> Bool {
   every i, it in @closings {
     it.steps_above <= @steps.size
-      and it.closing.finish == ""
       and (i == 0
         or (@closings[i - 1].steps_above <= it.steps_above
           and @closings[i - 1].span.line < it.span.line))
@@ -98,18 +97,17 @@ pub fn read_music(text: Str) -> Passage {
   reader.passage
 }
 
-// Reads a single line of swaras, whose lyrics are given apart.
-pub fn read_phrase(swaras: Str, nadai: Nadai, setting: Setting, lyrics: Str = "") -> Passage {
+// Reads a closing's phrase, gap or finish, which is a single line of swaras.
+pub fn read_phrase(swaras: Str, nadai: Nadai, setting: Setting) -> Passage {
   claim never panics
   claim terminates
   claim without_lyrics(result.steps) == meaning_of_line(tokens_of(swaras, setting), nadai)
   claim if swaras.is_empty() { result.steps.is_empty() }
-  claim every it in result.problems { it.span.is_within(max(swaras.size, lyrics.size)) }
+  claim every it in result.problems { it.span.is_within(swaras.size) }
 
   prove if swaras.is_empty() { tokens.scan(swaras, setting).first() is none }
   var reader = Reader { passage: Passage { nadai } }
   reader.add_swaras(swaras, setting)
-  reader.add_lyrics(lyrics, lyrics.size)
   reader.passage
 }
 
@@ -125,7 +123,6 @@ fn Reader.add_heading(edit self, text: Str) {
 
 fn Reader.add_closing(edit self, line: Str) {
   read = read_closing(line, @line, @passage.nadai)
-  @passage.problems += read.mistakes
   @passage.closings.push(ClosingLine { ..read, steps_above: @passage.steps.size, time: @time })
   @unsung = :closing(@passage.closings.size - 1)
 }
@@ -194,18 +191,12 @@ fn Reader.add_lyrics(edit self, lyrics: Str, line_size: Size) {
   claim without_lyrics(@passage.steps) == without_lyrics(old @passage.steps)
   claim @passage.steps.size == (old @passage.steps).size
 
-  mistake = match @unsung {
-    :notes_from(first) => sing(edit @passage.steps[first..], lyrics)
-    :closing(position) => {
-      edit closing = @passage.closings[position].closing
-      var phrase = closing.read_phrase().steps
-      closing.lyrics = lyrics
-      sing(edit phrase, lyrics)
+  span = Span { line: @line, start: 0, end: line_size }
+  match @unsung {
+    :notes_from(first) => if sing(edit @passage.steps[first..], lyrics) is some(mistake) {
+      @report(span, mistake)
     }
-  }
-
-  if mistake is some(message) {
-    @report(Span { line: @line, start: 0, end: line_size }, message)
+    :closing(position) => @passage.closings[position].lyrics = Typed { text: lyrics, span }
   }
 
   @unsung = :notes_from(@passage.steps.size)

@@ -1,4 +1,4 @@
-import ../helpers { lyrics_in, problems_in }
+import ../helpers { lyrics_in, mistakes_in, problems_in }
 import ./beats { Speed, number_text, ticks_per_beat }
 import ./swara { Note, Script, Swara }
 
@@ -69,7 +69,7 @@ test "any music can be typed, and reads back the same" (music: List<(Sound, Pace
 }
 
 test "whatever is typed, each problem points inside its line" (text: Text) {
-  for problem in read_music(text).problems {
+  for problem in mistakes_in(text) {
     expect problem.span.start < problem.span.end <= text.lines()[problem.span.line - 1].size
   }
 }
@@ -152,14 +152,13 @@ test "a closing stands after the music above it, and neither takes its nadai nor
   expect signs(text) == "sa / ri / ga" and lengths(text) == "¼ ⅓ ⅓"
   expect read_music(text).closings.map(it => (it.span.line, it.steps_above, number_text(it.time)))
     == [(2, 2, "7/12"), (4, 3, "11/12")]
-  expect read_music(text).closings.map(it => it.closing.nadai) == [3, 3]
+  expect read_music(text).closings.map(it => it.nadai) == [3, 3]
 }
 
 test "the lyrics beneath a closing are its own, even if it has a fault" {
   text = "s r\nclosing: p d {each("", "land: x")}\n\n> ta ka\ng\n> la"
   expect lyrics_in(text) == ["", "", "la"] and problems_in(text).is_empty()
-  expect read_music(text).closings[0].closing.read_phrase().steps.map(it => it.lyric)
-    == ["ta", "ka"]
+  expect read_music(text).closings[0].read().phrase.map(it => it.lyric) == ["ta", "ka"]
 }
 
 expect lyrics_in("closing: p\ns\n> la") == ["la"]

@@ -1,7 +1,7 @@
 // All that's said of a closing: the verdict on what could be read, and what couldn't be.
 import unicode
 import ./closing { Closing }
-import ./notation { read_phrase }
+import ./plan { Mistakes, are_well_typed }
 import ./problem { Problem, Span }
 import ./sections { Closed }
 import ./sheet { Ending }
@@ -24,8 +24,7 @@ pub data Report { verdict: Verdict?, mistakes: List<Mistake> }
 pub fn Report.is_right(self) -> Bool { @mistakes.is_empty() and (@verdict?.lands else false) }
 
 spec fn is_well_typed(closing: Closing) -> Bool {
-  closing.read_phrase().problems.is_empty()
-    and closing.read_gap().problems.is_empty()
+  are_well_typed(closing.phrase, closing.lyrics, closing.gap, closing.nadai, :plain)
     and closing.read_finish().problems.is_empty()
 }
 
@@ -48,7 +47,7 @@ pub fn report_on(closing: Closing, ending: Ending, tala: Tala) -> Report? {
   mistakes: List<Mistake> = if unicode.trim(closing.phrase).is_empty() {
     []
   } else {
-    mistakes_in(closing)
+    first_mistakes(closing.read().mistakes) + first_in(:finish, closing.read_finish().problems)
   }
 
   if verdict is none and mistakes.is_empty() { none } else { Report { verdict, mistakes } }
@@ -62,7 +61,7 @@ pub fn report_on_line(closed: Closed, tala: Tala) -> LineReport {
   spec lands = closed.ending is :placed(placement) and placement.outcome is :lands
 
   // It's shown as right just if it lands, and has no mistake in it.
-  claim result.report.is_right() == (lands and is_well_typed(closed.line.closing))
+  claim result.report.is_right() == (lands and closed.line.is_well_typed())
 
   // It always has a verdict, in the words that the tab's would have.
   claim result.report.verdict is not none
@@ -76,25 +75,16 @@ pub fn report_on_line(closed: Closed, tala: Tala) -> LineReport {
     start: closed.ending.placement()?.start,
     report: Report {
       verdict: judge_line(closed.ending, tala),
-      mistakes: mistakes_in(closed.line.closing),
+      mistakes: first_mistakes(closed.mistakes),
     },
   }
 }
 
-fn mistakes_in(closing: Closing) -> List<Mistake> {
-  Field.all.filter_map(field => {
-    problems_in(closing, field).first().map(it => Mistake { field, message: it.message })
-  })
+fn first_mistakes(found: Mistakes) -> List<Mistake> {
+  first_in(:phrase, found.phrase) + first_in(:lyrics, found.lyrics) + first_in(:gap, found.gap)
 }
 
-fn problems_in(closing: Closing, field: Field) -> List<Problem> {
-  in_swaras = read_phrase(closing.phrase, closing.nadai, closing.setting).problems
-  match field {
-    :phrase => in_swaras
-
-    // The lyrics are read after the swaras, so their problems come last.
-    :lyrics => closing.read_phrase().problems[in_swaras.size..]
-    :gap => closing.read_gap().problems
-    :finish => closing.read_finish().problems
-  }
+fn first_in(field: Field, problems: [Problem]) -> List<Mistake> {
+  first = problems.first() else return []
+  [Mistake { field, message: first.message }]
 }

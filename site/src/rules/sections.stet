@@ -1,7 +1,8 @@
 // Sets the music in time, with each closing line placed after the section above it.
-import ./closing { is_played_in }
 import ./closing_line { ClosingLine, Fault }
 import ./notation { Passage }
+import ./placement { add_phrases, is_played_in }
+import ./plan { Mistakes }
 import ./problem { Problem, Span }
 import ./score { Part, Score, played_as }
 import ./sheet { Ending }
@@ -10,13 +11,19 @@ import ./tala { Tala }
 import ./verdict { Verdict, judge_line, left_off }
 
 // What came of a closing line. `end` is when the music below it goes on.
-pub data Closed { line: ClosingLine, ending: Ending, end: Int }
+pub type Closed {
+  pub readonly line: ClosingLine,
+  pub readonly mistakes: Mistakes,
+  pub readonly ending: Ending,
+  pub readonly end: Int,
+}
+  claim @mistakes.all().is_empty() == @line.is_well_typed()
 
 // The first `count` steps of the music, with each of these closings after the steps above its line.
 pub spec fn woven(music: [Step], closings: [Closed], count: Int) -> [(Part, Step)] {
   last = closings.last() else return played_as(:music, between(music, 0, count))
   woven(music, closings[..closings.size - 1], last.line.steps_above)
-    + last.ending.played(last.line.closing)
+    + last.ending.played(last.line.read())
     + played_as(:music, between(music, last.line.steps_above, count))
 }
 
@@ -35,7 +42,7 @@ spec fn Closed.is_true(self, music_end: Int, tala: Tala) -> Bool {
   @end == (if @ending is :placed(placement) { placement.end } else { music_end })
     and match @line.faults.first() {
       some(fault) => @ending == :unplaced(fault.why)
-      none => @ending.is_true(@line.closing, music_end, @line.closing.nadai, tala)
+      none => @ending.is_true(@line.read(), music_end, @line.nadai, tala)
     }
 }
 
@@ -91,21 +98,21 @@ proof fn stay_true(closings: [Closed], next: Closed, music: [Step], tala: Tala) 
 }
 
 fn close(edit score: Score, line: ClosingLine, tala: Tala) -> Closed {
-  proved require line.closing.finish == ""
   claim result.line == line and result.end == score.end and result.is_true(old score.end, tala)
-  claim score.played() == old score.played() + result.ending.played(line.closing)
+  claim score.played() == old score.played() + result.ending.played(line.read())
   claim score.extends(old score) and score.music() == old score.music()
   claim if result.ending is :placed(placement) { is_played_in(placement, score) }
 
+  plan = line.read()
   ending = if line.faults.first() is some(fault) {
     Ending.unplaced(fault.why)
   } else {
-    Ending.placed(line.closing.add_to(edit score, line.closing.nadai, tala)) catch why {
+    Ending.placed(add_phrases(edit score, plan, line.nadai, tala)) catch why {
       Ending.unplaced(why)
     }
   }
 
-  Closed { line, ending, end: score.end }
+  Closed { line, mistakes: plan.mistakes, ending, end: score.end }
 }
 
 // How much later the closings above a line make whatever is on it.
@@ -142,10 +149,11 @@ fn as_problem(verdict: Verdict, span: Span) -> Problem {
 }
 
 fn faults_in(line: ClosingLine, tala: Tala) -> List<Fault> {
-  ClosingLine { span, closing, .. } = line
+  (span, plan) = (line.span, line.read())
   var faults = copy line.faults
-  if closing.read_phrase().steps.is_empty() { faults.push(Fault { span, why: :no_phrase }) }
-  for beat in Set.of([closing.target.beat, closing.chosen_start.beat]) {
+  if plan.phrase.is_empty() { faults.push(Fault { span, why: :no_phrase }) }
+  start = if plan.begin is :chosen(chosen) { chosen } else { plan.target }
+  for beat in Set.of([plan.target.beat, start.beat]) {
     if beat > tala.beats() { faults.push(Fault { span, why: :no_such_beat(beat) }) }
   }
 

@@ -1,15 +1,17 @@
 import json { Json }
 import ./bars
 import ./beats { Nadai }
-import ./closing { Closing, Placement, Unplaced, is_on_time, is_played_in, is_truthful }
+import ./closing { Closing }
 import ./meaning { nadai_below }
-import ./notation { Bar, Heading, read_music, read_phrase }
+import ./notation { Bar, Heading, read_music }
 import ./pitch { Home }
+import ./placement { Placement, Unplaced, add_phrases, is_on_time, is_played_in }
+import ./plan { Plan }
 import ./problem { Problem }
 import ./raga { Raga }
 import ./score { Part, Score, played_as }
 import ./sections { Closed, are_played_in, are_true, delay_at, end_of_music, set_in_time, woven }
-import ./step { Step, length }
+import ./step { Step }
 import ./swara { Script }
 import ./tala { Tala, adi }
 
@@ -58,9 +60,9 @@ pub fn Sheet.set_home(edit self, home: Home) {
 }
 
 // What a closing adds to the score.
-pub spec fn Ending.played(self, closing: Closing) -> [(Part, Step)] {
+pub spec fn Ending.played(self, plan: Plan) -> [(Part, Step)] {
   match self {
-    :placed(placement) => closing.played(placement)
+    :placed(placement) => placement.played(plan)
     :unplaced(_) => []
   }
 }
@@ -69,23 +71,19 @@ pub spec fn Ending.played(self, closing: Closing) -> [(Part, Step)] {
 // nadai, or else is left off for a reason that's true.
 pub spec fn Ending.is_true(
   self,
-  closing: Closing,
+  plan: Plan,
   music_end: Int,
   music_nadai: Nadai,
   tala: Tala,
 ) -> Bool {
-  phrase = read_phrase(closing.phrase, closing.nadai, closing.setting, lyrics: closing.lyrics).steps
   match self {
-    :placed(placement) => not phrase.is_empty()
-      and closing.fits(tala)
+    :placed(placement) => not plan.phrase.is_empty()
+      and plan.fits(tala)
       and placement.music_end == music_end
       and placement.music_nadai == music_nadai
-      and placement.phrase == length(phrase)
-      and placement.gap == length(read_phrase(closing.gap, closing.nadai, closing.setting).steps)
-      and is_truthful(placement, closing.target, tala)
-      and closing.begins_as_asked(placement, tala)
-    :unplaced(:no_phrase) => phrase.is_empty()
-    :unplaced(:no_such_beat(beat)) => not phrase.is_empty() and closing.lacks(beat, tala)
+      and placement.carries_out(plan, tala)
+    :unplaced(:no_phrase) => plan.phrase.is_empty()
+    :unplaced(:no_such_beat(beat)) => not plan.phrase.is_empty() and plan.lacks(beat, tala)
     :unplaced(_) => false
   }
 }
@@ -97,7 +95,13 @@ pub fn Sheet.arrange(self) -> Arrangement {
   // The score is the typed music, with each closing line in its place, and then the tab's closing.
   claim result.closings.map(it => it.line) == passage.closings
   claim result.score.played()
-    == woven(music, result.closings, music.size) + result.ending.played(@closing)
+    == woven(music, result.closings, music.size)
+      + result.ending.played(@closing.read())
+      + (if result.ending is :placed(_) {
+        played_as(:finish, @closing.read_finish().steps)
+      } else {
+        []
+      })
 
   // Whatever the closings are, none of the music is dropped, repeated or moved past the rest.
   claim result.score.music() == played_as(:music, music)
@@ -105,7 +109,7 @@ pub fn Sheet.arrange(self) -> Arrangement {
   // Every placement is worked out from what was typed, and describes this very score.
   claim are_true(result.closings, music, @tala) and are_played_in(result.closings, result.score)
   claim result.ending.is_true(
-    @closing,
+    @closing.read(),
     end_of_music(music, result.closings, music.size),
     passage.nadai,
     @tala,
@@ -133,8 +137,8 @@ pub fn Sheet.arrange(self) -> Arrangement {
 
   // A line that leaves its start to the page lands on its target, whatever comes before it.
   claim every it in result.closings {
-    if it.ending is :placed(placement) and it.line.closing.entry is :calculated {
-      placement.outcome is :lands and it.end % @tala.ticks() == it.line.closing.target.ticks()
+    if it.ending is :placed(placement) and it.line.begin is :calculated {
+      placement.outcome is :lands and it.end % @tala.ticks() == it.line.target.ticks()
     }
   }
 
@@ -176,13 +180,14 @@ pub proof fn longer_gaps_leave_no_wait(
 fn arrange(notation: Str, closing: Closing, tala: Tala) -> Arrangement {
   music = read_music(notation)
   var (score, closings) = set_in_time(music, tala)
-  ending = Ending.placed(closing.add_to(edit score, music.nadai, tala)) catch why {
+  ending = Ending.placed(add_phrases(edit score, closing.read(), music.nadai, tala)) catch why {
     Ending.unplaced(why)
   }
 
+  if ending is :placed(_) { score.add(closing.read_finish().steps, :finish) }
   headings = music.headings.map(it => Heading { ..it, time: it.time + delay_at(it.line, closings) })
   problems = music.problems
-    + closings.flat_map(it => it.problems(tala))
+    + closings.flat_map(it => it.mistakes.all() + it.problems(tala))
     + check_bars(music.bars, closings, tala)
   Arrangement {
     score,

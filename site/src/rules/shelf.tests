@@ -1,5 +1,4 @@
 import ../helpers { misspellings }
-import ./closing { Closing }
 import ./raga { named }
 import ./swara { Swara }
 
@@ -54,7 +53,7 @@ test "a name that's damaged into another doesn't hide either's value" {
   expect shelf.sheets == [before, after] and (shelf.unread else "").contains(damaged)
 }
 
-test "a field that's added is damage, even one that the page has and doesn't save" {
+test "a field that's added is damage, even one that the page once had and never saved" {
   damaged = json.encode(victim).replace(`"gap":`, `"setting":"plain","gap":`)
   expect read_with_victim_as(damaged).sheets == [before, after]
 }
@@ -77,8 +76,7 @@ test "any sheet that the page can make reads back the same" (
 ) {
   var raga = named[choice % named.size]
   for (swara, is_used) in ticks { raga.set_used(swara, is_used) }
-  closing = Closing { ..sheet.closing, setting: :plain }
-  save = Shelf { ..whole, sheets: [Saved { id: "1", sheet: Sheet { ..sheet, raga, closing } }] }
+  save = Shelf { ..whole, sheets: [Saved { id: "1", sheet: Sheet { ..sheet, raga } }] }
   expect Shelf.read(json.encode(save)) == save
 }
 

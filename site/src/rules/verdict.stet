@@ -1,6 +1,6 @@
 // Says in words where a closing begins, and whether it lands.
 import ./beats { Nadai, length_text, number_text, pulses_text }
-import ./closing { Placement, Unplaced }
+import ./placement { Placement, Unplaced }
 import ./sheet { Ending }
 import ./tala { Tala }
 

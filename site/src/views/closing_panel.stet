@@ -2,8 +2,9 @@ import icons { Icon }
 import ../library
 import ../player
 import ../rules/beats { Nadai, Pace, nadai_name, number_text, ticks_per_beat }
-import ../rules/closing { Closing, Entry, Placement }
-import ../rules/notation { Passage }
+import ../rules/closing { Closing, Entry }
+import ../rules/placement { Placement }
+import ../rules/problem { Problem }
 import ../rules/report { Field }
 import ../rules/tala { BeatNumber, Offset, Place }
 import ../rules/verdict { working }
@@ -61,10 +62,12 @@ fn nadai_option(nadai: Nadai) -> Text {
 }
 
 view Phrases() {
+  live mistakes = @closing.read().mistakes
+
   <SwaraField
     label={Field.phrase.label}
     text={@closing.phrase}
-    passage={@closing.read_phrase()}
+    mistakes={@mistakes.phrase + @mistakes.lyrics}
     on.edit={change(it => it.phrase = copy value)}
   />
   <label>
@@ -75,31 +78,31 @@ view Phrases() {
     <SwaraField
       label={Field.gap.label}
       text={@closing.gap}
-      passage={@closing.read_gap()}
+      mistakes={@mistakes.gap}
       on.edit={change(it => it.gap = copy value)}
     />
     <SwaraField
       label={Field.finish.label}
       text={@closing.finish}
-      passage={@closing.read_finish()}
+      mistakes={@closing.read_finish().problems}
       on.edit={change(it => it.finish = copy value)}
     />
   </div>
 }
 
-view SwaraField(label: Str, text: Str, passage: Passage, on.edit: Text) {
+view SwaraField(label: Str, text: Str, mistakes: [Problem], on.edit: Text) {
   <label>
     {label}
     <TextField
       class="swaras"
       aria-label={label}
-      aria-invalid={not passage.problems.is_empty()}
+      aria-invalid={not mistakes.is_empty()}
       autocapitalize="off"
       spellcheck="false"
       text={text}
       on.edit={on.edit(value)}
     />
-    if passage.problems.first() is some(problem) { <small class="danger">{problem.message}</small> }
+    if mistakes.first() is some(first) { <small class="danger">{first.message}</small> }
   </label>
 }
 

@@ -2,7 +2,7 @@
 import math { tau }
 import ../player
 import ../rules/beats { ticks_per_beat }
-import ../rules/closing { Placement }
+import ../rules/placement { Placement }
 import ../rules/tala { Count, Tala }
 
 const rim = 100.0

@@ -2,11 +2,14 @@
 // a line's, it has its own nadai and a finish, and can have its gaps lengthened.
 import json { Json }
 import ./beats { Nadai, Pace, usual_nadai }
+import ./closing_fields { read_plan }
+import ./ending { Ending, close }
 import ./notation { Passage, read_phrase }
-import ./placement { Placement }
-import ./plan { Begin, Plan, read_plan }
-import ./step { length }
-import ./tala { Place }
+import ./placement { Placement, is_on_time, is_played_in }
+import ./plan { Begin, Plan }
+import ./score { Part, Score, played_as }
+import ./step { Step, length }
+import ./tala { Place, Tala }
 
 // The choice of where to begin. `chosen_start` is kept apart, so that it outlasts another choice.
 pub type Entry = calculated | after_music | chosen
@@ -43,6 +46,41 @@ pub fn Closing.read(self) -> Plan {
 }
 
 pub fn Closing.read_finish(self) -> Passage { read_phrase(@finish, @nadai, :plain) }
+
+// What the tab adds to the score.
+pub spec fn Closing.played(self, ending: Ending?) -> [(Part, Step)] {
+  some(:placed(placement)) = ending else return []
+  placement.played(@read()) + played_as(:finish, @read_finish().steps)
+}
+
+// Adds the closing and its finish to the end of the score. A tab whose phrase has nothing to play
+// has no closing, which is no fault, and then this is none.
+pub fn Closing.add_to(self, edit score: Score, music_nadai: Nadai, tala: Tala) -> Ending? {
+  claim (result is none) == @read().phrase.is_empty()
+  claim if result is some(ending) {
+    ending.is_true(@read(), [], old score.end, music_nadai, tala)
+  }
+
+  claim score.played() == old score.played() + @played(result)
+  claim score.extends(old score) and score.music() == old score.music()
+  claim if result is some(:placed(placement)) {
+    placement.music_start == old score.music_start()
+      and score.end == placement.end + length(@read_finish().steps)
+      and score.stops_at(:phrase(3), placement.end)
+      and is_played_in(placement, score)
+      and every i in (old score.events).size..score.events.size {
+        is_on_time(score.events[i], placement)
+      }
+  } else {
+    identical(score, old score)
+  }
+
+  plan = @read()
+  if plan.phrase.is_empty() { return none }
+  ending = close(edit score, plan, [], music_nadai, tala)
+  if ending is :placed(_) { score.add(@read_finish().steps, :finish) }
+  ending
+}
 
 // The offer is meant as a small change to the gap that was written. This is three beats in the
 // usual nadai, and is a matter of taste: nothing else depends on it.

@@ -1,9 +1,7 @@
 import ./beats { length_text, ticks_per_beat, usual_nadai }
+import ./ending { Fault }
 import ./notation { read_music }
-import ./placement { Unplaced, add_phrases }
-import ./score { Score }
-import ./sheet { Sheet }
-import ./tala { Tala, adi }
+import ./tala { adi }
 
 // Three phrases of 5 pulses and two gaps of 2 come to 19 pulses, or 4¾ beats.
 const fives = Closing { phrase: "d p g r s", gap: "s ,", finish: "s'" }
@@ -14,9 +12,14 @@ fn music_of(pulses: Int) -> Score {
   score
 }
 
-fn placed(closing: Closing, pulses: Int, tala: Tala = adi) -> Placement {
+fn ending_after(closing: Closing, pulses: Int, tala: Tala = adi) -> Ending? {
   var score = music_of(pulses)
-  add_phrases(edit score, closing.read(), usual_nadai, tala)
+  closing.add_to(edit score, usual_nadai, tala)
+}
+
+fn placed(closing: Closing, pulses: Int, tala: Tala = adi) -> Placement {
+  some(:placed(placement)) = ending_after(closing, pulses, tala: tala) else panic("it isn't placed")
+  placement
 }
 
 fn begins(closing: Closing, pulses: Int, tala: Tala = adi) -> Text {
@@ -56,12 +59,14 @@ test "a tiny closing isn't said to overshoot the beat that it began on" {
   expect straight_after(32, closing: Closing { phrase: "s" }) == "short 7¼ beats"
 }
 
-expect placed(Closing { gap: "s" }, 0) fails Unplaced.no_phrase
-expect placed(Closing { ..fives, target: Place { beat: 9 } }, 0) fails Unplaced.no_such_beat(9)
+expect ending_after(Closing { gap: "s" }, 0) is none
+
+expect ending_after(Closing { ..fives, target: Place { beat: 9 } }, 0)
+  == some(:unplaced([Fault { why: :no_such_beat(9) }]))
 
 test "the phrase is played three times, with the gap between and the finish on the target" {
-  closing = Closing { phrase: "g r", gap: "p", finish: "s" }
-  score = Sheet { notation: "s", closing }.arrange().score
+  var score = music_of(1)
+  _ = Closing { phrase: "g r", gap: "p", finish: "s" }.add_to(edit score, usual_nadai, adi)
   heard = score.events.map(it => if it.step.sound is :note(note) { note.swara.name } else { "_" })
   expect heard.join(" ") == "sa _ ga ri pa ga ri pa ga ri sa"
   expect score.events.last()?.start == adi.ticks()

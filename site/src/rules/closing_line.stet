@@ -1,21 +1,12 @@
 // Reads a line of the music that begins with "closing:".
 import unicode
 import ./beats { Nadai, fraction_sign, ticks_per_beat }
-import ./placement { Unplaced }
-import ./plan { Begin, Mistakes, Plan, are_well_typed, read_plan }
+import ./closing_fields { are_well_typed, read_plan }
+import ./ending { Fault, Unplaced }
+import ./label { Label }
+import ./plan { Begin, Mistakes, Plan }
 import ./problem { Problem, Span }
 import ./tala { BeatNumber, Offset, Place }
-
-// Each clause of the line begins with its label. The phrase's is the line's first word.
-pub table Label | word: Str {
-  phrase        | "closing:"
-  gap           | "gap:"
-  land          | "land:"
-  begin         | "begin:"
-}
-
-// A reason to leave a closing off, and where it was typed.
-pub data Fault { span: Span, why: Unplaced }
 
 // The text of a phrase, a gap or some lyrics, and where it stands in the notation.
 pub data Typed { text: Text, span: Span } where Size.of(span.start + text.size) is not none
@@ -29,6 +20,8 @@ pub data ClosingLine {
   lyrics: Typed,
   target: Place = Place {},
   begin: Begin = :calculated,
+
+  // The clauses that were given twice, or whose place couldn't be read.
   faults: List<Fault> = [],
 
   // How much of the music is above the line, leaving out any closings.

@@ -1,7 +1,10 @@
 fn found(line: Str) -> ClosingLine { read_closing(line, 1, 4) }
 
 fn faults(line: Str) -> List<(Text, Unplaced)> {
-  found(line).faults.map(it => ("{line[it.span.start..it.span.end]}", it.why))
+  found(line).faults.map(fault => {
+    span = fault.span else panic("a clause's fault has its span")
+    ("{line[span.start..span.end]}", fault.why)
+  })
 }
 
 fn mistyped(line: Str) -> List<Text> {

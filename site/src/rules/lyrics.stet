@@ -1,7 +1,6 @@
 // Puts a line of lyrics under its notes. The music's and a closing's go by the same rule.
 import unicode
-import ./meaning { without_lyrics }
-import ./step { Step }
+import ./step { Step, without_lyrics }
 
 // What a line of lyrics has for one note.
 type Sung = syllable(Text) | skip

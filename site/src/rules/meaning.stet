@@ -3,7 +3,7 @@
 import unicode
 import ./beats { Nadai, Pace, max_speed, usual_nadai }
 import ./closing_line { ClosingLine, is_closing }
-import ./step { Sound, Step }
+import ./step { Sound }
 import ./tokens { Setting, Token }
 
 // How many brackets are open after these tokens. A ")" that has no "(" is passed over.
@@ -75,8 +75,4 @@ pub spec fn stands_in(closing: ClosingLine, lines: [Str]) -> Bool {
     and is_closing(lines[closing.span.line - 1])
     and closing.steps_above == meaning_of_lines(lines[..closing.span.line - 1]).size
     and closing.nadai == nadai_below(lines[..closing.span.line - 1])
-}
-
-pub spec fn without_lyrics(steps: [Step]) -> [(Sound, Pace)] {
-  steps.map(step => (step.sound, step.pace))
 }

@@ -6,10 +6,9 @@ import ./closing_line { ClosingLine, Typed, is_closing, read_closing }
 import ./lyrics { sing }
 import ./meaning {
   depth_after, meaning_of_line, meaning_of_lines, nadai_after, nadai_below, stands_in, tokens_of,
-  without_lyrics,
 }
 import ./problem { Problem, Span }
-import ./step { Sound, Step, length }
+import ./step { Sound, Step, length, without_lyrics }
 import ./tokens { Setting, Token }
 
 pub data Heading { time: Int, text: Text, line: Size }

@@ -1,19 +1,11 @@
 // Works out where a closing's three phrases go, and adds them to the score. The moment after the
 // third has to fall on the target.
 import ./beats { Nadai }
-import ./closing_line { Label }
 import ./landing { Outcome }
 import ./plan { Plan }
 import ./score { Event, Part, Score, played_as, silence }
 import ./step { Step, length }
 import ./tala { Place, Tala }
-
-// Why a closing isn't on the sheet. The last two are only for one that's typed as a line.
-pub type Unplaced =
-  | no_phrase
-  | no_such_beat(beat: Int)
-  | given_twice(label: Label)
-  | unreadable(label: Label, text: Text)
 
 // `start` and `end` are where the three phrases are. `right_start` is where they'd have to begin in
 // order to land. The music before them runs from the last closing, or the sheet's start.
@@ -82,22 +74,17 @@ fn place(
   music_nadai: Nadai,
 ) -> Placement {
   require music_end >= 0
-  claim succeeds == (not plan.phrase.is_empty() and plan.fits(tala))
-  claim if succeeds {
-    result.music_start == music_start
-      and result.music_end == music_end
-      and result.music_nadai == music_nadai
-      and result.carries_out(plan, tala)
-  }
+  proved require not plan.phrase.is_empty() and plan.fits(tala)
+  claim result.music_start == music_start and result.music_end == music_end and result.music_nadai == music_nadai
+  claim result.carries_out(plan, tala)
 
   (phrase, gap) = (length(plan.phrase), length(plan.gap))
-  if phrase == 0 { fail Unplaced.no_phrase }
-  (target, cycle, whole) = (ticks_within(plan.target, tala), tala.ticks(), 3 * phrase + 2 * gap)
+  (target, cycle, whole) = (plan.target.ticks(), tala.ticks(), 3 * phrase + 2 * gap)
   right_start = landing.start_for(whole, target, cycle, music_end)
   start = match plan.begin {
     :calculated => right_start
     :after_music => music_end
-    :chosen(chosen) => landing.next_time(ticks_within(chosen, tala), cycle, music_end)
+    :chosen(chosen) => landing.next_time(chosen.ticks(), cycle, music_end)
   }
 
   end = start + whole
@@ -115,12 +102,6 @@ fn place(
     right_start,
     outcome,
   }
-}
-
-// A tala that has been shortened may have lost the beat, and no other beat can stand in for it.
-fn ticks_within(spot: Place, tala: Tala) -> Int {
-  if spot.beat > tala.beats() { fail Unplaced.no_such_beat(spot.beat) }
-  spot.ticks()
 }
 
 // What's played from the end of the music to the end of the third phrase, in order.
@@ -167,35 +148,22 @@ pub spec fn is_played_in(placement: Placement, score: Score) -> Bool {
 
 // Adds the three phrases and their gaps to the end of the score, after any wait that they need.
 pub fn add_phrases(edit score: Score, plan: Plan, music_nadai: Nadai, tala: Tala) -> Placement {
-  claim succeeds == (not plan.phrase.is_empty() and plan.fits(tala))
-  claim if fails { identical(score, old score) }
-  claim not (fails Unplaced.given_twice(_)) and not (fails Unplaced.unreadable(..))
-  claim if fails Unplaced.no_phrase { plan.phrase.is_empty() }
-  claim if fails Unplaced.no_such_beat(beat) {
-    not plan.phrase.is_empty() and plan.lacks(beat, tala)
-  }
-
-  claim if succeeds {
-    result.music_start == old score.music_start()
-      and result.music_end == old score.end
-      and result.music_nadai == music_nadai
-  }
+  proved require not plan.phrase.is_empty() and plan.fits(tala)
+  claim result.music_start == old score.music_start()
+    and result.music_end == old score.end
+    and result.music_nadai == music_nadai
 
   // The placement describes the notes that were really added.
-  claim if succeeds { result.carries_out(plan, tala) and score.end == result.end }
+  claim result.carries_out(plan, tala) and score.end == result.end
 
   // They follow the music in the right order, and each is played when the placement says it is.
-  claim if succeeds {
-    score.played() == old score.played() + result.played(plan)
-      and score.extends(old score)
-      and every i in (old score.events).size..score.events.size {
-        is_on_time(score.events[i], result)
-      }
-  }
+  claim score.played() == old score.played() + result.played(plan)
+    and score.extends(old score)
+    and every i in (old score.events).size..score.events.size { is_on_time(score.events[i], result) }
 
   // The end that's reported is the very moment that the third phrase stops.
-  claim if succeeds { score.stops_at(:phrase(3), result.end) }
-  claim if succeeds { is_played_in(result, score) }
+  claim score.stops_at(:phrase(3), result.end)
+  claim is_played_in(result, score)
   claim score.music() == old score.music()
 
   placement = place(plan, tala, score.music_start(), score.end, music_nadai)

@@ -1,13 +1,8 @@
 // What the Closing tab's closing and a line's have in common. Each kind is read into a Plan, and
 // from there on they're placed and judged alike.
-import ./beats { Nadai }
-import ./lyrics { has_notes_for, sing }
-import ./meaning { without_lyrics }
-import ./notation { read_phrase }
-import ./problem { Problem, Span }
+import ./problem { Problem }
 import ./step { Step }
 import ./tala { Place, Tala }
-import ./tokens { Setting }
 
 // Where the first phrase begins.
 pub type Begin = calculated | after_music | chosen(Place)
@@ -24,56 +19,6 @@ pub data Plan {
   target: Place,
   begin: Begin,
   mistakes: Mistakes,
-}
-
-// Each mistake's span is within its own field.
-pub fn read_plan(
-  phrase: Str,
-  lyrics: Str,
-  gap: Str,
-  nadai: Nadai,
-  setting: Setting,
-  target: Place,
-  begin: Begin,
-) -> Plan {
-  claim never panics
-  claim terminates
-  claim result.target == target and result.begin == begin
-  claim without_lyrics(result.phrase) == without_lyrics(read_phrase(phrase, nadai, setting).steps)
-  claim result.gap == read_phrase(gap, nadai, setting).steps
-
-  // No mistake is lost, made up or put in another field.
-  claim result.mistakes.phrase == read_phrase(phrase, nadai, setting).problems
-    and result.mistakes.gap == read_phrase(gap, nadai, setting).problems
-    and result.mistakes.lyrics.is_empty()
-      == has_notes_for(lyrics, read_phrase(phrase, nadai, setting).steps)
-
-  var in_phrase = read_phrase(phrase, nadai, setting), in_lyrics = List<Problem>()
-  if sing(edit in_phrase.steps, lyrics) is some(message) {
-    in_lyrics.push(Problem { span: Span { line: 1, start: 0, end: lyrics.size }, message })
-  }
-
-  in_gap = read_phrase(gap, nadai, setting)
-  Plan {
-    phrase: in_phrase.steps,
-    gap: in_gap.steps,
-    target,
-    begin,
-    mistakes: Mistakes { phrase: in_phrase.problems, lyrics: in_lyrics, gap: in_gap.problems },
-  }
-}
-
-// Whether fields with this text have no mistake.
-pub spec fn are_well_typed(
-  phrase: Str,
-  lyrics: Str,
-  gap: Str,
-  nadai: Nadai,
-  setting: Setting,
-) -> Bool {
-  read_phrase(phrase, nadai, setting).problems.is_empty()
-    and has_notes_for(lyrics, read_phrase(phrase, nadai, setting).steps)
-    and read_phrase(gap, nadai, setting).problems.is_empty()
 }
 
 // Whether the tala has the beats that the plan names.

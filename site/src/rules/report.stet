@@ -1,12 +1,13 @@
 // All that's said of a closing: the verdict on what could be read, and what couldn't be.
 import unicode
 import ./closing { Closing }
-import ./plan { Mistakes, are_well_typed }
+import ./closing_fields { are_well_typed }
+import ./ending { Ending }
+import ./plan { Mistakes }
 import ./problem { Problem, Span }
 import ./sections { Closed }
-import ./sheet { Ending }
 import ./tala { Tala }
-import ./verdict { Verdict, judge, judge_line }
+import ./verdict { Verdict, judge }
 
 pub table Field | label: Str {
   phrase        | "Phrase, played three times"
@@ -29,7 +30,7 @@ spec fn is_well_typed(closing: Closing) -> Bool {
 }
 
 // The report on the Closing tab's closing. This is none if it has none.
-pub fn report_on(closing: Closing, ending: Ending, tala: Tala) -> Report? {
+pub fn report_on(closing: Closing, ending: Ending?, tala: Tala) -> Report? {
   spec is_blank = unicode.trim(closing.phrase).is_empty()
 
   // A closing with a mistake in it is never shown as simply right, and always gets a warning.
@@ -39,11 +40,11 @@ pub fn report_on(closing: Closing, ending: Ending, tala: Tala) -> Report? {
 
   // The mistakes leave the verdict as it is.
   claim match result {
-    some(report) => report.verdict == judge(ending, tala)
-    none => judge(ending, tala) is none
+    some(report) => report.verdict == ending.map(it => judge(it, tala))
+    none => ending is none
   }
 
-  verdict = judge(ending, tala)
+  verdict = ending.map(it => judge(it, tala))
   mistakes: List<Mistake> = if unicode.trim(closing.phrase).is_empty() {
     []
   } else {
@@ -64,9 +65,7 @@ pub fn report_on_line(closed: Closed, tala: Tala) -> LineReport {
   claim result.report.is_right() == (lands and closed.line.is_well_typed())
 
   // It always has a verdict, in the words that the tab's would have.
-  claim result.report.verdict is not none
-  claim closed.ending is :unplaced(:no_phrase)
-    or result.report.verdict == judge(closed.ending, tala)
+  claim result.report.verdict == some(judge(closed.ending, tala))
   claim (result.row - 1) * tala.ticks() < closed.end <= result.row * tala.ticks()
 
   LineReport {
@@ -74,7 +73,7 @@ pub fn report_on_line(closed: Closed, tala: Tala) -> LineReport {
     row: closed.end.ceil_div(tala.ticks()),
     start: closed.ending.placement()?.start,
     report: Report {
-      verdict: judge_line(closed.ending, tala),
+      verdict: judge(closed.ending, tala),
       mistakes: first_mistakes(closed.mistakes),
     },
   }

@@ -1,14 +1,14 @@
 // Sets the music in time, with each closing line placed after the section above it.
-import ./closing_line { ClosingLine, Fault }
+import ./closing_line { ClosingLine }
+import ./ending { Ending, close }
 import ./notation { Passage }
-import ./placement { add_phrases, is_played_in }
+import ./placement { is_played_in }
 import ./plan { Mistakes }
 import ./problem { Problem, Span }
 import ./score { Part, Score, played_as }
-import ./sheet { Ending }
 import ./step { Step, length }
 import ./tala { Tala }
-import ./verdict { Verdict, judge_line, left_off }
+import ./verdict { Verdict, judge, left_off }
 
 // What came of a closing line. `end` is when the music below it goes on.
 pub type Closed {
@@ -40,10 +40,7 @@ spec fn between(music: [Step], from: Int, to: Int) -> [Step] { music.slice(from,
 // missed.
 spec fn Closed.is_true(self, music_end: Int, tala: Tala) -> Bool {
   @end == (if @ending is :placed(placement) { placement.end } else { music_end })
-    and match @line.faults.first() {
-      some(fault) => @ending == :unplaced(fault.why)
-      none => @ending.is_true(@line.read(), music_end, @line.nadai, tala)
-    }
+    and @ending.is_true(@line.read(), @line.faults, music_end, @line.nadai, tala)
 }
 
 // Whether each of these closings is worked out from the music and the closings above it.
@@ -79,7 +76,7 @@ pub fn set_in_time(music: Passage, tala: Tala) -> (Score, List<Closed>) {
     score.add(music.steps[done..line.steps_above], :music)
     done = line.steps_above
     prove score.end == end_of_music(music.steps, closings, done)
-    closed = close(edit score, line, tala)
+    closed = close_section(edit score, line, tala)
     proof stay_true(closings, closed, music.steps, tala)
     closings.push(closed)
   }
@@ -97,21 +94,14 @@ proof fn stay_true(closings: [Closed], next: Closed, music: [Step], tala: Tala) 
   prove every i in 0..=closings.size { (closings + [next])[..i] == closings[..i] }
 }
 
-fn close(edit score: Score, line: ClosingLine, tala: Tala) -> Closed {
+fn close_section(edit score: Score, line: ClosingLine, tala: Tala) -> Closed {
   claim result.line == line and result.end == score.end and result.is_true(old score.end, tala)
   claim score.played() == old score.played() + result.ending.played(line.read())
   claim score.extends(old score) and score.music() == old score.music()
   claim if result.ending is :placed(placement) { is_played_in(placement, score) }
 
   plan = line.read()
-  ending = if line.faults.first() is some(fault) {
-    Ending.unplaced(fault.why)
-  } else {
-    Ending.placed(add_phrases(edit score, plan, line.nadai, tala)) catch why {
-      Ending.unplaced(why)
-    }
-  }
-
+  ending = close(edit score, plan, line.faults, line.nadai, tala)
   Closed { line, mistakes: plan.mistakes, ending, end: score.end }
 }
 
@@ -128,34 +118,21 @@ pub fn Closed.problems(self, tala: Tala) -> List<Problem> {
   // A miss is listed in its report's own words.
   claim if @ending is :placed(_) {
     every it in result {
-      verdict = judge_line(@ending, tala)
+      verdict = judge(@ending, tala)
       it.message == "{verdict.headline}. {verdict.detail}"
     }
   }
 
-  // A closing that's rightly left off always has a problem.
-  claim if @ending is :unplaced(_) and @is_true(@end, tala) { not result.is_empty() }
+  // A closing that's left off always has a problem.
+  claim if @ending is :unplaced(_) { not result.is_empty() }
 
-  if @ending is :placed(placement) {
-    if placement.outcome is :lands { return [] }
-    return [as_problem(judge_line(@ending, tala), @line.span)]
+  match @ending {
+    :placed(placement) if placement.outcome is :lands => []
+    :placed(_) => [as_problem(judge(@ending, tala), @line.span)]
+    :unplaced(faults) => faults.map(it => as_problem(left_off(it.why), it.span else @line.span))
   }
-
-  faults_in(@line, tala).map(it => as_problem(left_off(it.why), it.span))
 }
 
 fn as_problem(verdict: Verdict, span: Span) -> Problem {
   Problem { span, message: "{verdict.headline}. {verdict.detail}" }
-}
-
-fn faults_in(line: ClosingLine, tala: Tala) -> List<Fault> {
-  (span, plan) = (line.span, line.read())
-  var faults = copy line.faults
-  if plan.phrase.is_empty() { faults.push(Fault { span, why: :no_phrase }) }
-  start = if plan.begin is :chosen(chosen) { chosen } else { plan.target }
-  for beat in Set.of([plan.target.beat, start.beat]) {
-    if beat > tala.beats() { faults.push(Fault { span, why: :no_such_beat(beat) }) }
-  }
-
-  faults
 }

@@ -1,7 +1,7 @@
 import ../helpers { one_closing, three_closings, with_first_closing }
 import ./beats { length_text, ticks_per_beat }
 import ./closing { Closing }
-import ./closing_line { Label }
+import ./label { Label }
 import ./report { Field, report_on_line }
 import ./sheet { Sheet }
 import ./tala { adi }
@@ -15,7 +15,7 @@ fn timings(sheet: Sheet) -> List<Text> {
 }
 
 fn verdicts(sheet: Sheet) -> List<Verdict> {
-  sheet.arrange().closings.map(it => judge_line(it.ending, sheet.tala))
+  sheet.arrange().closings.map(it => judge(it.ending, sheet.tala))
 }
 
 fn problems(sheet: Sheet) -> List<Text> {
@@ -60,9 +60,9 @@ test "the music goes on from a closing that overshoots, and the later closings s
 test "a line is offered the same cut as the tab" {
   music = "srgm ".repeat(4)
   in_tab = Sheet { notation: music, closing: Closing { phrase: "dpgrs", gap: "g ," } }
-  expect verdicts(Sheet { notation: "{music}\nclosing: dpgrs gap: g ," })
-    == [judge_line(in_tab.arrange().ending, adi)]
-  expect judge_line(in_tab.arrange().ending, adi).detail
+  verdict = judge(in_tab.arrange().ending else panic("the tab has a closing"), adi)
+  expect verdicts(Sheet { notation: "{music}\nclosing: dpgrs gap: g ," }) == [verdict]
+  expect verdict.detail
     == "Begun there, after a wait of 29 pulses in nadai 4, the closing lands on cycle 3, beat 1. Or cut 3 pulses from the music before it, and begin at cycle 1, beat 4 + ¼."
 }
 

@@ -1,17 +1,15 @@
 import json { Json }
 import ./bars
-import ./beats { Nadai }
 import ./closing { Closing }
+import ./ending { Ending }
 import ./meaning { nadai_below }
 import ./notation { Bar, Heading, read_music }
 import ./pitch { Home }
-import ./placement { Placement, Unplaced, add_phrases, is_on_time, is_played_in }
-import ./plan { Plan }
+import ./placement { Placement, is_on_time, is_played_in }
 import ./problem { Problem }
 import ./raga { Raga }
-import ./score { Part, Score, played_as }
+import ./score { Score, played_as }
 import ./sections { Closed, are_played_in, are_true, delay_at, end_of_music, set_in_time, woven }
-import ./step { Step }
 import ./swara { Script }
 import ./tala { Tala, adi }
 
@@ -35,15 +33,13 @@ pub data Sheet {
 
 Sheet is Json
 
-pub type Ending = placed(Placement) | unplaced(Unplaced)
-
-// A sheet's music and its closings, set in time. `ending` is the Closing tab's.
+// A sheet's music and its closings, set in time. `ending` is the Closing tab's, if it has one.
 pub data Arrangement {
   score: Score,
   headings: List<Heading>,
   problems: List<Problem>,
   closings: List<Closed>,
-  ending: Ending,
+  ending: Ending?,
 }
 
 // The types of its fields see to the rest.
@@ -59,35 +55,6 @@ pub fn Sheet.set_home(edit self, home: Home) {
   @home = home
 }
 
-// What a closing adds to the score.
-pub spec fn Ending.played(self, plan: Plan) -> [(Part, Step)] {
-  match self {
-    :placed(placement) => placement.played(plan)
-    :unplaced(_) => []
-  }
-}
-
-// Whether a closing is placed by what was typed, after music that ends at this time and in this
-// nadai, or else is left off for a reason that's true.
-pub spec fn Ending.is_true(
-  self,
-  plan: Plan,
-  music_end: Int,
-  music_nadai: Nadai,
-  tala: Tala,
-) -> Bool {
-  match self {
-    :placed(placement) => not plan.phrase.is_empty()
-      and plan.fits(tala)
-      and placement.music_end == music_end
-      and placement.music_nadai == music_nadai
-      and placement.carries_out(plan, tala)
-    :unplaced(:no_phrase) => plan.phrase.is_empty()
-    :unplaced(:no_such_beat(beat)) => not plan.phrase.is_empty() and plan.lacks(beat, tala)
-    :unplaced(_) => false
-  }
-}
-
 pub fn Sheet.arrange(self) -> Arrangement {
   spec passage = read_music(@notation)
   spec music = passage.steps
@@ -95,26 +62,25 @@ pub fn Sheet.arrange(self) -> Arrangement {
   // The score is the typed music, with each closing line in its place, and then the tab's closing.
   claim result.closings.map(it => it.line) == passage.closings
   claim result.score.played()
-    == woven(music, result.closings, music.size)
-      + result.ending.played(@closing.read())
-      + (if result.ending is :placed(_) {
-        played_as(:finish, @closing.read_finish().steps)
-      } else {
-        []
-      })
+    == woven(music, result.closings, music.size) + @closing.played(result.ending)
 
   // Whatever the closings are, none of the music is dropped, repeated or moved past the rest.
   claim result.score.music() == played_as(:music, music)
 
   // Every placement is worked out from what was typed, and describes this very score.
   claim are_true(result.closings, music, @tala) and are_played_in(result.closings, result.score)
-  claim result.ending.is_true(
-    @closing.read(),
-    end_of_music(music, result.closings, music.size),
-    passage.nadai,
-    @tala,
-  )
-  claim if result.ending is :placed(placement) {
+  claim (result.ending is none) == @closing.read().phrase.is_empty()
+  claim if result.ending is some(ending) {
+    ending.is_true(
+      @closing.read(),
+      [],
+      end_of_music(music, result.closings, music.size),
+      passage.nadai,
+      @tala,
+    )
+  }
+
+  claim if result.ending is some(:placed(placement)) {
     is_played_in(placement, result.score) and every i, event in result.score.events {
       if i < woven(music, result.closings, music.size).size {
         event.start + event.ticks <= placement.music_end
@@ -131,7 +97,7 @@ pub fn Sheet.arrange(self) -> Arrangement {
     }
   }
 
-  claim if result.ending is :placed(placement) {
+  claim if result.ending is some(:placed(placement)) {
     placement.music_nadai == nadai_below(@notation.lines())
   }
 
@@ -143,7 +109,7 @@ pub fn Sheet.arrange(self) -> Arrangement {
   }
 
   // Nobody is told that a closing lands unless its third phrase's last pulse ends on the target.
-  claim if result.ending is :placed(placement) {
+  claim if result.ending is some(:placed(placement)) {
     result.score.stops_at(:phrase(3), placement.end)
       and (placement.outcome is :lands) == (@tala.place_at(placement.end) == @closing.target)
   }
@@ -158,16 +124,18 @@ pub proof fn longer_gaps_leave_no_wait(
   pulses: Int,
   longer: Sheet,
 ) {
-  require sheet.arrange() returns _ and sheet.arrange().ending == :placed(before)
+  require sheet.arrange() returns _ and sheet.arrange().ending == some(:placed(before))
   require sheet.closing.pulses_to_fill_wait(before) returns _
     and sheet.closing.pulses_to_fill_wait(before) == some(pulses)
   require longer == Sheet { ..sheet, closing: sheet.closing.with_longer_gaps(pulses) }
   claim if longer.arrange() returns mended {
-    mended.ending is :placed(after) and after.outcome is :lands and after.start == before.music_end
+    mended.ending is some(:placed(after))
+      and after.outcome is :lands
+      and after.start == before.music_end
   }
 
   if longer.arrange() returns mended {
-    if mended.ending is :placed(after) {
+    if mended.ending is some(:placed(after)) {
       prove after.music_end == before.music_end and after.phrase == before.phrase
       prove 2 * (after.gap - before.gap) == before.right_start - before.music_end
       prove (after.music_end + 3 * after.phrase + 2 * after.gap) % sheet.tala.ticks()
@@ -180,11 +148,7 @@ pub proof fn longer_gaps_leave_no_wait(
 fn arrange(notation: Str, closing: Closing, tala: Tala) -> Arrangement {
   music = read_music(notation)
   var (score, closings) = set_in_time(music, tala)
-  ending = Ending.placed(add_phrases(edit score, closing.read(), music.nadai, tala)) catch why {
-    Ending.unplaced(why)
-  }
-
-  if ending is :placed(_) { score.add(closing.read_finish().steps, :finish) }
+  ending = closing.add_to(edit score, music.nadai, tala)
   headings = music.headings.map(it => Heading { ..it, time: it.time + delay_at(it.line, closings) })
   problems = music.problems
     + closings.flat_map(it => it.mistakes.all() + it.problems(tala))
@@ -204,22 +168,18 @@ fn check_bars(typed: [Bar], closings: [Closed], tala: Tala) -> List<Problem> {
   bars.check(timed, tala, closing_ends: ends)
 }
 
-pub fn Ending.placement(self) -> Placement? {
-  if self is :placed(placement) { placement } else { none }
-}
-
 // Every closing that's on the sheet, in order.
 pub fn Arrangement.placements(self) -> List<Placement> {
   claim every it in @closings {
     if it.ending is :placed(placement) { result.has(placement) }
   }
 
-  claim if @ending is :placed(placement) { result.has(placement) }
+  claim if @ending is some(:placed(placement)) { result.has(placement) }
   claim every placement in result {
-    @ending == :placed(placement) or any it in @closings { it.ending == :placed(placement) }
+    @ending == some(:placed(placement)) or any it in @closings { it.ending == :placed(placement) }
   }
 
-  (@closings.map(it => it.ending) + [@ending]).filter_map(it => it.placement())
+  (@closings.map(it => it.ending.placement()) + [@placement()]).filter_map(it => it)
 }
 
 // The latest time that any closing is aimed at.
@@ -228,9 +188,9 @@ pub fn Arrangement.last_aim(self) -> Int? { @placements().map(it => it.intended)
 // The Closing tab's placement.
 pub fn Arrangement.placement(self) -> Placement? {
   claim match result {
-    some(placement) => @ending == :placed(placement)
-    none => @ending is :unplaced(_)
+    some(placement) => @ending == some(:placed(placement))
+    none => @ending is not some(:placed(_))
   }
 
-  @ending.placement()
+  (try @ending).placement()
 }

@@ -8,7 +8,7 @@ expect samples.closing_to_mend.arrange().placement()?.outcome == some(:short(2 *
 expect samples.three_sections.arrange().closings.map(it => it.end)
   == [32, 64, 97].map(it => it * ticks_per_beat / 2)
 
-expect Sheet {}.arrange().ending == :unplaced(:no_phrase)
+expect Sheet {}.arrange().ending is none
 
 test "mistakes in the notes and in the bars are listed together, by line" {
   expect Sheet { notation: "s ||\nx\ns |" }.arrange().problems.map(it => it.span.line) == [1, 2, 3]

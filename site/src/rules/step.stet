@@ -12,3 +12,7 @@ pub fn length(steps: [Step]) -> Int {
 
   steps.sum(step => step.pace.ticks())
 }
+
+pub spec fn without_lyrics(steps: [Step]) -> [(Sound, Pace)] {
+  steps.map(step => (step.sound, step.pace))
+}

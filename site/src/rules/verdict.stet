@@ -1,59 +1,50 @@
 // Says in words where a closing begins, and whether it lands.
 import ./beats { Nadai, length_text, number_text, pulses_text }
-import ./placement { Placement, Unplaced }
-import ./sheet { Ending }
+import ./ending { Ending, Unplaced }
+import ./placement { Placement }
 import ./tala { Tala }
 
 pub data Verdict { lands: Bool, headline: Text, detail: Text }
 
-// This is none if the sheet has no closing.
-pub fn judge(ending: Ending, tala: Tala) -> Verdict? {
-  claim (result?.lands else false) == (ending is :placed(placement) and placement.outcome is :lands)
-  claim (result is none) == (ending is :unplaced(:no_phrase))
+pub fn judge(ending: Ending, tala: Tala) -> Verdict {
+  claim result.lands == (ending is :placed(placement) and placement.outcome is :lands)
 
   // The words give the way that it misses, and the very distance from its end to the landing.
   claim if ending is :placed(placement) {
     nadai = placement.music_nadai
-    result is some(verdict)
-      and verdict.headline == match placement.outcome {
-        :lands => "Begin at {tala.time_text(placement.start)}"
-        :short(ticks) => "Falls short by {pulses_text(ticks, nadai)} in nadai {nadai}"
-        :over(ticks) => "Overshoots by {pulses_text(ticks, nadai)} in nadai {nadai}"
-      }
+    result.headline == match placement.outcome {
+      :lands => "Begin at {tala.time_text(placement.start)}"
+      :short(ticks) => "Falls short by {pulses_text(ticks, nadai)} in nadai {nadai}"
+      :over(ticks) => "Overshoots by {pulses_text(ticks, nadai)} in nadai {nadai}"
+    }
   }
 
   // One that lands gives the very time from the end of the music to its start.
   claim if ending is :placed(placement) and placement.outcome is :lands {
     (wait, nadai) = (placement.start - placement.music_end, placement.music_nadai)
-    result is some(verdict)
-      and if wait == 0 {
-        verdict.detail.starts_with("Begun there, with no wait, ")
-      } else {
-        verdict.detail.starts_with(
-          "Begun there, after a wait of {pulses_text(wait, nadai)} in nadai {nadai}, "
-        )
-      }
+    if wait == 0 {
+      result.detail.starts_with("Begun there, with no wait, ")
+    } else {
+      result.detail.starts_with(
+        "Begun there, after a wait of {pulses_text(wait, nadai)} in nadai {nadai}, "
+      )
+    }
   }
 
   // Whoever misses is told where to begin instead.
   claim if ending is :placed(placement) and placement.outcome is not :lands {
-    result is some(verdict)
-      and verdict.detail.ends_with("To land, begin at {tala.time_text(placement.right_start)}.")
+    result.detail.ends_with("To land, begin at {tala.time_text(placement.right_start)}.")
   }
 
   // A cut is given exactly, with the start that it leads to.
   claim if ending is :placed(placement) and placement.cut(tala) is some(cut) {
     pulses = pulses_text(cut, placement.music_nadai)
     start = tala.time_text(placement.music_end - cut)
-    result is some(verdict)
-      and verdict.detail.ends_with(
-        "Or cut {pulses} from the music before it, and begin at {start}."
-      )
+    result.detail.ends_with("Or cut {pulses} from the music before it, and begin at {start}.")
   }
 
   match ending {
-    :unplaced(:no_phrase) => none
-    :unplaced(why) => left_off(why)
+    :unplaced(faults) => left_off(faults[0].why)
     :placed(placement) => match placement.outcome {
       :lands => landed(placement, tala)
       :short(ticks) =>
@@ -62,11 +53,6 @@ pub fn judge(ending: Ending, tala: Tala) -> Verdict? {
         missed("Overshoots by {in_nadai(ticks, placement.music_nadai)}", placement, tala)
     }
   }
-}
-
-// A closing line gets a verdict even if it has no phrase.
-pub fn judge_line(ending: Ending, tala: Tala) -> Verdict {
-  judge(ending, tala) else left_off(:no_phrase)
 }
 
 pub fn left_off(why: Unplaced) -> Verdict {

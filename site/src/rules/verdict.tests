@@ -159,7 +159,7 @@ test "every word of the report on a typed sheet agrees with a plain model" (case
 
   for entry in Entry.all {
     arrangement = case.sheet(entry).arrange()
-    expect judge(arrangement.ending, case.tala) == timing.verdict(entry)
+    expect arrangement.ending.map(it => judge(it, case.tala)) == timing.verdict(entry)
     gaps = if gap == 0 { "" } else { " + 2 × {number(gap)}" }
     expect arrangement.placement().map(it => working(it))
       == "3 × {number(phrase)}{gaps} = {length(whole)}"
@@ -167,7 +167,7 @@ test "every word of the report on a typed sheet agrees with a plain model" (case
 }
 
 fn judge_first(notation: Str, tala: Tala) -> Verdict {
-  judge_line(Sheet { notation, tala }.arrange().closings[0].ending, tala)
+  judge(Sheet { notation, tala }.arrange().closings[0].ending, tala)
 }
 
 // The whole number that follows these words.
@@ -283,7 +283,7 @@ test "the notes, headings, waits and reports of many sections agree with a plain
     }
 
     verdict = timing.verdict(section.entry)
-    expect judge_line(arrangement.closings[at].ending, tala) == verdict
+    expect judge(arrangement.closings[at].ending, tala) == verdict
     if not verdict.lands { problem_lines.push(3 * at + 3) }
     wait = timing.start(section.entry) - played.time
     if wait > 0 { waits.push("wait {pulses(wait, beat / nadai)}") }
@@ -308,7 +308,7 @@ test "the notes, headings, waits and reports of many sections agree with a plain
 
 test "a tab with no phrase has no closing to judge, whatever beat it names" {
   sheet = Sheet { closing: Closing { phrase: each("", "ha"), target: Place { beat: 9 } } }
-  expect judge(sheet.arrange().ending, sheet.tala) is none
+  expect sheet.arrange().ending is none
 }
 
 test "a start on a beat that the tala has lost is named, as a lost landing is" {
@@ -316,5 +316,6 @@ test "a start on a beat that the tala has lost is named, as a lost landing is" {
     closing: Closing { phrase: "s", entry: :chosen, chosen_start: Place { beat: 9 } },
   }
 
-  expect judge(sheet.arrange().ending, sheet.tala)?.headline == "This tala has no beat 9"
+  expect sheet.arrange().ending.map(it => judge(it, sheet.tala).headline)
+    == "This tala has no beat 9"
 }

@@ -2,7 +2,7 @@ import icons { Icon }
 import extra/code_view { CodeField, Mark }
 import ../library
 import ../rules/problem { Problem, Span }
-import ./text_field { TextField }
+import ./text_field { TextField, UndoGuard }
 
 const most_listed = 5
 
@@ -23,19 +23,9 @@ const signs: List<(Text, Text)> = [
 
 pub view NotationPanel() {
   var draft = library.sheet.notation
-  var replacements = 0
   live problems = library.arrangement.problems
   live marks =
     @problems.map(it => Mark { line: it.span.line, start: it.span.start, end: it.span.end })
-
-  // The saved text may also be changed by another tab. It then gets a new field, as in TextField.
-  task follow_saved {
-    restart on library.sheet.notation
-
-    if @draft == library.sheet.notation { return }
-    @draft = library.sheet.notation
-    @replacements += 1
-  }
 
   fn save() {
     notation = @draft
@@ -51,15 +41,16 @@ pub view NotationPanel() {
     />
   </label>
   <div id="editor" class="editor">
-    <CodeField
-      key={@replacements}
-      id="notation"
-      aria-label="Notation"
-      placeholder="sa ri ga ma  pa da ni sa'"
-      value={edit @draft}
-      marks={@marks}
-      on.input={save()}
-    />
+    <UndoGuard saved={library.sheet.notation} typed={edit @draft}>
+      <CodeField
+        id="notation"
+        aria-label="Notation"
+        placeholder="sa ri ga ma  pa da ni sa'"
+        value={edit @draft}
+        marks={@marks}
+        on.input={save()}
+      />
+    </UndoGuard>
   </div>
   <Problems problems={@problems} on.pick={go_to(value.span)}/>
   <dl class="signs">

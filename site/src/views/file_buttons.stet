@@ -4,10 +4,10 @@ import uploads
 import widgets/menus
 import widgets/toasts
 import ../library
-import ../player
 import ../rules/damage { Checked, read_intact }
 import ../rules/midi
 import ../rules/sheet { Sheet }
+import ../switching
 
 // A sheet's fields all have defaults, so without this wrapper any JSON would open as a blank sheet.
 data SheetFile { swara_sheet: Sheet }
@@ -49,6 +49,5 @@ action open_file(file: File) {
     return
   }
 
-  player.put_down()
-  library.add(opened.swara_sheet)
+  switching.add(opened.swara_sheet)
 }

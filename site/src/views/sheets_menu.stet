@@ -2,15 +2,15 @@ import icons { Icon }
 import widgets/menus
 import widgets/toasts
 import ../library
-import ../player
 import ../rules/sheet { Sheet }
+import ../switching
 import ./workbench
 
 pub view SheetsMenu() {
   <menus.Menu class="ghost">
     view label() { <Icon name={icons.library}/> "Sheets" }
     for saved in library.sheets {
-      <menus.RadioItem checked={saved.id == library.current.id} on.click={open(saved.id)}>
+      <menus.RadioItem checked={saved.id == library.current.id} on.click={switching.open(saved.id)}>
         {saved.sheet.name()}
       </menus.RadioItem>
     }
@@ -21,30 +21,19 @@ pub view SheetsMenu() {
   </menus.Menu>
 }
 
-fn open(id: Str) {
-  player.put_down()
-  library.open(id)
-}
-
-fn add(sheet: Sheet) {
-  player.put_down()
-  library.add(sheet)
-}
-
 // An arranger's home pitch and script seldom change from one piece to the next.
 fn start_afresh() {
-  add(Sheet { home: library.sheet.home, script: library.sheet.script })
+  switching.add(Sheet { home: library.sheet.home, script: library.sheet.script })
   workbench.show_notation()
 }
 
 fn duplicate() {
-  add(Sheet { ..library.sheet, title: "{library.sheet.name()} (copy)" })
+  switching.add(Sheet { ..library.sheet, title: "{library.sheet.name()} (copy)" })
 }
 
 action delete() {
   overlap if running
 
-  player.put_down()
-  deleted = library.remove_current()
-  if await toasts.show_with_button("Deleted “{deleted.name()}”", "Undo") { add(deleted) }
+  deleted = switching.remove_current()
+  if await toasts.show_with_button("Deleted “{deleted.name()}”", "Undo") { switching.add(deleted) }
 }

@@ -1,8 +1,22 @@
+// The two forms in which sheets are kept: a file with one, and the browser's save with them all.
 import json { Json }
 import ./damage { Checked, read_intact }
 import ./salvage { salvage }
 import ./samples
 import ./sheet { Sheet }
+
+// A sheet's fields all have defaults, so without this wrapper any JSON would open as a blank sheet.
+data SheetFile { swara_sheet: Sheet }
+SheetFile is Json
+
+SheetFile is Checked {
+  fn is_intact(self) -> Bool { @swara_sheet.is_intact() }
+}
+
+pub fn sheet_file_text(sheet: Sheet) -> Text { json.encode(SheetFile { swara_sheet: sheet }) }
+
+// This is none if the file is damaged, or isn't a sheet's.
+pub fn read_sheet_file(text: Str) -> Sheet? { read_intact<SheetFile>(text)?.swara_sheet }
 
 pub data Saved { key id: Text, sheet: Sheet }
 Saved is Json

@@ -1,21 +1,11 @@
 import icons { Icon }
-import json
 import uploads
 import widgets/menus
 import widgets/toasts
 import ../library
-import ../rules/damage { Checked, read_intact }
 import ../rules/midi
-import ../rules/sheet { Sheet }
+import ../rules/shelf { read_sheet_file, sheet_file_text }
 import ../switching
-
-// A sheet's fields all have defaults, so without this wrapper any JSON would open as a blank sheet.
-data SheetFile { swara_sheet: Sheet }
-SheetFile is json.Json
-
-SheetFile is Checked {
-  fn is_intact(self) -> Bool { @swara_sheet.is_intact() }
-}
 
 pub view FileButtons() {
   <uploads.FileButton class="ghost" accept=".json" on.files={for file in value { open_file(file) }}>
@@ -33,7 +23,7 @@ pub view FileButtons() {
 }
 
 fn download_sheet() {
-  download("json", "application/json", json.encode(SheetFile { swara_sheet: library.sheet }))
+  download("json", "application/json", sheet_file_text(library.sheet))
 }
 
 fn download(extension: Str, content_type: Str, bytes: [u8]) {
@@ -44,10 +34,10 @@ action open_file(file: File) {
   queue if running
 
   text = await Files.read_text(file) else ""
-  opened = read_intact<SheetFile>(text) else {
+  opened = read_sheet_file(text) else {
     toasts.show("“{Files.name(file)}” isn't a sheet file from this page.", kind: :error)
     return
   }
 
-  switching.add(opened.swara_sheet)
+  switching.add(opened)
 }

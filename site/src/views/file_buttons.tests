@@ -1,5 +1,6 @@
 import test_tabs { BrowserTab, css, open_tab }
 import ../helpers { choose, listed, misspellings, open_text, saved_sheet }
+import ../rules/sheet { Sheet }
 
 with test_tabs
 
@@ -55,7 +56,7 @@ test "a damaged file is refused, and adds no sheet" {
 test "whichever of a file's names is damaged, it's refused" {
   set_time_limit(120s)
   tab = open_tab("/")
-  for damaged in misspellings(json.encode(SheetFile { swara_sheet: Sheet {} })) {
+  for damaged in misspellings(sheet_file_text(Sheet {})) {
     open_text(tab, "bad.json", damaged)
     expect (damaged, tab.texts(css("h1"))) == (damaged, ["Morning on the Marina"])
   }

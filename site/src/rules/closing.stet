@@ -5,7 +5,7 @@ import ./beats { Nadai, Pace, usual_nadai }
 import ./closing_fields { read_plan }
 import ./ending { Ending, close }
 import ./notation { Passage, read_phrase }
-import ./placement { Placement, is_on_time, is_played_in }
+import ./placement { Placement, is_on_time, is_played_in, is_truthful }
 import ./plan { Begin, Plan }
 import ./score { Part, Score, played_as }
 import ./step { Step, length }
@@ -30,6 +30,7 @@ pub data Closing {
 Closing is Json
 
 pub fn Closing.read(self) -> Plan {
+  claim result == read_plan(@phrase, @lyrics, @gap, @nadai, :plain, @target, result.begin)
   claim result.target == @target and match result.begin {
     :calculated => @entry is :calculated
     :after_music => @entry is :after_music
@@ -50,7 +51,7 @@ pub fn Closing.read_finish(self) -> Passage { read_phrase(@finish, @nadai, :plai
 // What the tab adds to the score.
 pub spec fn Closing.played(self, ending: Ending?) -> [(Part, Step)] {
   some(:placed(placement)) = ending else return []
-  placement.played(@read()) + played_as(:finish, @read_finish().steps)
+  placement.played(@read()) + played_as(:finish, read_phrase(@finish, @nadai, :plain).steps)
 }
 
 // Adds the closing and its finish to the end of the score. A tab whose phrase has nothing to play
@@ -65,6 +66,7 @@ pub fn Closing.add_to(self, edit score: Score, music_nadai: Nadai, tala: Tala) -
   claim score.extends(old score) and score.music() == old score.music()
   claim if result is some(:placed(placement)) {
     placement.music_start == old score.music_start()
+      and is_truthful(placement, @target, tala)
       and score.end == placement.end + length(@read_finish().steps)
       and score.stops_at(:phrase(3), placement.end)
       and is_played_in(placement, score)

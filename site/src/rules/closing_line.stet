@@ -64,7 +64,7 @@ pub fn ClosingLine.read(self) -> Plan {
     mistakes: result.mistakes,
   }
 
-  claim result.mistakes.all().is_empty() == @is_well_typed()
+  claim result.mistakes.are_none() == @is_well_typed()
 
   var plan =
     read_plan(@phrase.text, @lyrics.text, @gap.text, @nadai, :closing_line, @target, @begin)

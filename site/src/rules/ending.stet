@@ -25,8 +25,8 @@ pub type Ending = placed(Placement) | unplaced(Faults)
 
 // Every reason to leave a closing off, in order.
 fn faults_in(plan: Plan, in_clauses: [Fault], tala: Tala) -> List<Fault> {
-  // A line's faulty clauses come first, as they were typed. Those are the ones that are given twice,
-  // can't be read, or name a beat that no tala has, such as 0.
+  // A line's faulty clauses come first, as they were typed. Those are the ones that are given
+  // twice, can't be read, or name a beat that no tala has, such as 0.
   var faults: List<Fault> = in_clauses
   if plan.phrase.is_empty() { faults.push(Fault { why: :no_phrase }) }
 
@@ -41,7 +41,13 @@ fn faults_in(plan: Plan, in_clauses: [Fault], tala: Tala) -> List<Fault> {
 }
 
 // Adds the closing to the end of the score, unless there's a reason to leave it off.
-pub fn close(edit score: Score, plan: Plan, in_clauses: [Fault], music_nadai: Nadai, tala: Tala) -> Ending {
+pub fn close(
+  edit score: Score,
+  plan: Plan,
+  in_clauses: [Fault],
+  music_nadai: Nadai,
+  tala: Tala,
+) -> Ending {
   claim result.is_true(plan, in_clauses, old score.end, music_nadai, tala)
   claim score.played() == old score.played() + result.played(plan)
   claim score.extends(old score) and score.music() == old score.music()
@@ -51,7 +57,9 @@ pub fn close(edit score: Score, plan: Plan, in_clauses: [Fault], music_nadai: Na
       and score.end == placement.end
       and score.stops_at(:phrase(3), placement.end)
       and is_played_in(placement, score)
-      and every i in (old score.events).size..score.events.size { is_on_time(score.events[i], placement) }
+      and every i in (old score.events).size..score.events.size {
+        is_on_time(score.events[i], placement)
+      }
   }
 
   if Faults.of(faults_in(plan, in_clauses, tala)) is some(faults) { return :unplaced(faults) }

@@ -189,6 +189,7 @@ fn Reader.add_lyrics(edit self, lyrics: Str, line_size: Size) {
   // Lyrics never change the music.
   claim without_lyrics(@passage.steps) == without_lyrics(old @passage.steps)
   claim @passage.steps.size == (old @passage.steps).size
+  claim if old @unsung is :notes_from(_) { @passage.closings == old @passage.closings }
 
   span = Span { line: @line, start: 0, end: line_size }
   match @unsung {

@@ -75,7 +75,9 @@ fn place(
 ) -> Placement {
   require music_end >= 0
   proved require not plan.phrase.is_empty() and plan.fits(tala)
-  claim result.music_start == music_start and result.music_end == music_end and result.music_nadai == music_nadai
+  claim result.music_start == music_start
+    and result.music_end == music_end
+    and result.music_nadai == music_nadai
   claim result.carries_out(plan, tala)
 
   (phrase, gap) = (length(plan.phrase), length(plan.gap))
@@ -159,7 +161,9 @@ pub fn add_phrases(edit score: Score, plan: Plan, music_nadai: Nadai, tala: Tala
   // They follow the music in the right order, and each is played when the placement says it is.
   claim score.played() == old score.played() + result.played(plan)
     and score.extends(old score)
-    and every i in (old score.events).size..score.events.size { is_on_time(score.events[i], result) }
+    and every i in (old score.events).size..score.events.size {
+      is_on_time(score.events[i], result)
+    }
 
   // The end that's reported is the very moment that the third phrase stops.
   claim score.stops_at(:phrase(3), result.end)

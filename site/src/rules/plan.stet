@@ -12,6 +12,10 @@ pub data Mistakes { phrase: List<Problem>, lyrics: List<Problem>, gap: List<Prob
 
 pub fn Mistakes.all(self) -> List<Problem> { @phrase + @lyrics + @gap }
 
+pub spec fn Mistakes.are_none(self) -> Bool {
+  @phrase.is_empty() and @lyrics.is_empty() and @gap.is_empty()
+}
+
 // The phrase is played three times, with its lyrics, and the gap between each two.
 pub data Plan {
   phrase: List<Step>,

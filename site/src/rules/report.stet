@@ -62,7 +62,7 @@ pub fn report_on_line(closed: Closed, tala: Tala) -> LineReport {
   spec lands = closed.ending is :placed(placement) and placement.outcome is :lands
 
   // It's shown as right just if it lands, and has no mistake in it.
-  claim result.report.is_right() == (lands and closed.line.is_well_typed())
+  claim result.report.is_right() == (lands and closed.mistakes.are_none())
 
   // It always has a verdict, in the words that the tab's would have.
   claim result.report.verdict == some(judge(closed.ending, tala))

@@ -11,13 +11,7 @@ import ./tala { Tala }
 import ./verdict { Verdict, judge, left_off }
 
 // What came of a closing line. `end` is when the music below it goes on.
-pub type Closed {
-  pub readonly line: ClosingLine,
-  pub readonly mistakes: Mistakes,
-  pub readonly ending: Ending,
-  pub readonly end: Int,
-}
-  claim @mistakes.all().is_empty() == @line.is_well_typed()
+pub data Closed { line: ClosingLine, mistakes: Mistakes, ending: Ending, end: Int }
 
 // The first `count` steps of the music, with each of these closings after the steps above its line.
 pub spec fn woven(music: [Step], closings: [Closed], count: Int) -> [(Part, Step)] {
@@ -39,8 +33,12 @@ spec fn between(music: [Step], from: Int, to: Int) -> [Step] { music.slice(from,
 // that's left off takes no time, and the music goes on from the end of any other, even if it
 // missed.
 spec fn Closed.is_true(self, music_end: Int, tala: Tala) -> Bool {
+  plan = @line.read()
   @end == (if @ending is :placed(placement) { placement.end } else { music_end })
-    and @ending.is_true(@line.read(), @line.faults, music_end, @line.nadai, tala)
+    and @mistakes.are_none() == @line.is_well_typed()
+    and plan.target == @line.target
+    and plan.begin == @line.begin
+    and @ending.is_true(plan, @line.faults, music_end, @line.nadai, tala)
 }
 
 // Whether each of these closings is worked out from the music and the closings above it.
@@ -86,7 +84,7 @@ pub fn set_in_time(music: Passage, tala: Tala) -> (Score, List<Closed>) {
 }
 
 proof fn stay_true(closings: [Closed], next: Closed, music: [Step], tala: Tala) {
-  require are_true(closings, music, tala)
+  require music.size <= Size.max_items() and are_true(closings, music, tala)
   require next.is_true(end_of_music(music, closings, next.line.steps_above), tala)
   claim are_true(closings + [next], music, tala)
 

@@ -4,7 +4,7 @@ import ./lyrics { has_notes_for, sing }
 import ./notation { read_phrase }
 import ./plan { Begin, Mistakes, Plan }
 import ./problem { Problem, Span }
-import ./step { without_lyrics }
+import ./step { length, without_lyrics }
 import ./tala { Place }
 import ./tokens { Setting }
 
@@ -22,6 +22,7 @@ pub fn read_plan(
   claim terminates
   claim result.target == target and result.begin == begin
   claim without_lyrics(result.phrase) == without_lyrics(read_phrase(phrase, nadai, setting).steps)
+  claim length(result.phrase) == length(read_phrase(phrase, nadai, setting).steps)
   claim result.gap == read_phrase(gap, nadai, setting).steps
 
   // No mistake is lost, made up or put in another field.

@@ -104,7 +104,6 @@ pub fn read_phrase(swaras: Str, nadai: Nadai, setting: Setting) -> Passage {
   claim if swaras.is_empty() { result.steps.is_empty() }
   claim every it in result.problems { it.span.is_within(swaras.size) }
 
-  prove if swaras.is_empty() { tokens.scan(swaras, setting).first() is none }
   var reader = Reader { passage: Passage { nadai } }
   reader.add_swaras(swaras, setting)
   reader.passage
@@ -146,9 +145,6 @@ fn Reader.add_swaras(edit self, line: Str, setting: Setting) {
     invariant without_lyrics(@passage.steps)
       == without_lyrics(old @passage.steps) + meaning_of_line(so_far, old @passage.nadai)
     invariant every span in @brackets { span.is_within(line.size) }
-    invariant every it in @passage.problems {
-      (old @passage.problems).has(it) or it.span.is_within(line.size)
-    }
 
     invariant @passage.nadai == nadai_after(so_far, old @passage.nadai)
       and @brackets.size == depth_after(so_far)

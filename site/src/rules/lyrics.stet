@@ -54,10 +54,10 @@ fn read_lyrics(lyrics: Str) -> List<Sung> {
   sung
 }
 
-type Role = skips | joins | idle
+type HyphenRole = skips | joins | idle
 
 // What a hyphen does, by the sign directly before it. The first row that fits is the one.
-table hyphen_role(follows: Sign?, is_touching: Bool) -> Role {
+table hyphen_role(follows: Sign?, is_touching: Bool) -> HyphenRole {
   some(:hyphen)     | _     => :skips  // va--ra
   _                 | true  => :joins  // va-ra, vī|-nā
   some(:underscore) | false => :idle   // _- skips just one note.

@@ -16,11 +16,10 @@ pub table Field | label: Str {
   finish        | "Played on landing"
 }
 
-// The first mistake in a field.
-pub data Mistake { key field: Field, message: Text }
+pub data FirstMistake { key field: Field, message: Text }
 
 // There's no verdict if the mistakes leave the phrase empty.
-pub data Report { verdict: Verdict?, mistakes: List<Mistake> }
+pub data Report { verdict: Verdict?, mistakes: List<FirstMistake> }
 
 pub fn Report.is_right(self) -> Bool { @mistakes.is_empty() and (@verdict?.lands else false) }
 
@@ -45,7 +44,7 @@ pub fn report_on(closing: Closing, ending: Ending?, tala: Tala) -> Report? {
   }
 
   verdict = ending.map(it => judge(it, tala))
-  mistakes: List<Mistake> = if unicode.trim(closing.phrase).is_empty() {
+  mistakes: List<FirstMistake> = if unicode.trim(closing.phrase).is_empty() {
     []
   } else {
     first_mistakes(closing.read().mistakes) + first_in(:finish, closing.read_finish().problems)
@@ -79,11 +78,11 @@ pub fn report_on_line(closed: Closed, tala: Tala) -> LineReport {
   }
 }
 
-fn first_mistakes(found: Mistakes) -> List<Mistake> {
+fn first_mistakes(found: Mistakes) -> List<FirstMistake> {
   first_in(:phrase, found.phrase) + first_in(:lyrics, found.lyrics) + first_in(:gap, found.gap)
 }
 
-fn first_in(field: Field, problems: [Problem]) -> List<Mistake> {
+fn first_in(field: Field, problems: [Problem]) -> List<FirstMistake> {
   first = problems.first() else return []
-  [Mistake { field, message: first.message }]
+  [FirstMistake { field, message: first.message }]
 }

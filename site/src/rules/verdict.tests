@@ -202,13 +202,13 @@ test "typing or deleting as many commas as the report says mends the closing" (
 }
 
 // A place as it's typed. Its fraction has the nadai for a denominator.
-data Typed { beat: u8, pulse: u8, nadai: Nadai }
+data TypedPlace { beat: u8, pulse: u8, nadai: Nadai }
 
-fn Typed.time(self, tala: Tala) -> Int {
+fn TypedPlace.time(self, tala: Tala) -> Int {
   Int(@beat) % tala.angas.sum() * beat + Int(@pulse) % @nadai * beat / @nadai
 }
 
-fn Typed.text(self, tala: Tala) -> Text {
+fn TypedPlace.text(self, tala: Tala) -> Text {
   number = @time(tala) / beat + 1
   if @nadai == 1 { "{number}" } else { "{number}+{Int(@pulse) % @nadai}/{@nadai}" }
 }
@@ -219,9 +219,9 @@ data Section {
   music: Pulses,
   phrase: (Nadai?, Pulses),
   gap: (Nadai?, Pulses),
-  target: Typed,
+  target: TypedPlace,
   entry: Entry,
-  chosen: Typed,
+  chosen: TypedPlace,
   is_left_off: Bool,
 }
 

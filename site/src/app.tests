@@ -1,7 +1,21 @@
 import test_tabs { css, open_tab }
-import ./helpers { in_cycle }
+import ./helpers { choose, count_green, in_cycle, reports }
 
 with test_tabs
+
+const readme: Str = embed "../../README.md"
+
+test "README.md's first piece, typed as it's shown, gets the report that's shown" {
+  [_, piece, _, report, ..] = readme.split_text("```\n").list() else panic("it has two blocks")
+  tab = open_tab("/")
+  choose(tab, "New sheet")
+  tab.type("Notation", piece)
+  expect reports(tab).join("\n") == report.trim() and count_green(tab, within: "#cycle-1") == 1
+  expect tab.count(css(".problems li")) == 0
+  expect tab.texts(css(":is(.music, .round-3) .lyric:not(:empty)")).join(" ")
+    == "va- ra vī- nā mru- du ta di gi na tom"
+  expect tab.is_visible("sa at cycle 2, beat 1")
+}
 
 test "every beat is in the same column in every cycle, however full it is" {
   tab = open_tab("/")

@@ -108,7 +108,7 @@ Typing or deleting that many commas mends the closing, except in these cases:
 
 A mistake in any of a closing's fields, its lyrics included, is stepped over. The report turns red, names each such field with its first mistake, and gives the figures of the notes that could be read. A mistake in the music above leaves it green. Write lists that, but the sheet and its printout have no warning.
 
-On a closing's line, `gap` as a word of its own, in any capitals and with no colon, is a mistake where it stands, and adds no notes. Write `gap:` for the gap, or `ga pa` for the notes. Everywhere else, the Closing tab included, it's two notes. `gap:`, `land:` and `begin:` have to begin a word, so `ggap:` is a mistake too, and adds no note.
+On a closing's line, `gap` as a word of its own, in any capitals and with no colon, is a mistake in the phrase or gap where it stands, and adds no notes. Write `gap:` for the gap, or `ga pa` for the notes. Everywhere else, the Closing tab included, it's two notes. `gap:`, `land:` and `begin:` have to begin a word, so `ggap:` is a mistake too, and adds no note.
 
 A closing is left off the sheet for these reasons. Its report gives the first, and Write lists all of a line's, in this order:
 
@@ -154,11 +154,11 @@ If the save is damaged, every sheet that can be read is still listed, and the sa
 The claims in site/src/rules/ prove these for every sheet, as it was read. They're about the page's answers, and only the last promises that it reaches one.
 
 - **Note lengths are exact.** Each note, comma and rest lasts one pulse of the latest nadai, halved for each open bracket up to three, and begins where the one before ends. No comma, rest or bracket among the swaras is lost or made up, and lyrics never change the music.
-- **Every complete row holds exactly one cycle,** cut into its angas. Each beat has what's played then, with its octaves, speeds and lyrics, and no music is left off the end.
+- **Every complete row holds exactly one cycle.** The rows are the cycles in order, cut into angas. Each beat has what's played then, with its octaves, speeds and lyrics, and no music is left off the end.
 - **Closings never drop, overlap or reorder the music.** Each stands where the rules say, and plays any wait, its three phrases and their gaps, and the tab's notes on landing. A line starts from the music's nadai and doesn't change it, and the music goes on exactly where its third phrase stops, even after a miss.
 - **A closing lands if the page chooses its start.** No closing begins before the music above it ends, or waits a whole cycle.
-- **A closing is left off only for a reason above.** It then takes no time, and a line has a problem.
-- **A miss is reported exactly.** A report says that a closing lands just if it does. Otherwise it says which way it misses the nearest landing, by how many pulses, and where to begin instead, and a line has a problem in the same words.
+- **A closing is left off only for a reason above.** It then takes no time, and its line gets a problem.
+- **A miss is reported exactly.** A report says that a closing lands just if it does. Otherwise it says which way it misses the nearest landing, by how many pulses, and where to begin instead, and its line gets a problem in the same words.
 - **A wait is given exactly,** in its label and in the report on a closing that lands. Waits and misses are counted in the music's nadai, and a whole number of pulses lasts as long as that many commas.
 - **A cut that's offered leaves no wait,** and never reaches back into an earlier closing. The report gives its exact length and the new start.
 - **Longer gaps that are offered land the closing with no wait.** They change only the gap and the choice of where to begin.
